@@ -1,0 +1,29 @@
+# Notes
+
+## Open questions
+The brief leaves these open. Each has the answer that the app gives today.
+
+- **Does a caller choose whom to take?** No. Totals that differ by at most one make every second version predictable, so a caller who chose names could save the good ones for a favorite pitch. The server draws the name at random.
+- **When does the waiting period start?** When the prospect is taken, and not when they're reached, so nobody can move it. A day is 24 hours.
+- **Does a prospect who was never reached count?** Yes, as someone who didn't say yes. Otherwise a caller could drop a poor name by not calling it.
+- **What about a yes that was given in time, but logged late?** It's kept in the history and doesn't count. Nothing can be backdated.
+- **May a lead make calls?** No. A lead sees and edits the list, so could arrange who is drawn next.
+
+## Rules that always hold
+
+### Who may see and do what
+- A **visitor** can only sign in or reset a password. Everyone joins by invitation.
+- A **caller** takes prospects from an open campaign, and logs results for their own. They see a prospect, and the pitch to use, only after taking them. They never see the names still on the list, another caller's prospects or the comparison.
+- A **lead** writes campaigns, keeps their lists, opens and pauses them, and sees everything in them. They can log a result for any caller's prospect, and can invite and disable callers. They can't take a prospect.
+- An **admin** is a lead who can also give roles, and disable other leads and admins.
+
+### Dealing
+- Once dealt, a prospect's version can't be changed by anyone. Nor can their caller, their deadline or their details, and they can't be put back or removed.
+- In each campaign, each caller's totals for the two versions differ by at most one.
+- Nobody picks a name or a version. The name is drawn at random, and a coin decides the version whenever the caller's totals are level.
+- Everyone in a campaign gets the same two pitches and the same number of days. Those can't change once anyone has been dealt.
+
+### Results
+- Only prospects whose full waiting period has ended enter the comparison, including those who agreed early. Every such prospect enters it.
+- A prospect's result can't change once their time is up.
+- A logged call is never edited or removed, and says who logged it and when.
