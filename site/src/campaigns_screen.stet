@@ -1,13 +1,12 @@
 // The first screen, which lists the campaigns.
 import ../../src/campaigns
-import ./layout { Layout }
+import ./layout { Shell }
 
-view CampaignsScreen() at "/" in Layout {
+view CampaignsScreen() at "/" in Shell {
   live summaries = await Server.campaigns.list()
 
   <header>
     <h1>"Campaigns"</h1>
-    <button on.click={Server.sign_out("/")}>"Sign out"</button>
   </header>
   <ul class="list">
     for summary in @summaries { <li>{summary.name}</li> }
