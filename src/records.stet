@@ -1,4 +1,6 @@
 // The rows that the server saves. A form shows the message that follows each `where`.
+import server/private_rows { Private }
+import ../share/phone { digits }
 
 pub type CampaignName = Text
   where not it.is_blank() and it.char_count() <= 80, "Enter a name of up to 80 characters."
@@ -19,3 +21,18 @@ pub data Terms { a: Pitch, b: Pitch, waiting_days: WaitingDays = 7 }
 
 // Callers can take prospects only while it's open.
 pub data Campaign { name: CampaignName, terms: Terms, is_open: Bool = false }
+
+pub type ContactName = Text
+  where not it.is_blank() and it.char_count() <= 100, "Enter a name of up to 100 characters."
+
+pub type Phone = Text where it.char_count() <= 40 and digits(it).size >= 5, "Enter a phone number."
+
+pub type Company = Text where it.char_count() <= 100, "Keep the company to 100 characters."
+pub type Note = Text where it.char_count() <= 500, "Keep the note to 500 characters."
+
+pub data Contact { name: ContactName, phone: Phone, company: Company = "", note: Note = "" }
+
+// Only a yes is a success.
+pub type Outcome = yes | no | undecided | not_reached
+
+pub data Call { outcome: Outcome, note: Private<Note>, logged_by: Text, logged_at: Moment }

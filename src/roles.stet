@@ -15,6 +15,11 @@ pub fn with_rank(rank: Int) -> Role {
   Role.all.filter(role => role.rank() <= rank).max_by(role => role.rank()) else :caller
 }
 
+// An admin is a lead too.
+pub fn is_lead(rank: Int) -> Bool { rank >= Role.lead.rank() }
+
+expect Role.all.filter(role => is_lead(role.rank())) == [:lead, :admin]
+
 pub fn check_at_least(rank: Int, least: Role) {
   if rank < least.rank() { fail calls.forbidden("You aren't allowed to do that.") }
 }

@@ -1,22 +1,50 @@
 // What the server saves, and the rules that it follows. Rows are held in memory, and each change is
 // synced to a log on disk before the reply is sent.
 import server/members
+import server/private_rows { Private }
 import server/saved_state
 import server/store
-import ./records { Campaign }
+import ./deal { Deal, Version }
+import ./records { Call, Campaign, Contact }
 import ./roles { Role }
+import ./rules
 
 // A form shows the message that follows each `where`.
 pub type UserName = Text
   where not it.is_blank() and it.char_count() <= 100, "Enter a name of up to 100 characters."
 
+// A campaign's id and a prospect's.
+pub type ProspectKey = (Text, Text)
+
+// The keys of both are a campaign's id and a caller's, and `version` adds the version's number.
+pub data DealIndexes { caller: store.Index<(Text, Text)>, version: store.Index<(Text, Text, Int)> }
+
+pub DealIndexes is store.Indexes<ProspectKey, Deal> {
+  fn add_keys(edit self, key: ProspectKey, dealt: Deal) {
+    @caller.add((key.0, dealt.caller_id))
+    @version.add((key.0, dealt.caller_id, Int(dealt.version)))
+  }
+}
+
+// Whatever is private has its campaign as its owner, and only access.stet can look inside it.
 pub type State {
   // By user id. Show these to others, and not email addresses.
   pub names: store.Table<Text, UserName> = store.Table(),
   pub campaigns: store.Table<Text, Campaign> = store.Table(),  // by id
+  pub prospects: store.Table<ProspectKey, Private<Contact>> = store.Table(),
+
+  // A prospect has a row here once they've been taken.
+  pub deals: store.Table<ProspectKey, Deal, store.InMemory, DealIndexes> = store.Table(),
+
+  // By the prospect's key, and then the call's id.
+  pub calls: store.Table<(Text, Text, Text), Call> = store.Table(),
 }
 
 pub State is store.Tables
+
+pub fn State.dealt_count(self, campaign_id: Str, caller_id: Str, version: Version) -> Int {
+  @deals.count_by(it => it.version, (campaign_id, caller_id, Int(version)))
+}
 
 pub const database = saved_state.Database<State>.new()
 
@@ -36,19 +64,65 @@ pub State is saved_state.Stored {
   keeps_jobs = true
   staff_role = Role.lead.rank()  // The lowest rank for an export that takes `Staff`.
 
-  // This runs after every change, whichever mutation, job or sign-up made it. If a rule is broken,
-  // nothing is saved. To add a rule, copy one of these, and test it in state.tests.
+  // This runs after every change, whichever mutation made it. If a rule is broken, nothing is
+  // saved. Each `proved require` also has `stet prove` show that no mutation can break that rule.
   fn rules(before: State, after: State, edit tx: saved_state.Tx) {
-    // A new table won't compile until it's listed here. Give it a rule, or write `name: _`.
-    State { names, campaigns } = after
+    // A new table won't compile until it's listed here, as a reminder to give it a rule.
+    State { names, campaigns: _, prospects: _, deals: _, calls: _ } = after
+    is_lead = roles.is_lead(tx.role)
 
     only_own_name = names.all_changes(before.names, (member_id, _, _) => member_id == tx.user_id)
-    tx.guard_rule(
-      "only a lead can set someone else's name",
-      only_own_name or tx.role >= Role.lead.rank(),
-    )
+    tx.guard_rule("only a lead can set someone else's name", is_lead or only_own_name)
 
-    leaves_campaigns = campaigns.all_changes(before.campaigns, (_, _, _) => false)
-    tx.guard_rule("only a lead changes a campaign", leaves_campaigns or tx.role >= Role.lead.rank())
+    kept_leads = tx.keeps_rule(
+      "only a lead changes a campaign or its list",
+      is_lead or rules.leaves_campaigns_and_lists(before, after),
+    )
+    proved require kept_leads
+
+    kept_terms = tx.keeps_rule(
+      "the pitches and the waiting period are fixed once anyone is dealt",
+      rules.terms_are_fixed(before, after),
+    )
+    proved require kept_terms
+
+    kept_fair_start = tx.keeps_rule(
+      "a caller takes their own prospects, from an open campaign, and each gets the full period",
+      rules.deals_start_fairly(before, after, tx),
+    )
+    proved require kept_fair_start
+
+    kept_deals = tx.keeps_rule(
+      "once dealt, a prospect's version, caller, deadline and details never change",
+      rules.deals_are_final(before, after) and rules.dealt_prospects_are_fixed(before, after),
+    )
+    proved require kept_deals
+
+    kept_deadlines = tx.keeps_rule(
+      "a result can't change once the time is up",
+      rules.results_change_in_time(before, after, tx),
+    )
+    proved require kept_deadlines
+
+    kept_own_results = tx.keeps_rule(
+      "only a prospect's caller or a lead logs their result",
+      is_lead or rules.results_are_ones_own(before, after, tx),
+    )
+    proved require kept_own_results
+
+    kept_history = tx.keeps_rule(
+      "a call says who logged it and when, and is never edited or removed",
+      rules.calls_are_only_added(before, after, tx),
+    )
+    proved require kept_history
+  }
+
+  // A new release also tests this on all the rows that it starts with.
+  fn invariants(before: State, after: State, edit checks: saved_state.Checks) {
+    kept_balance = checks.keeps_rule(
+      "each caller's totals for the two versions differ by at most one",
+      rules.callers_are_balanced(before, after),
+    )
+    proved require kept_balance
   }
 }

@@ -1,0 +1,71 @@
+// What each of the rules in state.stet means. Each looks at the rows that one change has edited.
+import server/saved_state { Tx }
+import ./deal { Deal }
+import ./roles
+import ./state { State }
+
+pub fn leaves_campaigns_and_lists(before: State, after: State) -> Bool {
+  after.campaigns.all_changes(before.campaigns, (_, _, _) => false)
+    and after.prospects.all_changes(before.prospects, (_, _, _) => false)
+}
+
+// This also keeps a campaign from being removed once it has a deal.
+pub fn terms_are_fixed(before: State, after: State) -> Bool {
+  after.campaigns.all_changes(before.campaigns, (id, old_campaign, new_campaign) => {
+    after.deals.count_under(id) == 0 or old_campaign?.terms == new_campaign?.terms
+  })
+}
+
+pub fn deals_start_fairly(before: State, after: State, tx: Tx) -> Bool {
+  after.deals.all_changes(before.deals, (key, old_deal, new_deal) => {
+    (none, some(dealt)) = (old_deal, new_deal) else return true
+    campaign = after.campaigns.get(key.0) else return false
+    campaign.is_open
+      and after.prospects.has(key)
+      and dealt.caller_id == tx.user_id
+      and not roles.is_lead(tx.role)
+      and dealt.dealt_at == tx.now
+      and dealt.ends_at == tx.now + 24h * campaign.terms.waiting_days
+      and dealt.outcome is none
+  })
+}
+
+// A deal is never removed, and only its outcome can change.
+pub fn deals_are_final(before: State, after: State) -> Bool {
+  after.deals.all_changes(before.deals, (_, old_deal, new_deal) => {
+    was = old_deal else return true
+    new_deal == Deal { ..was, outcome: new_deal?.outcome }
+  })
+}
+
+// Putting another name on a deal would change that person's version by the back door.
+pub fn dealt_prospects_are_fixed(before: State, after: State) -> Bool {
+  after.prospects.all_changes(before.prospects, (key, _, _) => not after.deals.has(key))
+}
+
+pub fn results_change_in_time(before: State, after: State, tx: Tx) -> Bool {
+  after.deals.all_old_rows(before.deals, was => tx.now < was.ends_at)
+}
+
+pub fn results_are_ones_own(before: State, after: State, tx: Tx) -> Bool {
+  after.deals.all_old_rows(before.deals, was => was.caller_id == tx.user_id)
+    and after.calls.all_changes(before.calls, (key, _, _) => {
+      after.deals.get((key.0, key.1))?.caller_id == tx.user_id
+    })
+}
+
+pub fn calls_are_only_added(before: State, after: State, tx: Tx) -> Bool {
+  after.calls.all_changes(before.calls, (_, old_call, new_call) => {
+    old_call is none and new_call?.logged_by == tx.user_id and new_call?.logged_at == tx.now
+  })
+}
+
+pub fn callers_are_balanced(before: State, after: State) -> Bool {
+  after.deals.all_changes(before.deals, (key, old_deal, new_deal) => {
+    // Deals are final, so only a new one can move a caller's totals.
+    (none, some(dealt)) = (old_deal, new_deal) else return true
+    gap = after.dealt_count(key.0, dealt.caller_id, :a)
+      - after.dealt_count(key.0, dealt.caller_id, :b)
+    -1 <= gap <= 1
+  })
+}
