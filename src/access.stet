@@ -1,0 +1,32 @@
+// Who may see what. An export that's only for leads takes `Staff`, and the rest get their rows from
+// these functions, and don't test the user themselves.
+import calls
+import server/backend { Staff, User }
+import ./deal { Deal }
+import ./records { Campaign }
+import ./roles
+import ./state { ProspectKey, State }
+
+pub fn is_lead(user: User) -> Bool { roles.is_lead(user.role) }
+
+// A caller keeps seeing a paused campaign if they have prospects in it to follow up.
+pub fn may_see_campaign(db: State, user: User, id: Str) -> Bool {
+  is_lead(user)
+    or db.campaigns.get(id)?.is_open == true
+    or db.deals.count_by(it => it.caller, (id, user.id)) > 0
+}
+
+pub fn campaign(db: State, user: User, id: Str) -> Campaign {
+  if may_see_campaign(db, user, id) and db.campaigns.get(id) is some(found) { return found }
+  fail calls.not_found("That campaign has been paused or deleted.")
+}
+
+pub fn campaign_to_lead(db: State, _: Staff, id: Str) -> Campaign {
+  db.campaigns.get(id) else fail calls.not_found("That campaign has been deleted.")
+}
+
+// A lead gets all of a campaign's deals, and a caller gets their own.
+pub fn deals(db: State, user: User, campaign_id: Str) -> List<(ProspectKey, Deal)> {
+  if is_lead(user) { return db.deals.all().under(campaign_id).to_list() }
+  db.deals.all_with_key(it => it.caller, (campaign_id, user.id)).to_list()
+}
