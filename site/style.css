@@ -23,6 +23,17 @@
 .mark.version-b { border-radius: 50% 50% 15% 50% }
 .logo { display: inline-flex; gap: 2px }
 
+/* A is always on the left and B on the right, and each gets the same room. */
+.pair { display: grid; grid-template-columns: repeat(auto-fit, minmax(min(100%, max(18rem, 40%)), 1fr)); gap: 1rem }
+.version-card {
+  padding: 1.25rem; border-radius: var(--radius);
+  border: 1px solid color-mix(in srgb, var(--version) 30%, var(--card));
+  background: var(--version-tint);
+}
+.version-card :is(h2, h3) { display: flex; align-items: center; gap: 0.5rem; font-size: 1rem; overflow-wrap: anywhere }
+.spoken { font: 1.2rem/1.55 var(--font-spoken); white-space: pre-wrap; overflow-wrap: anywhere }
+textarea.spoken { min-height: 11rem; font-size: 1.1rem }
+
 .doorway { max-width: 27rem; margin: 12vh auto 2rem; padding-inline: 1rem; --gap: 1.25rem }
 .doorway .brand {
   display: flex; align-items: center; gap: 0.6rem;

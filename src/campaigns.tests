@@ -1,3 +1,4 @@
+import test_tabs { css }
 import server/scenarios { TestClient }
 import ./account { joined }
 import ./main { play }
@@ -52,5 +53,60 @@ test "a campaign that has been edited isn't opened or deleted from a page that's
     expect lee.send(Server.campaigns.delete(Seen.of(as_it_was))) fails e
       and e.code == "changed_elsewhere"
     expect stages_shown_to(lee) == [:draft]
+  })
+}
+
+// ## Through the page
+
+test "a lead writes a campaign, mends a mistake, edits it and opens it" with scenarios, test_tabs {
+  play(() => {
+    (lee, _) = invited("lee", :lead)
+    tab = lee.open_tab("/")
+    expect tab.is_visible("1. Write two pitches")
+    tab.click("New campaign")
+    tab.type("Campaign name", "Spring demos")
+    tab.type("Title for A", "Savings")
+    tab.type("What callers say in A", spring.terms.a.script)
+    tab.type("Title for B", "Qeustion")
+    tab.type("What callers say in B", spring.terms.b.script)
+    tab.type("Days to say yes", "0")
+    tab.click("Create campaign")
+    expect tab.is_visible("Choose from 1 to 365 days.")
+    tab.type("Days to say yes", "2")
+    tab.click("Create campaign")
+
+    tab.click("Pitches")
+    tab.type("Title for B", "Question")
+    tab.click("Save")
+    id = copy lee.send(Server.campaigns.list())[0].id
+    expect lee.send(Server.campaigns.setup(id)) == spring
+
+    tab.click("Open to callers")
+    tab.click("Open it")
+    expect stages_shown_to(lee) == [:open]
+    tab.click("Pause")
+    expect tab.is_visible("Draft")
+  })
+}
+
+test "a lead deletes a campaign that nobody has been dealt from" with scenarios, test_tabs {
+  play(() => {
+    (lee, id) = drafted()
+    tab = lee.open_tab("/campaigns/{id}/pitches")
+    tab.click("Delete campaign")
+    tab.click("Delete")
+    expect tab.address() == "/" and stages_shown_to(lee).is_empty()
+  })
+}
+
+test "open campaigns are listed first, and then the newest" with scenarios, test_tabs {
+  play(() => {
+    (lee, id) = drafted()
+    for name in ["Summer", "Fall"] {
+      _ = lee.send(Server.campaigns.create(Setup { ..spring, name }))
+    }
+
+    lee.send(Server.campaigns.open(id, Seen.of(spring.terms)))
+    expect lee.open_tab("/").texts(css("li h2")) == ["Spring demos", "Fall", "Summer"]
   })
 }

@@ -6,6 +6,7 @@ import ./layout { Doorway, Layout }
 import ./account_screen
 import ./campaigns_screen
 import ./people_screen
+import ./pitches_screens
 import ./reset_screens
 import ./sign_in { SignInForm }
 

@@ -34,7 +34,7 @@ pub view Shell(children: view()) in Layout {
     <header>
       <Brand/>
       <nav>
-        <a href="/" aria-current={if @section is "" | "campaigns" | "desk" { "page" }}>
+        <a href="/" aria-current={if @section is not "people" | "account" { "page" }}>
           <Icon name={icons.megaphone}/>"Campaigns"
         </a>
         if @is_lead {

@@ -1,0 +1,57 @@
+// Goes around a lead's screens for one campaign, with its name, its switch and its sections.
+import calls
+import icons { Icon }
+import router
+import widgets/dialog
+import ../../src/campaigns { Summary }
+import ../../src/records { Terms }
+import ./layout { Shell }
+import ./parts { StageBadge }
+
+pub view CampaignLayout(id: Text, children: view()) at "/campaigns/{id}" in Shell {
+  live summary = await Server.campaigns.summary(id)
+  live setup = await Server.campaigns.setup(id)
+  live section = Text(router.segments().get(2) else "")
+
+  <title>{@summary.name}</title>
+  <header>
+    <hgroup>
+      <h1>{@summary.name}</h1>
+      <p class="row">
+        <StageBadge stage={@summary.stage}/>
+        <span>
+          "{@summary.waiting_days.with_noun("day", "days")} to say yes · {@summary.untaken.with_commas()} left to take"
+        </span>
+      </p>
+    </hgroup>
+    if @summary.stage is :open {
+      <button on.click={await Server.campaigns.pause(id)}><Icon name={icons.pause}/>"Pause"</button>
+    } else {
+      <OpenButton summary={@summary} terms={@setup.terms}/>
+    }
+  </header>
+  <nav class="sections" aria-label="Campaign">
+    <a href="/campaigns/{id}/pitches" aria-current={if @section == "pitches" { "page" }}>
+      "Pitches"
+    </a>
+  </nav>
+  children()
+}
+
+view OpenButton(summary: Summary, terms: Terms) {
+  live decision = calls.deciding_on(terms)
+
+  <button
+    class="primary"
+    on.click={
+      detail =
+        "Once a caller takes a prospect, the pitches and the waiting period can't be changed."
+      if summary.stage is not :draft
+          or await dialog.confirm("Open {summary.name}?", detail, accept: "Open it") {
+        await Server.campaigns.open(summary.id, @decision.seen)
+      }
+    }
+  >
+    <Icon name={icons.play}/>"Open to callers"
+  </button>
+}
