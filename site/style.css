@@ -32,7 +32,6 @@
 }
 .version-card :is(h2, h3) { display: flex; align-items: center; gap: 0.5rem; font-size: 1rem; overflow-wrap: anywhere }
 .spoken { font: 1.2rem/1.55 var(--font-spoken); white-space: pre-wrap; overflow-wrap: anywhere }
-textarea.spoken { min-height: 11rem; font-size: 1.1rem }
 
 .doorway { max-width: 27rem; margin: 12vh auto 2rem; padding-inline: 1rem; --gap: 1.25rem }
 .doorway .brand {
