@@ -2,8 +2,9 @@
 // these functions, and don't test the user themselves.
 import calls
 import server/backend { Staff, User }
+import server/private_rows { Private }
 import ./deal { Deal }
-import ./records { Campaign }
+import ./records { Campaign, Contact }
 import ./roles
 import ./state { ProspectKey, State }
 
@@ -29,4 +30,26 @@ pub fn campaign_to_lead(db: State, _: Staff, id: Str) -> Campaign {
 pub fn deals(db: State, user: User, campaign_id: Str) -> List<(ProspectKey, Deal)> {
   if is_lead(user) { return db.deals.all().under(campaign_id).to_list() }
   db.deals.all_with_key(it => it.caller, (campaign_id, user.id)).to_list()
+}
+
+// Looks inside something private that belongs to the prospect with this key.
+pub fn unseal<T>(db: State, user: User, key: ProspectKey, sealed: Private<T>) -> read T? {
+  from sealed
+
+  // Only a lead can, or the caller who has taken that prospect.
+  claim if result is not none {
+    sealed.owner == key.1 and (user.role >= 1 or db.deals.row(key)?.caller_id == user.id)
+  }
+
+  if not is_lead(user) and db.deals.get(key)?.caller_id != user.id { return none }
+  sealed.read(private_rows.read_as(key.1))
+}
+
+// A caller gets the same refusal for a prospect who isn't theirs as for one who doesn't exist.
+pub fn contact(db: State, user: User, key: ProspectKey) -> Contact {
+  if db.prospects.get(key) is some(sealed) and unseal(db, user, key, sealed) is some(found) {
+    return found.contact
+  }
+
+  fail calls.not_found("That prospect isn't on your list.")
 }

@@ -32,6 +32,9 @@ pub type Note = Text where it.char_count() <= 500, "Keep the note to 500 charact
 
 pub data Contact { name: ContactName, phone: Phone, company: Company = "", note: Note = "" }
 
+// The page sends and receives a Contact. Whatever it mustn't see or set belongs beside that, here.
+pub data Listing { contact: Contact }
+
 // Only a yes is a success.
 pub type Outcome = yes | no | undecided | not_reached
 

@@ -12,7 +12,8 @@ pub fn leaves_campaigns_and_lists(before: State, after: State) -> Bool {
 // This also keeps a campaign from being removed once it has a deal.
 pub fn terms_are_fixed(before: State, after: State) -> Bool {
   after.campaigns.all_changes(before.campaigns, (id, old_campaign, new_campaign) => {
-    after.deals.count_under(id) == 0 or old_campaign?.terms == new_campaign?.terms
+    was = old_campaign else return true
+    after.deals.count_under(id) == 0 or new_campaign?.terms == was.terms
   })
 }
 
@@ -40,7 +41,9 @@ pub fn deals_are_final(before: State, after: State) -> Bool {
 
 // Putting another name on a deal would change that person's version by the back door.
 pub fn dealt_prospects_are_fixed(before: State, after: State) -> Bool {
-  after.prospects.all_changes(before.prospects, (key, _, _) => not after.deals.has(key))
+  after.prospects.all_changes(before.prospects, (key, old_listing, _) => {
+    old_listing is none or not after.deals.has(key)
+  })
 }
 
 pub fn results_change_in_time(before: State, after: State, tx: Tx) -> Bool {

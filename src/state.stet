@@ -5,7 +5,7 @@ import server/private_rows { Private }
 import server/saved_state
 import server/store
 import ./deal { Deal, Version }
-import ./records { Call, Campaign, Contact }
+import ./records { Call, Campaign, Listing }
 import ./roles { Role }
 import ./rules
 
@@ -26,12 +26,12 @@ pub DealIndexes is store.Indexes<ProspectKey, Deal> {
   }
 }
 
-// Whatever is private has its campaign as its owner, and only access.stet can look inside it.
+// Whatever is private has its prospect as its owner, and only access.stet can look inside it.
 pub type State {
   // By user id. Show these to others, and not email addresses.
   pub names: store.Table<Text, UserName> = store.Table(),
   pub campaigns: store.Table<Text, Campaign> = store.Table(),  // by id
-  pub prospects: store.Table<ProspectKey, Private<Contact>> = store.Table(),
+  pub prospects: store.Table<ProspectKey, Private<Listing>> = store.Table(),
 
   // A prospect has a row here once they've been taken.
   pub deals: store.Table<ProspectKey, Deal, store.InMemory, DealIndexes> = store.Table(),

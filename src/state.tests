@@ -1,6 +1,6 @@
 // These tests break each rule on purpose. The mutations never do, so nothing else would notice if a
 // rule were weakened or removed.
-import ./records { Pitch, Terms }
+import ./records { Contact, Pitch, Terms }
 
 const start = Moment.epoch()
 
@@ -15,7 +15,7 @@ fn sample_state() -> State {
       is_open: id == "spring",
     })
 
-    for number in 1..=3 { sample.prospects.put((id, "{number}"), contact("Pat")) }
+    for number in 1..=3 { sample.prospects.put((id, "{number}"), listing("Pat")) }
   }
 
   sample.deals.put(("spring", "1"), Deal("ann", :a, start, 7))
@@ -23,10 +23,12 @@ fn sample_state() -> State {
   sample
 }
 
-fn contact(name: Str) -> Private<Contact> { Private("spring", Contact { name, phone: "555 0100" }) }
+fn listing(name: Str) -> Private<Listing> {
+  Private("1", Listing { contact: Contact { name, phone: "555 0100" } })
+}
 
 fn call_by(logged_by: Str, logged_at: Moment) -> Call {
-  Call { outcome: :yes, note: Private("spring", records.Note("")), logged_by, logged_at }
+  Call { outcome: :yes, note: Private("1", records.Note("")), logged_by, logged_at }
 }
 
 // Lee is a lead, Ada is an admin, and anyone else is a caller.
@@ -66,7 +68,7 @@ test "only a lead changes a campaign or its list" {
   is_lead = user_id == "lee"
   expect may_edit_campaign(user_id, "fall", row => row.is_open = true) == is_lead
   expect is_allowed(user_id, db => db.prospects.remove(("spring", "2"))) == is_lead
-  expect is_allowed(user_id, db => db.prospects.put(("spring", "4"), contact("Sam"))) == is_lead
+  expect is_allowed(user_id, db => db.prospects.put(("spring", "4"), listing("Sam"))) == is_lead
 }
 
 test "the pitches and the waiting period are fixed once anyone is dealt" {
@@ -97,7 +99,7 @@ test "once dealt, a prospect's version, caller, deadline and details never chang
   expect not may_edit_deal(user_id, row => row.ends_at += 1h)
   expect not is_allowed(user_id, db => db.deals.remove(("spring", "1")))
   expect not is_allowed(user_id, db => db.prospects.remove(("spring", "1")))
-  expect not is_allowed(user_id, db => db.prospects.put(("spring", "1"), contact("Sam")))
+  expect not is_allowed(user_id, db => db.prospects.put(("spring", "1"), listing("Sam")))
 }
 
 test "a result can't change once the time is up" {

@@ -1,0 +1,99 @@
+// A campaign's list of prospects, which only leads can see or change.
+import calls
+import fields
+import unicode
+import server/backend { Now, Staff, Tx, User }
+import server/private_rows { Private }
+import ../share/phone { digits }
+import ./access
+import ./account
+import ./deal { Version }
+import ./records { Contact, Listing, Outcome }
+import ./state { ProspectKey, State }
+
+// The lead's page is sent the whole list, to sort and search.
+const max_prospects = 5_000
+
+pub type Progress = untaken | running | ended
+
+// The fields after `progress` are blank until the prospect is taken.
+pub data Prospect {
+  key id: Text,
+  contact: Contact,
+  progress: Progress = :untaken,
+  caller: Text = "",
+  version: Version? = none,
+  outcome: Outcome? = none,
+  ends_at: Moment? = none,
+}
+
+pub Prospect is fields.Fields
+
+pub fn describe(db: State, user: User, now: Moment, key: ProspectKey) -> Prospect {
+  contact = access.contact(db, user, key)
+  dealt = db.deals.get(key) else return Prospect { id: key.1, contact }
+  Prospect {
+    id: key.1,
+    contact,
+    progress: if dealt.has_ended(now) { :ended } else { :running },
+    caller: account.name_of(db, dealt.caller_id),
+    version: dealt.version,
+    outcome: dealt.outcome,
+    ends_at: dealt.ends_at,
+  }
+}
+
+export query list(staff: Staff, db: State, now: Now, id: Text) -> List<Prospect> {
+  _ = access.campaign_to_lead(db, staff, id)
+  lead = User.of_staff(staff)
+  db.prospects.all().under(id).keys().map(key => describe(db, lead, now, key))
+}
+
+// Returns how many were added. Anyone who's already listed is skipped, so that one person can't be
+// dealt both pitches.
+export mutation add(
+  staff: Staff,
+  edit db: State,
+  edit tx: Tx,
+  id: Text,
+  contacts: List<Contact>,
+) -> Int {
+  var known = Set.of(list(staff, db, tx.now, id).map(it => identity(it.contact)))
+  listed_before = known.size
+  for contact in contacts {
+    if known.has(identity(contact)) { continue }
+    if known.size >= max_prospects {
+      fail calls.invalid(
+        "A campaign can have up to {max_prospects.with_commas()} prospects, so none were added."
+      )
+    }
+
+    known.add(identity(contact))
+    prospect_id = tx.new_id()
+    db.prospects.insert((id, prospect_id), Private(prospect_id, Listing { contact }))
+  }
+
+  known.size - listed_before
+}
+
+// Colleagues may share a switchboard, so the name counts too. Only the end of the number does,
+// since it may be written with or without its country and area codes.
+fn identity(contact: Contact) -> (Text, Text) {
+  number = digits(contact.phone)
+  name = unicode.words(contact.name).join(" ")
+  (unicode.name_key(name), Text(number[max(0, number.size - 7)..]))
+}
+
+export mutation remove(staff: Staff, edit db: State, id: Text, prospect_ids: List<Text>) {
+  for prospect_id in prospect_ids {
+    key: ProspectKey = (id, prospect_id)
+    if db.deals.has(key) {
+      name = access.contact(db, User.of_staff(staff), key).name
+      fail calls.invalid(
+        "{name} has been taken by a caller and has to stay, so nobody was removed."
+      )
+    }
+
+    db.prospects.remove(key)
+  }
+}
