@@ -22,6 +22,15 @@ pub fn campaign(db: State, user: User, id: Str) -> Campaign {
   fail calls.not_found("That campaign has been paused or deleted.")
 }
 
+// A lead edits the list, so could arrange whom they drew.
+pub fn campaign_to_call(db: State, user: User, id: Str) -> Campaign {
+  if is_lead(user) {
+    fail calls.forbidden("Leads can see the whole list, so only callers take from it.")
+  }
+
+  campaign(db, user, id)
+}
+
 pub fn campaign_to_lead(db: State, _: Staff, id: Str) -> Campaign {
   db.campaigns.get(id) else fail calls.not_found("That campaign has been deleted.")
 }

@@ -1,9 +1,14 @@
+import calls { Seen }
 import server/access_test { Customer }
-import server/scenarios { anonymous }
+import server/scenarios { TestClient, anonymous }
 import server/two_worlds
 import ./account { joined, signed_in }
+import ./campaigns { spring }
+import ./desk { open_campaign, taken_by }
 import ./main { play }
 import ./people { invited }
+import ./prospects { numbered }
+import ./records { Contact }
 
 // This fails if a user can see or change what's another's, or use what's only for staff. It finds
 // each export by itself, so keep it when you replace the example. If the app is meant to share
@@ -13,6 +18,9 @@ test "each route keeps users apart" with scenarios {
   access_test.run(play, set_up_users, [
     :shared("/_calls/account/join"),
     :shared("/_calls/reset/*"),
+    // Every caller may see that a campaign is open, and take from it.
+    :shared_reply("/_calls/campaigns/list"),
+    :shared_input("/_calls/campaigns/summary /_calls/desk/*", "id"),
   ])
 }
 
@@ -45,6 +53,8 @@ fn set_up_users(name: Str) -> Customer {
   expect signed_out.post("/_calls/sign_out", "").status() == 204
   ((clerk, _), (leaver, leaver_id)) =
     (invited("clerk-{name}", :lead), invited("left-{name}", :lead))
+  give_prospect(admin, user, name)
+  delete_a_draft(admin)
   Customer {
     people: [user],
     staff: [copy admin, copy clerk],  // They may see every user's data.
@@ -56,4 +66,18 @@ fn set_up_users(name: Str) -> Customer {
     refused: [(signed_out, "/_calls/account/my_name"), (clerk, only_for_admins)],
     leavers: [(leaver, admin.new_call(Server.people.set_disabled(leaver_id, true)))],
   }
+}
+
+// Opens a campaign, and has the caller take its only prospect, who has the caller's name in theirs.
+fn give_prospect(lead: TestClient, caller: TestClient, name: Str) {
+  id = open_campaign(lead, 0)
+  _ = lead.send(Server.prospects.add(id, [Contact { name: "Friend of {name}", phone: "555 0199" }]))
+  _ = taken_by(caller, id)
+  _ = lead.send(Server.prospects.add(id, numbered(5)))
+}
+
+// The test can't find this request by itself, since a campaign that has a deal can't be deleted.
+fn delete_a_draft(lead: TestClient) {
+  summary = lead.send(Server.campaigns.summary(lead.send(Server.campaigns.create(spring))))
+  lead.send(Server.campaigns.delete(Seen.of(summary)))
 }

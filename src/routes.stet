@@ -4,6 +4,7 @@ import server/http
 import ./account
 import ./account_mail
 import ./campaigns
+import ./desk
 import ./people
 import ./prospects
 import ./reset
@@ -20,6 +21,7 @@ pub fn config() -> http.Config {
 pub fn add(edit router: backend.Router) {
   account.add_routes(edit router)
   campaigns.add_routes(edit router)
+  desk.add_routes(edit router)
   people.add_routes(edit router)
   prospects.add_routes(edit router)
   reset.add_routes(edit router)

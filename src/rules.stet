@@ -63,12 +63,24 @@ pub fn calls_are_only_added(before: State, after: State, tx: Tx) -> Bool {
   })
 }
 
+// ## Balance
+// Deals are final, so only a new one can move a caller's totals.
+
+fn is_balanced(db: State, campaign_id: Str, caller_id: Str) -> Bool {
+  gap = db.dealt_count(campaign_id, caller_id, :a) - db.dealt_count(campaign_id, caller_id, :b)
+  -1 <= gap <= 1
+}
+
 pub fn callers_are_balanced(before: State, after: State) -> Bool {
   after.deals.all_changes(before.deals, (key, old_deal, new_deal) => {
-    // Deals are final, so only a new one can move a caller's totals.
     (none, some(dealt)) = (old_deal, new_deal) else return true
-    gap = after.dealt_count(key.0, dealt.caller_id, :a)
-      - after.dealt_count(key.0, dealt.caller_id, :b)
-    -1 <= gap <= 1
+    is_balanced(after, key.0, dealt.caller_id)
+  })
+}
+
+pub fn callers_stay_balanced(before: State, after: State) -> Bool {
+  after.deals.all_changes(before.deals, (key, old_deal, new_deal) => {
+    (none, some(dealt)) = (old_deal, new_deal) else return true
+    is_balanced(after, key.0, dealt.caller_id) or not is_balanced(before, key.0, dealt.caller_id)
   })
 }

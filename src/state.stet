@@ -115,14 +115,20 @@ pub State is saved_state.Stored {
       rules.calls_are_only_added(before, after, tx),
     )
     proved require kept_history
+
+    // Every caller starts level, so this is what proves the invariant below.
+    kept_balance = tx.keeps_rule(
+      "no deal takes a caller out of balance",
+      rules.callers_stay_balanced(before, after),
+    )
+    proved require kept_balance
   }
 
   // A new release also tests this on all the rows that it starts with.
   fn invariants(before: State, after: State, edit checks: saved_state.Checks) {
-    kept_balance = checks.keeps_rule(
+    checks.guard_rule(
       "each caller's totals for the two versions differ by at most one",
       rules.callers_are_balanced(before, after),
     )
-    proved require kept_balance
   }
 }
