@@ -41,6 +41,15 @@ pub fn deals(db: State, user: User, campaign_id: Str) -> List<(ProspectKey, Deal
   db.deals.all_with_key(it => it.caller, (campaign_id, user.id)).to_list()
 }
 
+// A caller gets the same refusal for a prospect who isn't theirs as for one who doesn't exist.
+fn not_yours() -> calls.CallError { calls.not_found("That prospect isn't on your list.") }
+
+pub fn deal_for(db: State, user: User, key: ProspectKey) -> Deal {
+  dealt = db.deals.get(key) else fail not_yours()
+  if not is_lead(user) and dealt.caller_id != user.id { fail not_yours() }
+  dealt
+}
+
 // Looks inside something private that belongs to the prospect with this key.
 pub fn unseal<T>(db: State, user: User, key: ProspectKey, sealed: Private<T>) -> read T? {
   from sealed
@@ -54,11 +63,10 @@ pub fn unseal<T>(db: State, user: User, key: ProspectKey, sealed: Private<T>) ->
   sealed.read(private_rows.read_as(key.1))
 }
 
-// A caller gets the same refusal for a prospect who isn't theirs as for one who doesn't exist.
 pub fn contact(db: State, user: User, key: ProspectKey) -> Contact {
   if db.prospects.get(key) is some(sealed) and unseal(db, user, key, sealed) is some(found) {
     return found.contact
   }
 
-  fail calls.not_found("That prospect isn't on your list.")
+  fail not_yours()
 }

@@ -4,11 +4,12 @@ import server/scenarios { TestClient, anonymous }
 import server/two_worlds
 import ./account { joined, signed_in }
 import ./campaigns { spring }
-import ./desk { open_campaign, taken_by }
+import ./desk { open_campaign, opened, taken_by }
 import ./main { play }
 import ./people { invited }
 import ./prospects { numbered }
 import ./records { Contact }
+import ./call_log
 
 // This fails if a user can see or change what's another's, or use what's only for staff. It finds
 // each export by itself, so keep it when you replace the example. If the app is meant to share
@@ -36,6 +37,37 @@ test "only a lead can tell what a caller's email address is" with scenarios {
       outsiders: [bo, anonymous()],
       () => admin.post_call(Server.people.invite("Ann", "ann@example.com", :caller)),
       () => admin.post_call(Server.people.invite("Ann", "amy@example.com", :caller)),
+    )
+  })
+}
+
+test "a caller can't tell who is still on the list" with scenarios {
+  set_time_limit(5m)
+  two_worlds.run(play, worlds => {
+    ((lee, id), bo) = (opened(1), joined("bo"))
+    _ = taken_by(bo, id)
+    _ = worlds.secretly_either(
+      owner: lee,
+      outsiders: [bo, anonymous()],
+      () => lee.post_call(Server.prospects.add(id, [
+        Contact { name: "Keen Kim", phone: "555 0111" },
+      ])),
+      () => lee.post_call(Server.prospects.add(id, [
+        Contact { name: "Cold Cal", phone: "555 0222" },
+      ])),
+    )
+  })
+}
+
+test "a caller can't tell what another's prospect said" with scenarios {
+  set_time_limit(5m)
+  two_worlds.run(play, worlds => {
+    ((_, id), ann, bo) = (opened(2), joined("ann"), joined("bo"))
+    (anns, _) = (taken_by(ann, id).id, taken_by(bo, id))
+    _ = worlds.secretly(
+      owner: ann,
+      outsiders: [bo, anonymous()],
+      () => ann.post_call(Server.call_log.log(id, anns, Seen.of(0), :yes, "Wants a demo")),
     )
   })
 }

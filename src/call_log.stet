@@ -1,0 +1,111 @@
+// One prospect who has been taken: what to say to them, and what came of each call.
+import calls { Seen }
+import server/backend { Now, Tx, User }
+import server/private_rows { Private }
+import ./access
+import ./account
+import ./deal { Version }
+import ./records { Call, Contact, Note, Outcome }
+import ./state { ProspectKey, State }
+
+// `script` is that of the dealt version only, with its blanks filled in. `history` has the latest
+// call first.
+pub data CallSheet {
+  id: Text,
+  contact: Contact,
+  caller: Text,
+  version: Version,
+  title: Text,
+  script: Text,
+  dealt_at: Moment,
+  ends_at: Moment,
+  has_ended: Bool,
+  outcome: Outcome?,
+  history: List<LoggedCall>,
+}
+
+pub data LoggedCall {
+  key id: Text,
+  outcome: Outcome,
+  note: Text,
+  logged_by: Text,
+  logged_at: Moment,
+  is_late: Bool,
+}
+
+export query sheet(user: User, db: State, now: Now, id: Text, prospect_id: Text) -> CallSheet {
+  key = (id, prospect_id)
+  (dealt, contact) = (access.deal_for(db, user, key), access.contact(db, user, key))
+  terms = access.campaign(db, user, id).terms
+  pitch = if dealt.version is :a { terms.a } else { terms.b }
+  caller = account.name_of(db, dealt.caller_id)
+  CallSheet {
+    id: prospect_id,
+    contact,
+    caller,
+    version: dealt.version,
+    title: pitch.title,
+    script: fill_in(pitch.script, contact, caller),
+    dealt_at: dealt.dealt_at,
+    ends_at: dealt.ends_at,
+    has_ended: dealt.has_ended(now),
+    outcome: dealt.outcome,
+    history: history(db, user, key),
+  }
+}
+
+fn fill_in(script: Str, contact: Contact, caller: Str) -> Text {
+  company: Str = if contact.company.is_blank() { "your company" } else { contact.company }
+  script.replace("[name]", contact.name).replace("[company]", company).replace("[caller]", caller)
+}
+
+expect fill_in(
+  "[name] of [company]? [caller] here.",
+  Contact { name: "Pat", phone: "55501" },
+  "Ann",
+) == "Pat of your company? Ann here."
+
+fn history(db: State, user: User, key: ProspectKey) -> List<LoggedCall> {
+  dealt = access.deal_for(db, user, key)
+  db.calls.all().under(key).reversed().to_list().map(((call_key, call)) => LoggedCall {
+    id: call_key.2,
+    outcome: call.outcome,
+    note: access.unseal(db, user, key, call.note)
+      else panic("whoever may see a deal may see its notes"),
+    logged_by: account.name_of(db, call.logged_by),
+    logged_at: call.logged_at,
+    is_late: dealt.has_ended(call.logged_at),
+  })
+}
+
+// Adds a call to the history, and returns whether it came in time to be the prospect's result.
+// `calls_seen` is how many the page was showing, so nobody replaces a result that they haven't
+// read.
+export mutation log(
+  user: User,
+  edit db: State,
+  edit tx: Tx,
+  id: Text,
+  prospect_id: Text,
+  calls_seen: Seen<Int>,
+  outcome: Outcome,
+  note: Note,
+) -> Bool {
+  key = (id, prospect_id)
+  var dealt = access.deal_for(db, user, key)
+  calls_seen.check_unchanged(db.calls.count_under(key))
+
+  call = Call {
+    outcome,
+    note: Private(prospect_id, note),
+    logged_by: tx.user_id,
+    logged_at: tx.now,
+  }
+
+  db.calls.insert((id, prospect_id, tx.new_id()), call)
+  if dealt.has_ended(tx.now) { return false }
+
+  dealt.outcome = outcome
+  db.deals.put(key, dealt)
+  true
+}

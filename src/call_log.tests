@@ -1,0 +1,99 @@
+import tasks
+import server/scenarios { TestClient, anonymous, kill, start, wait }
+import ./account { joined }
+import ./desk { opened, taken_by }
+import ./main { play }
+import ./prospects
+
+// Logs a call as a page that's up to date would.
+pub fn log_as(person: TestClient, id: Str, prospect_id: Str, outcome: Outcome, note: Note = "") {
+  seen: Int = person.send(Server.call_log.sheet(id, prospect_id)).history.size
+  _ = person.send(Server.call_log.log(id, prospect_id, Seen.of(seen), outcome, note))
+}
+
+test "each prospect's sheet has the pitch that they were dealt, even after a restart"
+    with scenarios {
+  play(() => {
+    ((_, id), ann) = (opened(2), joined("ann"))
+    for _ in 0..2 {
+      taken = taken_by(ann, id)
+      log_as(ann, id, taken.id, :no)
+      kill()
+      start([])
+
+      shown = ann.send(Server.call_log.sheet(id, taken.id))
+      (title, words) = if taken.version == :a {
+        ("Savings", "Acme could pay less.")
+      } else {
+        ("Question", "What slows Acme down?")
+      }
+
+      expect shown.title == title and shown.script == "Hi {taken.contact.name}, it's ann. {words}"
+    }
+  })
+}
+
+test "the last call in time is the result, and a late one is only kept" with scenarios {
+  play(() => {
+    ((lee, id), ann) = (opened(1), joined("ann"))
+    prospect_id = taken_by(ann, id).id
+    log_as(ann, id, prospect_id, :yes, "Wrong button")
+    wait(47h)
+    log_as(lee, id, prospect_id, :undecided, "Rang the office")
+    wait(1h)
+    log_as(ann, id, prospect_id, :yes)
+
+    shown = ann.send(Server.call_log.sheet(id, prospect_id))
+    expect shown.has_ended and shown.outcome == :undecided
+    expect shown.history.map(it => "{it.logged_by} {it.outcome.name} {it.is_late} {it.note}")
+      == ["ann yes true ", "lee undecided false Rang the office", "ann yes false Wrong button"]
+  })
+}
+
+test "a caller can't see or log a prospect who is someone else's, or hasn't been taken"
+    with scenarios {
+  play(() => {
+    ((lee, id), ann, bo) = (opened(2), joined("ann"), joined("bo"))
+    _ = taken_by(ann, id)
+    for prospect in lee.send(Server.prospects.list(id)) {
+      logging = Server.call_log.log(id, prospect.id, Seen.of(0), :yes, "")
+      expect bo.send(Server.call_log.sheet(id, prospect.id)) fails e and e.kind is :not_found
+      expect bo.send(logging) fails e and e.message == "That prospect isn't on your list."
+      expect anonymous().send(logging) fails e and e.kind is :signed_out
+      expect (lee.send(logging) fails _) == (prospect.progress is :untaken)
+    }
+  })
+}
+
+test "of a caller and a lead who log at once, the second is told to look again" with scenarios {
+  play(() => {
+    ((lee, id), ann) = (opened(1), joined("ann"))
+    prospect_id = taken_by(ann, id).id
+    (loggers, outcomes) = ([ann, lee], [Outcome.yes, Outcome.no])
+    replies = simulate(only: [], () => tasks.map_index(2, i => {
+      loggers[i].post_call(Server.call_log.log(id, prospect_id, Seen.of(0), outcomes[i], ""))
+    }))
+
+    winner = replies.find_where(it => it.status() == 200) else panic("both were refused")
+    expect replies[1 - winner].contains("changed_elsewhere")
+    expect ann.send(Server.call_log.sheet(id, prospect_id)).outcome == outcomes[winner]
+  })
+}
+
+test "callers who work at the same time each stay within one of level" with scenarios {
+  play(() => {
+    (_, id) = opened(24)
+    callers = ["ann", "bo", "cy"].map(name => joined(name))
+    _ = tasks.map_index(callers.size, i => {
+      var gap = 0
+      for _ in 0..(7 + i) {
+        taken = taken_by(callers[i], id)
+        gap += if taken.version == :a { 1 } else { -1 }
+        expect gap.abs() <= 1
+        log_as(callers[i], id, taken.id, :not_reached)
+      }
+
+      gap
+    })
+  })
+}
