@@ -8,6 +8,8 @@
   --font-spoken: "Iowan Old Style", Charter, Georgia, serif;
 }
 
+h1 { overflow-wrap: anywhere }
+
 /* Teal and orange stay apart for color-blind readers, and neither looks like the right answer. */
 .version-a { --version: light-dark(#0b6f85, #5cc6dc) }
 .version-b { --version: light-dark(#b04e0c, #f5a462) }

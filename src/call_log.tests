@@ -1,7 +1,8 @@
 import tasks
+import test_tabs { css }
 import server/scenarios { TestClient, anonymous, kill, start, wait }
 import ./account { joined }
-import ./desk { opened, taken_by }
+import ./desk { called_by, opened, taken_by }
 import ./main { play }
 import ./prospects
 
@@ -95,5 +96,42 @@ test "callers who work at the same time each stay within one of level" with scen
 
       gap
     })
+  })
+}
+
+// ## Through the page
+
+test "a caller is asked before a call replaces a yes" with scenarios, test_tabs {
+  play(() => {
+    ((_, id), ann) = (opened(1), joined("ann"))
+    prospect_id = called_by(ann, id, :yes).id
+    tab = ann.open_tab("/desk/{id}/{prospect_id}")
+    tab.click("Not reached")
+    tab.click("Log call")
+    tab.click("Cancel")
+    expect ann.send(Server.call_log.sheet(id, prospect_id)).outcome == :yes
+    tab.click("Log call")
+    tab.click("Replace it")
+    expect ann.send(Server.call_log.sheet(id, prospect_id)).outcome == :not_reached
+  })
+}
+
+test "a caller who logs a yes after the deadline is told that it doesn't count"
+    with scenarios, test_tabs {
+  play(() => {
+    ((_, id), ann) = (opened(1), joined("ann"))
+    address = "/desk/{id}/{called_by(ann, id, :undecided).id}"
+    wait(48h - 10s)
+    tab = ann.open_tab(address)
+    tab.click("Said yes")
+    tab.type("Note", "Wants a demo")
+    wait(10s)
+    tab.click("Log call")
+    expect tab.is_visible("Logged for Prospect 1, but their time had ended, so it doesn't count.")
+
+    tab.visit(address)
+    expect tab.texts(css(".call-sheet .badge")) == ["Undecided", "Too late to count"]
+    expect tab.texts(css(".history strong")) == ["Said yes", "Undecided"]
+    expect tab.is_visible("Wants a demo")
   })
 }

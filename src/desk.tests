@@ -1,12 +1,14 @@
 import calls { Edit, Seen }
 import tasks
-import server/scenarios { TestClient, wait }
+import test_tabs { css }
+import server/scenarios { TestClient, becomes_true, wait }
 import ./account { joined }
+import ./call_log { log_as }
 import ./campaigns { drafted, Setup, spring }
 import ./main { play }
 import ./people { invited }
 import ./prospects { numbered }
-import ./records { Terms }
+import ./records { Outcome, Terms }
 
 // Returns Lee, and the id of an open campaign that has this many prospects.
 pub fn opened(count: Size) -> (TestClient, Text) {
@@ -27,6 +29,12 @@ pub fn taken_by(caller: TestClient, id: Str) -> Prospect {
   prospect_id = caller.send(Server.desk.take_next(id))
   shown = caller.send(Server.desk.mine(id)).prospects
   shown.first_where(it => it.id == prospect_id) else panic("they aren't on the desk")
+}
+
+pub fn called_by(caller: TestClient, id: Str, outcome: Outcome) -> Prospect {
+  taken = taken_by(caller, id)
+  log_as(caller, id, taken.id, outcome)
+  taken
 }
 
 fn refusal(caller: TestClient, id: Str) -> Text? {
@@ -129,5 +137,95 @@ test "after a deal, a lead can't remove the prospect or the campaign, or change 
       and e.message.contains("can't change now")
     renamed = Setup { ..spring, name: "Renamed" }
     expect lee.send(Server.campaigns.update(id, Edit.of(spring, renamed))) == renamed
+  })
+}
+
+// ## Through the page
+
+test "a caller sees a name and a pitch only after taking them, and then logs the call"
+    with scenarios, test_tabs {
+  play(() => {
+    ((_, id), ann) = (opened(1), joined("ann"))
+    tab = ann.open_tab("/")
+    tab.click("Spring demos")
+    expect tab.is_visible("2 days to say yes · 1 left to take")
+    expect ["Prospect 1", "Savings", "Question"].all(word => not tab.screen().contains(word))
+
+    tab.click("Take a prospect")
+    is_a = ann.send(Server.desk.mine(id)).prospects[0].version == :a
+    expect tab.texts(css("h3 span"))
+      == if is_a { ["A", "Version A: Savings"] } else { ["B", "Version B: Question"] }
+    expect tab.is_visible("Hi Prospect 1, it's ann. Acme could pay less.") == is_a
+    expect tab.is_visible(if is_a { "1 with A · 0 with B" } else { "0 with A · 1 with B" })
+    expect tab.attribute("555 0001", "href") == "tel:5550001"
+    expect tab.has_text(css(".standing"), "logged before Mar 3, 2027, 9:00")
+
+    tab.click("Close")
+    expect not tab.is_visible("Take a prospect")
+    tab.click("Go to Prospect 1")
+    tab.click("Said yes")
+    tab.click("Log call")
+    expect tab.is_visible("Logged for Prospect 1: Said yes.")
+    expect tab.is_visible("There's nobody left to take.")
+  })
+}
+
+test "a caller's prospects are in piles, with the most urgent follow-up first"
+    with scenarios, test_tabs {
+  play(() => {
+    ((_, id), ann) = (opened(9), joined("ann"))
+    _ = taken_by(joined("bo"), id)
+    ended = called_by(ann, id, :undecided).contact
+    wait(24h)
+    urgent = called_by(ann, id, :not_reached).contact
+    wait(25h)
+    [agreed, declined, unsure] = [Outcome.yes, :no, :undecided].map(
+      it => called_by(ann, id, it).contact
+    ) else panic("there are three")
+
+    tab = ann.open_tab("/")
+    expect tab.texts(css("dd")) == ["3", "4", "1"]
+    tab.click("Spring demos")
+    expect tab.texts(css("aside strong")) == [urgent.name, unsure.name]
+    tab.click("Answered (2)")
+    expect tab.texts(css("aside strong")) == [declined.name, agreed.name]
+    expect tab.texts(css("aside .badge")) == ["Said no", "Said yes"]
+    tab.click("Ended (1)")
+    expect tab.texts(css("aside strong")) == [ended.name]
+    tab.type("Search", agreed.phone.replace(" ", ""))
+    expect tab.texts(css("aside strong")) == [agreed.name]
+  })
+}
+
+test "one press takes one prospect or logs one call, whatever the network does"
+    with scenarios, test_tabs {
+  play(() => {
+    ((_, id), ann) = (opened(3), joined("ann"))
+    tab = ann.open_tab("/desk/{id}")
+    tab.set_network(each(:lost_request(1), :lost_reply(1), :repeat(5s)))
+    tab.click("Take a prospect")
+    wait(45s)
+    tab.click("Said no")
+    tab.set_network(:lost_reply(1))
+    tab.click("Log call")
+    wait(45s)
+
+    [taken] = ann.send(Server.desk.mine(id)).prospects else panic("not just one was taken")
+    expect ann.send(Server.call_log.sheet(id, taken.id)).history.size == 1
+    expect tab.is_visible("Take a prospect")
+  })
+}
+
+test "a caller whose press is overtaken by a pause is told so" with scenarios, test_tabs {
+  play(() => {
+    ((lee, id), ann) = (opened(3), joined("ann"))
+    _ = called_by(ann, id, :no)
+    tab = ann.open_tab("/desk/{id}")
+    tab.set_network(:late_request(2s))
+    tab.click("Take a prospect")
+    lee.send(Server.campaigns.pause(id))
+    wait(10s)
+    expect tab.is_visible("This campaign is paused. You can still log results.")
+    expect ann.send(Server.desk.mine(id)).prospects.size == 1
   })
 }

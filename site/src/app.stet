@@ -5,6 +5,7 @@ import site
 import ./layout { Doorway, Layout }
 import ./account_screen
 import ./campaigns_screen
+import ./desk_screens
 import ./people_screen
 import ./pitches_screens
 import ./reset_screens

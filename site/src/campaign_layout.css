@@ -1,4 +1,3 @@
-h1 { overflow-wrap: anywhere }
 .sections { display: flex; gap: 1.5rem; border-bottom: 1px solid var(--border) }
 .sections a {
   margin-bottom: -1px; padding-block: 0.5rem; border-bottom: 2px solid transparent;

@@ -6,24 +6,15 @@ import widgets/dialog
 import ../../src/campaigns { Summary }
 import ../../src/records { Terms }
 import ./layout { Shell }
-import ./parts { StageBadge }
+import ./parts { CampaignHeading }
 
 pub view CampaignLayout(id: Text, children: view()) at "/campaigns/{id}" in Shell {
   live summary = await Server.campaigns.summary(id)
   live setup = await Server.campaigns.setup(id)
   live section = Text(router.segments().get(2) else "")
 
-  <title>{@summary.name}</title>
   <header>
-    <hgroup>
-      <h1>{@summary.name}</h1>
-      <p class="row">
-        <StageBadge stage={@summary.stage}/>
-        <span>
-          "{@summary.waiting_days.with_noun("day", "days")} to say yes · {@summary.untaken.with_commas()} left to take"
-        </span>
-      </p>
-    </hgroup>
+    <CampaignHeading summary={@summary}/>
     if @summary.stage is :open {
       <button on.click={await Server.campaigns.pause(id)}><Icon name={icons.pause}/>"Pause"</button>
     } else {

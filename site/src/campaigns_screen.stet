@@ -32,9 +32,15 @@ view CampaignsScreen() at "/" in Shell {
 }
 
 view CampaignCard(summary: Summary, is_lead: Bool) {
+  live address: Href = if is_lead {
+    "/campaigns/{summary.id}/pitches"
+  } else {
+    "/desk/{summary.id}"
+  }
+
   <li class="card stack">
     <div class="row">
-      <h2><a href="/campaigns/{summary.id}/pitches">{summary.name}</a></h2>
+      <h2><a href={@address}>{summary.name}</a></h2>
       <StageBadge stage={summary.stage}/>
     </div>
     <p class="muted">"{summary.waiting_days.with_noun("day", "days")} to say yes"</p>

@@ -1,6 +1,7 @@
 // Small pieces that several screens draw.
-import ../../src/campaigns { Stage }
+import ../../src/campaigns { Stage, Summary }
 import ../../src/deal { Version }
+import ../../src/records { Outcome }
 
 pub table letter(version: Version) -> Str {
   :a => "A"
@@ -18,4 +19,31 @@ pub view StageBadge(stage: Stage) {
     :paused => <span class="badge warning">"Paused"</span>
     :finished => <span class="badge">"Finished"</span>
   }
+}
+
+pub view CampaignHeading(summary: Summary) {
+  live days = summary.waiting_days.with_noun("day", "days")
+
+  <title>{summary.name}</title>
+  <hgroup>
+    <h1>{summary.name}</h1>
+    <p class="row">
+      <StageBadge stage={summary.stage}/>
+      <span>"{@days} to say yes · {summary.untaken.with_commas()} left to take"</span>
+    </p>
+  </hgroup>
+}
+
+pub table outcome_label(outcome: Outcome?) -> Str {
+  some(:yes)         => "Said yes"
+  some(:no)          => "Said no"
+  some(:undecided)   => "Undecided"
+  some(:not_reached) => "Not reached"
+  none               => "Not called"
+}
+
+pub view OutcomeBadge(outcome: Outcome?) {
+  <span class="badge" class.success={outcome == :yes} class.warning={outcome is none}>
+    {outcome_label(outcome)}
+  </span>
 }

@@ -1,0 +1,135 @@
+// One prospect who has been taken, as their caller and the leads see them.
+import calls
+import icons { Icon }
+import locale
+import widgets/dialog
+import widgets/relative_time { RelativeTime }
+import widgets/toasts
+import ../../src/call_log { CallSheet, LoggedCall }
+import ../../src/records { Contact, Note, Outcome }
+import ./parts { letter, Mark, outcome_label, OutcomeBadge }
+
+pub view CallSheetView(campaign_id: Text, sheet: CallSheet, on.close) {
+  <article class="call-sheet stack">
+    <div class="heading">
+      <ContactDetails contact={sheet.contact}/>
+      <button class="ghost icon" aria-label="Close" on.click={on.close()}>
+        <Icon name={icons.x}/>
+      </button>
+    </div>
+    <div class="version-card version-{sheet.version.name} stack">
+      <h3>
+        <Mark version={sheet.version}/><span>"Version {letter(sheet.version)}: {sheet.title}"</span>
+      </h3>
+      <p class="spoken">{sheet.script}</p>
+    </div>
+    <Standing sheet={sheet}/>
+    <LogForm campaign_id={campaign_id} sheet={sheet} key={sheet.id} on.logged={on.close()}/>
+    <History sheet={sheet}/>
+  </article>
+}
+
+view ContactDetails(contact: Contact) {
+  <div class="contact">
+    <h2>{contact.name}</h2>
+    <p class="row">
+      <a class="phone" href={Href.tel(contact.phone)}><Icon name={icons.phone}/>{contact.phone}</a>
+      <span>{contact.company}</span>
+    </p>
+    if not contact.note.is_blank() { <p class="muted">{contact.note}</p> }
+  </div>
+}
+
+view Standing(sheet: CallSheet) {
+  <p class="standing row">
+    <OutcomeBadge outcome={sheet.outcome}/>
+    <span class="muted">
+      if sheet.has_ended {
+        "Their time ended {locale.date_time(sheet.ends_at)}. A call that's logged now is kept, but won't count."
+      } else {
+        "A yes counts if it's logged before {locale.date_time(sheet.ends_at)}."
+      }
+    </span>
+  </p>
+}
+
+view LogForm(campaign_id: Text, sheet: CallSheet, on.logged) {
+  live decision = calls.deciding_on(Int(sheet.history.size))
+
+  fn log(outcome: Outcome, note: Note) -> Bool {
+    name = sheet.contact.name
+    if sheet.outcome == :yes and outcome != :yes and not sheet.has_ended {
+      detail = "The last call before their time ends is the one that counts."
+      if not await dialog.confirm("Replace the yes from {name}?", detail, accept: "Replace it") {
+        return false
+      }
+    }
+
+    if await Server.call_log.log(campaign_id, sheet.id, @decision.seen, outcome, note) {
+      toasts.show("Logged for {name}: {outcome_label(outcome)}.", kind: :success)
+    } else {
+      toasts.show(
+        "Logged for {name}, but their time had ended, so it doesn't count.",
+        kind: :warning,
+      )
+    }
+
+    true
+  }
+
+  <form
+    on.submit={
+      if await log(form) {
+        form.reset()
+        await on.logged()
+      }
+    }
+  >
+    <fieldset name="outcome">
+      <legend>"How did the call go?"</legend>
+      <div class="outcomes">
+        for outcome in Outcome.all {
+          <label>
+            <input type="radio" name="outcome" value={outcome.name} required/>
+            {outcome_label(outcome)}
+          </label>
+        }
+      </div>
+    </fieldset>
+    <div class="note">
+      <div>
+        <input
+          name="note"
+          aria-label="Note"
+          placeholder="Add a note, if you like"
+          autocomplete="off"
+        />
+      </div>
+      <button class="primary">"Log call"</button>
+    </div>
+  </form>
+}
+
+view History(sheet: CallSheet) {
+  <ol class="history" aria-label="History">
+    for call in sheet.history { <HistoryRow call={call}/> }
+    <li>
+      <small class="muted">
+        "Taken by {sheet.caller}, "<RelativeTime at={sheet.dealt_at} is_past={true}/>
+      </small>
+    </li>
+  </ol>
+}
+
+view HistoryRow(call: LoggedCall) {
+  <li>
+    <p class="row">
+      <strong>{outcome_label(call.outcome)}</strong>
+      <small class="muted">
+        "{call.logged_by}, "<RelativeTime at={call.logged_at} is_past={true}/>
+      </small>
+      if call.is_late { <span class="badge warning">"Too late to count"</span> }
+    </p>
+    if not call.note.is_blank() { <p>{call.note}</p> }
+  </li>
+}

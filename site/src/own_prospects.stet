@@ -1,0 +1,101 @@
+// The prospects that a caller has taken, in piles by what's left to do.
+import router
+import text_search
+import widgets/relative_time { RelativeTime }
+import widgets/tabs
+import ../../share/phone { digits }
+import ../../src/prospects { Prospect }
+import ./parts { Mark, OutcomeBadge }
+
+table Pile  | label: Str  | if_empty: Str {
+  follow_up | "Follow up" | "There's nobody to follow up."
+  answered  | "Answered"  | "A yes or a no stays here until its time ends."
+  ended     | "Ended"     | "Nobody's time has ended yet."
+}
+
+fn pile_of(prospect: Prospect) -> Pile {
+  if prospect.progress is :ended { return :ended }
+  if prospect.outcome is some(:yes | :no) { :answered } else { :follow_up }
+}
+
+// Someone who rings back may be known only by their number.
+fn matches(prospect: Prospect, search: Str) -> Bool {
+  contact = prospect.contact
+  text_search.contains(
+    "{contact.name} {contact.company} {contact.phone} {digits(contact.phone)}",
+    search.trim(),
+  )
+}
+
+// `taken` has the latest first.
+pub view OwnProspects(campaign_id: Text, taken: [Prospect]) {
+  var pile = Pile.follow_up
+  var search = ""
+
+  <aside class="stack">
+    <div class="row">
+      <h2>"Your prospects"</h2>
+      <small class="muted end">
+        "{taken.count(it => it.version == :a)} with A · {taken.count(it => it.version == :b)} with B"
+      </small>
+    </div>
+    <input
+      type="search"
+      aria-label="Search"
+      placeholder="Find a name, company or number"
+      value={edit @search}
+    />
+    if not @search.is_blank() {
+      <Rows
+        campaign_id={campaign_id}
+        rows={taken.filter(it => matches(it, @search))}
+        if_empty="None of your prospects match that."
+      />
+    } else {
+      <tabs.Tabs
+        id="piles"
+        aria-label="Your prospects"
+        items={Pile.all}
+        selected={@pile}
+        on.select={@pile = value}
+      >
+        view label(tab) { "{tab.label} ({taken.count(it => pile_of(it) == tab)})" }
+      </tabs.Tabs>
+      <tabs.Panel id="piles">
+        // Follow-ups begin with whoever has the least time left.
+        rows = taken.filter(it => pile_of(it) == @pile)
+        <Rows
+          campaign_id={campaign_id}
+          rows={if @pile is :follow_up { rows.reversed() } else { rows }}
+          if_empty={@pile.if_empty}
+        />
+      </tabs.Panel>
+    }
+  </aside>
+}
+
+view Rows(campaign_id: Text, rows: [Prospect], if_empty: Str) {
+  if rows.is_empty() { <p class="empty">{if_empty}</p> }
+  <ul>
+    for prospect in rows {
+      <li>
+        <a
+          href="/desk/{campaign_id}/{prospect.id}"
+          aria-current={if router.segments().last() == prospect.id { "page" }}
+        >
+          if prospect.version is some(version) { <Mark version={version}/> }
+          <div>
+            <strong>{prospect.contact.name}</strong>
+            <small class="muted">{prospect.contact.company}</small>
+          </div>
+          <div>
+            <OutcomeBadge outcome={prospect.outcome}/>
+            if prospect.progress is :running and prospect.ends_at is some(ends_at) {
+              <small class="muted">"ends "<RelativeTime at={ends_at}/></small>
+            }
+          </div>
+        </a>
+      </li>
+    }
+  </ul>
+}
