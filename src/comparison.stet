@@ -1,0 +1,64 @@
+// Counts the results of each version, keeping apart the prospects whose time is still running.
+import ./deal { Deal, Version }
+
+pub data Tally { total: Int, yes: Int, no: Int, undecided: Int, not_reached: Int, not_called: Int }
+
+pub data Side { counted: Tally, running: Tally }
+pub data Comparison { a: Side, b: Side }
+
+pub fn compare(deals: [Deal], now: Moment) -> Comparison {
+  claim is_fair(result.a, deals, :a, now) and is_fair(result.b, deals, :b, now)
+
+  Comparison { a: side(deals, :a, now), b: side(deals, :b, now) }
+}
+
+spec fn is_fair(shown: Side, deals: [Deal], version: Version, now: Moment) -> Bool {
+  // Everyone whose time has ended is counted, whatever they said, and nobody else is.
+  shown.counted.total == deals.count(it => it.version == version and it.ends_at <= now)
+    and shown.counted.yes
+      == deals.count(it => it.version == version and it.ends_at <= now and it.outcome == :yes)
+    and shown.running.total == deals.count(it => it.version == version and now < it.ends_at)
+}
+
+// A pitch mustn't look better just because its answers come sooner.
+pub proof fn an_early_answer_changes_nothing(
+  deals: [Deal],
+  with_one_more: [Deal],
+  early: Deal,
+  now: Moment,
+) {
+  require with_one_more == deals + [early] and now < early.ends_at
+  claim compare(with_one_more, now).a.counted == compare(deals, now).a.counted
+  claim compare(with_one_more, now).b.counted == compare(deals, now).b.counted
+}
+
+fn side(deals: [Deal], version: Version, now: Moment) -> Side {
+  Side {
+    counted: tally(deals.filter(it => it.version == version and it.has_ended(now))),
+    running: tally(deals.filter(it => it.version == version and not it.has_ended(now))),
+  }
+}
+
+fn tally(deals: [Deal]) -> Tally {
+  // Nobody drops out of a total, such as by never being called.
+  claim result.total
+    == result.yes + result.no + result.undecided + result.not_reached + result.not_called
+
+  Tally {
+    total: deals.size,
+    yes: deals.count(it => it.outcome == :yes),
+    no: deals.count(it => it.outcome == :no),
+    undecided: deals.count(it => it.outcome == :undecided),
+    not_reached: deals.count(it => it.outcome == :not_reached),
+    not_called: deals.count(it => it.outcome is none),
+  }
+}
+
+test "an early yes is counted from the moment that its time ends, and no sooner" {
+  start = Moment.epoch()
+  deals = [Deal { ..Deal("ann", :b, start, 3), outcome: :yes }]
+  (just_before, at_the_end) = (compare(deals, start + 72h - 1ms), compare(deals, start + 72h))
+  expect just_before.b.counted.total == 0 and just_before.b.running.yes == 1
+  expect at_the_end.b.counted.yes == 1 and at_the_end.b.running.total == 0
+  expect at_the_end.a.counted.total == 0
+}
