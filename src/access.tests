@@ -93,6 +93,7 @@ fn set_up_users(name: Str) -> Customer {
     staff_only: [
       "/_calls/people/*",
       "/_calls/prospects/*",
+      "/_calls/results/*",
       "/_calls/campaigns/* except /_calls/campaigns/list /_calls/campaigns/summary",
     ],
     refused: [(signed_out, "/_calls/account/my_name"), (clerk, only_for_admins)],

@@ -9,6 +9,7 @@ import ./desk_screens
 import ./people_screen
 import ./pitches_screens
 import ./reset_screens
+import ./results_screen
 import ./sign_in { SignInForm }
 
 // The page's settings, which an ordinary app leaves as they are.
@@ -17,14 +18,16 @@ const config = site.Config {}
 // This takes a screen's place if there's no such address, or if a query that the screen awaits is
 // refused.
 view ErrorPage(error: CallError) at else in Layout {
-  <Doorway>
-    // If a session has just ended, the layout is already offering a sign-in.
-    if error.kind is :signed_out and not Server.session_ended {
-      <p class="muted">"Two opening pitches, dealt out evenly. Find out which one gets a yes."</p>
+  // If a session has just ended, the layout is already offering a sign-in.
+  if error.kind is :signed_out and not Server.session_ended {
+    <Doorway>
+      <p class="muted">"Two pitches, dealt evenly. Find out which one gets a yes."</p>
       <SignInForm/>
-    } else {
+    </Doorway>
+  } else {
+    <div class="doorway stack">
       <h1>{error.message}</h1>
       <a href="/">"Back to the campaigns"</a>
-    }
-  </Doorway>
+    </div>
+  }
 }

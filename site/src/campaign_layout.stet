@@ -22,6 +22,9 @@ pub view CampaignLayout(id: Text, children: view()) at "/campaigns/{id}" in Shel
     }
   </header>
   <nav class="sections" aria-label="Campaign">
+    <a href="/campaigns/{id}" aria-current={if @section == "" { "page" }}>
+      "Results"
+    </a>
     <a href="/campaigns/{id}/pitches" aria-current={if @section == "pitches" { "page" }}>
       "Pitches"
     </a>

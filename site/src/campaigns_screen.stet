@@ -32,11 +32,7 @@ view CampaignsScreen() at "/" in Shell {
 }
 
 view CampaignCard(summary: Summary, is_lead: Bool) {
-  live address: Href = if is_lead {
-    "/campaigns/{summary.id}/pitches"
-  } else {
-    "/desk/{summary.id}"
-  }
+  live address: Href = if is_lead { "/campaigns/{summary.id}" } else { "/desk/{summary.id}" }
 
   <li class="card stack">
     <div class="row">

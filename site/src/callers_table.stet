@@ -1,0 +1,32 @@
+// How many of each version each caller was dealt, and how their counted prospects answered.
+import extra/data_table { column }
+import ../../src/comparison { Side }
+import ../../src/results { CallerResults }
+
+pub view CallersTable(callers: List<CallerResults>) {
+  live columns = [
+    column("name", "Caller"),
+    column("dealt_a", "Dealt A", numeric: true, has_data: false),
+    column("dealt_b", "Dealt B", numeric: true, has_data: false),
+    column("yes_a", "Counted yeses, A", numeric: true, has_data: false),
+    column("yes_b", "Counted yeses, B", numeric: true, has_data: false),
+  ]
+  live table =
+    data_table.table(callers, caller => caller.id, @columns, default_sort: "name", is_paged: false)
+
+  <data_table.Table table={@table} label="Results by caller" style.max-height="70vh">
+    view cell(caller, field) {
+      match field {
+        "dealt_a" => "{dealt(caller.sides.a)}"
+        "dealt_b" => "{dealt(caller.sides.b)}"
+        "yes_a" => "{yeses(caller.sides.a)}"
+        "yes_b" => "{yeses(caller.sides.b)}"
+        else => "{caller.name}"
+      }
+    }
+  </data_table.Table>
+}
+
+fn dealt(side: Side) -> Int { side.counted.total + side.running.total }
+
+fn yeses(side: Side) -> Text { "{side.counted.yes} of {side.counted.total}" }
