@@ -35,6 +35,10 @@ h1 { overflow-wrap: anywhere }
 .version-card :is(h2, h3) { display: flex; align-items: center; gap: 0.5rem; font-size: 1rem; overflow-wrap: anywhere }
 .spoken { font: 1.2rem/1.55 var(--font-spoken); white-space: pre-wrap; overflow-wrap: anywhere }
 
+.who { display: grid; justify-items: start; overflow-wrap: anywhere }
+dialog.roomy { width: 42rem }
+dialog.roomy form { max-width: none }
+
 .doorway { max-width: 27rem; margin: 12vh auto 2rem; padding-inline: 1rem; --gap: 1.25rem }
 .doorway .brand {
   display: flex; align-items: center; gap: 0.6rem;

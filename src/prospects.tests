@@ -1,6 +1,9 @@
 import calls { Seen }
-import server/scenarios { TestClient, stored_rows }
+import test_tabs { css }
+import server/scenarios { TestClient, stored_rows, wait }
+import ./account { joined }
 import ./campaigns { drafted }
+import ./desk { called_by, opened }
 import ./main { play }
 
 // They're called "Prospect 1" and so on.
@@ -47,5 +50,59 @@ test "a deleted campaign leaves no prospects behind, and can't be given more" wi
     lee.send(Server.campaigns.delete(Seen.of(lee.send(Server.campaigns.summary(id)))))
     expect lee.send(Server.prospects.add(id, numbered(2))) fails e and e.kind is :not_found
     expect stored_rows("prospects").is_empty()
+  })
+}
+
+// ## Through the page
+
+test "a lead adds a prospect, after mending their number, and removes another"
+    with scenarios, test_tabs {
+  play(() => {
+    (lee, id) = opened(2)
+    tab = lee.open_tab("/campaigns/{id}/prospects")
+    tab.click("Add prospects")
+    tab.type("Their name", "Zoë Hart")
+    tab.type("Their phone", "unknown")
+    tab.click("Add prospect")
+    expect tab.is_visible("Enter a phone number.")
+    tab.type("Their phone", "555 0142")
+    tab.click("Add prospect")
+    expect tab.is_visible("Added 1 prospect.")
+
+    tab.click("Select Prospect 1")
+    tab.click("Remove selected")
+    tab.click("Remove")
+    expect tab.texts(css(".who span")) == ["Prospect 2", "Zoë Hart"]
+  })
+}
+
+test "the table shows where each prospect stands, and a lead logs a call from it"
+    with scenarios, test_tabs {
+  play(() => {
+    ((lee, id), ann) = (opened(1), joined("ann"))
+    letter = if called_by(ann, id, :undecided).version == :a { "A" } else { "B" }
+    _ = lee.send(Server.prospects.add(id, numbered(2)))
+    tab = lee.open_tab("/campaigns/{id}/prospects")
+    tab.click("Prospect 1")
+    tab.click("Said yes")
+    tab.click("Log call")
+
+    middle_cells = css("tbody td:nth-child(n+3):nth-child(-n+7)")
+    expect tab.texts(middle_cells) == [
+      "555 0001",
+      "Still running",
+      "ann",
+      letter,
+      "Said yes",
+      "555 0002",
+      "Not taken",
+      "",
+      "",
+      "",
+    ]
+    expect tab.has_text(css("tbody"), "Mar 3, 2027, 9:00")
+    tab.close()
+    wait(48h)
+    expect lee.open_tab("/campaigns/{id}/prospects").texts(middle_cells)[1] == "Counted"
   })
 }

@@ -8,6 +8,7 @@ import ./campaigns_screen
 import ./desk_screens
 import ./people_screen
 import ./pitches_screens
+import ./prospects_screens
 import ./reset_screens
 import ./results_screen
 import ./sign_in { SignInForm }

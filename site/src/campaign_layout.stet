@@ -25,6 +25,9 @@ pub view CampaignLayout(id: Text, children: view()) at "/campaigns/{id}" in Shel
     <a href="/campaigns/{id}" aria-current={if @section == "" { "page" }}>
       "Results"
     </a>
+    <a href="/campaigns/{id}/prospects" aria-current={if @section == "prospects" { "page" }}>
+      "Prospects"
+    </a>
     <a href="/campaigns/{id}/pitches" aria-current={if @section == "pitches" { "page" }}>
       "Pitches"
     </a>

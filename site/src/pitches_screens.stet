@@ -22,7 +22,7 @@ view NewCampaignScreen() at "/new-campaign" in Shell {
     key="new"
     on.submit={
       id = await Server.campaigns.create(form)
-      router.push("/campaigns/{id}/pitches")
+      router.push("/campaigns/{id}/prospects")
     }
   >
     <SetupFields setup={edit @draft} is_fixed={false}/>
