@@ -38,6 +38,7 @@ h1 { overflow-wrap: anywhere }
 .who { display: grid; justify-items: start; overflow-wrap: anywhere }
 dialog.roomy { width: 42rem }
 dialog.roomy form { max-width: none }
+textarea.rows { height: 11rem; white-space: pre; field-sizing: fixed }
 
 .doorway { max-width: 27rem; margin: 12vh auto 2rem; padding-inline: 1rem; --gap: 1.25rem }
 .doorway .brand {

@@ -61,6 +61,7 @@ test "a lead adds a prospect, after mending their number, and removes another"
     (lee, id) = opened(2)
     tab = lee.open_tab("/campaigns/{id}/prospects")
     tab.click("Add prospects")
+    tab.click("Just one")
     tab.type("Their name", "Zoë Hart")
     tab.type("Their phone", "unknown")
     tab.click("Add prospect")
@@ -104,5 +105,27 @@ test "the table shows where each prospect stands, and a lead logs a call from it
     tab.close()
     wait(48h)
     expect lee.open_tab("/campaigns/{id}/prospects").texts(middle_cells)[1] == "Counted"
+  })
+}
+
+test "a lead pastes a list or opens its file, and is told what was left out"
+    with scenarios, test_tabs {
+  play(() => {
+    (lee, id) = opened(1)
+    rows = "Zoë Hart,555 0142,Hart & Co\nProspect 1,5550001\nNo Number\nRaj Rao,555 0143"
+    tab = lee.open_tab("/campaigns/{id}/prospects")
+    tab.click("Add prospects")
+    if each(true, false) {
+      tab.type("Paste your rows", rows)
+    } else {
+      tab.add_file("list.csv", "text/csv", rows)
+      tab.type(css("input[type=file]"), "list.csv")
+    }
+
+    expect tab.texts(css(".preview")) == ["The first is Zoë Hart of Hart & Co, on 555 0142."]
+    expect tab.is_visible("Line 3 needs a phone number.")
+    tab.click("Add 3 prospects")
+    expect tab.is_visible("Added 2 prospects. Skipped 1 already on the list.")
+    expect names(lee, id) == ["Prospect 1", "Zoë Hart", "Raj Rao"]
   })
 }
