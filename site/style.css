@@ -8,6 +8,7 @@
   --font-spoken: "Iowan Old Style", Charter, Georgia, serif;
 }
 
+.card { border-radius: var(--radius) }
 h1 { overflow-wrap: anywhere }
 
 /* Teal and orange stay apart for color-blind readers, and neither looks like the right answer. */

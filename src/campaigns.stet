@@ -8,7 +8,7 @@ import ./state { State }
 // A campaign is finished if it's paused and nobody's time is still running.
 pub type Stage = open | draft | paused | finished
 
-// For a caller, `running` and `ended` count only their own prospects.
+// For a caller, `running`, `ended` and so the stage go by only their own prospects.
 pub data Summary {
   key id: Text,
   name: Text,

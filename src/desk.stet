@@ -20,7 +20,7 @@ export query mine(user: User, db: State, now: Now, id: Text) -> Desk {
 
 fn obstacle(db: State, user: User, now: Moment, id: Str) -> Text? {
   if db.campaigns.get(id)?.is_open != true {
-    return "This campaign is paused. You can still log results."
+    return "Your lead has stopped dealing. You can still log results."
   }
 
   // Otherwise a caller could take a handful, and call only those that they liked the look of.

@@ -65,7 +65,7 @@ test "whoever can't take a prospect is told why" with scenarios {
     expect refusal(bo, id) == "There's nobody left to take."
 
     lee.send(Server.campaigns.pause(id))
-    expect refusal(ann, id) == "This campaign is paused. You can still log results."
+    expect refusal(ann, id) == "Your lead has stopped dealing. You can still log results."
     expect refusal(bo, id) == "That campaign has been paused or deleted."
   })
 }
@@ -156,7 +156,8 @@ test "a caller sees a name and a pitch only after taking them, and then logs the
     expect tab.texts(css("h3 span"))
       == if is_a { ["A", "Version A: Savings"] } else { ["B", "Version B: Question"] }
     expect tab.is_visible("Hi Prospect 1, it's ann. Acme could pay less.") == is_a
-    expect tab.is_visible(if is_a { "1 with A · 0 with B" } else { "0 with A · 1 with B" })
+    expect tab.texts(css("aside .mark")) == [if is_a { "A" } else { "B" }]
+    expect tab.has_text(css("aside"), "until Mar 3, 9:00")
     expect tab.attribute("555 0001", "href") == "tel:5550001"
     expect tab.has_text(css(".standing"), "logged before Mar 3, 2027, 9:00")
 
@@ -225,7 +226,7 @@ test "a caller whose press is overtaken by a pause is told so" with scenarios, t
     tab.click("Take a prospect")
     lee.send(Server.campaigns.pause(id))
     wait(10s)
-    expect tab.is_visible("This campaign is paused. You can still log results.")
+    expect tab.is_visible("Your lead has stopped dealing. You can still log results.")
     expect ann.send(Server.desk.mine(id)).prospects.size == 1
   })
 }

@@ -104,7 +104,7 @@ test "the verdict and its drawing follow the counted prospects alone" with scena
     expect tab.has_text(css(".verdict"), "The gap is 40.0 points for A.")
     expect tab.has_text(
       css(".verdict"),
-      "between 61.7 points for A and 9.6 points for A. An early lead",
+      "between 61.7 points for A and 9.6 points for A. An early gap",
     )
     expect tab.attribute(css(".range"), "style") == "left: 5%; right: 57%;"
     expect tab.attribute(css(".seen"), "style") == "left: 21%;"

@@ -1,4 +1,7 @@
 .call-sheet { --gap: 1.25rem; overflow-wrap: anywhere }
+p, form, fieldset, ol { margin: 0 }
+.standing { flex-wrap: nowrap; align-items: baseline; max-width: none }
+.standing :global(.badge) { flex: none }
 .heading { display: flex; align-items: start; justify-content: space-between; gap: 1rem }
 .contact { display: grid; gap: 0.3rem }
 .contact h2 { font-size: 1.6rem }

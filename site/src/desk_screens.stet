@@ -7,7 +7,7 @@ import ../../src/desk
 import ./call_sheet { CallSheetView }
 import ./layout { Shell }
 import ./own_prospects { OwnProspects }
-import ./parts { CampaignHeading, Mark }
+import ./parts { CampaignHeading }
 
 view DeskLayout(id: Text, children: view()) at "/desk/{id}" in Shell {
   live summary = await Server.campaigns.summary(id)
@@ -39,7 +39,6 @@ view NextProspectScreen(id: Text) at "/desk/{id}" in DeskLayout {
       </p>
       <button
         class="primary"
-        autofocus
         on.click={
           prospect_id = await Server.desk.take_next(id)
           router.push("/desk/{id}/{prospect_id}")

@@ -1,7 +1,7 @@
 // The prospects that a caller has taken, in piles by what's left to do.
+import locale
 import router
 import text_search
-import widgets/relative_time { RelativeTime }
 import widgets/tabs
 import ../../share/phone { digits }
 import ../../src/prospects { Prospect }
@@ -33,12 +33,8 @@ pub view OwnProspects(campaign_id: Text, taken: [Prospect]) {
   var search = ""
 
   <aside class="stack">
-    <div class="row">
-      <h2>"Your prospects"</h2>
-      <small class="muted end">
-        "{taken.count(it => it.version == :a)} with A · {taken.count(it => it.version == :b)} with B"
-      </small>
-    </div>
+    // Their totals for A and B aren't shown, since those would announce the next version.
+    <h2>"Your prospects"</h2>
     <input
       type="search"
       aria-label="Search"
@@ -91,7 +87,7 @@ view Rows(campaign_id: Text, rows: [Prospect], if_empty: Str) {
           <div>
             <OutcomeBadge outcome={prospect.outcome}/>
             if prospect.progress is :running and prospect.ends_at is some(ends_at) {
-              <small class="muted">"ends "<RelativeTime at={ends_at}/></small>
+              <small class="muted">"until {locale.date_time(ends_at, :month_and_day)}"</small>
             }
           </div>
         </a>

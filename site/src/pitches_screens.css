@@ -1,2 +1,2 @@
-form { max-width: none }
+form, .alert { max-width: none }
 textarea { min-height: 11rem }

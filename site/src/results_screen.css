@@ -12,10 +12,12 @@ dl { display: grid; grid-template-columns: repeat(4, 1fr); gap: 0.25rem }
 dt { color: var(--muted-foreground); font-size: 0.8rem; font-weight: 400 }
 dd { margin: 0; font-weight: 600 }
 
-.running { padding: 1.25rem; border: 1.5px dashed var(--input); border-radius: var(--radius); --gap: 0.75rem }
+.running p { max-width: none }
+.running { margin-block: 2rem; padding: 1.25rem; border: 1.5px dashed var(--input); border-radius: var(--radius); --gap: 0.75rem }
+.running .sides { column-gap: 3.5rem }
 
 @media (max-width: 48rem) {
-  .sides { column-gap: 0.5rem }
+  .sides, .running .sides { column-gap: 0.5rem }
   .version-card { padding: 0.75rem }
   .score { display: grid; font-size: 0.9rem }
   .score strong { display: block }

@@ -27,7 +27,7 @@ view Finding(headline: Str, gap: Gap, may_change: Bool) {
     <p>
       "The gap is {in_points(gap.seen)}. With 95% confidence, the true gap is between {in_points(gap.low)} and {in_points(gap.high)}."
       if may_change {
-        " An early lead can fade, so decide once everyone is counted."
+        " An early gap can fade, so decide once everyone is counted."
       }
     </p>
   </hgroup>
