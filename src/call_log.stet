@@ -1,5 +1,6 @@
 // One prospect who has been taken: what to say to them, and what came of each call.
 import calls { Seen }
+import unicode
 import server/backend { Now, Tx, User }
 import server/private_rows { Private }
 import ./access
@@ -56,14 +57,13 @@ export query sheet(user: User, db: State, now: Now, id: Text, prospect_id: Text)
 
 fn fill_in(script: Str, contact: Contact, caller: Str) -> Text {
   company: Str = if contact.company.is_blank() { "your company" } else { contact.company }
-  script.replace("[name]", contact.name).replace("[company]", company).replace("[caller]", caller)
+  first_name = unicode.words(contact.name).first() else contact.name
+  script
+    .replace("[first name]", first_name)
+    .replace("[name]", contact.name)
+    .replace("[company]", company)
+    .replace("[caller]", caller)
 }
-
-expect fill_in(
-  "[name] of [company]? [caller] here.",
-  Contact { name: "Pat", phone: "55501" },
-  "Ann",
-) == "Pat of your company? Ann here."
 
 fn history(db: State, user: User, key: ProspectKey) -> List<LoggedCall> {
   dealt = access.deal_for(db, user, key)

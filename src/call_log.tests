@@ -12,6 +12,12 @@ pub fn log_as(person: TestClient, id: Str, prospect_id: Str, outcome: Outcome, n
   _ = person.send(Server.call_log.log(id, prospect_id, Seen.of(seen), outcome, note))
 }
 
+test "a pitch's blanks are filled in, and it still reads well with no company" {
+  pat = Contact { name: "Pat van Dyke", phone: "555 0100" }
+  expect fill_in("[name] of [company]? Hi [first name], [caller] here. [pause]", pat, "Ann")
+    == "Pat van Dyke of your company? Hi Pat, Ann here. [pause]"
+}
+
 test "each prospect's sheet has the pitch that they were dealt, even after a restart"
     with scenarios {
   play(() => {

@@ -79,6 +79,7 @@ view SetupFields(edit setup: Draft<Setup>, is_fixed: Bool) {
     <PitchFields version={:b} pitch={edit @setup.terms.b} is_fixed={is_fixed}/>
   </div>
   <p class="muted">
+    <code>"[first name]"</code>", "
     <code>"[name]"</code>", "<code>"[company]"</code>" and "<code>"[caller]"</code>
     " are filled in for each call."
   </p>
