@@ -1,4 +1,5 @@
 import calls { Seen }
+import csv
 import test_tabs { css }
 import server/scenarios { TestClient, stored_rows, wait }
 import ./account { joined }
@@ -127,5 +128,22 @@ test "a lead pastes a list or opens its file, and is told what was left out"
     tab.click("Add 3 prospects")
     expect tab.is_visible("Added 2 prospects. Skipped 1 already on the list.")
     expect names(lee, id) == ["Prospect 1", "Zoë Hart", "Raj Rao"]
+  })
+}
+
+test "a lead downloads the list, in which no cell can run as a formula" with scenarios, test_tabs {
+  play(() => {
+    ((lee, id), ann) = (opened(1), joined("ann"))
+    taken = called_by(ann, id, :yes)
+    _ = lee.send(Server.prospects.add(id, [Contact { name: "=1+1", phone: "+1 555 0100" }]))
+    tab = lee.open_tab("/campaigns/{id}/prospects")
+    tab.click("Download")
+
+    letter = if taken.version == :a { "A" } else { "B" }
+    ends_at = taken.ends_at else panic("they were dealt")
+    expect csv.rows(tab.downloads()[0].text(), ',')[1..].map(row => row.join("|")) == [
+      "Prospect 1|'555 0001|Acme||Still running|ann|{letter}|Said yes|{ends_at}",
+      "'=1+1|'+1 555 0100|||Not taken||||",
+    ]
   })
 }

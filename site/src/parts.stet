@@ -1,6 +1,7 @@
 // Small pieces that several screens draw.
 import ../../src/campaigns { Stage, Summary }
 import ../../src/deal { Version }
+import ../../src/prospects { Progress }
 import ../../src/records { Outcome }
 
 pub table letter(version: Version) -> Str {
@@ -32,6 +33,12 @@ pub view CampaignHeading(summary: Summary) {
       <span>"{@days} to say yes · {summary.untaken.with_commas()} left to take"</span>
     </p>
   </hgroup>
+}
+
+pub table progress_label(progress: Progress) -> Str {
+  :untaken => "Not taken"
+  :running => "Still running"
+  :ended   => "Counted"
 }
 
 pub table outcome_label(outcome: Outcome?) -> Str {

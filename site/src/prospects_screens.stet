@@ -11,13 +11,8 @@ import ../../src/records { Outcome }
 import ./add_prospects { AddProspectsDialog }
 import ./call_sheet { CallSheetView }
 import ./campaign_layout { CampaignLayout }
-import ./parts { letter, Mark, outcome_label, OutcomeBadge }
-
-table progress_label(progress: Progress) -> Str {
-  :untaken => "Not taken"
-  :running => "Still running"
-  :ended   => "Counted"
-}
+import ./download
+import ./parts { letter, Mark, outcome_label, OutcomeBadge, progress_label }
 
 fn columns() -> List<data_table.Column> {
   versions = Version.all.map(it => FilterOption { value: it.name, label: letter(it) })
@@ -26,6 +21,7 @@ fn columns() -> List<data_table.Column> {
   [
     column("contact.name", "Name", cell_class: "wrap", also_shows: ["contact.company"]),
     column("contact.phone", "Phone", sortable: false),
+    column("contact.note", "Note", sortable: false, hidden: true, cell_class: "wrap"),
     column("progress", "Status", options: statuses),
     column("caller", "Caller", filter: true),
     column("version", "Version", options: versions),
@@ -60,6 +56,9 @@ view ProspectsLayout(id: Text, children: view()) at "/campaigns/{id}/prospects" 
       if not @table.selected.is_empty() {
         <button on.click={await remove_selected()}>"Remove selected"</button>
       }
+      <button on.click={download.save_prospects(@table.matching_rows())}>
+        <Icon name={icons.download}/>"Download"
+      </button>
       <button on.click={@is_adding = true}><Icon name={icons.plus}/>"Add prospects"</button>
     }
   </DataTable>
@@ -80,6 +79,7 @@ view ProspectCell(campaign_id: Text, prospect: Prospect, field: Str) {
       <small class="muted">{prospect.contact.company}</small>
     </div>
     "contact.phone" => "{prospect.contact.phone}"
+    "contact.note" => "{prospect.contact.note}"
     "progress" => "{progress_label(prospect.progress)}"
     "caller" => "{prospect.caller}"
     "version" => if prospect.version is some(version) { <Mark version={version}/> }

@@ -57,7 +57,8 @@ fn as_contact(row: [Text], columns: Columns) -> Contact {
   Contact { name, phone, company, note }
 }
 
-// A row may leave off its last cells.
+// A row may leave off its last cells. One from our own download may have a ' that guards a formula.
 fn cell(row: [Text], column: Int?) -> Text {
-  if column is some(at) and row.get(at) is some(text) { unicode.trim(text) } else { "" }
+  at = column else return ""
+  unicode.trim(csv.unescape_formula(row.get(at) else ""))
 }

@@ -27,4 +27,9 @@ test "a quotation mark that's never closed doesn't swallow the rows after it unn
     == Reading { problems: ["Line 2 can't be read. Check its quotation marks."] }
 }
 
+test "a list that was downloaded can be added to another campaign" {
+  expect read_contacts("Name,Phone,Status\r\nRaj Rao,'+1 555 0102,Not taken\r\n").contacts
+    == [Contact { name: "Raj Rao", phone: "+1 555 0102" }]
+}
+
 test "any text can be read without a panic" (text: Text) { _ = read_contacts(text) }
