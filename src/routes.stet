@@ -26,9 +26,12 @@ pub fn add(edit router: backend.Router) {
   campaigns.add_routes(edit router)
   desk.add_routes(edit router)
   people.add_routes(edit router)
-  prospects.add_routes(edit router)
   reset.add_routes(edit router)
   results.add_routes(edit router)
+
+  // A whole list is added in one request, and this has room for the longest.
+  router.with(http.Options { max_body: 16_000_000 }, group => prospects.add_routes(edit group))
+
   backend.add_sign_out(edit router, database)
   router.background(() => account_mail.send_codes(database))
   router.background(() => account_mail.send_links(database))
