@@ -122,6 +122,22 @@ test "a caller is asked before a call replaces a yes" with scenarios, test_tabs 
   })
 }
 
+test "a caller is stopped once if a lead has logged a call while their sheet was open"
+    with scenarios, test_tabs {
+  play(() => {
+    ((lee, id), ann) = (opened(1), joined("ann"))
+    prospect_id = taken_by(ann, id).id
+    tab = ann.open_tab("/desk/{id}/{prospect_id}")
+    tab.click("Not reached")
+    tab.hide()
+    log_as(lee, id, prospect_id, :no, "Asked us not to ring")
+    tab.show()
+    tab.click("Log call")
+    expect tab.has_text(css("body"), "has changed since") and tab.is_visible("Asked us not to ring")
+    expect ann.send(Server.call_log.sheet(id, prospect_id)).outcome == :no
+  })
+}
+
 test "a caller who logs a yes after the deadline is told that it doesn't count"
     with scenarios, test_tabs {
   play(() => {

@@ -1,6 +1,7 @@
 import test_tabs { css }
-import server/scenarios { TestClient }
+import server/scenarios { TestClient, wait }
 import ./account { joined }
+import ./desk { opened, taken_by }
 import ./main { play }
 import ./people { invited }
 import ./records { Pitch }
@@ -108,5 +109,28 @@ test "open campaigns are listed first, and then the newest" with scenarios, test
 
     lee.send(Server.campaigns.open(id, Seen.of(spring.terms)))
     expect lee.open_tab("/").texts(css("li h2")) == ["Spring demos", "Fall", "Summer"]
+  })
+}
+
+test "a lead whose edit is overtaken by the first deal is told, and shown the real pitch"
+    with scenarios, test_tabs {
+  play(() => {
+    ((lee, id), ann) = (opened(1), joined("ann"))
+    tab = lee.open_tab("/campaigns/{id}/pitches")
+    tab.type("What callers say in A", "Second thoughts")
+    tab.set_network(:late_request(2s))
+    tab.click("Save")
+    _ = taken_by(ann, id)
+    wait(5s)
+
+    expect tab.has_text(css("body"), "the pitches and the waiting period can't change now")
+    expect tab.value("What callers say in A") == spring.terms.a.script
+    expect tab.attribute("What callers say in A", "readonly") is not none
+    expect not tab.is_visible("Delete campaign")
+
+    tab.set_network(:ok)
+    tab.type("Campaign name", "Renamed")
+    tab.click("Save name")
+    expect lee.send(Server.campaigns.setup(id)) == Setup { ..spring, name: "Renamed" }
   })
 }

@@ -4,8 +4,10 @@ import ./account { joined }
 import ./call_log { log_as }
 import ./desk { called_by, open_campaign, opened, taken_by }
 import ./main { play }
+import ./people { invited }
 import ./records { Outcome }
 import ./campaigns
+import ./prospects
 
 // Has a caller take a prospect for each outcome, and log the next one for whichever version comes.
 fn make_calls(caller: TestClient, id: Str, take for_a: List<Outcome>, take for_b: List<Outcome>) {
@@ -116,6 +118,22 @@ test "the verdict and its drawing follow the counted prospects alone" with scena
     expect later.is_visible(
       "The gap is 5.0 points for B. With 95% confidence, the true gap is between 15.1 points for A and 24.6 points for B."
     )
+  })
+}
+
+test "the prospects of a caller who has left still count, and a lead can finish them"
+    with scenarios {
+  play(() => {
+    ((lee, id), (ann, ann_id)) = (opened(2), invited("ann"))
+    make_calls(ann, id, [:undecided], [:undecided])
+    lee.send(Server.people.set_disabled(ann_id, true))
+    for it in lee.send(Server.prospects.list(id)) {
+      if it.version == :b { log_as(lee, id, it.id, :yes) }
+    }
+
+    wait(48h)
+    sides = lee.send(Server.results.of_campaign(id)).sides
+    expect (sides.a.counted.undecided, sides.b.counted.yes) == (1, 1)
   })
 }
 
