@@ -154,6 +154,8 @@ test "a caller who logs a yes after the deadline is told that it doesn't count"
     tab.visit(address)
     expect tab.texts(css(".call-sheet .badge")) == ["Undecided", "Too late to count"]
     expect tab.texts(css(".history strong")) == ["Said yes", "Undecided"]
+    expect tab.texts(css(".history small"))
+      == ["ann, now", "ann, 2 days ago", "Taken by ann, 2 days ago"]
     expect tab.is_visible("Wants a demo")
   })
 }

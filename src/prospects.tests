@@ -147,3 +147,23 @@ test "a lead downloads the list, in which no cell can run as a formula" with sce
     ]
   })
 }
+
+test "each filter narrows both the table and its download" with scenarios, test_tabs {
+  play(() => {
+    ((lee, id), ann) = (opened(3), joined("ann"))
+    agreed = called_by(ann, id, :yes)
+    wait(48h)
+    _ = called_by(ann, id, :no)
+
+    letter = if agreed.version == :a { "A" } else { "B" }
+    (filter, choice) = each(("Status", "Counted"), ("Version", letter), ("Result", "Said yes"))
+    tab = lee.open_tab("/campaigns/{id}/prospects")
+    tab.click(css("button:not(th *)", text: filter))
+    tab.click(css("label", showing: choice))
+    tab.press("escape")
+    expect tab.texts(css(".who > :first-child")) == [agreed.contact.name]
+    tab.click("Download")
+    expect csv.rows(tab.downloads()[0].text(), ',').map(row => row[0])
+      == ["Name", agreed.contact.name]
+  })
+}

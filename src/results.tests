@@ -49,6 +49,7 @@ test "the lead sees each version's counts, with the running prospects apart"
       == ["ann", "4", "4", "0 of 2", "1 of 2", "bo", "3", "3", "1 of 3", "2 of 3"]
 
     tab.visit("/")
+    expect tab.texts(css("li:first-child dt")) == ["Left to take", "Still running", "Counted"]
     expect tab.texts(css("dd")) == ["0", "0", "1", "16", "4", "10"]
   })
 }
