@@ -3,17 +3,16 @@ import server/access_test { Customer }
 import server/scenarios { TestClient, anonymous }
 import server/two_worlds
 import ./account { joined, signed_in }
+import ./call_log
 import ./campaigns { spring }
 import ./desk { open_campaign, opened, taken_by }
 import ./main { play }
 import ./people { invited }
 import ./prospects { numbered }
 import ./records { Contact }
-import ./call_log
 
-// This fails if a user can see or change what's another's, or use what's only for staff. It finds
-// each export by itself, so keep it when you replace the example. If the app is meant to share
-// something, list that here.
+// This fails if a caller can see or change what's another's, or use what's only for leads. It finds
+// each export by itself, so list here whatever the app is meant to share.
 test "each route keeps users apart" with scenarios {
   set_time_limit(5m)
   access_test.run(play, set_up_users, [
@@ -25,9 +24,8 @@ test "each route keeps users apart" with scenarios {
   ])
 }
 
-// The test above lets a `:shared` route send anything. This one plays a scene twice, changing only
-// a secret, and fails if any route then sends an outsider something different. Copy it for each
-// thing that your app hides, such as a private title or a bid.
+// The test above lets a `:shared` route send anything. Each of the next three plays a scene twice,
+// changing only a secret, and fails if any route then sends an outsider something different.
 test "only a lead can tell what a caller's email address is" with scenarios {
   set_time_limit(5m)
   two_worlds.run(play, worlds => {

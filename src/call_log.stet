@@ -79,8 +79,7 @@ fn history(db: State, user: User, key: ProspectKey) -> List<LoggedCall> {
 }
 
 // Adds a call to the history, and returns whether it came in time to be the prospect's result.
-// `calls_seen` is how many the page was showing, so nobody replaces a result that they haven't
-// read.
+// `calls_seen` is how many the page was showing, so that nobody replaces a result unread.
 export mutation log(
   user: User,
   edit db: State,

@@ -24,8 +24,8 @@ fn obstacle(db: State, user: User, now: Moment, id: Str) -> Text? {
   }
 
   // Otherwise a caller could take a handful, and call only those that they liked the look of.
-  if access.deals(db, user, id)
-      .any(((_, dealt)) => dealt.outcome is none and not dealt.has_ended(now)) {
+  own_deals = access.deals(db, user, id)
+  if own_deals.any(((_, dealt)) => dealt.outcome is none and not dealt.has_ended(now)) {
     return "Log a result for your latest prospect before you take another."
   }
 
@@ -66,6 +66,7 @@ Draw is backend.Change {
   }
 }
 
+// At least one prospect has to be left, which `obstacle` has checked.
 fn draw_prospect(db: State, campaign_id: Str, ticket: Size) -> Text {
   claim db.prospects.has((campaign_id, result)) and not db.deals.has((campaign_id, result))
 

@@ -1,4 +1,4 @@
-// A campaign's list of prospects, which only leads can see or change.
+// A campaign's list of prospects. Only leads can change it, or see the whole of it.
 import calls
 import fields
 import unicode

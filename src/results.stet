@@ -12,8 +12,7 @@ pub data CallerResults { key id: Text, name: Text, sides: Comparison }
 
 pub CallerResults is fields.Fields
 
-// `next_end` and `last_end` are the earliest and the latest of the deadlines that are still to
-// come.
+// `next_end` and `last_end` are the first and the last of the deadlines that are still to come.
 pub data Results {
   sides: Comparison,
   verdict: Verdict,
