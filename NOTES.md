@@ -27,3 +27,14 @@ The brief leaves these open. Each has the answer that the app gives today.
 - Only prospects whose full waiting period has ended enter the comparison, including those who agreed early. Every such prospect enters it.
 - A prospect's result can't change once their time is up.
 - A logged call is never edited or removed, and says who logged it and when.
+
+## Other rules that a user would notice
+- A caller has to log a result for their latest prospect in a campaign before taking another, unless that prospect's time has ended.
+- A call is logged as said yes, said no, undecided or not reached. The last one before the deadline is the result, so that's how a mistake is mended. The page asks before a call replaces a yes.
+- Pausing a campaign stops new deals. Its clocks keep running, and callers who have prospects in it can still log them. It's shown as finished once none is running, and can be opened again.
+- A campaign can be renamed at any time, but deleted only before its first deal.
+- A disabled caller's prospects stay theirs, and still count.
+- A list holds up to 5,000 prospects, each with a name and a phone number of at least five digits. Until one is taken, a lead can remove them, and so mend their details by adding them again.
+- A prospect is skipped as a duplicate if their campaign has one with the same name and the same last seven digits. Other campaigns aren't looked at.
+- In a pitch, `[first name]`, `[name]`, `[company]` and `[caller]` are filled in. The first name is the name's first word, and a blank company is "your company".
+- There's no verdict until each version has 20 counted prospects. After that, a version is ahead if the 95% confidence interval for the gap doesn't include zero.
