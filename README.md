@@ -6,12 +6,13 @@ A **lead** writes the two pitches, sets how many days a prospect has to say yes,
 
 ## Starting it
 
-    ADMIN_EMAIL=you@example.com ADMIN_PASSWORD='a long password' stet run --watch
+    ADMIN_EMAIL=you@example.com ADMIN_PASSWORD='a long password' stet run
 
-Sign in at http://127.0.0.1:8081, create a campaign, add prospects and open it. Leads don't make calls, so invite a caller under People. With no mail settings, the invitation's link is printed in the terminal. Open it in a private window to be that caller.
+Sign in at http://127.0.0.1:8080, create a campaign, add prospects and open it. Leads don't make calls, so invite a caller under People. With no mail settings, the invitation's link is printed in the terminal. Open it in a private window to be that caller.
 
 The server also starts with no settings, but everyone joins by invitation, so nobody can sign in until those two have added an admin. Admins can demote or disable each other.
 
+    stet run --watch       # serves it on port 8081, and shows each change that you save
     stet test --scripts    # needs Node 22.15 or later, Python 3 and Chromium
     stet prove
     stet accept            # records the saved types, after they change
