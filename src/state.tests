@@ -1,5 +1,6 @@
 // These tests break each rule on purpose. The mutations never do, so nothing else would notice if a
-// rule were weakened or removed.
+// rule were weakened or removed. Each names the rule that has to refuse the change, so that another
+// can't cover for it.
 import ./records { Contact, Pitch, Terms }
 
 const start = Moment.epoch()
@@ -31,8 +32,9 @@ fn call_by(logged_by: Str, logged_at: Moment) -> Call {
   Call { outcome: :yes, note: Private("1", records.Note("")), logged_by, logged_at }
 }
 
-// Lee is a lead, Ada is an admin, and anyone else is a caller.
-fn is_allowed(user_id: Str, now: Moment = start, make_edit: fn(edit State)) -> Bool {
+// Returns the first rule that the edit breaks. Lee is a lead, Ada is an admin, and anyone else is a
+// caller.
+fn broken_by(user_id: Str, now: Moment = start, make_edit: fn(edit State)) -> Text? {
   role: Role = match user_id {
     "lee" => :lead
     "ada" => :admin
@@ -43,90 +45,112 @@ fn is_allowed(user_id: Str, now: Moment = start, make_edit: fn(edit State)) -> B
   var after = copy before, tx = saved_state.fake_tx(user_id, now, role.rank())
   make_edit(edit after)
   saved_state.run_rules(before, after, edit tx)
-  tx.broken_rule is none
+  tx.broken_rule.map(it => Text("{it.text()}"))
 }
 
-fn may_deal(user_id: Str, dealt: Deal, key: ProspectKey = ("spring", "2")) -> Bool {
-  is_allowed(user_id, db => db.deals.put(key, dealt))
+fn dealing(user_id: Str, dealt: Deal, key: ProspectKey = ("spring", "2")) -> Text? {
+  broken_by(user_id, db => db.deals.put(key, dealt))
 }
 
-fn may_edit_deal(user_id: Str, now: Moment = start, change: fn(edit Deal)) -> Bool {
-  is_allowed(user_id, now, db => _ = db.deals.update(("spring", "1"), row => change(edit row)))
+fn editing_deal(user_id: Str, now: Moment = start, change: fn(edit Deal)) -> Text? {
+  broken_by(user_id, now, db => _ = db.deals.update(("spring", "1"), row => change(edit row)))
 }
 
-fn may_edit_campaign(user_id: Str, id: Str, change: fn(edit Campaign)) -> Bool {
-  is_allowed(user_id, db => _ = db.campaigns.update(id, row => change(edit row)))
+fn editing_campaign(user_id: Str, id: Str, change: fn(edit Campaign)) -> Text? {
+  broken_by(user_id, db => _ = db.campaigns.update(id, row => change(edit row)))
+}
+
+fn only_if(is_broken: Bool, rule: Str) -> Text? {
+  if is_broken { rule } else { none }
 }
 
 test "only a lead can set someone else's name" {
-  expect is_allowed(each("ann", "lee"), db => db.names.put("ann", "Ann"))
-  expect not is_allowed("bo", db => db.names.put("ann", "Ann"))
+  expect broken_by(each("ann", "lee"), db => db.names.put("ann", "Ann")) is none
+  expect broken_by("bo", db => db.names.put("ann", "Ann"))
+    == "only a lead can set someone else's name"
 }
 
 test "only a lead changes a campaign or its list" {
   user_id = each("ann", "lee")
-  is_lead = user_id == "lee"
-  expect may_edit_campaign(user_id, "fall", row => row.is_open = true) == is_lead
-  expect is_allowed(user_id, db => db.prospects.remove(("spring", "2"))) == is_lead
-  expect is_allowed(user_id, db => db.prospects.put(("spring", "4"), listing("Sam"))) == is_lead
+  rule = only_if(user_id != "lee", "only a lead changes a campaign or its list")
+  expect editing_campaign(user_id, "fall", row => row.is_open = true) == rule
+  expect broken_by(user_id, db => db.prospects.remove(("spring", "2"))) == rule
+  expect broken_by(user_id, db => db.prospects.put(("spring", "4"), listing("Sam"))) == rule
 }
 
 test "the pitches and the waiting period are fixed once anyone is dealt" {
   id = each("spring", "fall")
-  is_undealt = id == "fall"
-  expect may_edit_campaign("ada", id, row => row.terms.waiting_days = 3) == is_undealt
-  expect may_edit_campaign("ada", id, row => row.terms.b.script = "Hi.") == is_undealt
-  expect is_allowed("ada", db => db.campaigns.remove(id)) == is_undealt
-  expect may_edit_campaign("ada", id, row => row.name = "Renamed")
+  rule =
+    only_if(id == "spring", "the pitches and the waiting period are fixed once anyone is dealt")
+  expect editing_campaign("ada", id, row => row.terms.waiting_days = 3) == rule
+  expect editing_campaign("ada", id, row => row.terms.b.script = "Hi.") == rule
+  expect broken_by("ada", db => db.campaigns.remove(id)) == rule
+  expect editing_campaign("ada", id, row => row.name = "Renamed") is none
 }
 
 test "a caller takes their own prospects, from an open campaign, and each gets the full period" {
+  rule = "a caller takes their own prospects, from an open campaign, and each gets the full period"
   fair = Deal("bo", :a, start, 7)
-  expect may_deal("bo", fair)
-  expect not may_deal(each("ann", "ada"), fair)
-  expect not may_deal("lee", Deal("lee", :a, start, 7))
-  expect not may_deal("bo", fair, key: ("fall", "2"))
-  expect not may_deal("bo", fair, key: ("spring", "nobody"))
-  expect not may_deal("bo", Deal("bo", :a, start, each(6, 8)))
-  expect not may_deal("bo", Deal { ..fair, dealt_at: start - 1h })
-  expect not may_deal("bo", Deal { ..fair, outcome: :yes })
+  expect dealing("bo", fair) is none
+  expect dealing(each("ann", "ada"), fair) == rule
+  expect dealing("lee", Deal("lee", :a, start, 7)) == rule
+  expect dealing("bo", fair, key: ("fall", "2")) == rule
+  expect dealing("bo", fair, key: ("spring", "nobody")) == rule
+  expect dealing("bo", Deal("bo", :a, start, each(6, 8))) == rule
+  expect dealing("bo", Deal { ..fair, dealt_at: start - 1h }) == rule
+  expect dealing("bo", Deal { ..fair, outcome: :yes }) == rule
 }
 
 test "once dealt, a prospect's version, caller, deadline and details never change" {
+  rule = "once dealt, a prospect's version, caller, deadline and details never change"
   user_id = each("ann", "lee", "ada", "")
-  expect not may_edit_deal(user_id, row => row.version = :b)
-  expect not may_edit_deal(user_id, row => row.caller_id = "bo")
-  expect not may_edit_deal(user_id, row => row.ends_at += 1h)
-  expect not is_allowed(user_id, db => db.deals.remove(("spring", "1")))
-  expect not is_allowed(user_id, db => db.prospects.remove(("spring", "1")))
-  expect not is_allowed(user_id, db => db.prospects.put(("spring", "1"), listing("Sam")))
+  expect editing_deal(user_id, row => row.version = :b) == rule
+  expect editing_deal(user_id, row => row.caller_id = "bo") == rule
+  expect editing_deal(user_id, row => row.ends_at += 1h) == rule
+  expect broken_by(user_id, db => db.deals.remove(("spring", "1"))) == rule
+
+  // An earlier rule stops anyone else from touching the list at all.
+  list_rule = if user_id is "lee" | "ada" {
+    rule
+  } else {
+    "only a lead changes a campaign or its list"
+  }
+
+  expect broken_by(user_id, db => db.prospects.remove(("spring", "1"))) == list_rule
+  expect broken_by(user_id, db => db.prospects.put(("spring", "1"), listing("Sam"))) == list_rule
 }
 
 test "a result can't change once the time is up" {
   user_id = each("ann", "ada")
-  expect may_edit_deal(user_id, start + 168h - 1ms, row => row.outcome = :yes)
-  expect not may_edit_deal(user_id, start + 168h, row => row.outcome = :yes)
+  expect editing_deal(user_id, start + 168h - 1ms, row => row.outcome = :yes) is none
+  expect editing_deal(user_id, start + 168h, row => row.outcome = :yes)
+    == "a result can't change once the time is up"
 }
 
 test "only a prospect's caller or a lead logs their result" {
   user_id = each("ann", "lee", "bo")
-  may = user_id != "bo"
-  expect may_edit_deal(user_id, row => row.outcome = :no) == may
+  rule = only_if(user_id == "bo", "only a prospect's caller or a lead logs their result")
+  expect editing_deal(user_id, row => row.outcome = :no) == rule
   call = call_by(user_id, start)
-  expect is_allowed(user_id, db => db.calls.put(("spring", "1", "next"), call)) == may
+  expect broken_by(user_id, db => db.calls.put(("spring", "1", "next"), call)) == rule
 }
 
 test "a call says who logged it and when, and is never edited or removed" {
+  rule = "a call says who logged it and when, and is never edited or removed"
   forged = each(call_by("ann", start), call_by("ada", start - 1h))
-  expect not is_allowed("ada", db => db.calls.put(("spring", "1", "next"), forged))
-  expect not is_allowed("ada", db => db.calls.put(("spring", "1", "first"), call_by("ada", start)))
-  expect not is_allowed("ada", db => db.calls.remove(("spring", "1", "first")))
+  expect broken_by("ada", db => db.calls.put(("spring", "1", "next"), forged)) == rule
+  expect broken_by("ada", db => db.calls.put(("spring", "1", "first"), call_by("ada", start)))
+    == rule
+  expect broken_by("ada", db => db.calls.remove(("spring", "1", "first"))) == rule
 }
 
 test "each caller's totals for the two versions differ by at most one" {
-  expect may_deal("ann", Deal("ann", :b, start, 7))
-  expect not may_deal("ann", Deal("ann", :a, start, 7))
-  expect not is_allowed("bo", db => {
+  rule = "no deal takes a caller out of balance"
+  expect dealing("ann", Deal("ann", :b, start, 7)) is none
+  expect dealing("ann", Deal("ann", :a, start, 7)) == rule
+  both_b = broken_by("bo", db => {
     for id in ["2", "3"] { db.deals.put(("spring", id), Deal("bo", :b, start, 7)) }
   })
+
+  expect both_b == rule
 }
