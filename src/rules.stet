@@ -2,7 +2,7 @@
 import server/saved_state { Tx }
 import ./deal { Deal }
 import ./roles
-import ./state { State }
+import ./state { ProspectKey, State }
 
 pub fn leaves_campaigns_and_lists(before: State, after: State) -> Bool {
   after.campaigns.all_changes(before.campaigns, (_, _, _) => false)
@@ -61,6 +61,40 @@ pub fn calls_are_only_added(before: State, after: State, tx: Tx) -> Bool {
   after.calls.all_changes(before.calls, (_, old_call, new_call) => {
     old_call is none and new_call?.logged_by == tx.user_id and new_call?.logged_at == tx.now
   })
+}
+
+// ## Results and their calls
+
+// A change can't log two different outcomes for one prospect, since they'd have the same time.
+pub fn calls_in_time_become_results(before: State, after: State) -> Bool {
+  after.calls.all_changes(before.calls, (key, _, new_call) => {
+    call = new_call else return true
+    dealt = after.deals.get((key.0, key.1)) else return false
+    call.logged_at >= dealt.ends_at or dealt.outcome == call.outcome
+  })
+}
+
+// Other rules see to it that such a call is in time, and so has the same outcome.
+pub fn results_change_only_by_calls(before: State, after: State) -> Bool {
+  after.deals.all_changes(before.deals, (key, old_deal, new_deal) => {
+    new_deal?.outcome == old_deal?.outcome
+      or after.calls.count_under(key) > before.calls.count_under(key)
+  })
+}
+
+pub fn results_match_histories(before: State, after: State) -> Bool {
+  after.deals.all_changes(before.deals, (key, _, _) => matches_history(after, key))
+    and after.calls.all_changes(before.calls, (key, _, _) => matches_history(after, (key.0, key.1)))
+}
+
+fn matches_history(db: State, key: ProspectKey) -> Bool {
+  dealt = db.deals.get(key) else return db.calls.count_under(key) == 0
+  for row in db.calls.all().under(key).reversed() {
+    call = row.value()
+    if call.logged_at < dealt.ends_at { return dealt.outcome == call.outcome }
+  }
+
+  dealt.outcome is none
 }
 
 // ## Balance

@@ -116,6 +116,18 @@ pub State is saved_state.Stored {
     )
     proved require kept_history
 
+    kept_calls_count = tx.keeps_rule(
+      "a call is to a dealt prospect, and becomes their result if it's in time",
+      rules.calls_in_time_become_results(before, after),
+    )
+    proved require kept_calls_count
+
+    kept_results_logged = tx.keeps_rule(
+      "a result changes only when a call is logged",
+      rules.results_change_only_by_calls(before, after),
+    )
+    proved require kept_results_logged
+
     // Every caller starts level, so this is what proves the invariant below.
     kept_balance = tx.keeps_rule(
       "no deal takes a caller out of balance",
@@ -124,11 +136,17 @@ pub State is saved_state.Stored {
     proved require kept_balance
   }
 
-  // A new release also tests this on all the rows that it starts with.
+  // A new release also tests these on all the rows that it starts with.
   fn invariants(before: State, after: State, edit checks: saved_state.Checks) {
     checks.guard_rule(
       "each caller's totals for the two versions differ by at most one",
       rules.callers_are_balanced(before, after),
+    )
+
+    // This is only guarded, since a proof doesn't know that a new call's id sorts last.
+    checks.guard_rule(
+      "a result is that of the history's last call in time",
+      rules.results_match_histories(before, after),
     )
   }
 }

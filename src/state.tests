@@ -1,11 +1,12 @@
 // These tests break each rule on purpose. The mutations never do, so nothing else would notice if a
 // rule were weakened or removed. Each names the rule that has to refuse the change, so that another
 // can't cover for it.
-import ./records { Contact, Pitch, Terms }
+import ./records { Contact, Outcome, Pitch, Terms }
 
 const start = Moment.epoch()
 
-// Spring is open, and gives prospects a week. Ann has been dealt prospect 1, with version A.
+// Spring is open, and gives prospects a week. Ann has been dealt prospect 1, with version A, and
+// has logged a yes.
 fn sample_state() -> State {
   var sample = State {}
   pitch = Pitch { title: "Hello", script: "Hello there." }
@@ -19,7 +20,7 @@ fn sample_state() -> State {
     for number in 1..=3 { sample.prospects.put((id, "{number}"), listing("Pat")) }
   }
 
-  sample.deals.put(("spring", "1"), Deal("ann", :a, start, 7))
+  sample.deals.put(("spring", "1"), Deal { ..Deal("ann", :a, start, 7), outcome: :yes })
   sample.calls.put(("spring", "1", "first"), call_by("ann", start))
   sample
 }
@@ -28,8 +29,8 @@ fn listing(name: Str) -> Private<Listing> {
   Private("1", Listing { contact: Contact { name, phone: "555 0100" } })
 }
 
-fn call_by(logged_by: Str, logged_at: Moment) -> Call {
-  Call { outcome: :yes, note: Private("1", records.Note("")), logged_by, logged_at }
+fn call_by(logged_by: Str, logged_at: Moment, outcome: Outcome = :yes) -> Call {
+  Call { outcome, note: Private("1", records.Note("")), logged_by, logged_at }
 }
 
 // Returns the first rule that the edit breaks. Lee is a lead, Ada is an admin, and anyone else is a
@@ -54,6 +55,14 @@ fn dealing(user_id: Str, dealt: Deal, key: ProspectKey = ("spring", "2")) -> Tex
 
 fn editing_deal(user_id: Str, now: Moment = start, change: fn(edit Deal)) -> Text? {
   broken_by(user_id, now, db => _ = db.deals.update(("spring", "1"), row => change(edit row)))
+}
+
+// Adds a call to prospect 1's history, and saves `kept` as their result.
+fn logging(user_id: Str, now: Moment = start, said: Outcome = :no, kept: Outcome? = :no) -> Text? {
+  broken_by(user_id, now, db => {
+    db.calls.put(("spring", "1", "next"), call_by(user_id, now, said))
+    _ = db.deals.update(("spring", "1"), row => row.outcome = kept)
+  })
 }
 
 fn editing_campaign(user_id: Str, id: Str, change: fn(edit Campaign)) -> Text? {
@@ -122,15 +131,18 @@ test "once dealt, a prospect's version, caller, deadline and details never chang
 
 test "a result can't change once the time is up" {
   user_id = each("ann", "ada")
-  expect editing_deal(user_id, start + 168h - 1ms, row => row.outcome = :yes) is none
-  expect editing_deal(user_id, start + 168h, row => row.outcome = :yes)
-    == "a result can't change once the time is up"
+  expect logging(user_id, start + 168h - 1ms) is none
+  expect logging(user_id, start + 168h) == "a result can't change once the time is up"
 }
 
 test "only a prospect's caller or a lead logs their result" {
   user_id = each("ann", "lee", "bo")
   rule = only_if(user_id == "bo", "only a prospect's caller or a lead logs their result")
-  expect editing_deal(user_id, row => row.outcome = :no) == rule
+  expect logging(user_id) == rule
+  if user_id == "bo" {
+    expect editing_deal(user_id, row => row.outcome = :no) == rule
+  }
+
   call = call_by(user_id, start)
   expect broken_by(user_id, db => db.calls.put(("spring", "1", "next"), call)) == rule
 }
@@ -142,6 +154,34 @@ test "a call says who logged it and when, and is never edited or removed" {
   expect broken_by("ada", db => db.calls.put(("spring", "1", "first"), call_by("ada", start)))
     == rule
   expect broken_by("ada", db => db.calls.remove(("spring", "1", "first"))) == rule
+}
+
+test "a call is to a dealt prospect, and becomes their result if it's in time" {
+  rule = "a call is to a dealt prospect, and becomes their result if it's in time"
+  (user_id, last_moment) = (each("ann", "ada"), start + 168h - 1ms)
+  expect logging(user_id, last_moment, said: :no, kept: :no) is none
+  expect logging(user_id, last_moment, said: :no, kept: :yes) == rule
+  expect logging(user_id, last_moment, said: :no, kept: :undecided) == rule
+  expect logging(user_id, last_moment, said: :no, kept: none) == rule
+  expect logging(user_id, start + 168h, said: :no, kept: :yes) is none
+  expect broken_by("ada", db => db.calls.put(("spring", "2", "first"), call_by("ada", start)))
+    == rule
+}
+
+test "a result changes only when a call is logged" {
+  rule = "a result changes only when a call is logged"
+  user_id = each("ann", "ada")
+  expect editing_deal(user_id, row => row.outcome = :no) == rule
+  expect editing_deal(user_id, row => row.outcome = none) == rule
+}
+
+test "a result is that of the history's last call in time" {
+  slipped_in_first = broken_by("ann", db => {
+    db.calls.put(("spring", "1", "earlier"), call_by("ann", start, :no))
+    _ = db.deals.update(("spring", "1"), row => row.outcome = :no)
+  })
+
+  expect slipped_in_first == "a result is that of the history's last call in time"
 }
 
 test "each caller's totals for the two versions differ by at most one" {
