@@ -90,6 +90,30 @@ export mutation log(
   outcome: Outcome,
   note: Note,
 ) -> Bool {
+  spec was = (old db).deals.row((id, prospect_id))
+
+  // The prospect's caller or a lead can always log a call, from a page that's up to date.
+  claim succeeds
+    == (was is some(it)
+      and (user.role >= 1 or it.caller_id == user.id)
+      and calls_seen.value == (old db).calls.count_in(:under((id, prospect_id))))
+
+  // It's the outcome that they gave which is saved, and they're told truly whether it counts.
+  claim if succeeds and was is some(it) {
+    result == (tx.now < it.ends_at)
+      and db.deals.row((id, prospect_id))?.outcome
+        == (if result { some(outcome) } else { it.outcome })
+      and any call_id: Text {
+        (old db).calls.row((id, prospect_id, call_id)) is none
+          and db.calls.row((id, prospect_id, call_id))?.outcome == outcome
+      }
+  }
+
+  // Nobody else's result changes.
+  claim every other: ProspectKey {
+    other == (id, prospect_id) or db.deals.row(other) == (old db).deals.row(other)
+  }
+
   key = (id, prospect_id)
   var dealt = access.deal_for(db, user, key)
   calls_seen.check_unchanged(db.calls.count_under(key))
