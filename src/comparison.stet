@@ -12,12 +12,19 @@ pub fn compare(deals: [Deal], now: Moment) -> Comparison {
   Comparison { a: side(deals, :a, now), b: side(deals, :b, now) }
 }
 
+// Everyone whose time has ended is counted, whatever they said, and nobody else is.
 spec fn is_fair(shown: Side, deals: [Deal], version: Version, now: Moment) -> Bool {
-  // Everyone whose time has ended is counted, whatever they said, and nobody else is.
-  shown.counted.total == deals.count(it => it.version == version and it.ends_at <= now)
-    and shown.counted.yes
-      == deals.count(it => it.version == version and it.ends_at <= now and it.outcome == :yes)
-    and shown.running.total == deals.count(it => it.version == version and now < it.ends_at)
+  is_tally_of(shown.counted, deals.filter(it => it.version == version and it.ends_at <= now))
+    and is_tally_of(shown.running, deals.filter(it => it.version == version and now < it.ends_at))
+}
+
+spec fn is_tally_of(shown: Tally, deals: [Deal]) -> Bool {
+  shown.total == deals.size
+    and shown.yes == deals.count(it => it.outcome == :yes)
+    and shown.no == deals.count(it => it.outcome == :no)
+    and shown.undecided == deals.count(it => it.outcome == :undecided)
+    and shown.not_reached == deals.count(it => it.outcome == :not_reached)
+    and shown.not_called == deals.count(it => it.outcome is none)
 }
 
 // A pitch mustn't look better just because its answers come sooner.
