@@ -7,9 +7,14 @@ pub data Side { counted: Tally, running: Tally }
 pub data Comparison { a: Side, b: Side }
 
 pub fn compare(deals: [Deal], now: Moment) -> Comparison {
-  claim is_fair(result.a, deals, :a, now) and is_fair(result.b, deals, :b, now)
+  claim result.is_true_of(deals, now)
 
   Comparison { a: side(deals, :a, now), b: side(deals, :b, now) }
+}
+
+pub spec fn Comparison.is_true_of(self, deals: [Deal], now: Moment) -> Bool {
+  opaque
+  is_fair(@a, deals, :a, now) and is_fair(@b, deals, :b, now)
 }
 
 // Everyone whose time has ended is counted, whatever they said, and nobody else is.

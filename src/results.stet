@@ -3,7 +3,7 @@ import fields
 import server/backend { Now, Staff }
 import ./access
 import ./account
-import ./comparison { compare, Comparison }
+import ./comparison { compare, Comparison, Tally }
 import ./deal { Deal }
 import ./state { State }
 import ./verdict { judge, Score, Verdict }
@@ -22,8 +22,21 @@ pub data Results {
 }
 
 export query of_campaign(staff: Staff, db: State, now: Now, id: Text) -> Results {
+  spec saved = db.deals_in(id)
+  claim succeeds == db.campaigns.has(id)
+  claim if succeeds { result.sides.is_true_of(saved, now) }
+  claim if succeeds { are_true_of(result.callers, db, saved, now) }
+
+  // The verdict goes by the counted prospects alone.
+  claim if succeeds {
+    identical(
+      result.verdict,
+      judge(score_of(result.sides.a.counted), score_of(result.sides.b.counted)),
+    )
+  }
+
   _ = access.campaign_to_lead(db, staff, id)
-  deals = db.deals.all().under(id).values()
+  deals = fetch_deals(db, id)
   sides = compare(deals, now)
   (a, b) = (sides.a.counted, sides.b.counted)
   deadlines = deals.filter(it => not it.has_ended(now)).map(it => it.ends_at)
@@ -36,9 +49,57 @@ export query of_campaign(staff: Staff, db: State, now: Now, id: Text) -> Results
   }
 }
 
+spec fn score_of(tally: Tally) -> Score {
+  require 0 <= tally.yes <= tally.total
+
+  Score { yes: tally.yes, total: tally.total }
+}
+
+fn fetch_deals(db: State, id: Str) -> List<Deal> {
+  claim identical(result, db.deals_in(id))
+
+  walked = db.deals.all().under(id).to_list()
+
+  // These two lists have the same rows, and both are in the order of their keys.
+  spec saved = db.deals.entries().filter(row => row.0.0 == id)
+  prove walked.strictly_sorted((a, b) => a.0 < b.0)
+  prove db.deals.entries().strictly_sorted((a, b) => a.0 < b.0)
+  prove saved.strictly_sorted((a, b) => a.0 < b.0)
+  prove every row in walked {
+    row.0.0 == id and identical(db.deals.row(row.0), some(row.1))
+  }
+
+  prove every row in walked { db.deals.entries().has(row) }
+  prove every row in walked { saved.has(row) }
+  prove every row in saved {
+    row.0.0 == id and identical(db.deals.row(row.0), some(row.1))
+  }
+
+  prove every row in saved { walked.map(it => it.0).has(row.0) }
+  prove every row in saved { walked.has(row) }
+  proof same_members_sorted(walked, saved, (a, b) => a.0 < b.0)
+
+  walked.map(row => row.1)
+}
+
+// Each caller who has a deal gets one row, under their name, which compares all of their deals and
+// nobody else's.
+spec fn are_true_of(callers: [CallerResults], db: State, deals: [Deal], now: Moment) -> Bool {
+  callers.all_distinct(it => it.id)
+    and every dealt in deals {
+      any caller in callers { caller.id == dealt.caller_id }
+    }
+    and every caller in callers {
+      caller.sides.is_true_of(deals.filter(it => it.caller_id == caller.id), now)
+        and caller.name == (db.names.row(caller.id) else "")
+    }
+}
+
 fn by_caller(db: State, deals: [Deal], now: Moment) -> List<CallerResults> {
-  var hands = Map<Text, List<Deal>>()
-  for dealt in deals { hands.get_or_insert(dealt.caller_id, []).push(dealt) }
+  claim are_true_of(result, db, deals, now)
+
+  hands = deals.group_by(it => it.caller_id)
+  prove every id, hand in hands { identical(hand, deals.filter(it => it.caller_id == id)) }
   hands.map((id, hand) => CallerResults {
     id,
     name: account.name_of(db, id),

@@ -46,6 +46,11 @@ pub fn State.dealt_count(self, campaign_id: Str, caller_id: Str, version: Versio
   @deals.count_by(it => it.version, (campaign_id, caller_id, Int(version)))
 }
 
+// For claims: all of a campaign's saved deals, found with no index or range that could be wrong.
+pub spec fn State.deals_in(self, campaign_id: Str) -> [Deal] {
+  @deals.entries().filter(row => row.0.0 == campaign_id).map(row => row.1)
+}
+
 pub const database = saved_state.Database<State>.new()
 
 // Users sign in with an email address that they've shown is theirs. Their session is in a cookie.
