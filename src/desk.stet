@@ -5,6 +5,7 @@ import ./access
 import ./deal { Deal, Version }
 import ./prospects { Prospect }
 import ./state { State }
+import ./valid
 
 // `prospects` has the latest first. `obstacle` says why they can't take another, if they can't.
 pub data Desk { prospects: List<Prospect>, obstacle: Text? }
@@ -48,6 +49,8 @@ data Draw { campaign_id: Text, ticket: Size, coin: Version }
 
 Draw is backend.Change {
   fn save(self, user: User, edit db: State, edit tx: Tx) -> Text {
+    claim if succeeds and valid.is_balanced(old db) { valid.is_balanced(db) }
+
     id = @campaign_id
     campaign = access.campaign_to_call(db, user, id)
     if obstacle(db, user, tx.now, id) is some(reason) { fail calls.invalid(reason) }
@@ -62,6 +65,9 @@ Draw is backend.Change {
       (id, prospect_id),
       Deal(tx.user_id, version, tx.now, campaign.terms.waiting_days),
     )
+    proof valid.a_deal_adds_one(old db, db, (id, prospect_id), tx.user_id, :a)
+    proof valid.a_deal_adds_one(old db, db, (id, prospect_id), tx.user_id, :b)
+    proof valid.balance_is_kept(old db, db)
     prospect_id
   }
 }

@@ -8,6 +8,7 @@ import ./deal { Deal, Version }
 import ./records { Call, Campaign, Listing }
 import ./roles { Role }
 import ./rules
+import ./valid
 
 // A form shows the message that follows each `where`.
 pub type UserName = Text
@@ -43,7 +44,27 @@ pub type State {
 pub State is store.Tables
 
 pub fn State.dealt_count(self, campaign_id: Str, caller_id: Str, version: Version) -> Int {
-  @deals.count_by(it => it.version, (campaign_id, caller_id, Int(version)))
+  // Dealing and the rules both call this, so only this claim would notice a mistake in the index.
+  claim result == @dealt_to(campaign_id, caller_id, version).size()
+
+  count = @deals.count_by(it => it.version, (campaign_id, caller_id, Int(version)))
+  if count >= 1 << 50 {
+    panic("an index stops counting here, long after memory has run out")
+  }
+
+  count
+}
+
+// For claims: a caller's deals of one version, picked from the rows themselves.
+pub spec fn State.dealt_to(
+  self,
+  campaign_id: Str,
+  caller_id: Str,
+  version: Version,
+) -> SpecMap<ProspectKey, Deal> {
+  @deals.contents().filter((key, it) => {
+    key.0 == campaign_id and it.caller_id == caller_id and it.version == version
+  })
 }
 
 // For claims: all of a campaign's saved deals, found with no index or range that could be wrong.
@@ -133,12 +154,17 @@ pub State is saved_state.Stored {
     )
     proved require kept_results_logged
 
-    // Every caller starts level, so this is what proves the invariant below.
     kept_balance = tx.keeps_rule(
       "no deal takes a caller out of balance",
       rules.callers_stay_balanced(before, after),
     )
     proved require kept_balance
+
+    // The rules above look at the rows that changed, and this says what follows for all the rest.
+    if not tx.skips_proof {
+      proof valid.balance_is_kept(before, after)
+      proved require if valid.is_balanced(before) { valid.is_balanced(after) }
+    }
   }
 
   // A new release also tests these on all the rows that it starts with.

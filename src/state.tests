@@ -194,3 +194,13 @@ test "each caller's totals for the two versions differ by at most one" {
 
   expect both_b == rule
 }
+
+test "rows that were saved out of balance are refused too" {
+  var before = sample_state()
+  before.deals.put(("spring", "2"), Deal("ann", :a, start, 7))
+  later = start + 168h
+  var after = copy before, tx = saved_state.fake_tx("ann", later)
+  after.deals.put(("spring", "3"), Deal("ann", :a, later, 7))
+  saved_state.run_rules(before, after, edit tx)
+  expect tx.broken_rule?.text() == "each caller's totals for the two versions differ by at most one"
+}

@@ -1,0 +1,86 @@
+// What's true of all the saved deals, however many changes they've been through. Nothing here runs.
+// A new server starts out with it, and `State.rules` has it proved that each change keeps it.
+import ./deal { Deal, Version }
+import ./state { ProspectKey, State }
+
+pub proof fn a_new_state_is_valid() { claim is_balanced(State {}) }
+
+// In each campaign, each caller's totals for the two versions differ by at most one.
+pub spec fn is_balanced(db: State) -> Bool {
+  every campaign_id: Text {
+    every caller_id: Text { is_within_one(db, campaign_id, caller_id) }
+  }
+}
+
+pub spec fn is_within_one(db: State, campaign_id: Str, caller_id: Str) -> Bool {
+  -1
+    <= db.dealt_to(campaign_id, caller_id, :a).size()
+      - db.dealt_to(campaign_id, caller_id, :b).size()
+    <= 1
+}
+
+// ## Why it's enough to look at the callers who get a new deal
+
+spec fn only_adds_balanced_deals(before: State, after: State) -> Bool {
+  every key: ProspectKey {
+    match (before.deals.row(key), after.deals.row(key)) {
+      (some(was), now) => now?.caller_id == was.caller_id and now?.version == was.version
+      (none, some(dealt)) => is_within_one(after, key.0, dealt.caller_id)
+      (none, none) => true
+    }
+  }
+}
+
+pub proof fn balance_is_kept(before: State, after: State) {
+  claim if is_balanced(before) and only_adds_balanced_deals(before, after) { is_balanced(after) }
+
+  if is_balanced(before) and only_adds_balanced_deals(before, after) {
+    prove every campaign_id: Text {
+      every caller_id: Text { is_within_one(after, campaign_id, caller_id) }
+    } by {
+      if not is_within_one(after, campaign_id, caller_id) {
+        total_is_unchanged(before, after, campaign_id, caller_id, :a)
+        total_is_unchanged(before, after, campaign_id, caller_id, :b)
+      }
+    }
+  }
+}
+
+proof fn total_is_unchanged(
+  before: State,
+  after: State,
+  campaign_id: Text,
+  caller_id: Text,
+  version: Version,
+) {
+  // Such a caller can't have had a new deal.
+  require only_adds_balanced_deals(before, after)
+    and not is_within_one(after, campaign_id, caller_id)
+  claim before.dealt_to(campaign_id, caller_id, version).size()
+    == after.dealt_to(campaign_id, caller_id, version).size()
+}
+
+pub proof fn a_deal_adds_one(
+  before: State,
+  after: State,
+  key: ProspectKey,
+  caller_id: Str,
+  version: Version,
+) {
+  spec was = before.dealt_to(key.0, caller_id, version)
+  spec now = after.dealt_to(key.0, caller_id, version)
+
+  require after.deals.differs_only_at(before.deals, key)
+  require before.deals.row(key) is none and after.deals.row(key)?.caller_id == caller_id
+
+  claim now.size() == was.size() + (if after.deals.row(key)?.version == version { 1 } else { 0 })
+
+  if after.deals.row(key) is some(dealt) and dealt.version == version {
+    prove now == was.with_entry(key, dealt)
+    prove not was.has(key)
+    prove was.with_entry(key, dealt).size() == was.size() + 1
+    prove now.size() == was.with_entry(key, dealt).size()
+  } else {
+    prove now == was
+  }
+}
