@@ -31,6 +31,16 @@ pub fn deals_start_fairly(before: State, after: State, tx: Tx) -> Bool {
   })
 }
 
+pub fn deals_come_one_at_a_time(before: State, after: State) -> Bool {
+  after.deals.all_changes(before.deals, (key, old_deal, new_deal) => {
+    (none, some(dealt)) = (old_deal, new_deal) else return true
+    own_deals = after.deals.all_with_key(it => it.caller, (key.0, dealt.caller_id)).to_list()
+    own_deals.all(((other_key, other)) => {
+      other_key == key or other.outcome is not none or other.ends_at <= dealt.dealt_at
+    })
+  })
+}
+
 // A deal is never removed, and only its outcome can change.
 pub fn deals_are_final(before: State, after: State) -> Bool {
   after.deals.all_changes(before.deals, (_, old_deal, new_deal) => {

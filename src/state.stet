@@ -160,10 +160,17 @@ pub State is saved_state.Stored {
     )
     proved require kept_balance
 
+    kept_one_at_a_time = tx.keeps_rule(
+      "a caller can't take a prospect while another is running with no result",
+      rules.deals_come_one_at_a_time(before, after),
+    )
+    proved require kept_one_at_a_time
+
     // The rules above look at the rows that changed, and this says what follows for all the rest.
     if not tx.skips_proof {
       proof valid.balance_is_kept(before, after)
       proved require if valid.is_balanced(before) { valid.is_balanced(after) }
+      proved require if valid.is_one_at_a_time(before) { valid.is_one_at_a_time(after) }
     }
   }
 

@@ -35,22 +35,33 @@ fn call_by(logged_by: Str, logged_at: Moment, outcome: Outcome = :yes) -> Call {
 
 // Returns the first rule that the edit breaks. Lee is a lead, Ada is an admin, and anyone else is a
 // caller.
-fn broken_by(user_id: Str, now: Moment = start, make_edit: fn(edit State)) -> Text? {
+fn broken_from(before: State, user_id: Str, now: Moment, make_edit: fn(edit State)) -> Text? {
   role: Role = match user_id {
     "lee" => :lead
     "ada" => :admin
     else => :caller
   }
 
-  before = sample_state()
   var after = copy before, tx = saved_state.fake_tx(user_id, now, role.rank())
   make_edit(edit after)
   saved_state.run_rules(before, after, edit tx)
   tx.broken_rule.map(it => Text("{it.text()}"))
 }
 
+fn broken_by(user_id: Str, now: Moment = start, make_edit: fn(edit State)) -> Text? {
+  broken_from(sample_state(), user_id, now, make_edit)
+}
+
 fn dealing(user_id: Str, dealt: Deal, key: ProspectKey = ("spring", "2")) -> Text? {
   broken_by(user_id, db => db.deals.put(key, dealt))
+}
+
+// Deals Spring's prospect 3 to the caller of `earlier`, which has already been saved.
+fn dealing_after(key: ProspectKey, earlier: Deal, now: Moment, version: Version) -> Text? {
+  var before = sample_state()
+  before.deals.put(key, earlier)
+  dealt = Deal(earlier.caller_id, version, now, 7)
+  broken_from(before, dealt.caller_id, now, db => db.deals.put(("spring", "3"), dealt))
 }
 
 fn editing_deal(user_id: Str, now: Moment = start, change: fn(edit Deal)) -> Text? {
@@ -108,6 +119,19 @@ test "a caller takes their own prospects, from an open campaign, and each gets t
   expect dealing("bo", Deal("bo", :a, start, each(6, 8))) == rule
   expect dealing("bo", Deal { ..fair, dealt_at: start - 1h }) == rule
   expect dealing("bo", Deal { ..fair, outcome: :yes }) == rule
+}
+
+test "a caller can't take a prospect while another is running with no result" {
+  rule = "a caller can't take a prospect while another is running with no result"
+  expect dealing_after(("spring", "2"), Deal("bo", :a, start, 7), start + 168h - 1ms, :b) == rule
+  expect dealing_after(("spring", "2"), Deal("bo", :a, start, 7), start + 168h, :b) is none
+  expect dealing_after(("fall", "2"), Deal("bo", :a, start, 7), start, :b) is none
+  two_at_once = broken_by("bo", db => {
+    db.deals.put(("spring", "2"), Deal("bo", :a, start, 7))
+    db.deals.put(("spring", "3"), Deal("bo", :b, start, 7))
+  })
+
+  expect two_at_once == rule
 }
 
 test "once dealt, a prospect's version, caller, deadline and details never change" {
@@ -196,11 +220,6 @@ test "each caller's totals for the two versions differ by at most one" {
 }
 
 test "rows that were saved out of balance are refused too" {
-  var before = sample_state()
-  before.deals.put(("spring", "2"), Deal("ann", :a, start, 7))
-  later = start + 168h
-  var after = copy before, tx = saved_state.fake_tx("ann", later)
-  after.deals.put(("spring", "3"), Deal("ann", :a, later, 7))
-  saved_state.run_rules(before, after, edit tx)
-  expect tx.broken_rule?.text() == "each caller's totals for the two versions differ by at most one"
+  expect dealing_after(("spring", "2"), Deal("ann", :a, start, 7), start + 168h, :a)
+    == "each caller's totals for the two versions differ by at most one"
 }

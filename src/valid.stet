@@ -3,7 +3,7 @@
 import ./deal { Deal, Version }
 import ./state { ProspectKey, State }
 
-pub proof fn a_new_state_is_valid() { claim is_balanced(State {}) }
+pub proof fn a_new_state_is_valid() { claim is_balanced(State {}) and is_one_at_a_time(State {}) }
 
 // In each campaign, each caller's totals for the two versions differ by at most one.
 pub spec fn is_balanced(db: State) -> Bool {
@@ -17,6 +17,23 @@ pub spec fn is_within_one(db: State, campaign_id: Str, caller_id: Str) -> Bool {
     <= db.dealt_to(campaign_id, caller_id, :a).size()
       - db.dealt_to(campaign_id, caller_id, :b).size()
     <= 1
+}
+
+// In a campaign, no two of a caller's prospects who have no result are ever running at once.
+pub spec fn is_one_at_a_time(db: State) -> Bool {
+  every key: ProspectKey {
+    every other_key: ProspectKey {
+      if key != other_key
+          and key.0 == other_key.0
+          and db.deals.row(key) is some(one)
+          and db.deals.row(other_key) is some(other)
+          and one.caller_id == other.caller_id
+          and one.outcome is none
+          and other.outcome is none {
+        one.ends_at <= other.dealt_at or other.ends_at <= one.dealt_at
+      }
+    }
+  }
 }
 
 // ## Why it's enough to look at the callers who get a new deal
