@@ -6,7 +6,7 @@ import server/private_rows { Private }
 import ./access
 import ./account
 import ./deal { Version }
-import ./records { Call, Contact, Note, Outcome }
+import ./records { Call, Contact, Note, Outcome, Pitch }
 import ./state { ProspectKey, State }
 
 // `script` is that of the dealt version only, with its blanks filled in. `history` has the latest
@@ -35,6 +35,23 @@ pub data LoggedCall {
 }
 
 export query sheet(user: User, db: State, now: Now, id: Text, prospect_id: Text) -> CallSheet {
+  spec saved = db.deals.row((id, prospect_id))
+
+  // There's no sheet until they're dealt, and then only for their caller or a lead.
+  claim if succeeds {
+    saved is some(it) and (user.role >= 1 or it.caller_id == user.id)
+  }
+
+  claim if succeeds and saved is some(it) {
+    (result.version, result.outcome, result.ends_at) == (it.version, it.outcome, it.ends_at)
+      and result.has_ended == (it.ends_at <= now)
+      and db.campaigns.row(id) is some(campaign)
+      and match it.version {
+        :a => result.has_pitch(campaign.terms.a)
+        :b => result.has_pitch(campaign.terms.b)
+      }
+  }
+
   key = (id, prospect_id)
   (dealt, contact) = (access.deal_for(db, user, key), access.contact(db, user, key))
   terms = access.campaign(db, user, id).terms
@@ -53,6 +70,10 @@ export query sheet(user: User, db: State, now: Now, id: Text, prospect_id: Text)
     outcome: dealt.outcome,
     history: history(db, user, key),
   }
+}
+
+spec fn CallSheet.has_pitch(self, pitch: Pitch) -> Bool {
+  @title == pitch.title and @script == fill_in(pitch.script, @contact, @caller)
 }
 
 fn fill_in(script: Str, contact: Contact, caller: Str) -> Text {

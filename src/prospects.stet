@@ -30,6 +30,10 @@ pub data Prospect {
 pub Prospect is fields.Fields
 
 pub fn describe(db: State, user: User, now: Moment, key: ProspectKey) -> Prospect {
+  claim if succeeds {
+    result.version == db.deals.row(key)?.version and result.outcome == db.deals.row(key)?.outcome
+  }
+
   contact = access.contact(db, user, key)
   dealt = db.deals.get(key) else return Prospect { id: key.1, contact }
   Prospect {
