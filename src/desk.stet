@@ -4,7 +4,7 @@ import server/backend { After, Now, Tx, User }
 import ./access
 import ./deal { Deal, Version }
 import ./prospects { Prospect }
-import ./state { State }
+import ./state { ProspectKey, State }
 import ./valid
 
 // `prospects` has the latest first. `obstacle` says why they can't take another, if they can't.
@@ -39,6 +39,16 @@ fn obstacle(db: State, user: User, now: Moment, id: Str) -> Text? {
 
 // Returns the prospect's id. The caller has no say in who that is, or in which version they get.
 export mutation take_next(_: User, id: Text) -> After<Draw, Text> {
+  // Every take tosses its own coin and gets its own ticket, and neither is ever drawn again.
+  claim if succeeds {
+    Random.below.calls.size == 2
+      and result.value.campaign_id == id
+      and any Random.below(sides) returned toss { sides == 2 and Int(result.value.coin) == toss }
+      and any Random.below(range) returned ticket {
+        range == 1 << 50 and result.value.ticket == ticket
+      }
+  }
+
   coin: Version = if Random.below(2) == 0 { :a } else { :b }
   After(Draw { campaign_id: id, ticket: Random.below(1 << 50), coin })
 }
@@ -49,6 +59,24 @@ data Draw { campaign_id: Text, ticket: Size, coin: Version }
 
 Draw is backend.Change {
   fn save(self, user: User, edit db: State, edit tx: Tx) -> Text {
+    // The ticket alone picks the name, and the coin picks the version if the totals are level.
+    claim if succeeds {
+      is_drawn_by(@ticket, untaken_in(old db, @campaign_id), result)
+    }
+
+    claim if succeeds
+        and (old db).dealt_to(@campaign_id, tx.user_id, :a).size()
+          == (old db).dealt_to(@campaign_id, tx.user_id, :b).size() {
+      db.deals.row((@campaign_id, result))?.version == @coin
+    }
+
+    // That prospect is dealt to this caller, and nobody else is dealt.
+    claim if succeeds {
+      db.deals.row((@campaign_id, result))?.caller_id == tx.user_id
+        and db.deals.differs_only_at((old db).deals, (@campaign_id, result))
+    }
+
+    claim succeeds == may_take(old db, user, tx.now, @campaign_id)
     claim if succeeds and valid.is_balanced(old db) { valid.is_balanced(db) }
 
     id = @campaign_id
@@ -72,10 +100,56 @@ Draw is backend.Change {
   }
 }
 
+spec fn may_take(db: State, user: User, now: Moment, id: Text) -> Bool {
+  user.role < 1
+    and db.campaigns.row(id)?.is_open == true
+    and db.deals.count_in(:under(id)) < db.prospects.count_in(:under(id))
+    and every key: ProspectKey {
+      if key.0 == id and db.deals.row(key) is some(it) and it.caller_id == user.id {
+        it.outcome is not none or it.ends_at <= now
+      }
+    }
+}
+
+// Everyone on a campaign's list who hasn't been dealt, once each.
+spec fn untaken_in(db: State, campaign_id: Str) -> [ProspectKey] {
+  db.prospects.entries()
+    .map(row => row.0)
+    .filter(key => key.0 == campaign_id and db.deals.row(key) is none)
+}
+
+// Each of them has one of the ticket's possible remainders, and so the same chance.
+spec fn is_drawn_by(ticket: Size, untaken: [ProspectKey], prospect_id: Str) -> Bool {
+  untaken.size > 0 and prospect_id == untaken[ticket % untaken.size].1
+}
+
 // At least one prospect has to be left, which `obstacle` has checked.
 fn draw_prospect(db: State, campaign_id: Str, ticket: Size) -> Text {
   claim db.prospects.has((campaign_id, result)) and not db.deals.has((campaign_id, result))
+  claim is_drawn_by(ticket, untaken_in(db, campaign_id), result)
 
   untaken = db.prospects.keys_in(:under(campaign_id)).filter(key => not db.deals.has(key))
+
+  // These two lists have the same keys, and both are in order.
+  spec listed = db.prospects.entries().map(row => row.0)
+  spec saved = untaken_in(db, campaign_id)
+  prove untaken.strictly_sorted((a, b) => a < b)
+  prove db.prospects.entries().strictly_sorted((a, b) => a.0 < b.0)
+  prove listed.strictly_sorted((a, b) => a < b)
+  prove saved.strictly_sorted((a, b) => a < b)
+  prove every key in untaken {
+    key.0 == campaign_id and db.prospects.row(key) is not none and db.deals.row(key) is none
+  }
+
+  prove every key in untaken { listed.has(key) }
+  prove every key in untaken { saved.has(key) }
+  prove every key in listed { db.prospects.row(key) is not none }
+  prove every key in saved {
+    key.0 == campaign_id and db.prospects.row(key) is not none and db.deals.row(key) is none
+  }
+
+  prove every key in saved { untaken.has(key) }
+  proof same_members_sorted(untaken, saved, (a, b) => a < b)
+
   untaken[ticket % untaken.size].1
 }

@@ -56,6 +56,32 @@ test "a caller's first prospect may be anyone on the list, with either version" 
   })
 }
 
+// A fair draw fails this less than once in ten million runs.
+test "a caller's later prospects come in no order, and the coin is tossed for each pair"
+    with scenarios {
+  set_time_limit(120s)
+  play(() => {
+    ((_, id), ann) = (opened(64), joined("ann"))
+    var taken = List<Prospect>()
+    for _ in 0..64 { taken.push(called_by(ann, id, :no)) }
+
+    phones = taken.map(it => it.contact.phone)
+    expect phones.sorted() == numbered(64).map(it => it.phone)
+    var steps_down_the_list = 0, pairs_begun_by_a = 0, repeated_tosses = 0
+    for i in 1..64 {
+      if phones[i - 1] < phones[i] { steps_down_the_list += 1 }
+    }
+
+    for i in 0..64 by 2 {
+      if taken[i].version == :a { pairs_begun_by_a += 1 }
+      if i > 0 and taken[i].version == taken[i - 2].version { repeated_tosses += 1 }
+    }
+
+    expect 16 <= steps_down_the_list <= 47
+    expect 1 < pairs_begun_by_a < 31 and repeated_tosses > 0
+  })
+}
+
 test "whoever can't take a prospect is told why" with scenarios {
   play(() => {
     ((lee, id), ann, bo) = (opened(1), joined("ann"), joined("bo"))

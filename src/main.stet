@@ -13,12 +13,17 @@ import server/http
 import server/private_rows
 import server/saved_state
 import ./access
+import ./deal
+import ./desk
 import ./people
 import ./routes
 import ./state { database }
 
 // Only access.unseal can look inside a saved prospect, or the note on a call.
 claim never uses private_rows.read_as except [access.unseal]
+
+// Only the draw starts a deal. This wouldn't notice one that's built field by field.
+claim never uses deal.Deal.new except [desk.Draw.save]
 
 fn main() {
   system.private_file_modes()  // so that this machine's other users can't read what it saves
