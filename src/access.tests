@@ -1,15 +1,15 @@
-import calls { Seen }
+import calls { Edit, Seen }
 import server/access_test { Customer }
 import server/scenarios { TestClient, anonymous }
 import server/two_worlds
 import ./account { joined, signed_in }
 import ./call_log
-import ./campaigns { spring }
+import ./campaigns { Setup, spring }
 import ./desk { open_campaign, opened, taken_by }
 import ./main { play }
 import ./people { invited }
 import ./prospects { numbered }
-import ./records { Contact }
+import ./records { Contact, Pitch, PitchTitle, Script, Terms }
 
 // This fails if a caller can see or change what's another's, or use what's only for leads. It finds
 // each export by itself, so list here whatever the app is meant to share.
@@ -24,7 +24,7 @@ test "each route keeps users apart" with scenarios {
   ])
 }
 
-// The test above lets a `:shared` route send anything. Each of the next three plays a scene twice,
+// The test above lets a `:shared` route send anything. Each of the next four plays a scene twice,
 // changing only a secret, and fails if any route then sends an outsider something different.
 test "only a lead can tell what a caller's email address is" with scenarios {
   set_time_limit(5m)
@@ -55,6 +55,28 @@ test "a caller can't tell who is still on the list" with scenarios {
       ])),
     )
   })
+}
+
+test "a caller who hasn't taken anyone can't tell what the pitches say" with scenarios {
+  set_time_limit(5m)
+  two_worlds.run(play, worlds => {
+    ((lee, id), bo) = (opened(1), joined("bo"))
+    _ = worlds.secretly_either(
+      owner: lee,
+      outsiders: [bo, anonymous()],
+      () => lee.post_call(Server.campaigns.update(id, Edit.of(spring, pitching("Cheap")))),
+      () => lee.post_call(Server.campaigns.update(id, Edit.of(spring, pitching("Quick")))),
+    )
+  })
+}
+
+fn pitching(word: PitchTitle) -> Setup {
+  pitch = Pitch {
+    title: word,
+    script: Script.of("We're {word}.") else panic("that's short enough"),
+  }
+
+  Setup { ..spring, terms: Terms { ..spring.terms, a: pitch, b: pitch } }
 }
 
 test "a caller can't tell what another's prospect said" with scenarios {

@@ -16,6 +16,7 @@ import ./access
 import ./deal
 import ./desk
 import ./people
+import ./privacy
 import ./routes
 import ./state { database }
 

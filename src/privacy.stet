@@ -1,0 +1,73 @@
+// Proves that a caller's screens give away no detail of a prospect who isn't theirs, even by a
+// count, an order or a refusal. Each function asks a query, swaps those details for any others, and
+// asks again. Nothing calls them. Add one for each new query that callers can make.
+import server/backend { Now, User }
+import server/private_rows { Private }
+import ./call_log
+import ./campaigns
+import ./desk
+import ./records { Listing }
+import ./state { ProspectKey, State }
+
+type Reply<T, E> = sent(T) | refused(E)
+
+fn reply<T, E>(ask: fn() -> T fails E) -> Reply<T, E> {
+  :sent(ask() catch refusal { return :refused(refusal) })
+}
+
+pub fn sheet_hides_other_prospects(
+  edit db: State,
+  user: User,
+  now: Now,
+  id: Text,
+  prospect_id: Text,
+  hidden: ProspectKey,
+  other_listing: Private<Listing>,
+) -> ProofOnly<Bool> fails nothing {
+  claim result
+
+  if not is_hidden_from(db, user, hidden) { return proof_only(true) }
+  before = reply(() => call_log.sheet(user, db, now, id, prospect_id))
+  db.prospects.put(hidden, other_listing)
+  after = reply(() => call_log.sheet(user, db, now, id, prospect_id))
+  proof_only(identical(before, after))
+}
+
+pub fn desk_hides_other_prospects(
+  edit db: State,
+  user: User,
+  now: Now,
+  id: Text,
+  hidden: ProspectKey,
+  other_listing: Private<Listing>,
+) -> ProofOnly<Bool> fails nothing {
+  claim result
+
+  if not is_hidden_from(db, user, hidden) { return proof_only(true) }
+  before = reply(() => desk.mine(user, db, now, id))
+  db.prospects.put(hidden, other_listing)
+  after = reply(() => desk.mine(user, db, now, id))
+  proof_only(identical(before, after))
+}
+
+pub fn summary_hides_other_prospects(
+  edit db: State,
+  user: User,
+  now: Now,
+  id: Text,
+  hidden: ProspectKey,
+  other_listing: Private<Listing>,
+) -> ProofOnly<Bool> fails nothing {
+  claim result
+
+  if not is_hidden_from(db, user, hidden) { return proof_only(true) }
+  before = reply(() => campaigns.summary(user, db, now, id))
+  db.prospects.put(hidden, other_listing)
+  after = reply(() => campaigns.summary(user, db, now, id))
+  proof_only(identical(before, after))
+}
+
+// This doesn't ask access.stet, or a mistake there would change the rule along with the code.
+fn is_hidden_from(db: State, user: User, key: ProspectKey) -> Bool {
+  user.role < 1 and db.prospects.has(key) and db.deals.get(key)?.caller_id != user.id
+}
