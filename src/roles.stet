@@ -16,7 +16,14 @@ pub fn with_rank(rank: Int) -> Role {
 }
 
 // An admin is a lead too.
-pub fn is_lead(rank: Int) -> Bool { rank >= Role.lead.rank() }
+pub fn is_lead(rank: Int) -> Bool {
+  // The rules and the exports both call this, so a mistake here wouldn't break a rule.
+  claim every role: Role {
+    if rank == role.rank() { result == (role is :lead | :admin) }
+  }
+
+  rank >= Role.lead.rank()
+}
 
 expect Role.all.filter(role => is_lead(role.rank())) == [:lead, :admin]
 
