@@ -1,3 +1,4 @@
+import calls { Seen }
 import test_tabs { css }
 import server/scenarios { TestClient, becomes_true, kill, start, wait }
 import ./account { joined }
@@ -6,7 +7,9 @@ import ./desk { called_by, open_campaign, opened, taken_by }
 import ./main { play }
 import ./people { invited }
 import ./records { Outcome }
-import ./campaigns
+import ./campaigns { spring }
+import ./comparison { Side }
+import ./deal { Version }
 import ./prospects
 
 // Has a caller take a prospect for each outcome, and log the next one for whichever version comes.
@@ -145,4 +148,108 @@ test "a caller who opens the results is turned away" with scenarios, test_tabs {
     expect ann.open_tab("/campaigns/{id}").texts(css("h1"))
       == ["You don't have permission to do that."]
   })
+}
+
+// ## Against a plain model
+
+type Caller = ann | bo
+
+type Step =
+  | deal(Caller)
+  | log(pick: u8, said: Outcome, by_lead: Bool)
+  | next_day
+  | pause_or_open
+  | crash
+
+type Steps = List<Step> where it.size <= 24
+
+// The waiting period is two days, and a step takes far less than one.
+data Taken { id: Text, caller: Caller, version: Version, day: Int, outcome: Outcome? = none }
+
+fn plain_tally(taken: [Taken]) -> Tally {
+  Tally {
+    total: taken.size,
+    yes: taken.count(it => it.outcome == :yes),
+    no: taken.count(it => it.outcome == :no),
+    undecided: taken.count(it => it.outcome == :undecided),
+    not_reached: taken.count(it => it.outcome == :not_reached),
+    not_called: taken.count(it => it.outcome is none),
+  }
+}
+
+fn plain_side(taken: [Taken], version: Version, today: Int) -> Side {
+  Side {
+    counted: plain_tally(taken.filter(it => it.version == version and today - it.day >= 2)),
+    running: plain_tally(taken.filter(it => it.version == version and today - it.day < 2)),
+  }
+}
+
+fn play_against_model(steps: [Step]) {
+  ((lee, id), callers) = (opened(5), Caller.all.map(it => joined(it.name)))
+  var taken = List<Taken>(), today = 0, is_open = true
+  for step in steps {
+    match step {
+      :deal(caller) => {
+        is_busy = taken.any(it => it.caller == caller and it.outcome is none and today - it.day < 2)
+        if is_open and not is_busy and taken.size < 5 {
+          dealt = taken_by(callers[Int(caller)], id)
+          version = dealt.version else panic("they were dealt")
+          taken.push(Taken { id: dealt.id, caller, version, day: today })
+        } else {
+          expect callers[Int(caller)].send(Server.desk.take_next(id)) fails e
+            and e.kind is :invalid | :not_found
+        }
+      }
+      :log(pick, said, by_lead) => if not taken.is_empty() {
+        at = Int(pick) % taken.size
+        edit picked = taken[at]
+        log_as(if by_lead { lee } else { callers[Int(picked.caller)] }, id, picked.id, said)
+        if today - picked.day < 2 { picked.outcome = said }
+      }
+      :next_day => {
+        wait(24h)
+        today += 1
+      }
+      :pause_or_open => {
+        is_open = not is_open
+        if is_open {
+          lee.send(Server.campaigns.open(id, Seen.of(spring.terms)))
+        } else {
+          lee.send(Server.campaigns.pause(id))
+        }
+      }
+      :crash => {
+        kill()
+        start([])
+      }
+    }
+
+    sides = lee.send(Server.results.of_campaign(id)).sides
+    expect (sides.a, sides.b) == (plain_side(taken, :a, today), plain_side(taken, :b, today))
+    (summary, running) =
+      (lee.send(Server.campaigns.summary(id)), taken.count(it => today - it.day < 2))
+    expect (summary.untaken, summary.running, summary.ended)
+      == (5 - taken.size, running, taken.size - running)
+    for caller in Caller.all {
+      shown = (callers[Int(caller)].send(Server.desk.mine(id)) catch e {
+        expect e.kind is :not_found and not is_open and not taken.any(it => it.caller == caller)
+        continue
+      }).prospects
+
+      expect shown.map(it => (it.id, it.version, it.outcome, it.progress is :ended))
+        == taken
+          .filter(it => it.caller == caller)
+          .reversed()
+          .map(it => (it.id, some(it.version), it.outcome, today - it.day >= 2))
+    }
+  }
+}
+
+test "the server agrees with a plain list of who was taken" (steps: Steps) with scenarios {
+  set_time_limit(120s)
+
+  // Generated lists are mostly short, so each follows an opening with one prospect nearly ended.
+  opening: List<Step> = [:deal(:ann), :next_day, :deal(:bo)]
+  ending: List<Step> = [:next_day, :next_day]
+  play(() => play_against_model(opening + steps + ending))
 }
