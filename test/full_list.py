@@ -3,7 +3,7 @@
 import json, os, re, subprocess, time, uuid
 from concurrent.futures import ThreadPoolExecutor
 from pathlib import Path
-from urllib import request
+from urllib import error, request
 
 URL = os.environ["URL"].rstrip("/")
 PASSWORD = "a-long-test-password"
@@ -63,6 +63,17 @@ def make_calls(caller, campaign):
         caller("call_log/log", id=campaign, prospect_id=prospect, calls_seen=0, outcome="yes", note="")
 
 
+def check_list_is_full(lead, campaign):
+    """The limit counts those who are already listed, but not a duplicate that's skipped."""
+    assert lead("prospects/add", id=campaign, contacts=[longest_contact(0)]) == 0
+    try:
+        lead("prospects/add", id=campaign, contacts=[longest_contact(PROSPECTS)])
+    except error.HTTPError as refusal:
+        assert "up to 5,000 prospects" in refusal.read().decode()
+    else:
+        raise AssertionError("a full list took one more")
+
+
 def check():
     wait_for_log("listening", 1)
     lead = signed_in("admin")
@@ -71,6 +82,7 @@ def check():
     campaign = lead("campaigns/create", written={"name": "Full list", "terms": terms})
     contacts = [longest_contact(number) for number in range(PROSPECTS)]
     assert lead("prospects/add", id=campaign, contacts=contacts) == PROSPECTS
+    check_list_is_full(lead, campaign)
     lead("campaigns/open", id=campaign, seen=terms)
 
     callers = [invited(lead, number) for number in range(1, 5)]
