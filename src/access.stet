@@ -37,6 +37,8 @@ pub fn campaign_to_lead(db: State, _: Staff, id: Str) -> Campaign {
 
 // A lead gets all of a campaign's deals, and a caller gets their own.
 pub fn deals(db: State, user: User, campaign_id: Str) -> List<(ProspectKey, Deal)> {
+  claim every row in result { user.role >= 1 or db.deals.row(row.0)?.caller_id == user.id }
+
   if is_lead(user) { return db.deals.all().under(campaign_id).to_list() }
   db.deals.all_with_key(it => it.caller, (campaign_id, user.id)).to_list()
 }

@@ -46,6 +46,9 @@ pub fn desk_hides_other_prospects(
   if not is_hidden_from(db, user, hidden) { return proof_only(true) }
   before = reply(() => desk.mine(user, db, now, id))
   db.prospects.put(hidden, other_listing)
+
+  // The desk says when nobody is left, and the list is as long as it was.
+  prove db.prospects.count_in(:under(id)) == (old db).prospects.count_in(:under(id))
   after = reply(() => desk.mine(user, db, now, id))
   proof_only(identical(before, after))
 }
