@@ -50,6 +50,14 @@ pub fn desk_hides_other_prospects(
   // The desk says when nobody is left, and the list is as long as it was.
   prove db.prospects.count_in(:under(id)) == (old db).prospects.count_in(:under(id))
   after = reply(() => desk.mine(user, db, now, id))
+
+  // Settling this first keeps the search short.
+  prove (before is :sent(_)) == (after is :sent(_))
+  prove if (before, after) is (:sent(was), :sent(shown)) { was.obstacle == shown.obstacle }
+  prove if (before, after) is (:sent(was), :sent(shown)) {
+    identical(was.prospects, shown.prospects)
+  }
+
   proof_only(identical(before, after))
 }
 
