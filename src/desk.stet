@@ -39,7 +39,7 @@ fn obstacle(db: State, user: User, now: Moment, id: Str) -> Text? {
 
 // Returns the prospect's id. The caller has no say in who that is, or in which version they get.
 export mutation take_next(_: User, id: Text) -> After<Draw, Text> {
-  // Every take tosses its own coin and gets its own ticket, and neither is ever drawn again.
+  // Every take gets one toss and one ticket, and passes both on untouched.
   claim if succeeds {
     Random.below.calls.size == 2
       and result.value.campaign_id == id
@@ -100,6 +100,7 @@ Draw is backend.Change {
   }
 }
 
+// They're a caller, the campaign is open, someone is left, and they owe no result.
 spec fn may_take(db: State, user: User, now: Moment, id: Text) -> Bool {
   user.role < 1
     and db.campaigns.row(id)?.is_open == true

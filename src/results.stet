@@ -99,7 +99,6 @@ fn by_caller(db: State, deals: [Deal], now: Moment) -> List<CallerResults> {
   claim are_true_of(result, db, deals, now)
 
   hands = deals.group_by(it => it.caller_id)
-  prove every id, hand in hands { identical(hand, deals.filter(it => it.caller_id == id)) }
   hands.map((id, hand) => CallerResults {
     id,
     name: account.name_of(db, id),

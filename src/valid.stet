@@ -13,10 +13,9 @@ pub spec fn is_balanced(db: State) -> Bool {
 }
 
 pub spec fn is_within_one(db: State, campaign_id: Str, caller_id: Str) -> Bool {
-  -1
-    <= db.dealt_to(campaign_id, caller_id, :a).size()
-      - db.dealt_to(campaign_id, caller_id, :b).size()
-    <= 1
+  a = db.dealt_to(campaign_id, caller_id, :a).size()
+  b = db.dealt_to(campaign_id, caller_id, :b).size()
+  -1 <= a - b <= 1
 }
 
 // In a campaign, no two of a caller's prospects who have no result are ever running at once.
@@ -56,6 +55,7 @@ pub proof fn balance_is_kept(before: State, after: State) {
       every caller_id: Text { is_within_one(after, campaign_id, caller_id) }
     } by {
       if not is_within_one(after, campaign_id, caller_id) {
+        // Neither total has moved, so they'd have been out of balance already.
         total_is_unchanged(before, after, campaign_id, caller_id, :a)
         total_is_unchanged(before, after, campaign_id, caller_id, :b)
       }
@@ -95,7 +95,6 @@ pub proof fn a_deal_adds_one(
   if after.deals.row(key) is some(dealt) and dealt.version == version {
     prove now == was.with_entry(key, dealt)
     prove not was.has(key)
-    prove was.with_entry(key, dealt).size() == was.size() + 1
     prove now.size() == was.with_entry(key, dealt).size()
   } else {
     prove now == was
