@@ -8,6 +8,7 @@ The brief leaves these open. Each has the answer that the app gives today.
 - **Does a prospect who was never reached count?** Yes, as someone who didn't say yes. Otherwise a caller could drop a poor name by not calling it.
 - **What about a yes that was given in time, but logged late?** It's kept in the history and doesn't count. Nothing can be backdated.
 - **May a lead make calls?** No. A lead sees and edits the list, so could arrange who is drawn next.
+- **May a lead change the list while a campaign is open?** Yes. So a lead who cut it down to one name, just when a caller's next version was predictable, could give that name that version. Fixing the list at the first deal would stop that, but also top-ups and corrections.
 
 ## Rules that always hold
 
@@ -20,17 +21,18 @@ The brief leaves these open. Each has the answer that the app gives today.
 ### Dealing
 - Once dealt, a prospect's version can't be changed by anyone. Nor can their caller, their deadline or their details, and they can't be put back or removed.
 - In each campaign, each caller's totals for the two versions differ by at most one.
-- Nobody picks a name or a version. The name is drawn at random, and a coin decides the version whenever the caller's totals are level.
+- Nobody picks a name or a version. The name is drawn at random from all who are left, and a coin decides the version whenever the caller's totals are level.
+- A caller has to log a result for their latest prospect in a campaign before taking another, unless that prospect's time has ended.
 - Everyone in a campaign gets the same two pitches and the same number of days. Those can't change once anyone has been dealt.
 
 ### Results
 - Only prospects whose full waiting period has ended enter the comparison, including those who agreed early. Every such prospect enters it.
+- A prospect's result is that of the last call logged before their deadline, and they have none until there's such a call.
 - A prospect's result can't change once their time is up.
 - A logged call is never edited or removed, and says who logged it and when.
 
 ## Other rules that a user would notice
-- A caller has to log a result for their latest prospect in a campaign before taking another, unless that prospect's time has ended.
-- A call is logged as said yes, said no, undecided or not reached. The last one before the deadline is the result, so that's how a mistake is mended. The page asks before a call replaces a yes.
+- A call is logged as said yes, said no, undecided or not reached. A mistake is mended by logging another before the deadline. The page asks before a call replaces a yes.
 - Pausing a campaign stops new deals. Its clocks keep running, and callers who have prospects in it can still log them. It's shown as finished once none is running, and can be opened again.
 - A campaign can be renamed at any time, but deleted only before its first deal.
 - A disabled caller's prospects stay theirs, and still count.

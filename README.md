@@ -18,24 +18,38 @@ The server also starts with no settings, but everyone joins by invitation, so no
     stet accept            # records the saved types, after they change
 
 ## What's proved
-For every mutation, including any that's added later (src/state.stet and src/rules.stet):
+For every mutation, including any that's added later (src/state.stet, src/rules.stet and src/valid.stet):
 - Once dealt, a prospect's version, caller, deadline and details never change, and they're never removed. Nor do that campaign's pitches or waiting period change.
-- No deal takes a caller's two totals more than one apart, and they start level. The index that counts those totals is only tested.
-- A deal is to the caller who asked, from an open campaign, and runs for the full waiting period.
-- A result can't change once its time is up, by the server's clock. Only that prospect's caller or a lead logs one.
+- In each campaign, each caller's two totals are at most one apart, counting the saved deals themselves.
+- A deal is to the caller who asked, from an open campaign, and runs for the full waiting period. Leads and admins get none.
+- In each campaign, a caller has at most one running prospect with no result.
+- A result changes only when a call is logged, and a call that's logged in time becomes the result.
+- A result can't change once its time is up. Only that prospect's caller or a lead logs one.
 - A logged call says who logged it and when, and is never edited or removed.
 - Only a lead changes a campaign or its list.
 
-And for single functions:
-- Of the deals that it's given, the comparison counts exactly those whose time has ended, and their yeses. A running prospect changes none of its counted figures, even with an early yes (src/comparison.stet). Fetching a campaign's deals for it is only tested.
-- A prospect's saved details and the notes on their calls can be opened only for a lead, or for the caller who took them (`unseal`, in src/access.stet). That each query passes it the real user is only tested.
+For today's queries and mutations:
+- **Taking** (src/desk.stet). One fresh random number picks the name from everyone who's left on the list. Another picks the version whenever the caller's totals are level. A caller who owes no result is never refused while the campaign is open and has more prospects than deals. A later mutation that built a deal field by field could choose a name unnoticed.
+- **The call sheet** (src/call_log.stet). It has the saved version, result and deadline, and that version's pitch. Only the prospect's caller or a lead gets one, and only after the deal. Filling in the pitch's blanks and listing the history are only tested.
+- **Logging** (src/call_log.stet). A call from the prospect's caller or a lead is accepted if their page is up to date. It's saved with the outcome that they gave, and changes nobody else's result.
+- **The results that a lead is sent** (src/results.stet and src/comparison.stet). For the campaign, and for each caller who has a deal, every figure is a true count of the saved deals: the total, yes, no, undecided, not reached and not called. Exactly those whose time has ended are counted, and the rest are kept apart, with their early yeses. The verdict is given only the counted figures. Its arithmetic, and the next and last deadlines, are only tested.
+- **Privacy** (src/access.stet and src/privacy.stet). A prospect's details and the notes on their calls can be opened only for a lead, or for the caller who took them. A caller's desk, call sheets and campaign summary don't depend on the details of anyone who isn't theirs, even in a refusal. That the other exports give nothing away is only tested.
+
+The proofs trust Stet's store, sign-in and random numbers, and the server's clock. If that clock is set back, a prospect whose time had ended can be running again. They say nothing of a request that panics, and they stop at what the server sends. Those about all the rows start from an empty store, so they don't cover rows that another release saved.
+
+## What's checked as it runs
+A change that breaks one of these is refused:
+- A result is that of the last call in time, in the order that the history shows.
+- Only a lead can set someone else's name.
+
+A new release also checks the first of those, and each caller's balance, on all the saved rows, and doesn't start if either is broken.
 
 ## What's only tested
-- That the app accepts what it should, and saves the result that was logged.
-- That a first draw can give any name and either version. How evenly is left to the system's random numbers.
-- Which roles count as a lead, and that callers can't get the comparison, or a pitch before it's dealt.
+- That the app accepts the other requests that it should, and saves a call's note.
+- That callers can't get the comparison, another's results, or a pitch by any way but their call sheet.
+- The counts on the list of campaigns, and that a desk has all of its caller's prospects. Both are compared with a plain model, over generated days of calls.
 - The confidence interval, against the examples in Newcombe's 1998 paper.
-- Importing, spotting duplicates, downloading, accounts, and everything on the page.
+- Importing, spotting duplicates, the limit on a list, downloading, accounts, and everything on the page.
 - Races, stale screens, lost replies and crashes, in simulation, and the longest list on the built server.
 
 Nothing can check that a caller really read the pitch, or logged the truth.
