@@ -27,6 +27,23 @@ test "a quotation mark that's never closed doesn't swallow the rows after it unn
     == Reading { problems: ["Line 2 can't be read. Check its quotation marks."] }
 }
 
+test "a row that a comma has split is reported, and quotation marks mend it" {
+  split = read_contacts("Dana, 555 0134, Harbor, Inc., Never ring her at home")
+  expect split.contacts.is_empty()
+  expect split.problems == [
+    "Line 1 has more than 4 cells. Put quotation marks around any that has a comma, or give each column a heading.",
+  ]
+
+  expect read_contacts("Dana, 555 0134, \"Harbor, Inc.\", Never ring her at home").contacts == [
+    Contact {
+      name: "Dana",
+      phone: "555 0134",
+      company: "Harbor, Inc.",
+      note: "Never ring her at home",
+    },
+  ]
+}
+
 test "a list that was downloaded can be added to another campaign" {
   expect read_contacts("Name,Phone,Status\r\nRaj Rao,'+1 555 0102,Not taken\r\n").contacts
     == [Contact { name: "Raj Rao", phone: "+1 555 0102" }]
