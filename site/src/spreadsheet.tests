@@ -50,3 +50,82 @@ test "a list that was downloaded can be added to another campaign" {
 }
 
 test "any text can be read without a panic" (text: Text) { _ = read_contacts(text) }
+
+// ## Generated sheets
+
+type Wording = blank | plain | with_comma | with_two_commas
+data Shape { is_surname_first: Bool, company: Wording, note: Wording }
+type Shapes = List<Shape> where it.size <= 30
+
+table Style  | separator: Str {
+  commas     | ","
+  typed      | ", "
+  semicolons | ";"
+  copied     | "\t"
+}
+
+fn worded(wording: Wording, word: Str) -> Text {
+  match wording {
+    :blank => ""
+    :plain => "{word}a {word}b"
+    :with_comma => "{word}a, {word}b"
+    :with_two_commas => "{word}a, {word}b, {word}c"
+  }
+}
+
+// No word is used twice, so each can be traced.
+fn contacts_shaped(shapes: [Shape]) -> List<Contact> {
+  List.filled_by(shapes.size, i => Contact {
+    name: if shapes[i].is_surname_first { "Lo{i}, Pat{i}" } else { "Pat{i} Lo{i}" },
+    phone: "555{i.zero_pad(4)}",
+    company: worded(shapes[i].company, "firm{i}"),
+    note: worded(shapes[i].note, "tip{i}"),
+  })
+}
+
+fn as_line(contact: Contact, style: Style, quote: Str = "") -> Text {
+  cells: List<Text> = [contact.name, contact.phone, contact.company, contact.note]
+  cells.map(it => if it.is_empty() { it } else { Text("{quote}{it}{quote}") }).join(style.separator)
+}
+
+fn as_sheet(contacts: [Contact], style: Style, has_heading: Bool, quote: Str = "") -> Text {
+  heading = if has_heading {
+    ["name", "phone", "company", "note"].join(style.separator)
+  } else {
+    ""
+  }
+
+  "{heading}\n{contacts.map(it => as_line(it, style, quote: quote)).join("\n")}"
+}
+
+fn words_of(contact: Contact) -> Text {
+  unicode.words(as_line(contact, :commas).replace(",", " ")).join(" ")
+}
+
+test "each row is either reported or kept with all its words" (
+  shapes: Shapes,
+  style: Style,
+  has_heading: Bool,
+) {
+  written = contacts_shaped(shapes)
+  reading = read_contacts(as_sheet(written, style, has_heading))
+  expect reading.contacts.size + reading.problems.size == written.size
+  for kept in reading.contacts { expect written.map(words_of).has(words_of(kept)) }
+}
+
+test "a sheet whose cells are quoted is read as it was written" (
+  shapes: Shapes,
+  style: Style,
+  has_heading: Bool,
+) {
+  contacts = contacts_shaped(shapes)
+  expect read_contacts(as_sheet(contacts, style, has_heading, quote: "\"")) == Reading { contacts }
+}
+
+test "cells that were copied from a spreadsheet are read as they were" (
+  shapes: Shapes,
+  has_heading: Bool,
+) {
+  contacts = contacts_shaped(shapes)
+  expect read_contacts(as_sheet(contacts, :copied, has_heading)) == Reading { contacts }
+}
