@@ -44,6 +44,13 @@ test "a row that a comma has split is reported, and quotation marks mend it" {
   ]
 }
 
+test "commas or semicolons within cells aren't taken for the separator" {
+  expect read_contacts("Hart, Zoë\t555 0101\tHart, Rao, and Co").contacts
+    == [Contact { name: "Hart, Zoë", phone: "555 0101", company: "Hart, Rao, and Co" }]
+  expect read_contacts("Al,555 0101; 555 0199,Acme").contacts
+    == [Contact { name: "Al", phone: "555 0101; 555 0199", company: "Acme" }]
+}
+
 test "a list that was downloaded can be added to another campaign" {
   expect read_contacts("Name,Phone,Status\r\nRaj Rao,'+1 555 0102,Not taken\r\n").contacts
     == [Contact { name: "Raj Rao", phone: "+1 555 0102" }]
