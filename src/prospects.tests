@@ -34,6 +34,18 @@ test "nobody is listed twice, however their name and number are written" with sc
   })
 }
 
+test "someone who has been dealt can't be added again, and so get the other pitch" with scenarios {
+  play(() => {
+    ((lee, id), ann) = (opened(0), joined("ann"))
+    pat = Contact { name: "Pat O'Neil", phone: "415 555 0101" }
+    _ = lee.send(Server.prospects.add(id, [pat]))
+    _ = called_by(ann, id, :no)
+    again =
+      each(Contact { ..pat, name: "Pat O’Neil" }, Contact { ..pat, phone: "415 555 0101 x12" })
+    expect lee.send(Server.prospects.add(id, [again])) == 0
+  })
+}
+
 test "a list that would be too long isn't added in part" with scenarios {
   set_time_limit(120s)
   play(() => {
