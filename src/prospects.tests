@@ -66,6 +66,69 @@ test "a deleted campaign leaves no prospects behind, and can't be given more" wi
   })
 }
 
+// ## Ways to write one person
+
+// The last two differ only in where a vowel sign comes.
+table Name | plain: Str {
+  pat      | "Pat O'Neil"
+  mary     | "Mary-Jo St. John"
+  zoe      | "Zoë Hart"
+  ram      | "राम राव"
+  rama     | "रमा राव"
+}
+
+table Number  | local: Str {
+  office      | "555 0101"
+  next_door   | "555 0102"
+  across_town | "655 0101"
+}
+
+type NameStyle = plain | shouted | spaced | typeset | unpunctuated | decomposed | from_address_book
+
+type NumberStyle =
+  | local
+  | national
+  | international
+  | labeled
+  | short_extension
+  | long_extension
+  | dialed_extension
+
+data Entry { name: Name, number: Number, name_style: NameStyle, number_style: NumberStyle }
+
+fn Entry.written(self) -> Contact {
+  (plain, local) = (@name.plain, @number.local)
+  name: Text = match @name_style {
+    :plain => plain
+    :shouted => unicode.upper(plain)
+    :spaced => " {plain.replace(" ", " \u{a0}")} "
+    :typeset => plain.replace("'", "’").replace("-", "–")
+    :unpunctuated => plain.replace("'", "").replace(".", "").replace("-", " ")
+    :decomposed => unicode.nfd(plain)
+    :from_address_book => "\u{202a}{plain}\u{202c}\u{200b}"
+  }
+
+  phone: Text = match @number_style {
+    :local => local
+    :national => "(415) {local.replace(" ", "-")}"
+    :international => "+1415{local.replace(" ", "")}"
+    :labeled => "Tel. {local}"
+    :short_extension => "415 {local} x12"
+    :long_extension => "{local} (Ext. 3456)"
+    :dialed_extension => "415 {local},,12#"
+  }
+
+  Contact { name, phone }
+}
+
+test "two entries are duplicates just when they have one name and one number" (
+  one: Entry,
+  other: Entry,
+) {
+  is_same_person = one.name == other.name and one.number == other.number
+  expect (identity(one.written()) == identity(other.written())) == is_same_person
+}
+
 // ## Through the page
 
 test "a lead adds a prospect, after mending their number, and removes another"
