@@ -1,5 +1,8 @@
 // Phone numbers are kept as they were typed, so this is all that's known about their form.
 
+// Fewer than this are too few to be a number.
+pub const least_digits = 5
+
 pub fn digits(phone: Str) -> Text {
   var found = ""
   for char in phone.chars {
@@ -10,3 +13,17 @@ pub fn digits(phone: Str) -> Text {
 }
 
 expect digits("+1 (415) 555-0100") == "14155550100"
+
+// The digits by which two numbers are compared. A number may be written with or without its country
+// and area codes, and whatever follows it, such as an extension.
+pub fn local_digits(phone: Str) -> Text {
+  var found = ""
+  for char in phone.chars {
+    if found.size >= least_digits and char is 'a'..='z' | 'A'..='Z' | ',' | ';' | '#' { break }
+    if char.is_digit() { found.push_char(char) }
+  }
+
+  Text(found[max(0, found.size - 7)..])
+}
+
+expect local_digits("Line 2, tel. +1 (415) 555-0100 x12") == "5550100"

@@ -4,7 +4,7 @@ import fields
 import unicode
 import server/backend { Now, Staff, Tx, User }
 import server/private_rows { Private }
-import ../share/phone { digits }
+import ../share/phone { local_digits }
 import ./access
 import ./account
 import ./deal { Version }
@@ -62,11 +62,11 @@ export mutation add(
   id: Text,
   contacts: List<Contact>,
 ) -> Int {
-  var known = Set.of(list(staff, db, tx.now, id).map(it => identity(it.contact)))
-  listed_before = known.size
+  listed = list(staff, db, tx.now, id)
+  var known = Set.of(listed.map(it => identity(it.contact))), added = 0
   for contact in contacts {
     if known.has(identity(contact)) { continue }
-    if known.size >= max_prospects {
+    if listed.size + added >= max_prospects {
       fail calls.invalid(
         "A campaign can have up to {max_prospects.with_commas()} prospects, so none were added."
       )
@@ -75,17 +75,20 @@ export mutation add(
     known.add(identity(contact))
     prospect_id = tx.new_id()
     db.prospects.insert((id, prospect_id), Private(prospect_id, Listing { contact }))
+    added += 1
   }
 
-  known.size - listed_before
+  added
 }
 
-// Colleagues may share a switchboard, so the name counts too. Only the end of the number does,
-// since it may be written with or without its country and area codes.
+// Colleagues may share a switchboard, so the name counts too.
 fn identity(contact: Contact) -> (Text, Text) {
-  number = digits(contact.phone)
-  name = unicode.words(contact.name).join(" ")
-  (unicode.name_key(name), Text(number[max(0, number.size - 7)..]))
+  letters = unicode.split_where(contact.name, is_ignored_in_name).join("")
+  (unicode.name_key(letters), local_digits(contact.phone))
+}
+
+fn is_ignored_in_name(char: Char) -> Bool {
+  char.is_space() or unicode.is_punctuation_or_symbol(char) or unicode.is_default_ignorable(char)
 }
 
 export mutation remove(staff: Staff, edit db: State, id: Text, prospect_ids: List<Text>) {
