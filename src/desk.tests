@@ -224,6 +224,17 @@ test "a caller's prospects are in piles, with the most urgent follow-up first"
   })
 }
 
+test "a caller finds someone who rings back, by the number that their phone shows"
+    with scenarios, test_tabs {
+  play(() => {
+    ((_, id), ann) = (opened(2), joined("ann"))
+    for _ in 0..2 { _ = called_by(ann, id, :not_reached) }
+    tab = ann.open_tab("/desk/{id}")
+    tab.type("Search", "(415) 555-0002")
+    expect tab.texts(css("aside strong")) == ["Prospect 2"]
+  })
+}
+
 test "one press takes one prospect or logs one call, whatever the network does"
     with scenarios, test_tabs {
   play(() => {
