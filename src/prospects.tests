@@ -2,6 +2,7 @@ import calls { Seen }
 import csv
 import test_tabs { css }
 import server/scenarios { TestClient, stored_rows, wait }
+import ../share/phone { Number, NumberStyle }
 import ./account { joined }
 import ./campaigns { drafted }
 import ./desk { called_by, opened }
@@ -77,27 +78,12 @@ table Name | plain: Str {
   rama     | "रमा राव"
 }
 
-table Number  | local: Str {
-  office      | "555 0101"
-  next_door   | "555 0102"
-  across_town | "655 0101"
-}
-
 type NameStyle = plain | shouted | spaced | typeset | unpunctuated | decomposed | from_address_book
-
-type NumberStyle =
-  | local
-  | national
-  | international
-  | labeled
-  | short_extension
-  | long_extension
-  | dialed_extension
 
 data Entry { name: Name, number: Number, name_style: NameStyle, number_style: NumberStyle }
 
 fn Entry.written(self) -> Contact {
-  (plain, local) = (@name.plain, @number.local)
+  plain = @name.plain
   name: Text = match @name_style {
     :plain => plain
     :shouted => unicode.upper(plain)
@@ -108,17 +94,7 @@ fn Entry.written(self) -> Contact {
     :from_address_book => "\u{202a}{plain}\u{202c}\u{200b}"
   }
 
-  phone: Text = match @number_style {
-    :local => local
-    :national => "(415) {local.replace(" ", "-")}"
-    :international => "+1415{local.replace(" ", "")}"
-    :labeled => "Tel. {local}"
-    :short_extension => "415 {local} x12"
-    :long_extension => "{local} (Ext. 3456)"
-    :dialed_extension => "415 {local},,12#"
-  }
-
-  Contact { name, phone }
+  Contact { name, phone: @number.written(@number_style) }
 }
 
 test "two entries are duplicates just when they have one name and one number" (

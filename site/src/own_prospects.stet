@@ -5,6 +5,7 @@ import text_search
 import widgets/tabs
 import ../../share/phone { digits }
 import ../../src/prospects { Prospect }
+import ../../src/records { Contact }
 import ./parts { Mark, OutcomeBadge }
 
 table Pile  | label: Str  | if_empty: Str {
@@ -19,8 +20,7 @@ fn pile_of(prospect: Prospect) -> Pile {
 }
 
 // Someone who rings back may be known only by their number.
-fn matches(prospect: Prospect, search: Str) -> Bool {
-  contact = prospect.contact
+fn matches(contact: Contact, search: Str) -> Bool {
   text_search.contains(
     "{contact.name} {contact.company} {contact.phone} {digits(contact.phone)}",
     search.trim(),
@@ -44,7 +44,7 @@ pub view OwnProspects(campaign_id: Text, taken: [Prospect]) {
     if not @search.is_blank() {
       <Rows
         campaign_id={campaign_id}
-        rows={taken.filter(it => matches(it, @search))}
+        rows={taken.filter(it => matches(it.contact, @search))}
         if_empty="None of your prospects match that."
       />
     } else {
