@@ -39,5 +39,6 @@ The brief leaves these open. Each has the answer that the app gives today.
 - A list holds up to 5,000 prospects, each with a name and a phone number of at least five digits. Until one is taken, a lead can remove them, and so mend their details by adding them again.
 - An import reports and leaves out a row that has more cells than its heading, or more than four if there's none. A column whose heading it doesn't know is ignored.
 - A prospect is skipped as a duplicate if their campaign has one with the same name and the same last seven digits before any extension. A name's case, spaces, punctuation and invisible marks don't count, but its accents and the order of its words do. Other campaigns aren't looked at.
+- A caller's search finds a number however it's written, by its last seven digits. A lead's table is searched as text, so a number has to be typed as it's shown there.
 - In a pitch, `[first name]`, `[name]`, `[company]` and `[caller]` are filled in. The first name is the name's first word, and a blank company is "your company".
 - There's no verdict until each version has 20 counted prospects. After that, a version is ahead if the 95% confidence interval for the gap doesn't include zero.

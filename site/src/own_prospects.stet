@@ -3,7 +3,7 @@ import locale
 import router
 import text_search
 import widgets/tabs
-import ../../share/phone { digits }
+import ../../share/phone { digits, least_digits, local_digits }
 import ../../src/prospects { Prospect }
 import ../../src/records { Contact }
 import ./parts { Mark, OutcomeBadge }
@@ -21,6 +21,9 @@ fn pile_of(prospect: Prospect) -> Pile {
 
 // Someone who rings back may be known only by their number.
 fn matches(contact: Contact, search: Str) -> Bool {
+  number = local_digits(search)
+  if number.size >= least_digits and digits(contact.phone).contains(number) { return true }
+
   text_search.contains(
     "{contact.name} {contact.company} {contact.phone} {digits(contact.phone)}",
     search.trim(),
