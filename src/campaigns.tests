@@ -90,6 +90,22 @@ test "a lead writes a campaign, mends a mistake, edits it and opens it" with sce
   })
 }
 
+test "a lead who opens a campaign with an unsaved pitch is told to save it"
+    with scenarios, test_tabs {
+  play(() => {
+    (lee, id) = drafted()
+    tab = lee.open_tab("/campaigns/{id}/pitches")
+    tab.type("What callers say in A", "Second thoughts")
+    tab.click("Open to callers")
+    expect not tab.is_visible("Open it")
+    expect tab.has_text(css("body"), "Save your changes first")
+    tab.click("Save")
+    tab.click("Open to callers")
+    tab.click("Open it")
+    expect stages_shown_to(lee) == [:open]
+  })
+}
+
 test "a lead deletes a campaign that nobody has been dealt from" with scenarios, test_tabs {
   play(() => {
     (lee, id) = drafted()
