@@ -106,6 +106,45 @@ test "a lead who opens a campaign with an unsaved pitch is told to save it"
   })
 }
 
+const term_fields: [Str] = [
+  "Days to say yes",
+  "Title for A",
+  "What callers say in A",
+  "Title for B",
+  "What callers say in B",
+]
+
+type AfterTyping = nothing | save | reload
+
+test "a campaign opens just when the terms on the lead's screen are the saved ones"
+    with scenarios, test_tabs {
+  set_time_limit(120s)
+  play(() => {
+    (lee, id) = drafted()
+    tab = lee.open_tab("/campaigns/{id}/pitches")
+    tab.type(term_fields[each(0..term_fields.size)], "30")
+    match each(AfterTyping.nothing, AfterTyping.save, AfterTyping.reload) {
+      :nothing => {}
+      :save => tab.click("Save")
+      :reload => tab.reload()
+    }
+
+    shown = term_fields.map(field => tab.value(field))
+    tab.click("Open to callers")
+    if tab.is_visible("Open it") { tab.click("Open it") }
+
+    terms = lee.send(Server.campaigns.setup(id)).terms
+    saved: List<Text> = [
+      "{terms.waiting_days}",
+      terms.a.title,
+      terms.a.script,
+      terms.b.title,
+      terms.b.script,
+    ]
+    expect (stages_shown_to(lee) == [:open]) == (shown == saved)
+  })
+}
+
 test "a lead deletes a campaign that nobody has been dealt from" with scenarios, test_tabs {
   play(() => {
     (lee, id) = drafted()
