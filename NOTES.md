@@ -34,6 +34,7 @@ The brief leaves these open. Each has the answer that the app gives today.
 ## Other rules that a user would notice
 - A call is logged as said yes, said no, undecided or not reached. A mistake is mended by logging another before the deadline. The page asks before a call replaces a yes.
 - Pausing a campaign stops new deals. Its clocks keep running, and callers who have prospects in it can still log them. It's shown as finished once none is running, and can be opened again.
+- A draft can't be opened from a screen that has unsaved changes to it.
 - A campaign can be renamed at any time, but deleted only before its first deal.
 - A disabled caller's prospects stay theirs, and still count.
 - A list holds up to 5,000 prospects, each with a name and a phone number of at least five digits. Until one is taken, a lead can remove them, and so mend their details by adding them again.

@@ -1,5 +1,6 @@
 // Goes around a lead's screens for one campaign, with its name, its switch and its sections.
 import calls
+import form_state
 import icons { Icon }
 import router
 import widgets/dialog
@@ -7,6 +8,9 @@ import ../../src/campaigns { Summary }
 import ../../src/records { Terms }
 import ./layout { Shell }
 import ./parts { CampaignHeading }
+
+// The form on the Pitches screen.
+pub const setup_form_id: Literal = "setup"
 
 pub view CampaignLayout(id: Text, children: view()) at "/campaigns/{id}" in Shell {
   live summary = await Server.campaigns.summary(id)
@@ -41,6 +45,10 @@ view OpenButton(summary: Summary, terms: Terms) {
   <button
     class="primary"
     on.click={
+      if summary.stage is :draft and form_state.is_dirty(setup_form_id) {
+        fail calls.invalid("Save your changes first, or callers would get the campaign as it was.")
+      }
+
       detail =
         "Once a caller takes a prospect, the pitches and the waiting period can't be changed."
       if summary.stage is not :draft

@@ -8,7 +8,7 @@ import widgets/toasts
 import ../../src/campaigns { Setup, Summary }
 import ../../src/deal { Version }
 import ../../src/records { Pitch }
-import ./campaign_layout { CampaignLayout }
+import ./campaign_layout { CampaignLayout, setup_form_id }
 import ./layout { Field, Shell }
 import ./parts { letter, Mark }
 
@@ -48,6 +48,7 @@ view PitchesScreen(id: Text) at "/campaigns/{id}/pitches" in CampaignLayout {
 
   // The form starts over when the terms become fixed, so it never shows unsaved words as the pitch.
   <form
+    id={setup_form_id}
     edits={edit @draft}
     key={@is_fixed}
     on.submit={
