@@ -182,6 +182,19 @@ test "a lead pastes a list or opens its file, and is told what was left out"
   })
 }
 
+test "a pasted list is still there after a look at the other tab" with scenarios, test_tabs {
+  play(() => {
+    (lee, id) = drafted()
+    tab = lee.open_tab("/campaigns/{id}/prospects")
+    tab.click("Add prospects")
+    tab.type("Paste your rows", "Raj Rao,555 0143")
+    tab.click("Just one")
+    tab.click("From a spreadsheet")
+    tab.click("Add 1 prospect")
+    expect names(lee, id) == ["Raj Rao"]
+  })
+}
+
 test "a lead downloads the list, in which no cell can run as a formula" with scenarios, test_tabs {
   play(() => {
     ((lee, id), ann) = (opened(1), joined("ann"))
