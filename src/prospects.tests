@@ -195,6 +195,40 @@ test "a pasted list is still there after a look at the other tab" with scenarios
   })
 }
 
+const dialog_fields: [(Str, Str)] = [
+  ("From a spreadsheet", "Paste your rows"),
+  ("Just one", "Their name"),
+  ("Just one", "Their phone"),
+  ("Just one", "Their company"),
+  ("Just one", "Note for the caller"),
+]
+
+test "every field of the dialog keeps its text, whichever tab is shown or refused"
+    with scenarios, test_tabs {
+  play(() => {
+    (lee, id) = drafted()
+    tab = lee.open_tab("/campaigns/{id}/prospects")
+    tab.click("Add prospects")
+    for (way, field) in dialog_fields {
+      tab.click(way)
+      tab.type(field, "{field},555 0143")
+    }
+
+    tab.set_network(:offline)
+    (sent_from, button) =
+      each(("From a spreadsheet", "Add 1 prospect"), ("Just one", "Add prospect"))
+    tab.click(sent_from)
+    tab.click(button)
+    wait(1m)
+
+    for (way, field) in dialog_fields {
+      tab.click(way)
+      expect tab.value(field) == "{field},555 0143"
+      for (its_way, other) in dialog_fields { expect tab.is_visible(other) == (its_way == way) }
+    }
+  })
+}
+
 test "a lead downloads the list, in which no cell can run as a formula" with scenarios, test_tabs {
   play(() => {
     ((lee, id), ann) = (opened(1), joined("ann"))
