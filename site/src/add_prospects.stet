@@ -44,10 +44,13 @@ pub view AddProspectsDialog(campaign_id: Text, on.close) {
         view label(tab) { {tab.label} }
       </tabs.Tabs>
       <tabs.Panel id="ways">
-        match @way {
-          :many => <SpreadsheetForm on.add={await add(value)} on.cancel={on.close()}/>
-          :one => <OneProspectForm on.add={await add([value])} on.cancel={on.close()}/>
-        }
+        // Both forms stay drawn, so that each keeps its text.
+        <div hidden={@way != :many}>
+          <SpreadsheetForm on.add={await add(value)} on.cancel={on.close()}/>
+        </div>
+        <div hidden={@way != :one}>
+          <OneProspectForm on.add={await add([value])} on.cancel={on.close()}/>
+        </div>
       </tabs.Panel>
     </div>
   </dialog.AlertDialog>
