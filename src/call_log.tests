@@ -18,6 +18,11 @@ test "a pitch's blanks are filled in, and it still reads well with no company" {
     == "Pat van Dyke of your company? Hi Pat, Ann here. [pause]"
 }
 
+test "a prospect's details aren't themselves filled in" {
+  pat = Contact { name: "Pat [company]", phone: "555 0100", company: "Acme [caller]" }
+  expect fill_in("Is that [name]?", pat, "Ann") == "Is that Pat [company]?"
+}
+
 test "each prospect's sheet has the pitch that they were dealt, even after a restart"
     with scenarios {
   play(() => {
