@@ -23,6 +23,44 @@ test "a prospect's details aren't themselves filled in" {
   expect fill_in("Is that [name]?", pat, "Ann") == "Is that Pat [company]?"
 }
 
+type Piece = words | aside | open_bracket | close_bracket | first_name | name | company | caller
+
+table Piece.written(self) -> Str {
+  :words         => "Hi, "
+  :aside         => "[pause]"
+  :open_bracket  => "["
+  :close_bracket => "]"
+  :first_name    => "[first name]"
+  :name          => "[name]"
+  :company       => "[company]"
+  :caller        => "[caller]"
+}
+
+test "each blank of a pitch is filled in once, and the rest is left alone" (
+  pieces: List<Piece>,
+  stray: Piece,
+) {
+  pat = Contact {
+    name: "Pat {stray.written()}",
+    phone: "555 0100",
+    company: "Acme {stray.written()}",
+  }
+
+  caller: Text = "Ann {stray.written()}"
+  var spoken = ""
+  for piece in pieces {
+    spoken.add(match piece {
+      :first_name => "Pat"
+      :name => pat.name
+      :company => pat.company
+      :caller => caller
+      else => piece.written()
+    })
+  }
+
+  expect fill_in(pieces.map(it => it.written()).join(""), pat, caller) == spoken
+}
+
 test "each prospect's sheet has the pitch that they were dealt, even after a restart"
     with scenarios {
   play(() => {
