@@ -76,14 +76,30 @@ spec fn CallSheet.has_pitch(self, pitch: Pitch) -> Bool {
   @title == pitch.title and @script == fill_in(pitch.script, @contact, @caller)
 }
 
+// This makes one pass, since a detail may itself look like a blank.
 fn fill_in(script: Str, contact: Contact, caller: Str) -> Text {
-  company: Str = if contact.company.is_blank() { "your company" } else { contact.company }
-  first_name = unicode.words(contact.name).first() else contact.name
-  script
-    .replace("[first name]", first_name)
-    .replace("[name]", contact.name)
-    .replace("[company]", company)
-    .replace("[caller]", caller)
+  parts = script.split('[').list()
+  var filled = Text(parts[0])
+  for part in parts[1..] {
+    (blank, rest) = part.cut(']')
+    if rest is some(words) and detail_for(blank, contact, caller) is some(detail) {
+      filled += "{detail}{words}"
+    } else {
+      filled += "[{part}"
+    }
+  }
+
+  filled
+}
+
+fn detail_for(blank: Str, contact: Contact, caller: Str) -> Text? {
+  match blank {
+    "first name" => Text(unicode.words(contact.name).first() else contact.name)
+    "name" => Text(contact.name)
+    "company" => Text(if contact.company.is_blank() { "your company" } else { contact.company })
+    "caller" => Text(caller)
+    else => none
+  }
 }
 
 fn history(db: State, user: User, key: ProspectKey) -> List<LoggedCall> {
