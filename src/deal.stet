@@ -1,20 +1,27 @@
 // A deal gives one prospect to one caller, with one version of the pitch, and starts their clock.
+import server/store
 import ./records { Outcome, WaitingDays }
 
 pub type Version = a | b
 
-// `outcome` is that of the last call that was logged before `ends_at`, if there was one.
-pub data Deal {
-  caller_id: Text,
-  version: Version,
-  dealt_at: Moment,
-  ends_at: Moment,
-  outcome: Outcome? = none,
+// Other modules can't build one field by field, so main.stet's claim about `Deal.new` covers them.
+pub type Deal {
+  pub readonly caller_id: Text,
+  pub readonly version: Version,
+  pub readonly dealt_at: Moment,
+  pub readonly ends_at: Moment,
+
+  // That of the last call that was logged before `ends_at`, if there was one.
+  pub outcome: Outcome? = none,
 }
+
+pub Deal is store.Row
 
 pub fn Deal.new(caller_id: Str, version: Version, now: Moment, waiting_days: WaitingDays) -> Deal {
   Deal { caller_id, version, dealt_at: now, ends_at: now + 24h * waiting_days }
 }
+
+pub fn Deal.with_outcome(self, outcome: Outcome?) -> Deal { Deal { ..self, outcome } }
 
 pub fn Deal.has_ended(self, now: Moment) -> Bool { now >= @ends_at }
 

@@ -23,7 +23,7 @@ import ./state { database }
 // Only access.unseal can look inside a saved prospect, or the note on a call.
 claim never uses private_rows.read_as except [access.unseal]
 
-// Only the draw starts a deal. This wouldn't notice one that's built field by field.
+// Only the draw starts a deal.
 claim never uses deal.Deal.new except [desk.Draw.save]
 
 fn main() {

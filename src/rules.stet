@@ -58,7 +58,7 @@ fn is_only_one_uncalled(db: State, key: ProspectKey, dealt: Deal) -> Bool {
 pub fn deals_are_final(before: State, after: State) -> Bool {
   after.deals.all_changes(before.deals, (_, old_deal, new_deal) => {
     was = old_deal else return true
-    new_deal == Deal { ..was, outcome: new_deal?.outcome }
+    new_deal == was.with_outcome(new_deal?.outcome)
   })
 }
 

@@ -20,7 +20,7 @@ fn sample_state() -> State {
     for number in 1..=3 { sample.prospects.put((id, "{number}"), listing("Pat")) }
   }
 
-  sample.deals.put(("spring", "1"), Deal { ..Deal("ann", :a, start, 7), outcome: :yes })
+  sample.deals.put(("spring", "1"), Deal("ann", :a, start, 7).with_outcome(:yes))
   sample.calls.put(("spring", "1", "first"), call_by("ann", start))
   sample
 }
@@ -117,8 +117,8 @@ test "a caller takes their own prospects, from an open campaign, and each gets t
   expect dealing("bo", fair, key: ("fall", "2")) == rule
   expect dealing("bo", fair, key: ("spring", "nobody")) == rule
   expect dealing("bo", Deal("bo", :a, start, each(6, 8))) == rule
-  expect dealing("bo", Deal { ..fair, dealt_at: start - 1h }) == rule
-  expect dealing("bo", Deal { ..fair, outcome: :yes }) == rule
+  expect dealing("bo", deal.forged(fair, dealt_at: start - 1h)) == rule
+  expect dealing("bo", fair.with_outcome(:yes)) == rule
 }
 
 test "a caller can't take a prospect while another is running with no result" {
@@ -137,9 +137,9 @@ test "a caller can't take a prospect while another is running with no result" {
 test "once dealt, a prospect's version, caller, deadline and details never change" {
   rule = "once dealt, a prospect's version, caller, deadline and details never change"
   user_id = each("ann", "lee", "ada", "")
-  expect editing_deal(user_id, row => row.version = :b) == rule
-  expect editing_deal(user_id, row => row.caller_id = "bo") == rule
-  expect editing_deal(user_id, row => row.ends_at += 1h) == rule
+  expect editing_deal(user_id, row => row = deal.forged(row, version: :b)) == rule
+  expect editing_deal(user_id, row => row = deal.forged(row, caller_id: "bo")) == rule
+  expect editing_deal(user_id, row => row = deal.forged(row, ends_at: row.ends_at + 1h)) == rule
   expect broken_by(user_id, db => db.deals.remove(("spring", "1"))) == rule
 
   // An earlier rule stops anyone else from touching the list at all.
