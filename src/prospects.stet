@@ -34,6 +34,11 @@ pub fn describe(db: State, user: User, now: Moment, key: ProspectKey) -> Prospec
     result.version == db.deals.row(key)?.version and result.outcome == db.deals.row(key)?.outcome
   }
 
+  // The table and its download call someone counted just when the comparison counts them.
+  claim if succeeds {
+    (result.progress is :ended) == (db.deals.row(key) is some(it) and it.ends_at <= now)
+  }
+
   contact = access.contact(db, user, key)
   dealt = db.deals.get(key) else return Prospect { id: key.1, contact }
   Prospect {
