@@ -29,13 +29,16 @@ For every mutation, including any that's added later (src/state.stet, src/rules.
 - Only a lead changes a campaign or its list.
 
 For today's queries and mutations:
-- **Taking** (src/desk.stet). One fresh random number picks the name from everyone who's left on the list. Another picks the version whenever the caller's totals are level. A caller who owes no result is never refused while the campaign is open and has more prospects than deals. A later mutation that built a deal field by field could choose a name unnoticed.
+- **Taking** (src/desk.stet). One fresh random number picks the name from everyone who's left on the list. Another picks the version whenever the caller's totals are level. A caller who owes no result is never refused while the campaign is open and has more prospects than deals. No other module can make a deal, but new code in src/desk.stet or src/deal.stet could choose a name unnoticed.
 - **The call sheet** (src/call_log.stet). It has the saved version, result and deadline, and that version's pitch. Only the prospect's caller or a lead gets one, and only after the deal. Filling in the pitch's blanks and listing the history are only tested.
 - **Logging** (src/call_log.stet). A call from the prospect's caller or a lead is accepted if their page is up to date. It's saved with the outcome that they gave, and changes nobody else's result.
 - **The results that a lead is sent** (src/results.stet and src/comparison.stet). For the campaign, and for each caller who has a deal, every figure is a true count of the saved deals: the total, yes, no, undecided, not reached and not called. Exactly those whose time has ended are counted, and the rest are kept apart, with their early yeses. The verdict is given only the counted figures. Its arithmetic, and the next and last deadlines, are only tested.
+- **The lists of prospects** (src/prospects.stet). A row has the saved version and result, and is marked as counted just when its time has ended. Which rows are listed is only tested.
 - **Privacy** (src/access.stet and src/privacy.stet). A prospect's details and the notes on their calls can be opened only for a lead, or for the caller who took them. A caller's desk, call sheets and campaign summary don't depend on the details of anyone who isn't theirs, even in a refusal. That the other exports give nothing away is only tested.
 
-The proofs trust Stet's store, sign-in and random numbers, and the server's clock. If that clock is set back, a prospect whose time had ended can be running again. They say nothing of a request that panics, and they stop at what the server sends. Those about all the rows start from an empty store, so they don't cover rows that another release saved.
+A prospect here is one entry on a list. That a person has only one entry rests on spotting duplicates, which is only tested.
+
+The proofs trust Stet's store, sign-in and random numbers, and the server's clock. If that clock is set back, a prospect whose time had ended can be running again, and their result can change. They say nothing of a request that panics, and they stop at what the server sends. Those about all the rows start from an empty store, so they don't cover rows that another release saved.
 
 ## What's checked as it runs
 A change that breaks one of these is refused:
