@@ -47,6 +47,11 @@ test "a row that a comma has split is reported, and quotation marks mend it" {
 test "commas or semicolons within cells aren't taken for the separator" {
   expect read_contacts("Hart, Zoë\t555 0101\tHart, Rao, and Co").contacts
     == [Contact { name: "Hart, Zoë", phone: "555 0101", company: "Hart, Rao, and Co" }]
+  expect read_contacts(
+    "Al;555 0101;A, B, C;d, e, f\nLo, Pat;555 0102;;g, h\nRao, Raj;555 0103;I, J;"
+  ).contacts.map(it => Text(it.name)) == ["Al", "Lo, Pat", "Rao, Raj"]
+  expect read_contacts("note,name,phone\nLeft; try 555 0199,Al,555 0101").contacts
+    == [Contact { name: "Al", phone: "555 0101", note: "Left; try 555 0199" }]
   expect read_contacts("Al,555 0101; 555 0199,Acme").contacts
     == [Contact { name: "Al", phone: "555 0101; 555 0199", company: "Acme" }]
 }
