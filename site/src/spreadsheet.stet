@@ -1,6 +1,7 @@
 // Reads prospects from a CSV file, or from cells that were copied out of a spreadsheet.
 import csv
 import unicode
+import ../../share/phone { least_digits }
 import ../../src/records { Company, Contact, ContactName, Note, Phone }
 
 // Every row but the heading, and any that's blank, gives either a contact or a problem.
@@ -11,25 +12,17 @@ data Columns { name: Int = 0, phone: Int = 1, company: Int? = 2, note: Int? = 3,
 
 data BadRow { reason: Text }
 
+const separators: [csv.Separator] = [',', ';', '\t', '|']
+const lines_sampled = 20
+
 pub fn read_contacts(text: Str) -> Reading {
-  // The guess can take the commas within cells for separators. A tab is seldom anything else.
-  guess = csv.guess_separator(text)
-  separators: [csv.Separator] = ['\t', guess, ';']
-  for separator in separators {
-    reading = read_with(text, separator)
-    if reading.contacts.size > reading.problems.size { return reading }
-  }
-
-  read_with(text, guess)
-}
-
-fn read_with(text: Str, separator: csv.Separator) -> Reading {
-  read_rows(text, separator) catch e {
+  read_rows(text) catch e {
     Reading { problems: ["Line {e.line} can't be read. Check its quotation marks."] }
   }
 }
 
-fn read_rows(text: Str, separator: csv.Separator) -> Reading {
+fn read_rows(text: Str) -> Reading {
+  separator = separator_of(text)
   leniency = csv.Leniency { quotes: :allow_bare, trim_around_quotes: true }
   repaired = csv.repair(text, separator, leniency)
   var reader = csv.reader(repaired, separator), reading = Reading {}, columns = Columns {}
@@ -46,6 +39,37 @@ fn read_rows(text: Str, separator: csv.Separator) -> Reading {
   }
 
   reading
+}
+
+// With no heading to go by, csv.guess_separator can take the commas within cells for separators.
+fn separator_of(text: Str) -> csv.Separator {
+  var lines = text.lines().filter(it => not it.is_blank())
+  lines.truncate(lines_sampled)
+  for separator in separators {
+    if lines.any(it => is_heading(it, separator)) { return separator }
+  }
+
+  votes = lines.filter_map(separator_before_number)
+  votes.max_by(vote => votes.count(it => it == vote)) else ','
+}
+
+fn is_heading(line: Str, separator: csv.Separator) -> Bool {
+  as_heading(line.split(separator).list().map(it => it.replace("\"", ""))) is not none
+}
+
+fn separator_before_number(line: Str) -> csv.Separator? {
+  var latest: csv.Separator? = none, digits_since = 0
+  for byte in line.bytes {
+    if separators.first_where(it => it == byte) is some(separator) {
+      latest = separator
+      digits_since = 0
+    } else if byte.is_digit() {
+      digits_since += 1
+      if digits_since == least_digits { return latest }
+    }
+  }
+
+  none
 }
 
 fn as_heading(row: [Text]) -> Columns? {
