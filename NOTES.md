@@ -1,26 +1,7 @@
 # Notes
 
 ## Open questions
-The brief leaves these open. Each has the answer that the app gives today.
-
-### To settle before a release
-Each of these lets someone skew the comparison, or harm the server, without breaking a rule.
-- **How many prospects may a caller take?** Any number. So a caller can log "not reached" without ringing, take another, and so read the whole list and go back to only the promising names. The rest still count, as not saying yes. A daily limit would curb that, but would also stop a fast caller.
-- **May a lead change the list while a campaign is open?** Yes. So a lead who cut it down to one name, just when a caller's next version was predictable, could give that name that version. Fixing the list at the first deal would stop that, but also top-ups and corrections.
-- **May someone who has seen the list be a caller?** Yes. A lead can invite a second address of their own, and a lead who's demoted can take at once. Only admins could be allowed to invite, and former leads kept from the campaigns that they saw.
-- **May a later call replace a yes?** Yes, even "not reached", and even from a lead who is watching the scores. That's how a mistake is mended, and the history shows it. If a yes were final, so would a wrong press be.
-- **Is an ending final if the server's clock is set back?** No. The prospect leaves the comparison until the clock catches up, and their result can be changed meanwhile. Saving each ending would stop that, but a clock that ran fast would then end everyone's time for good.
-- **How many calls may be logged for a prospect?** Any number, and none can be removed. A caller with a script could so fill the server. A limit could refuse a real yes.
-
-### Others
-- **May two people have one name?** Yes, and anyone can change theirs. The history and the results show only names, so a caller can look like a colleague or a lead there. Names could be unique, or set only by leads.
-- **What is a phone number?** Any text with five digits, so a date or a spreadsheet's 4.15556E+10 passes, and can't be mended once it's dealt. A stricter test would refuse some real numbers.
-- **Which word is a first name?** The first, so "Hart, Zoë" is greeted as "Hart," and "Dr. Rao" as "Dr.". A column for first names would mend that.
-- **Does a caller choose whom to take?** No. Totals that differ by at most one make every second version predictable, so a caller who chose names could save the good ones for a favorite pitch. The server draws the name at random.
-- **When does the waiting period start?** When the prospect is taken, and not when they're reached, so nobody can move it. A day is 24 hours.
-- **Does a prospect who was never reached count?** Yes, as someone who didn't say yes. Otherwise a caller could drop a poor name by not calling it.
-- **What about a yes that was given in time, but logged late?** It's kept in the history and doesn't count. Nothing can be backdated.
-- **May a lead make calls?** No. A lead sees and edits the list, so could arrange who is drawn next.
+None.
 
 ## Rules that always hold
 
@@ -42,8 +23,26 @@ Each of these lets someone skew the comparison, or harm the server, without brea
 - A prospect's result is that of the last call logged before their deadline, and they have none until there's such a call.
 - A prospect's result can't change once their time is up.
 - A logged call is never edited or removed, and says who logged it and when.
+- A caller's "Unreached, A" and "Unreached, B" are true counts of their prospects of that version, running or ended, whose result is not reached or who have none. Only leads see them, and they change nothing in the comparison.
 
 ## Other rules that a user would notice
+
+### The owner's decisions
+Leads and the server's clock are trusted, and a caller who misbehaves can be disabled.
+- **A caller may take any number of prospects,** with no daily limit. One who logs "not reached" without ringing, and goes back to only some, shows in the unreached figures.
+- **A lead may change the list while a campaign is open,** for top-ups and corrections, though cutting it to one name could choose that name's version.
+- **Someone who has seen the list may be a caller.** A lead can invite any address, and one who's demoted can take at once.
+- **A later call replaces a yes,** even "not reached", and even from a lead. That's how a mistake is mended, and the history shows it.
+- **An ending goes by the server's clock, and isn't saved.** If the clock is set back, the prospect is running again until it catches up, and their result can change meanwhile.
+- **Any number of calls may be logged for a prospect,** and none can be removed.
+- **Two people may have one name,** and anyone can change theirs, though the history and the results show only names.
+- **A caller doesn't choose whom to take.** Every second version is predictable, so one who chose could save the good names for a favorite pitch.
+- **The waiting period starts when the prospect is taken,** and not when they're reached, so nobody can move it. A day is 24 hours.
+- **A prospect who was never reached counts,** as someone who didn't say yes. Otherwise a caller could drop a poor name by not calling it.
+- **A yes that was given in time but logged late doesn't count.** It's kept in the history, and nothing can be backdated.
+- **A lead doesn't make calls.** They see and edit the list, so could arrange who is drawn next.
+
+### The rest
 - A call is logged as said yes, said no, undecided or not reached. A mistake is mended by logging another before the deadline. The page asks before a call replaces a yes.
 - Pausing a campaign stops new deals. Its clocks keep running, and callers who have prospects in it can still log them. It's shown as finished once none is running, and can be opened again.
 - A draft can't be opened from a screen that has unsaved changes to it.
