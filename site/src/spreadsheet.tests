@@ -61,6 +61,33 @@ test "a list that was downloaded can be added to another campaign" {
     == [Contact { name: "Raj Rao", phone: "+1 555 0102" }]
 }
 
+test "a heading that ends in phone is the phone's, and an account's number isn't rung" {
+  jane = Contact { name: "Jane Smith", phone: "415 555 0100" }
+  expect read_contacts("Name,Account ID,Direct Phone\nJane Smith,0012345,415 555 0100")
+    == Reading { contacts: [jane] }
+  expect read_contacts("Name,Company,Work Phone\nJane Smith,Acme,415 555 0100")
+    == Reading { contacts: [Contact { ..jane, company: "Acme" }] }
+}
+
+test "a row's best number is used, and its first and last names are joined" {
+  sheet = """
+    First Name,Last Name,Company Phone,Phone,Mobile
+    Jane,Smith,415 555 0100,415 555 0101,415 555 0102
+    Raj,Rao,415 555 0100,,415 555 0103
+    ,Li,415 555 0100,n/a,
+    Bo,Ng,,,
+    """
+
+  expect read_contacts(sheet) == Reading {
+    contacts: [
+      Contact { name: "Jane Smith", phone: "415 555 0101" },
+      Contact { name: "Raj Rao", phone: "415 555 0103" },
+      Contact { name: "Li", phone: "415 555 0100" },
+    ],
+    problems: ["Line 5 needs a phone number."],
+  }
+}
+
 test "any text can be read without a panic" (text: Text) { _ = read_contacts(text) }
 
 // ## Generated sheets
