@@ -168,3 +168,71 @@ test "cells that were copied from a spreadsheet are read as they were" (
   contacts = contacts_shaped(shapes)
   expect read_contacts(as_sheet(contacts, :copied, has_heading)) == Reading { contacts }
 }
+
+// ## Generated headings
+
+type Meaning = main_phone | other_phone | no_phone
+
+table Title    | text: Str           | meaning: Meaning {
+  phone        | "Phone"             | :main_phone
+  phone_number | "phone number"      | :main_phone
+  telephone    | "Telephone"         | :main_phone
+  mobile       | "MOBILE"            | :main_phone
+  direct       | "Direct Phone"      | :other_phone
+  work         | "WORK PHONE NUMBER" | :other_phone
+  cellphone    | "Cellphone"         | :other_phone
+  account      | "Account ID"        | :no_phone
+  bill         | "Phone bill"        | :no_phone
+  fax          | "Fax number"        | :no_phone
+}
+
+type Filling = number | blank | words | too_short | too_long
+data Column { title: Title, filling: Filling }
+type FewColumns = List<Column> where it.size <= 5
+
+table Naming | titles: Str                 | cells: Str           | name: Str {
+  whole      | "Name"                      | "Jane Smith"         | "Jane Smith"
+  halves     | "First Name/Last Name"      | "Jane/Smith"         | "Jane Smith"
+  last_first | "LAST NAME/first name"      | "Smith/Jane"         | "Jane Smith"
+  only_first | "First Name/Last Name"      | "Jane/ "             | "Jane"
+  only_last  | "First Name/Last Name"      | "/Smith"             | "Smith"
+  all_three  | "First Name/Last Name/Name" | "J/S/Dr. Jane Smith" | "Dr. Jane Smith"
+}
+
+// No number is used twice, so each can be traced to its column.
+fn filled(filling: Filling, column: Int) -> Text {
+  match filling {
+    :number => "555 01{column.zero_pad(2)}"
+    :blank => ""
+    :words => "n/a"
+    :too_short => "1234"
+    :too_long => "5".repeat(41)
+  }
+}
+
+test "a row gets its name, and its first good number with the main phone columns tried first" (
+  before: FewColumns,
+  naming: Naming,
+  after: FewColumns,
+  style: Style,
+) {
+  var columns: List<Column> = before + after
+  if columns.all(it => it.title.meaning is :no_phone) {
+    columns.push(Column { title: :direct, filling: :number })
+  }
+
+  var titles = columns.map(it => Text(it.title.text))
+  var cells = List.filled_by(columns.size, i => filled(columns[i].filling, i))
+  titles.insert(before.size, naming.titles.replace("/", style.separator))
+  cells.insert(before.size, naming.cells.replace("/", style.separator))
+  reading = read_contacts("{titles.join(style.separator)}\n{cells.join(style.separator)}")
+
+  main = columns.find_where(it => it.filling is :number and it.title.meaning is :main_phone)
+  other = columns.find_where(it => it.filling is :number and it.title.meaning is :other_phone)
+  if (if main is none { other } else { main }) is some(best) {
+    expect reading
+      == Reading { contacts: [Contact { name: naming.name, phone: filled(:number, best) }] }
+  } else {
+    expect reading == Reading { problems: ["Line 2 needs a phone number."] }
+  }
+}
