@@ -17,6 +17,14 @@ The server also starts with no settings, but everyone joins by invitation, so no
     stet prove
     stet accept            # records the saved types, after they change
 
+## Importing a list
+With no heading, the columns are name, phone, company and note. A heading has to have both a name and a phone, by these titles, in any case:
+- **The name** is under Name, Full name, Contact or Contact name. A sheet with none of those may have both First name and Last name, which are joined by a space. Either cell may be blank.
+- **The phone** is the first acceptable number in the row under Phone, Phone number, Telephone or Mobile, from left to right. Failing that, it's the first under any other title that ends in "phone" or "phone number".
+- **The company** is under Company, Company name or Organization, and **the note** under Note or Notes.
+
+No other title is known, so rename a Surname, a Tel, a Mobile number or a Phone 2. A heading that lacks a known name or phone is read as an ordinary row, and the sheet as if it had none, so an ID in the second column would become the phone. And any title with the right ending is taken at its word, even Assistant Phone or Do Not Phone. Check the preview before you add a list, since a dealt prospect's details can't be mended.
+
 ## What's proved
 For every mutation, including any that's added later (src/state.stet, src/rules.stet and src/valid.stet):
 - Once dealt, a prospect's version, caller, deadline and details never change, and they're never removed. Nor do that campaign's pitches or waiting period change.

@@ -8,7 +8,13 @@ import ../../src/records { Company, Contact, ContactName, Note, Phone }
 pub data Reading { contacts: List<Contact> = [], problems: List<Text> = [] }
 
 // Where each field is in a row. The defaults are for a sheet that has no heading.
-data Columns { name: Int = 0, phone: Int = 1, company: Int? = 2, note: Int? = 3, count: Int = 4 }
+data Columns {
+  name_parts: List<Int> = [0],
+  phones: List<Int> = [1],  // in the order that they're tried
+  company: Int? = 2,
+  note: Int? = 3,
+  count: Int = 4,
+}
 
 data BadRow { reason: Text }
 
@@ -74,19 +80,46 @@ fn separator_before_number(line: Str) -> csv.Separator? {
 
 fn as_heading(row: [Text]) -> Columns? {
   titles = row.map(it => it.trim().lower_ascii())
+  phones = phone_columns(titles)
+  if phones.is_empty() { return none }
+
   Columns {
-    name: try titles.find_where(it => it is "name" | "full name" | "contact" | "contact name"),
-    phone: try titles.find_where(it => it is "phone" | "phone number" | "telephone" | "mobile"),
+    name_parts: try name_columns(titles),
+    phones,
     company: titles.find_where(it => it is "company" | "company name" | "organization"),
     note: titles.find_where(it => it is "note" | "notes"),
     count: row.size,
   }
 }
 
+fn name_columns(titles: [Text]) -> List<Int>? {
+  whole = titles.find_where(it => it is "name" | "full name" | "contact" | "contact name")
+  if whole is some(at) { return [at] }
+
+  [try titles.find("first name"), try titles.find("last name")]
+}
+
+// The main ones come first, since another, such as "Company Phone", may be a switchboard.
+fn phone_columns(titles: [Text]) -> List<Int> {
+  var main = List<Int>(), others = List<Int>()
+  for at, title in titles {
+    if is_main_phone(title) {
+      main.push(at)
+    } else if title.ends_with("phone") or title.ends_with("phone number") {
+      others.push(at)
+    }
+  }
+
+  main + others
+}
+
+fn is_main_phone(title: Str) -> Bool { title is "phone" | "phone number" | "telephone" | "mobile" }
+
 fn as_contact(row: [Text], columns: Columns) -> Contact {
-  name = ContactName.of(cell(row, columns.name))
+  name = ContactName.of(filled_cells(row, columns.name_parts).join(" "))
     else fail BadRow { reason: "needs a name of up to 100 characters" }
-  phone = Phone.of(cell(row, columns.phone)) else fail BadRow { reason: "needs a phone number" }
+  phone = filled_cells(row, columns.phones).filter_map(it => Phone.of(it)).first()
+    else fail BadRow { reason: "needs a phone number" }
   company = Company.of(cell(row, columns.company))
     else fail BadRow { reason: "has a company of over 100 characters" }
   note = Note.of(cell(row, columns.note))
@@ -98,6 +131,10 @@ fn as_contact(row: [Text], columns: Columns) -> Contact {
   }
 
   Contact { name, phone, company, note }
+}
+
+fn filled_cells(row: [Text], columns: [Int]) -> List<Text> {
+  columns.map(it => cell(row, it)).filter(it => not it.is_empty())
 }
 
 // A row may leave off its last cells. One from our own download may have a ' that guards a formula.
