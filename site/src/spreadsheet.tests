@@ -88,6 +88,20 @@ test "a row's best number is used, and its first and last names are joined" {
   }
 }
 
+test "a prospect's row isn't taken for a heading" {
+  best_by = each("Mobile", "Prefers phone")
+  sheet = "Name,Phone,Type,Best by\nAl,555 0101,Contact,{best_by}\nRaj Rao,555 0102,Lead,Email"
+  expect read_contacts(sheet)
+    == Reading { contacts: [Contact { name: "Al", phone: "555 0101" }, raj] }
+}
+
+test "a heading may have a number in it, or follow another sheet's rows" {
+  expect read_contacts("Name;Sales 2025-2026;Phone\nRaj Rao;12000;555 0102")
+    == Reading { contacts: [raj] }
+  expect read_contacts("Name,Phone\nRaj Rao,555 0102\nWork Phone,Contact\n555 0102,Raj Rao")
+    == Reading { contacts: [raj, raj] }
+}
+
 test "any text can be read without a panic" (text: Text) { _ = read_contacts(text) }
 
 // ## Generated sheets
