@@ -250,3 +250,30 @@ test "a row gets its name, and its first good number with the main phone columns
     expect reading == Reading { problems: ["Line 2 needs a phone number."] }
   }
 }
+
+table Lookalike | text: Str {
+  name          | "Name"
+  contact       | "Contact"
+  mobile        | "Mobile"
+  company       | "Bell Telephone"
+  advice        | "Ask for her phone number"
+  checklist     | "Confirm address, name, phone"
+}
+
+data Lookalikes { company: Lookalike, note: Lookalike }
+type FewLookalikes = List<Lookalikes> where it.size <= 30
+
+test "prospects are read as they were written, though their cells have a heading's words" (
+  rows: FewLookalikes,
+  style: Style,
+  has_heading: Bool,
+) {
+  contacts = [raj] + List.filled_by(rows.size, i => Contact {
+    name: "Pat {i}",
+    phone: "555{i.zero_pad(4)}",
+    company: rows[i].company.text,
+    note: rows[i].note.text,
+  })
+
+  expect read_contacts(as_sheet(contacts, style, has_heading, quote: "\"")) == Reading { contacts }
+}
