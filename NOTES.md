@@ -51,6 +51,7 @@ Leads and the server's clock are trusted, and a caller who misbehaves can be dis
 - A list holds up to 5,000 prospects, each with a name and a phone number of at least five digits. Until one is taken, a lead can remove them, and so mend their details by adding them again.
 - Closing the dialog that adds prospects, as adding does, discards any rows that weren't added.
 - An import reports and leaves out a row that has more cells than its heading, or more than four if there's none. A column whose heading it doesn't know is ignored.
+- A heading may come partway down an import, and then governs the rows below it. A row there with a number in a phone column is a prospect, whatever its other cells say.
 - A prospect is skipped as a duplicate if their campaign has one with the same name and the same last seven digits before any extension. A name's case, spaces, punctuation and invisible marks don't count, but its accents and the order of its words do. Other campaigns aren't looked at.
 - A caller's search finds a number however it's written, by its last seven digits. A lead's table is searched as text, so a number has to be typed as it's shown there.
 - In a pitch, `[first name]`, `[name]`, `[company]` and `[caller]` are filled in. The first name is the name's first word, and a blank company is "your company".

@@ -1,7 +1,7 @@
 // Reads prospects from a CSV file, or from cells that were copied out of a spreadsheet.
 import csv
 import unicode
-import ../../share/phone { least_digits }
+import ../../share/phone { digits, least_digits }
 import ../../src/records { Company, Contact, ContactName, Note, Phone }
 
 // Every row but the heading, and any that's blank, gives either a contact or a problem.
@@ -20,6 +20,7 @@ data BadRow { reason: Text }
 
 const separators: [csv.Separator] = [',', ';', '\t', '|']
 const lines_sampled = 20
+const letters = ascii_set_where(it => it is 'a'..='z' | 'A'..='Z')
 
 pub fn read_contacts(text: Str) -> Reading {
   read_rows(text) catch e {
@@ -32,9 +33,12 @@ fn read_rows(text: Str) -> Reading {
   leniency = csv.Leniency { quotes: :allow_bare, trim_around_quotes: true }
   repaired = csv.repair(text, separator, leniency)
   var reader = csv.reader(repaired, separator), reading = Reading {}, columns = Columns {}
+  var is_first = true
   while reader.next() {
     if reader.row.all(it => it.is_blank()) { continue }
-    if as_heading(reader.row) is some(named) {
+    may_be_heading = not is_prospect(reader.row, columns, is_first)
+    is_first = false
+    if may_be_heading and as_heading(reader.row) is some(named) {
       columns = named
       continue
     }
@@ -47,12 +51,22 @@ fn read_rows(text: Str) -> Reading {
   reading
 }
 
+// A prospect's cells may have a heading's words, such as "Contact" and "Prefers phone", so it's
+// their number that tells the two apart.
+fn is_prospect(row: [Text], columns: Columns, is_first: Bool) -> Bool {
+  numbers = filled_cells(row, columns.phones).filter(it => digits(it).size >= least_digits)
+  if not is_first { return not numbers.is_empty() }
+
+  // The phone's column is only a guess so far, and may hold a title such as "Sales 2025-2026".
+  numbers.any(it => it.find_in(letters) is none) and not titles_in(row).any(is_main_phone)
+}
+
 // With no heading to go by, csv.guess_separator can take the commas within cells for separators.
 fn separator_of(text: Str) -> csv.Separator {
   var lines = text.lines().filter(it => not it.is_blank())
   lines.truncate(lines_sampled)
-  for separator in separators {
-    if lines.any(it => is_heading(it, separator)) { return separator }
+  for line in lines {
+    if separators.first_where(it => is_heading(line, it)) is some(separator) { return separator }
   }
 
   votes = lines.filter_map(separator_before_number)
@@ -60,7 +74,11 @@ fn separator_of(text: Str) -> csv.Separator {
 }
 
 fn is_heading(line: Str, separator: csv.Separator) -> Bool {
-  as_heading(line.split(separator).list().map(it => it.replace("\"", ""))) is not none
+  if separator_before_number(line) is some(used) and used != separator { return false }
+
+  // The wrong separator leaves pieces such as "Role;Phone", which would pass for a phone's title.
+  pieces = line.split(separator).list().filter(piece => not separators.any(it => piece.has(it)))
+  as_heading(pieces.map(it => it.replace("\"", ""))) is not none
 }
 
 fn separator_before_number(line: Str) -> csv.Separator? {
@@ -79,7 +97,7 @@ fn separator_before_number(line: Str) -> csv.Separator? {
 }
 
 fn as_heading(row: [Text]) -> Columns? {
-  titles = row.map(it => it.trim().lower_ascii())
+  titles = titles_in(row)
   phones = phone_columns(titles)
   if phones.is_empty() { return none }
 
@@ -91,6 +109,8 @@ fn as_heading(row: [Text]) -> Columns? {
     count: row.size,
   }
 }
+
+fn titles_in(row: [Text]) -> List<Text> { row.map(it => it.trim().lower_ascii()) }
 
 fn name_columns(titles: [Text]) -> List<Int>? {
   whole = titles.find_where(it => it is "name" | "full name" | "contact" | "contact name")

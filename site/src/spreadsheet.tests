@@ -95,9 +95,20 @@ test "a prospect's row isn't taken for a heading" {
     == Reading { contacts: [Contact { name: "Al", phone: "555 0101" }, raj] }
 }
 
-test "a heading may have a number in it, or follow another sheet's rows" {
-  expect read_contacts("Name;Sales 2025-2026;Phone\nRaj Rao;12000;555 0102")
-    == Reading { contacts: [raj] }
+test "a sheet with no heading may begin with a note that ends in phone" {
+  expect read_contacts("Al,555 0101,Contact,Prefers phone").contacts
+    == [Contact { name: "Al", phone: "555 0101", company: "Contact", note: "Prefers phone" }]
+}
+
+test "a heading may have a number or a comma in it, or follow another sheet's rows" {
+  heading = each(
+    "Name;Sales 2025-2026;Phone",
+    "Name;Sales 2025-2026;Work Phone",
+    "Name;2025-2026;Phone",
+    "Name;Role, contact, rank;Phone",
+  )
+
+  expect read_contacts("{heading}\nRaj Rao;12000;555 0102") == Reading { contacts: [raj] }
   expect read_contacts("Name,Phone\nRaj Rao,555 0102\nWork Phone,Contact\n555 0102,Raj Rao")
     == Reading { contacts: [raj, raj] }
 }
