@@ -57,6 +57,18 @@ test "a list that would be too long isn't added in part" with scenarios {
   })
 }
 
+const rounded_refusal = "A spreadsheet has rounded 4.47701E+11. Enter the full number."
+
+test "a list with a number that a spreadsheet has rounded isn't added" with scenarios {
+  play(() => {
+    (lee, id) = drafted()
+    jane = Contact { name: "Jane Smith", phone: "4.47701E+11" }
+    expect lee.send(Server.prospects.add(id, numbered(1) + [jane])) fails e
+      and e.message == rounded_refusal
+    expect names(lee, id).is_empty()
+  })
+}
+
 test "a deleted campaign leaves no prospects behind, and can't be given more" with scenarios {
   play(() => {
     (lee, id) = drafted()
@@ -126,6 +138,23 @@ test "a lead adds a prospect, after mending their number, and removes another"
     tab.click("Remove selected")
     tab.click("Remove")
     expect tab.texts(css(".who span")) == ["Prospect 2", "Zoë Hart"]
+  })
+}
+
+test "a lead who adds just one prospect can't give a rounded number" with scenarios, test_tabs {
+  play(() => {
+    (lee, id) = drafted()
+    tab = lee.open_tab("/campaigns/{id}/prospects")
+    tab.click("Add prospects")
+    tab.click("Just one")
+    tab.type("Their name", "Jane Smith")
+    tab.type("Their phone", "4.47701E+11")
+    tab.click("Add prospect")
+    expect names(lee, id).is_empty()
+    expect tab.is_visible(rounded_refusal)
+    tab.type("Their phone", "447700900123")
+    tab.click("Add prospect")
+    expect names(lee, id) == ["Jane Smith"]
   })
 }
 

@@ -113,6 +113,28 @@ test "a heading may have a number or a comma in it, or follow another sheet's ro
     == Reading { contacts: [raj, raj] }
 }
 
+fn rounded_on(line: Int) -> Text {
+  "Line {line} has a phone number that a spreadsheet has rounded. Enter the full number."
+}
+
+test "a number that a spreadsheet has rounded is reported, unless its row has a better one" {
+  sheet = """
+    Name;Phone;Mobile
+    Jane Smith;4.47701E+11;
+    Raj Rao;4,47701e+11;
+    Bo Ng;4.47701E+11;07700 900123
+    Ann Li;415.555.0100 ext. 12;
+    """
+
+  expect read_contacts(sheet) == Reading {
+    contacts: [
+      Contact { name: "Bo Ng", phone: "07700 900123" },
+      Contact { name: "Ann Li", phone: "415.555.0100 ext. 12" },
+    ],
+    problems: [rounded_on(2), rounded_on(3)],
+  }
+}
+
 test "any text can be read without a panic" (text: Text) { _ = read_contacts(text) }
 
 // ## Generated sheets
