@@ -1,4 +1,5 @@
 // Phone numbers are kept as they were typed, so this is all that's known about their form.
+import unicode
 
 // Fewer than this are too few to be a number.
 pub const least_digits = 5
@@ -27,3 +28,13 @@ pub fn local_digits(phone: Str) -> Text {
 }
 
 expect local_digits("Line 2, tel. +1 (415) 555-0100 x12") == "5550100"
+
+// A spreadsheet writes 447700900123 as 4.47701E+11, and the last digits are gone for good.
+pub fn is_rounded(phone: Str) -> Bool {
+  plain = unicode.trim(phone).replace("E", "e").replace(",", ".")
+  (significand, some(exponent)) = plain.cut_text("e+") else return false
+  (whole, fraction) = significand.cut('.')
+  is_digits(whole) and is_digits(fraction else "0") and is_digits(exponent)
+}
+
+fn is_digits(text: Str) -> Bool { not text.is_empty() and text.bytes.all(it => it.is_digit()) }

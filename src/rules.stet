@@ -1,5 +1,7 @@
 // What each of the rules in state.stet means. Each looks at the rows that one change has edited.
+import server/private_rows
 import server/saved_state { Tx }
+import ../share/phone { is_rounded }
 import ./deal { Deal }
 import ./roles
 import ./state { ProspectKey, State }
@@ -67,6 +69,17 @@ pub fn dealt_prospects_are_fixed(before: State, after: State) -> Bool {
   after.prospects.all_changes(before.prospects, (key, old_listing, _) => {
     old_listing is none or not after.deals.has(key)
   })
+}
+
+// The type Phone can't say this, since it has to go on fitting what earlier releases saved.
+pub spec fn adds_no_rounded_number(before: State, after: State) -> Bool {
+  every key: ProspectKey {
+    if after.prospects.row(key) is some(sealed)
+        and sealed.read(private_rows.read_as(sealed.owner)) is some(listing)
+        and is_rounded(listing.contact.phone) {
+      identical(before.prospects.row(key), after.prospects.row(key))
+    }
+  }
 }
 
 pub fn results_change_in_time(before: State, after: State, tx: Tx) -> Bool {

@@ -166,6 +166,9 @@ pub State is saved_state.Stored {
     )
     proved require kept_one_at_a_time
 
+    // This is proved but never run, since running it would mean looking inside private rows.
+    proved require tx.skips_proof or rules.adds_no_rounded_number(before, after)
+
     // The rules above look at the rows that changed, and this says what follows for all the rest.
     if not tx.skips_proof {
       proof valid.balance_is_kept(before, after)

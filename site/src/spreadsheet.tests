@@ -1,3 +1,5 @@
+import ../../share/phone { Rounded }
+
 const zoe = Contact { name: "Hart, Zoë", phone: "555 0101", company: "Acme", note: "Mornings" }
 const raj = Contact { name: "Raj Rao", phone: "555 0102" }
 
@@ -216,6 +218,20 @@ test "cells that were copied from a spreadsheet are read as they were" (
   expect read_contacts(as_sheet(contacts, :copied, has_heading)) == Reading { contacts }
 }
 
+test "a rounded number is reported as that, and doesn't spoil the next row" (
+  rounded: Rounded,
+  style: Style,
+  has_heading: Bool,
+) {
+  jane = Contact { name: "Jane", phone: "555 0101" }
+
+  // A spreadsheet quotes a cell only if it has the separator in it.
+  quote = if style is :commas | :typed { "\"" } else { "" }
+  sheet = as_sheet([jane, raj], style, has_heading, quote: quote)
+  expect read_contacts(sheet.replace(jane.phone, rounded.written()))
+    == Reading { contacts: [raj], problems: [rounded_on(2)] }
+}
+
 // ## Generated headings
 
 type Meaning = main_phone | other_phone | no_phone
@@ -233,7 +249,7 @@ table Title    | text: Str           | meaning: Meaning {
   fax          | "Fax number"        | :no_phone
 }
 
-type Filling = number | blank | words | too_short | too_long
+type Filling = number | blank | words | too_short | too_long | rounded
 data Column { title: Title, filling: Filling }
 type FewColumns = List<Column> where it.size <= 5
 
@@ -254,6 +270,7 @@ fn filled(filling: Filling, column: Int) -> Text {
     :words => "n/a"
     :too_short => "1234"
     :too_long => "5".repeat(41)
+    :rounded => "4.47701E+11"
   }
 }
 
@@ -279,6 +296,8 @@ test "a row gets its name, and its first good number with the main phone columns
   if (if main is none { other } else { main }) is some(best) {
     expect reading
       == Reading { contacts: [Contact { name: naming.name, phone: filled(:number, best) }] }
+  } else if columns.any(it => it.filling is :rounded and it.title.meaning is not :no_phone) {
+    expect reading == Reading { problems: [rounded_on(2)] }
   } else {
     expect reading == Reading { problems: ["Line 2 needs a phone number."] }
   }
