@@ -11,6 +11,10 @@ None.
 - A **lead** writes campaigns, keeps their lists, opens and pauses them, and sees everything in them. They can log a result for any caller's prospect, and can invite and disable callers. They can't take a prospect.
 - An **admin** is a lead who can also give roles, and disable other leads and admins.
 
+### The list
+- Nobody is added on a number that a spreadsheet has rounded. That's one whose whole text, apart from spaces around it, is digits, an optional fraction after a point or a comma, `E+` or `e+`, and digits.
+- Everything that an earlier release saved still opens. A prospect that it saved on a rounded number stays, and can be taken and logged like any other.
+
 ### Dealing
 - Once dealt, a prospect's version can't be changed by anyone. Nor can their caller, their deadline or their details, and they can't be put back or removed.
 - In each campaign, each caller's totals for the two versions differ by at most one.
@@ -48,7 +52,8 @@ Leads and the server's clock are trusted, and a caller who misbehaves can be dis
 - A draft can't be opened from a screen that has unsaved changes to it.
 - A campaign can be renamed at any time, but deleted only before its first deal.
 - A disabled caller's prospects stay theirs, and still count.
-- A list holds up to 5,000 prospects, each with a name and a phone number of at least five digits. Until one is taken, a lead can remove them, and so mend their details by adding them again.
+- A list holds up to 5,000 prospects, each with a name and a phone number. Until one is taken, a lead can remove them, and so mend their details by adding them again.
+- A phone number is any text of up to 40 characters with at least five digits, even a date, unless it's rounded. An import reports a row that has only a rounded one, and the server refuses a whole list that has any.
 - Closing the dialog that adds prospects, as adding does, discards any rows that weren't added.
 - An import reports and leaves out a row that has more cells than its heading, or more than four if there's none. A column whose heading it doesn't know is ignored.
 - A heading may come partway down an import, and then governs the rows below it. A row there with a number in a phone column is a prospect, whatever its other cells say.

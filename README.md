@@ -35,6 +35,7 @@ For every mutation, including any that's added later (src/state.stet, src/rules.
 - A result can't change once its time is up. Only that prospect's caller or a lead logs one.
 - A logged call says who logged it and when, and is never edited or removed.
 - Only a lead changes a campaign or its list.
+- Nobody is added on a number that's recognized as one that a spreadsheet has rounded, such as 4.47701E+11. Recognizing them is only tested.
 
 For today's queries and mutations:
 - **Taking** (src/desk.stet). One fresh random number picks the name from everyone who's left on the list. Another picks the version whenever the caller's totals are level. A caller who owes no result is never refused while the campaign is open and has more prospects than deals. No other module can make a deal, but new code in src/desk.stet or src/deal.stet could choose a name unnoticed.

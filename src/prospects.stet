@@ -4,7 +4,7 @@ import fields
 import unicode
 import server/backend { Now, Staff, Tx, User }
 import server/private_rows { Private }
-import ../share/phone { local_digits }
+import ../share/phone { is_rounded, local_digits }
 import ./access
 import ./account
 import ./deal { Version }
@@ -70,6 +70,13 @@ export mutation add(
   listed = list(staff, db, tx.now, id)
   var known = Set.of(listed.map(it => identity(it.contact))), added = 0
   for contact in contacts {
+    if is_rounded(contact.phone) {
+      fail calls.invalid(
+        "A spreadsheet has rounded {contact.phone}. Enter the full number.",
+        field: "phone",
+      )
+    }
+
     if known.has(identity(contact)) { continue }
     if listed.size + added >= max_prospects {
       fail calls.invalid(

@@ -1,7 +1,7 @@
 // Reads prospects from a CSV file, or from cells that were copied out of a spreadsheet.
 import csv
 import unicode
-import ../../share/phone { digits, least_digits }
+import ../../share/phone { digits, is_rounded, least_digits }
 import ../../src/records { Company, Contact, ContactName, Note, Phone }
 
 // Every row but the heading, and any that's blank, gives either a contact or a problem.
@@ -82,6 +82,11 @@ fn is_heading(line: Str, separator: csv.Separator) -> Bool {
 }
 
 fn separator_before_number(line: Str) -> csv.Separator? {
+  // The comma is tried last, since a rounded number such as 4,47701E+11 has one inside it.
+  for separator in reverse separators {
+    if line.has(separator) and line.split(separator).list().any(is_rounded) { return separator }
+  }
+
   var latest: csv.Separator? = none, digits_since = 0
   for byte in line.bytes {
     if separators.first_where(it => it == byte) is some(separator) {
@@ -138,8 +143,7 @@ fn is_main_phone(title: Str) -> Bool { title is "phone" | "phone number" | "tele
 fn as_contact(row: [Text], columns: Columns) -> Contact {
   name = ContactName.of(filled_cells(row, columns.name_parts).join(" "))
     else fail BadRow { reason: "needs a name of up to 100 characters" }
-  phone = filled_cells(row, columns.phones).filter_map(it => Phone.of(it)).first()
-    else fail BadRow { reason: "needs a phone number" }
+  phone = first_number(filled_cells(row, columns.phones))
   company = Company.of(cell(row, columns.company))
     else fail BadRow { reason: "has a company of over 100 characters" }
   note = Note.of(cell(row, columns.note))
@@ -151,6 +155,20 @@ fn as_contact(row: [Text], columns: Columns) -> Contact {
   }
 
   Contact { name, phone, company, note }
+}
+
+fn first_number(cells: [Text]) -> Phone {
+  for text in cells {
+    if not is_rounded(text) and Phone.of(text) is some(phone) { return phone }
+  }
+
+  if cells.any(is_rounded) {
+    fail BadRow {
+      reason: "has a phone number that a spreadsheet has rounded. Enter the full number",
+    }
+  }
+
+  fail BadRow { reason: "needs a phone number" }
 }
 
 fn filled_cells(row: [Text], columns: [Int]) -> List<Text> {
