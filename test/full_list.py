@@ -1,55 +1,12 @@
 #!/usr/bin/env python3
 """Gives the built server the longest list that it allows, and has four callers work it at once."""
-import json, os, re, subprocess, time, uuid
 from concurrent.futures import ThreadPoolExecutor
-from pathlib import Path
-from urllib import error, request
+from urllib import error
 
-URL = os.environ["URL"].rstrip("/")
-PASSWORD = "a-long-test-password"
+from built_server import invited, running, signed_in
+
 PROSPECTS = 5000
 CALLS_EACH = 51
-
-
-def client():
-    """Returns a function that calls the server, with cookies of its own."""
-    opener = request.build_opener(request.ProxyHandler({}), request.HTTPCookieProcessor())
-
-    def call(export, **arguments):
-        headers = {
-            "content-type": "application/json",
-            "origin": URL,
-            "idempotency-key": str(uuid.uuid4()),
-        }
-        body = json.dumps(arguments, ensure_ascii=False).encode()
-        with opener.open(request.Request(f"{URL}/_calls/{export}", body, headers), timeout=60) as reply:
-            return json.loads(reply.read() or "null")
-
-    return call
-
-
-def wait_for_log(pattern, count):
-    """Returns the latest match, once the server has logged this many."""
-    for _ in range(600):
-        found = re.findall(pattern, Path("server.log").read_text())
-        if len(found) >= count:
-            return found[-1]
-        time.sleep(0.1)
-    raise TimeoutError(f"the server didn't log {pattern}")
-
-
-def signed_in(name):
-    call = client()
-    call("account/sign_in", email=f"{name}@example.com", password=PASSWORD)
-    return call
-
-
-def invited(lead, number):
-    name = f"caller{number}"
-    lead("people/invite", name=name, email=f"{name}@example.com", role="caller")
-    code = wait_for_log(r"/reset#([\w.-]+)", number)
-    client()("reset/set_password", code=code, password=PASSWORD)
-    return signed_in(name)
 
 
 def longest_contact(number):
@@ -75,7 +32,6 @@ def check_list_is_full(lead, campaign):
 
 
 def check():
-    wait_for_log("listening", 1)
     lead = signed_in("admin")
     pitch = {"title": "Hello", "script": "Hello there."}
     terms = {"a": pitch, "b": pitch, "waiting_days": 365}
@@ -98,11 +54,5 @@ def check():
     assert totals == [[25, 26]] * 4
 
 
-settings = {**os.environ, "ADMIN_EMAIL": "admin@example.com", "ADMIN_PASSWORD": PASSWORD, "SMTP": "log"}
-with open("server.log", "w") as log:
-    server = subprocess.Popen([os.environ["PROGRAM"]], env=settings, stdout=log, stderr=log)
-    try:
-        check()
-    finally:
-        server.kill()
-        server.wait()
+with running():
+    check()

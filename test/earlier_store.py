@@ -1,0 +1,32 @@
+#!/usr/bin/env python3
+"""Starts the built server on a store from the last release that accepted rounded numbers.
+
+That release saved earlier_store.tar.gz. It has an open campaign with two prospects on 4.47701E+11,
+and caller1 has taken one of them.
+"""
+import subprocess
+from pathlib import Path
+
+from built_server import running, signed_in
+
+
+def check():
+    lead, caller = signed_in("admin"), signed_in("caller1")
+    campaign = lead("campaigns/list")[0]["id"]
+    untaken, dealt = lead("prospects/list", id=campaign)
+    assert [(it["contact"]["name"], it["contact"]["phone"], it["progress"] == "untaken") for it in (untaken, dealt)] == [
+        ("Dr. Jane Smith", "4.47701E+11", True),
+        ("Raj Rao", "4.47701E+11", False),
+    ]
+
+    caller("call_log/log", id=campaign, prospect_id=dealt["id"], calls_seen=0, outcome="yes", note="")
+    sheet = caller("call_log/sheet", id=campaign, prospect_id=dealt["id"])
+    assert [call["outcome"] for call in sheet["history"]] == ["yes"]
+    assert (sheet["contact"], sheet["version"]) == (dealt["contact"], dealt["version"])
+    assert caller("desk/take_next", id=campaign) == untaken["id"]
+    assert lead("prospects/add", id=campaign, contacts=[{"name": "Bo Ng", "phone": "07700 900123"}]) == 1
+
+
+subprocess.run(["tar", "-xzf", Path(__file__).with_suffix(".tar.gz")], check=True)
+with running():
+    check()
