@@ -5,6 +5,7 @@ import ./account { joined }
 import ./desk { called_by, opened, taken_by }
 import ./main { play }
 import ./prospects
+import ./records { ContactName }
 
 // Logs a call as a page that's up to date would.
 pub fn log_as(person: TestClient, id: Str, prospect_id: Str, outcome: Outcome, note: Note = "") {
@@ -21,6 +22,32 @@ test "a pitch's blanks are filled in, and it still reads well with no company" {
 test "a prospect's details aren't themselves filled in" {
   pat = Contact { name: "Pat [company]", phone: "555 0100", company: "Acme [caller]" }
   expect fill_in("Is that [name]?", pat, "Ann") == "Is that Pat [company]?"
+}
+
+test "a pitch's blanks are filled in whatever their case" {
+  jane = Contact { name: "Jane Smith", phone: "555 0100", company: "Acme" }
+  expect fill_in("Hi [First Name] at [COMPANY] [Pause]", jane, "Ann") == "Hi Jane at Acme [Pause]"
+}
+
+fn greeting_for(name: ContactName) -> Text {
+  fill_in("[first name]", Contact { name, phone: "555 0100" }, "Ann")
+}
+
+test "a first name isn't a title, or a surname that comes before a comma" {
+  expect greeting_for(each("Dr. Jane Smith", "Jane Smith, MD")) == "Jane"
+  expect greeting_for(each("Hart, Zoë", "Hart, Zoë, PhD")) == "Zoë"
+  expect greeting_for("Dr. Rao") == "Dr. Rao"
+  expect greeting_for("MRS Ann Lee") == "Ann"
+  expect greeting_for("Drew Ford") == "Drew"
+  expect greeting_for("Cher") == "Cher"
+}
+
+test "a name with little to go on is still greeted by the rule" {
+  expect greeting_for("Hart,") == "Hart"
+  expect greeting_for("Dr.") == "Dr."
+  expect greeting_for("Dr. Rao,") == "Dr. Rao"
+  expect greeting_for("Hart, Dr. Zoë") == "Dr. Zoë"
+  expect greeting_for(",") == ""
 }
 
 type Piece = words | aside | open_bracket | close_bracket | first_name | name | company | caller
