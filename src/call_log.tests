@@ -50,6 +50,47 @@ test "a name with little to go on is still greeted by the rule" {
   expect greeting_for(",") == ""
 }
 
+// Each bit of `capitals` gives one letter its case.
+fn recased(text: Str, capitals: u16) -> Text {
+  var written = ""
+  for char in text.chars {
+    is_capital = (capitals >> (written.size % 16)) & 1 == 1
+    written.add(if is_capital { "{char}".upper_ascii() } else { "{char}" })
+  }
+
+  written
+}
+
+type Title = dr | mr | mrs | ms | miss | prof
+type NameForm = alone | full | with_degree | surname_first | surname_first_with_degree
+
+table GivenName | text: Str {
+  jane          | "Jane"
+  zoe           | "Zoë"
+  drew          | "Drew"
+  missy         | "Missy"
+  mary_jo       | "Mary-Jo"
+}
+
+test "a prospect is greeted by their given name, however their whole name is written" (
+  given: GivenName,
+  form: NameForm,
+  title: Title?,
+  capitals: u16,
+) {
+  before: Text = if title is some(it) { "{recased(it.name, capitals)}{each("", ".")} " } else { "" }
+  name: Text = match form {
+    :alone => given.text
+    :full => "{before}{given.text} van Dyke"
+    :with_degree => "{before}{given.text} Hart, MD"
+    :surname_first => "Hart, {given.text}"
+    :surname_first_with_degree => "Hart, {before}{given.text}, PhD"
+  }
+
+  spaced = ContactName.of(name.replace(" ", each(" ", " \u{a0}"))) else panic("that's short enough")
+  expect greeting_for(spaced) == given.text
+}
+
 type Piece = words | aside | open_bracket | close_bracket | first_name | name | company | caller
 
 table Piece.written(self) -> Str {
@@ -66,6 +107,7 @@ table Piece.written(self) -> Str {
 test "each blank of a pitch is filled in once, and the rest is left alone" (
   pieces: List<Piece>,
   stray: Piece,
+  capitals: u16,
 ) {
   pat = Contact {
     name: "Pat {stray.written()}",
@@ -81,11 +123,11 @@ test "each blank of a pitch is filled in once, and the rest is left alone" (
       :name => pat.name
       :company => pat.company
       :caller => caller
-      else => piece.written()
+      else => recased(piece.written(), capitals)
     })
   }
 
-  expect fill_in(pieces.map(it => it.written()).join(""), pat, caller) == spoken
+  expect fill_in(pieces.map(it => recased(it.written(), capitals)).join(""), pat, caller) == spoken
 }
 
 test "each prospect's sheet has the pitch that they were dealt, even after a restart"
