@@ -59,5 +59,4 @@ Leads and the server's clock are trusted, and a caller who misbehaves can be dis
 - A heading may come partway down an import, and then governs the rows below it. A row there with a number in a phone column is a prospect, whatever its other cells say.
 - A prospect is skipped as a duplicate if their campaign has one with the same name and the same last seven digits before any extension. A name's case, spaces, punctuation and invisible marks don't count, but its accents and the order of its words do. Other campaigns aren't looked at.
 - A caller's search finds a number however it's written, by its last seven digits. A lead's table is searched as text, so a number has to be typed as it's shown there.
-- In a pitch, `[first name]`, `[name]`, `[company]` and `[caller]` are filled in. The first name is the name's first word, and a blank company is "your company".
 - There's no verdict until each version has 20 counted prospects. After that, a version is ahead if the 95% confidence interval for the gap doesn't include zero.

@@ -25,6 +25,19 @@ With no heading, the columns are name, phone, company and note. A heading has to
 
 No other title is known, so rename a Surname, a Tel, a Mobile number or a Phone 2. A heading that lacks a known name or phone is read as an ordinary row, and the sheet as if it had none, so an ID in the second column would become the phone. And any title with the right ending is taken at its word, even Assistant Phone or Do Not Phone. Check the preview before you add a list, since a dealt prospect's details can't be mended.
 
+## A pitch's blanks
+`[first name]`, `[name]`, `[company]` and `[caller]` are filled in, whatever their case. A blank company is "your company". The first name is worked out from the whole name, even if a sheet gave it a column of its own:
+1. A first word that ends in a comma is dropped, if more follow. So "Hart, Zoë" is Zoë.
+2. If what's left begins with Dr, Mr, Mrs, Ms, Miss or Prof, in any case and with or without a full stop, it's the next word when at least two follow, and otherwise all that's left. So "Dr. Jane Smith" is Jane, and "Dr. Rao" is Dr. Rao.
+3. With no title, it's the first word that's left.
+4. Any comma is dropped from the end.
+
+That's a guess, and it's wrong for these:
+- Any other title, a second one, or one with no space after it. "Rev. Ann Lee" is Rev., "Prof. Dr. Ann Lee" is Dr., and "Dr.Ann Lee" is Dr.Ann.
+- A surname of several words that comes first. "van Dyke, Pat" and "Mr van Dyke" are both van.
+- A surname that comes first with no comma, or after a title. "Li Wei" is Li, and "Dr. Hart, Zoë" is Hart.
+- A first name of two words, or a lone name with a degree. "Mary Jo Hart" is Mary, and "Cher, PhD" is PhD.
+
 ## What's proved
 For every mutation, including any that's added later (src/state.stet, src/rules.stet and src/valid.stet):
 - Once dealt, a prospect's version, caller, deadline and details never change, and they're never removed. Nor do that campaign's pitches or waiting period change.

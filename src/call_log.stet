@@ -93,13 +93,33 @@ fn fill_in(script: Str, contact: Contact, caller: Str) -> Text {
 }
 
 fn detail_for(blank: Str, contact: Contact, caller: Str) -> Text? {
-  match blank {
-    "first name" => Text(unicode.words(contact.name).first() else contact.name)
+  match blank.lower_ascii() {
+    "first name" => first_name(contact.name)
     "name" => Text(contact.name)
     "company" => Text(if contact.company.is_blank() { "your company" } else { contact.company })
     "caller" => Text(caller)
     else => none
   }
+}
+
+// README.md has this rule, and the names that it gets wrong.
+fn first_name(name: Str) -> Text {
+  words = unicode.words(name)
+  is_surname_first = words.size > 1 and words[0].ends_with(",")
+  left = words[if is_surname_first { 1 } else { 0 }..]
+  var chosen: Text = match left {
+    [first, ..] if not is_title(first) => first
+    [_, given, _, ..] => given
+    else => left.join(" ")  // One word after a title is likely a surname, as in "Dr. Rao".
+  }
+
+  while chosen.ends_with(",") { chosen.truncate(chosen.size - 1) }
+
+  chosen
+}
+
+fn is_title(word: Str) -> Bool {
+  (word.strip_suffix(".") else word).lower_ascii() is "dr" | "mr" | "mrs" | "ms" | "miss" | "prof"
 }
 
 fn history(db: State, user: User, key: ProspectKey) -> List<LoggedCall> {
