@@ -1,6 +1,6 @@
 import calls { Seen }
 import csv
-import test_tabs { css }
+import test_tabs { BrowserTab, css }
 import server/scenarios { TestClient, stored_rows, wait }
 import ../share/phone { Number, NumberStyle }
 import ./account { joined }
@@ -292,5 +292,37 @@ test "each filter narrows both the table and its download" with scenarios, test_
     tab.click("Download")
     expect csv.rows(tab.downloads()[0].text(), ',').map(row => row[0])
       == ["Name", agreed.contact.name]
+  })
+}
+
+// ## Searching the table
+
+const raj = Contact { name: "Raj Rao", phone: "(415) 555-7702" }
+
+fn table_of(contacts: [Contact]) -> BrowserTab {
+  (lee, id) = drafted()
+  _ = lee.send(Server.prospects.add(id, contacts))
+  lee.open_tab("/campaigns/{id}/prospects")
+}
+
+fn found_by(tab: BrowserTab, search: Str) -> List<Text> {
+  tab.type("Search", search)
+  wait(1s)
+  tab.texts(css(".who > :first-child"))
+}
+
+test "a lead finds someone who rings back, and the download and the filters follow"
+    with scenarios, test_tabs {
+  play(() => {
+    tab = table_of([raj, Contact { name: "Jane Smith", phone: "415 555 0100" }])
+    expect found_by(tab, each("rao", "+14155557702", "5557702", "5770")) == ["Raj Rao"]
+    tab.click("Download")
+    expect csv.rows(tab.downloads()[0].text(), ',')[1..].map(row => row.join("|"))
+      == ["Raj Rao|'(415) 555-7702|||Not taken||||"]
+
+    tab.click(css("button:not(th *)", text: "Status"))
+    tab.click(css("label", showing: "Counted"))
+    tab.press("escape")
+    expect tab.count(css(".who")) == 0 and tab.has_text(css("main"), "No results")
   })
 }
