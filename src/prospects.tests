@@ -326,3 +326,45 @@ test "a lead finds someone who rings back, and the download and the filters foll
     expect tab.count(css(".who")) == 0 and tab.has_text(css("main"), "No results")
   })
 }
+
+test "a lead's search finds just the number that was typed, however each is written"
+    with scenarios, test_tabs {
+  play(() => {
+    tab = table_of(Number.all.flat_map(number => NumberStyle.all.map(style => Contact {
+      name: "{number.name} {style.name}",
+      phone: number.written(style),
+    })))
+
+    for number in Number.all {
+      for style in NumberStyle.all {
+        expect found_by(tab, number.written(style))
+          == NumberStyle.all.map(it => "{number.name} {it.name}")
+      }
+    }
+  })
+}
+
+test "a lead's search finds words in any column, as well as a number" with scenarios, test_tabs {
+  play(() => {
+    note: records.Note = "Her boss is on +14155557702"
+    tab = table_of([raj, Contact { name: "Zoë Hart", phone: "555 0100", company: "Acme", note }])
+    expect found_by(tab, "acme zoe 0100") == ["Zoë Hart"]
+    expect found_by(tab, "not taken") == ["Raj Rao", "Zoë Hart"]
+    expect found_by(tab, "+14155557702") == ["Raj Rao", "Zoë Hart"]
+    expect found_by(tab, "+14155557703").is_empty()
+    expect found_by(tab, "") == ["Raj Rao", "Zoë Hart"]
+  })
+}
+
+test "a lead removes prospects whom they found by two numbers" with scenarios, test_tabs {
+  play(() => {
+    tab = table_of(numbered(2) + [raj])
+    for number in ["+14155557702", "+14155550001"] {
+      for name in found_by(tab, number) { tab.click("Select {name}") }
+    }
+
+    tab.click("Remove selected")
+    tab.click("Remove")
+    expect found_by(tab, "") == ["Prospect 2"]
+  })
+}
