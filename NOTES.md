@@ -58,5 +58,5 @@ Leads and the server's clock are trusted, and a caller who misbehaves can be dis
 - An import reports and leaves out a row that has more cells than its heading, or more than four if there's none. A column whose heading it doesn't know is ignored.
 - A heading may come partway down an import, and then governs the rows below it. A row there with a number in a phone column is a prospect, whatever its other cells say.
 - A prospect is skipped as a duplicate if their campaign has one with the same name and the same last seven digits before any extension. A name's case, spaces, punctuation and invisible marks don't count, but its accents and the order of its words do. Other campaigns aren't looked at.
-- A caller's search finds a number however it's written, by its last seven digits. A lead's table is searched as text, so a number has to be typed as it's shown there.
+- A caller's search and a lead's both find a number however it's written, by its last seven digits. The lead's also finds any row whose text has all the words that were typed. Filters narrow what's found, and Download has just those rows.
 - There's no verdict until each version has 20 counted prospects. After that, a version is ahead if the 95% confidence interval for the gap doesn't include zero.

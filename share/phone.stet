@@ -1,4 +1,5 @@
 // Phone numbers are kept as they were typed, so this is all that's known about their form.
+import text_search
 import unicode
 
 // Fewer than this are too few to be a number.
@@ -28,6 +29,15 @@ pub fn local_digits(phone: Str) -> Text {
 }
 
 expect local_digits("Line 2, tel. +1 (415) 555-0100 x12") == "5550100"
+
+// Someone who rings back may be known only by their number, which may be written in any way.
+pub fn is_found_by(phone: Str, search: Str) -> Bool {
+  number = local_digits(search)
+  text_search.contains(
+    digits(phone),
+    if number.size >= least_digits { number } else { search.trim() },
+  )
+}
 
 // A spreadsheet writes 447700900123 as 4.47701E+11, and the last digits are gone for good.
 pub fn is_rounded(phone: Str) -> Bool {

@@ -356,7 +356,8 @@ test "a lead's search finds words in any column, as well as a number" with scena
   })
 }
 
-test "a lead removes prospects whom they found by two numbers" with scenarios, test_tabs {
+test "a lead removes someone found by their number, and nobody from an earlier search"
+    with scenarios, test_tabs {
   play(() => {
     tab = table_of(numbered(2) + [raj])
     for number in ["+14155557702", "+14155550001"] {
@@ -365,6 +366,6 @@ test "a lead removes prospects whom they found by two numbers" with scenarios, t
 
     tab.click("Remove selected")
     tab.click("Remove")
-    expect found_by(tab, "") == ["Prospect 2"]
+    expect found_by(tab, "") == ["Prospect 2", "Raj Rao"]
   })
 }

@@ -3,7 +3,7 @@ import locale
 import router
 import text_search
 import widgets/tabs
-import ../../share/phone { digits, least_digits, local_digits }
+import ../../share/phone { is_found_by }
 import ../../src/prospects { Prospect }
 import ../../src/records { Contact }
 import ./parts { Mark, OutcomeBadge }
@@ -19,15 +19,9 @@ fn pile_of(prospect: Prospect) -> Pile {
   if prospect.outcome is some(:yes | :no) { :answered } else { :follow_up }
 }
 
-// Someone who rings back may be known only by their number.
 fn matches(contact: Contact, search: Str) -> Bool {
-  number = local_digits(search)
-  if number.size >= least_digits and digits(contact.phone).contains(number) { return true }
-
-  text_search.contains(
-    "{contact.name} {contact.company} {contact.phone} {digits(contact.phone)}",
-    search.trim(),
-  )
+  is_found_by(contact.phone, search)
+    or text_search.contains("{contact.name} {contact.company} {contact.phone}", search.trim())
 }
 
 // `taken` has the latest first.

@@ -1,9 +1,11 @@
 // A lead's table of a campaign's prospects, and the sheet that opens over it for one of them.
+import fields
 import icons { Icon }
 import locale
 import router
-import extra/data_table { column, DataTable, FilterOption }
+import extra/data_table { column, DataTable, FilterOption, Query }
 import widgets/dialog
+import ../../share/phone { digits, is_found_by }
 import ../../src/call_log
 import ../../src/deal { Version }
 import ../../src/prospects { Progress, Prospect }
@@ -14,29 +16,70 @@ import ./campaign_layout { CampaignLayout }
 import ./download
 import ./parts { letter, Mark, outcome_label, OutcomeBadge, progress_label }
 
+// The table's search only matches text, so `found_by` gives it more to match. That's the phone's
+// digits, or the search itself if that fits the number in some other way, as with a country code.
+data ProspectRow { prospect: Prospect, found_by: Text }
+
+ProspectRow is fields.Fields
+
+fn row_for(prospect: Prospect, number_search: Text?) -> ProspectRow {
+  if number_search is some(search) and fits_only_as_number(prospect, search) {
+    return ProspectRow { prospect, found_by: search }
+  }
+
+  ProspectRow { prospect, found_by: digits(prospect.contact.phone) }
+}
+
+fn fits_only_as_number(prospect: Prospect, search: Str) -> Bool {
+  number = prospect.contact.phone
+  is_found_by(number, search)
+    and not search.words()
+      .list()
+      .all(word => number.contains(word) or digits(number).contains(word))
+}
+
 fn columns() -> List<data_table.Column> {
   versions = Version.all.map(it => FilterOption { value: it.name, label: letter(it) })
   outcomes = Outcome.all.map(it => FilterOption { value: it.name, label: outcome_label(it) })
   statuses = Progress.all.map(it => FilterOption { value: it.name, label: progress_label(it) })
   [
-    column("contact.name", "Name", cell_class: "wrap", also_shows: ["contact.company"]),
-    column("contact.phone", "Phone", sortable: false),
-    column("contact.note", "Note", sortable: false, hidden: true, cell_class: "wrap"),
-    column("progress", "Status", options: statuses),
-    column("caller", "Caller", filter: true),
-    column("version", "Version", options: versions),
-    column("outcome", "Result", options: outcomes),
-    column("ends_at", "Time ends"),
+    column("prospect.contact.name", "Name", cell_class: "wrap", also_shows: [
+      "prospect.contact.company",
+    ]),
+    column("prospect.contact.phone", "Phone", sortable: false, also_shows: ["found_by"]),
+    column("prospect.contact.note", "Note", sortable: false, hidden: true, cell_class: "wrap"),
+    column("prospect.progress", "Status", options: statuses),
+    column("prospect.caller", "Caller", filter: true),
+    column("prospect.version", "Version", options: versions),
+    column("prospect.outcome", "Result", options: outcomes),
+    column("prospect.ends_at", "Time ends"),
   ]
 }
 
 view ProspectsLayout(id: Text, children: view()) at "/campaigns/{id}/prospects" in CampaignLayout {
   live listed = await Server.prospects.list(id)
-  live table = data_table.table(@listed, prospect => prospect.id, columns(), selectable: true)
+  var query = Query {}
+
+  // The table reads all its rows again whenever any changes, so this is none unless one needs it.
+  live number_search: Text? = if @listed.any(it => fits_only_as_number(it, @query.search)) {
+    @query.search
+  } else {
+    none
+  }
+
+  live rows = @listed.map(it => row_for(it, @number_search))
+  live table = data_table.table(
+    @rows,
+    row => row.prospect.id,
+    columns(),
+    @query,
+    selectable: true,
+    on.query: @query = value,
+  )
   var is_adding = false
 
   fn remove_selected() {
-    ids = @table.rows_when_selected().map(prospect => prospect.id)
+    ids = @table.rows_when_selected().map(row => row.prospect.id)
     question = "Remove {ids.size.with_noun("prospect", "prospects")} from the list?"
     if await dialog.confirm(question, accept: "Remove", is_destructive: true) {
       await Server.prospects.remove(id, ids)
@@ -49,14 +92,14 @@ view ProspectsLayout(id: Text, children: view()) at "/campaigns/{id}/prospects" 
     label="Prospects"
     empty="There's nobody on the list yet. Callers won't see a name until it's dealt to them."
   >
-    view cell(prospect, field) {
-      <ProspectCell campaign_id={id} prospect={prospect} field={field}/>
+    view cell(row, field) {
+      <ProspectCell campaign_id={id} prospect={row.prospect} field={field}/>
     }
     view buttons() {
       if not @table.selected.is_empty() {
         <button on.click={await remove_selected()}>"Remove selected"</button>
       }
-      <button on.click={download.save_prospects(@table.matching_rows())}>
+      <button on.click={download.save_prospects(@table.matching_rows().map(row => row.prospect))}>
         <Icon name={icons.download}/>"Download"
       </button>
       <button on.click={@is_adding = true}><Icon name={icons.plus}/>"Add prospects"</button>
@@ -70,7 +113,7 @@ view ProspectsLayout(id: Text, children: view()) at "/campaigns/{id}/prospects" 
 
 view ProspectCell(campaign_id: Text, prospect: Prospect, field: Str) {
   match field {
-    "contact.name" => <div class="who">
+    "prospect.contact.name" => <div class="who">
       if prospect.progress is :untaken {
         <span>{prospect.contact.name}</span>
       } else {
@@ -78,12 +121,14 @@ view ProspectCell(campaign_id: Text, prospect: Prospect, field: Str) {
       }
       <small class="muted">{prospect.contact.company}</small>
     </div>
-    "contact.phone" => "{prospect.contact.phone}"
-    "contact.note" => "{prospect.contact.note}"
-    "progress" => "{progress_label(prospect.progress)}"
-    "caller" => "{prospect.caller}"
-    "version" => if prospect.version is some(version) { <Mark version={version}/> }
-    "outcome" => if prospect.progress is not :untaken { <OutcomeBadge outcome={prospect.outcome}/> }
+    "prospect.contact.phone" => "{prospect.contact.phone}"
+    "prospect.contact.note" => "{prospect.contact.note}"
+    "prospect.progress" => "{progress_label(prospect.progress)}"
+    "prospect.caller" => "{prospect.caller}"
+    "prospect.version" => if prospect.version is some(version) { <Mark version={version}/> }
+    "prospect.outcome" => if prospect.progress is not :untaken {
+      <OutcomeBadge outcome={prospect.outcome}/>
+    }
     else => if prospect.ends_at is some(ends_at) { "{locale.date_time(ends_at)}" }
   }
 }
