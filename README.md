@@ -2,7 +2,7 @@
 
 A prospect list that deals out two opening pitches evenly, and shows which one gets more yeses.
 
-A **lead** writes the two pitches, sets how many days a prospect has to say yes, and pastes in a list. A **caller** takes a prospect, who is drawn at random, and only then sees the name and the pitch to use. They make the call and log it. The lead sees the two versions' yeses side by side, and whether the gap is more than luck would explain. Prospects whose time is still running are kept apart. NOTES.md has the rules.
+A **lead** writes the two pitches, sets how many days a prospect has to say yes, and pastes in a list. A **caller** takes a prospect, who is drawn at random, and only then sees the name and the pitch to use. They make the call and log it. The lead sees the two versions' yeses side by side, and whether the gap is more than luck would explain. Prospects whose time is still running are kept apart. The results by caller show how many of each version went unreached, which is where skimming shows. NOTES.md has the rules.
 
 ## Starting it
 
@@ -54,7 +54,7 @@ For today's queries and mutations:
 - **Taking** (src/desk.stet). One fresh random number picks the name from everyone who's left on the list. Another picks the version whenever the caller's totals are level. A caller who owes no result is never refused while the campaign is open and has more prospects than deals. No other module can make a deal, but new code in src/desk.stet or src/deal.stet could choose a name unnoticed.
 - **The call sheet** (src/call_log.stet). It has the saved version, result and deadline, and that version's pitch. Only the prospect's caller or a lead gets one, and only after the deal. Filling in the pitch's blanks and listing the history are only tested.
 - **Logging** (src/call_log.stet). A call from the prospect's caller or a lead is accepted if their page is up to date. It's saved with the outcome that they gave, and changes nobody else's result.
-- **The results that a lead is sent** (src/results.stet and src/comparison.stet). For the campaign, and for each caller who has a deal, every figure is a true count of the saved deals: the total, yes, no, undecided, not reached and not called. Exactly those whose time has ended are counted, and the rest are kept apart, with their early yeses. The verdict is given only the counted figures. Its arithmetic, and the next and last deadlines, are only tested.
+- **The results that a lead is sent** (src/results.stet and src/comparison.stet). For the campaign, and for each caller who has a deal, every figure is a true count of the saved deals: the total, yes, no, undecided, not reached and not called. Exactly those whose time has ended are counted, and the rest are kept apart, with their early yeses. A caller's "Unreached, A" and "Unreached, B" count just their prospects of that version, running or ended, whose result is not reached or who have none. The verdict is given only the counted figures. Its arithmetic, and the next and last deadlines, are only tested.
 - **The lists of prospects** (src/prospects.stet). A row has the saved version and result, and is marked as counted just when its time has ended. Which rows are listed is only tested.
 - **Privacy** (src/access.stet and src/privacy.stet). A prospect's details and the notes on their calls can be opened only for a lead, or for the caller who took them. A caller's desk, call sheets and campaign summary don't depend on the details of anyone who isn't theirs, even in a refusal. That the other exports give nothing away is only tested.
 
@@ -71,10 +71,10 @@ A new release also checks the first of those, and each caller's balance, on all 
 
 ## What's only tested
 - That the app accepts the other requests that it should, and saves a call's note.
-- That callers can't get the comparison, another's results, or a pitch by any way but their call sheet.
+- That callers can't get the comparison, the unreached figures, another's results, or a pitch by any way but their call sheet.
 - The counts on the list of campaigns, and that a desk has all of its caller's prospects. Both are compared with a plain model, over generated days of calls.
 - The confidence interval, against the examples in Newcombe's 1998 paper.
-- Importing, spotting duplicates, the limit on a list, downloading, accounts, and everything on the page.
+- Importing, spotting duplicates, the limit on a list, searching, downloading, accounts, and everything on the page.
 - Races, stale screens, lost replies and crashes, in simulation, and the longest list on the built server.
 - That a store from the release before still opens, and its prospects on rounded numbers still work.
 

@@ -4,11 +4,18 @@ import server/backend { Now, Staff }
 import ./access
 import ./account
 import ./comparison { compare, Comparison, Tally }
-import ./deal { Deal }
+import ./deal { Deal, Version }
 import ./state { State }
 import ./verdict { judge, Score, Verdict }
 
-pub data CallerResults { key id: Text, name: Text, sides: Comparison }
+// The unreached figures show a caller who skips the names, or the pitch, that they don't like.
+pub data CallerResults {
+  key id: Text,
+  name: Text,
+  sides: Comparison,
+  unreached_a: Int,
+  unreached_b: Int,
+}
 
 pub CallerResults is fields.Fields
 
@@ -90,9 +97,18 @@ spec fn are_true_of(callers: [CallerResults], db: State, deals: [Deal], now: Mom
       any caller in callers { caller.id == dealt.caller_id }
     }
     and every caller in callers {
-      caller.sides.is_true_of(deals.filter(it => it.caller_id == caller.id), now)
+      hand = deals.filter(it => it.caller_id == caller.id)
+      caller.sides.is_true_of(hand, now)
         and caller.name == (db.names.row(caller.id) else "")
+        and caller.unreached_a == unreached_in(hand, :a)
+        and caller.unreached_b == unreached_in(hand, :b)
     }
+}
+
+// Running or ended, a prospect is unreached if their result is "not reached" or they have none.
+spec fn unreached_in(hand: [Deal], version: Version) -> Int {
+  hand.count(it => it.version == version and it.outcome == :not_reached)
+    + hand.count(it => it.version == version and it.outcome is none)
 }
 
 fn by_caller(db: State, deals: [Deal], now: Moment) -> List<CallerResults> {
@@ -103,5 +119,13 @@ fn by_caller(db: State, deals: [Deal], now: Moment) -> List<CallerResults> {
     id,
     name: account.name_of(db, id),
     sides: compare(hand, now),
+    unreached_a: count_unreached(hand, :a),
+    unreached_b: count_unreached(hand, :b),
   })
+}
+
+fn count_unreached(deals: [Deal], version: Version) -> Int {
+  claim result == unreached_in(deals, version)
+
+  deals.count(it => it.version == version and it.outcome is none | some(:not_reached))
 }

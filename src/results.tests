@@ -48,8 +48,9 @@ test "the lead sees each version's counts, with the running prospects apart"
       == ["2 prospects, with 2 early yeses", "2 prospects, with 1 early yes"]
     expect tab.has_text(css(".running"), "next is counted Mar 5, 2027, 9:00")
     expect tab.has_text(css(".running"), "last Mar 5, 2027, 10:00")
-    expect tab.texts(css("tbody td"))
-      == ["ann", "4", "4", "0 of 2", "1 of 2", "bo", "3", "3", "1 of 3", "2 of 3"]
+    expect tab.texts(css("tbody td")) == [
+      "ann", "4", "4", "0 of 2", "1 of 2", "1", "0", "bo", "3", "3", "1 of 3", "2 of 3", "0", "0",
+    ]
 
     tab.visit("/")
     expect tab.texts(css("li:first-child dt")) == ["Left to take", "Still running", "Counted"]
@@ -84,7 +85,46 @@ test "a caller with an odd total is shown with one more of the version that they
     tab = lee.open_tab("/campaigns/{id}")
     expect tab.has_text(css(".empty"), "Nobody has been taken yet.")
     (a, b) = if taken_by(ann, id).version == :a { ("1", "0") } else { ("0", "1") }
-    expect becomes_true(5s, () => tab.texts(css("tbody td")) == ["ann", a, b, "0 of 0", "0 of 0"])
+    expect becomes_true(
+      5s,
+      () => tab.texts(css("tbody td")) == ["ann", a, b, "0 of 0", "0 of 0", a, b],
+    )
+  })
+}
+
+fn cells_by_caller(lead: TestClient, id: Str) -> List<Text> {
+  tab = lead.open_tab("/campaigns/{id}")
+  expect tab.texts(css("thead th"))[3..]
+    == ["Counted yeses, A", "Counted yeses, B", "Unreached, A", "Unreached, B"]
+  cells = tab.texts(css("tbody td"))
+  tab.close()
+  cells
+}
+
+test "a prospect is unreached until a call reaches them in time" with scenarios, test_tabs {
+  play(() => {
+    ((lee, id), ann) = (opened(4), joined("ann"))
+    make_calls(ann, id, [:not_reached, :not_reached], [:yes, :no])
+    expect cells_by_caller(lee, id) == ["ann", "2", "2", "0 of 0", "0 of 0", "2", "0"]
+
+    skipped = lee.send(Server.prospects.list(id)).filter(it => it.version == :a)
+    log_as(ann, id, skipped[0].id, :undecided)
+    expect cells_by_caller(lee, id) == ["ann", "2", "2", "0 of 0", "0 of 0", "1", "0"]
+
+    wait(48h)
+    log_as(ann, id, skipped[1].id, :yes)
+    expect cells_by_caller(lee, id) == ["ann", "2", "2", "0 of 2", "1 of 2", "1", "0"]
+  })
+}
+
+test "a prospect with no result is unreached, before and after their time ends"
+    with scenarios, test_tabs {
+  play(() => {
+    ((lee, id), bo) = (opened(1), joined("bo"))
+    (a, b) = if taken_by(bo, id).version == :a { ("1", "0") } else { ("0", "1") }
+    expect cells_by_caller(lee, id) == ["bo", a, b, "0 of 0", "0 of 0", a, b]
+    wait(48h)
+    expect cells_by_caller(lee, id) == ["bo", a, b, "0 of {a}", "0 of {b}", a, b]
   })
 }
 
@@ -184,6 +224,10 @@ fn plain_side(taken: [Taken], version: Version, today: Int) -> Side {
   }
 }
 
+fn plain_unreached(taken: [Taken], version: Version) -> Int {
+  taken.count(it => it.version == version and it.outcome is not some(:yes | :no | :undecided))
+}
+
 fn play_against_model(steps: [Step]) {
   ((lee, id), callers) = (opened(5), Caller.all.map(it => joined(it.name)))
   var taken = List<Taken>(), today = 0, is_open = true
@@ -224,8 +268,15 @@ fn play_against_model(steps: [Step]) {
       }
     }
 
-    sides = lee.send(Server.results.of_campaign(id)).sides
+    found = lee.send(Server.results.of_campaign(id))
+    sides = found.sides
     expect (sides.a, sides.b) == (plain_side(taken, :a, today), plain_side(taken, :b, today))
+    for row in found.callers {
+      hand = taken.filter(it => it.caller.name == row.name)
+      expect (row.unreached_a, row.unreached_b)
+        == (plain_unreached(hand, :a), plain_unreached(hand, :b))
+    }
+
     (summary, running) =
       (lee.send(Server.campaigns.summary(id)), taken.count(it => today - it.day < 2))
     expect (summary.untaken, summary.running, summary.ended)

@@ -1,4 +1,5 @@
-// How many of each version each caller was dealt, and how their counted prospects answered.
+// How many of each version each caller was dealt, how their counted prospects answered, and how
+// many they haven't reached.
 import extra/data_table { column }
 import ../../src/comparison { Side }
 import ../../src/results { CallerResults }
@@ -10,6 +11,8 @@ pub view CallersTable(callers: List<CallerResults>) {
     column("dealt_b", "Dealt B", numeric: true, has_data: false),
     column("yes_a", "Counted yeses, A", numeric: true, has_data: false),
     column("yes_b", "Counted yeses, B", numeric: true, has_data: false),
+    column("unreached_a", "Unreached, A"),
+    column("unreached_b", "Unreached, B"),
   ]
   live table =
     data_table.table(callers, caller => caller.id, @columns, default_sort: "name", is_paged: false)
@@ -21,6 +24,8 @@ pub view CallersTable(callers: List<CallerResults>) {
         "dealt_b" => "{dealt(caller.sides.b)}"
         "yes_a" => "{yeses(caller.sides.a)}"
         "yes_b" => "{yeses(caller.sides.b)}"
+        "unreached_a" => "{caller.unreached_a}"
+        "unreached_b" => "{caller.unreached_b}"
         else => "{caller.name}"
       }
     }

@@ -34,7 +34,9 @@ view ResultsScreen(id: Text) at "/campaigns/{id}" in CampaignLayout {
     <div class="stack">
       <hgroup>
         <h2>"By caller"</h2>
-        <p>"Each caller's totals for A and B stay within one, so a strong caller lifts both."</p>
+        <p>
+          "Each caller's totals for A and B stay within one, so a strong caller lifts both. The unreached are all who are Not reached or Not called, running or ended."
+        </p>
       </hgroup>
       <CallersTable callers={@found.callers}/>
     </div>
