@@ -97,6 +97,18 @@ test "a prospect's row isn't taken for a heading" {
     == Reading { contacts: [Contact { name: "Al", phone: "555 0101" }, raj] }
 }
 
+test "a prospect with no number is reported, though their note ends in phone" {
+  sheet = "Name,Phone,Type,Note\nBo,{each("", "n/a", "4E+11")},Contact,No phone\nRaj Rao,555 0102,Contact,"
+  reading = read_contacts(sheet)
+  expect reading.contacts == [raj] and reading.problems.size == 1
+  expect reading.problems[0].starts_with("Line 2 ")
+}
+
+test "a heading may follow a report's title" {
+  expect read_contacts("Spring list\nId,Contact,Work Phone\n77777,Raj Rao,555 0102")
+    == Reading { contacts: [raj], problems: ["Line 1 needs a phone number."] }
+}
+
 test "a sheet with no heading may begin with a note that ends in phone" {
   expect read_contacts("Al,555 0101,Contact,Prefers phone").contacts
     == [Contact { name: "Al", phone: "555 0101", company: "Contact", note: "Prefers phone" }]
