@@ -55,8 +55,7 @@ Leads and the server's clock are trusted, and a caller who misbehaves can be dis
 - A list holds up to 5,000 prospects, each with a name and a phone number. Until one is taken, a lead can remove them, and so mend their details by adding them again.
 - A phone number is any text of up to 40 characters with at least five digits, even a date, unless it's rounded. An import reports a row that has only a rounded one, and the server refuses a whole list that has any.
 - Closing the dialog that adds prospects, as adding does, discards any rows that weren't added.
-- An import reports and leaves out a row that has more cells than its heading, or more than four if there's none. A column whose heading it doesn't know is ignored.
-- A heading may come partway down an import, and then governs the rows below it. A row there with a number in a phone column is a prospect, whatever its other cells say.
+- An import reports and leaves out a row that has more cells than its heading, or more than four if there's none.
 - A prospect is skipped as a duplicate if their campaign has one with the same name and the same last seven digits before any extension. A name's case, spaces, punctuation and invisible marks don't count, but its accents and the order of its words do. Other campaigns aren't looked at.
 - A caller's search and a lead's both find a number however it's written, by its last seven digits. The lead's also finds any row whose text has all the words that were typed. Filters narrow what's found, and Download has just those rows.
 - There's no verdict until each version has 20 counted prospects. After that, a version is ahead if the 95% confidence interval for the gap doesn't include zero.

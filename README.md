@@ -23,7 +23,9 @@ With no heading, the columns are name, phone, company and note. A heading has to
 - **The phone** is the first acceptable number in the row under Phone, Phone number, Telephone or Mobile, from left to right. Failing that, it's the first under any other title that ends in "phone" or "phone number".
 - **The company** is under Company, Company name or Organization, and **the note** under Note or Notes.
 
-No other title is known, so rename a Surname, a Tel, a Mobile number or a Phone 2. A heading that lacks a known name or phone is read as an ordinary row, and the sheet as if it had none, so an ID in the second column would become the phone. And any title with the right ending is taken at its word, even Assistant Phone or Do Not Phone. Check the preview before you add a list, since a dealt prospect's details can't be mended.
+A column with any other title is ignored, so rename a Surname, a Tel, a Mobile number or a Phone 2. A heading that lacks a known name or phone is read as an ordinary row, and the sheet as if it had none, so an ID in the second column would become the phone. And any title with the right ending is taken at its word, even Assistant Phone or Do Not Phone. Check the preview before you add a list, since a dealt prospect's details can't be mended.
+
+A second heading partway down governs the rows below it. A row there with a number in a phone column is always a prospect. Without one, the word "Contact" can mislead: `Bo,,Contact,Mobile` is taken for a heading, and `Id,Contact,Work Phone` for a prospect who needs a number. So add sheets that have different columns one at a time.
 
 ## A pitch's blanks
 `[first name]`, `[name]`, `[company]` and `[caller]` are filled in, whatever their case. A blank company is "your company". The first name is worked out from the whole name, even if a sheet gave it a column of its own:

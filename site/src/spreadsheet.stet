@@ -33,13 +33,13 @@ fn read_rows(text: Str) -> Reading {
   leniency = csv.Leniency { quotes: :allow_bare, trim_around_quotes: true }
   repaired = csv.repair(text, separator, leniency)
   var reader = csv.reader(repaired, separator), reading = Reading {}, columns = Columns {}
-  var is_first = true
+  var has_heading = false
   while reader.next() {
     if reader.row.all(it => it.is_blank()) { continue }
-    may_be_heading = not is_prospect(reader.row, columns, is_first)
-    is_first = false
-    if may_be_heading and as_heading(reader.row) is some(named) {
+    is_at_top = not has_heading and reading.contacts.is_empty()
+    if as_heading(reader.row) is some(named) and not is_prospect(reader.row, columns, is_at_top) {
       columns = named
+      has_heading = true
       continue
     }
 
@@ -51,14 +51,24 @@ fn read_rows(text: Str) -> Reading {
   reading
 }
 
-// A prospect's cells may have a heading's words, such as "Contact" and "Prefers phone", so it's
-// their number that tells the two apart.
-fn is_prospect(row: [Text], columns: Columns, is_first: Bool) -> Bool {
+// Whether a row that has a heading's words is a prospect all the same. An export may give a row's
+// type as "Contact", and a note may say "Prefers phone".
+fn is_prospect(row: [Text], columns: Columns, is_at_top: Bool) -> Bool {
+  titles = titles_in(row)
+  has_main_phone = titles.any(is_main_phone)
   numbers = filled_cells(row, columns.phones).filter(it => digits(it).size >= least_digits)
-  if not is_first { return not numbers.is_empty() }
 
-  // The phone's column is only a guess so far, and may hold a title such as "Sales 2025-2026".
-  numbers.any(it => it.find_in(letters) is none) and not titles_in(row).any(is_main_phone)
+  // At the top, the phone's column is only a guess, and may hold a title such as "Sales 2025-2026".
+  if is_at_top {
+    return not has_main_phone and numbers.any(it => it.find_in(letters) is none)
+  }
+
+  if not numbers.is_empty() { return true }
+
+  // With no number to go by, see whether the name's column has a name in it, and not a title.
+  name = titles_in(filled_cells(row, columns.name_parts))
+  is_named = name_columns(name) is none and phone_columns(name).is_empty()
+  is_named and titles.has("contact") and not has_main_phone
 }
 
 // With no heading to go by, csv.guess_separator can take the commas within cells for separators.
