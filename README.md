@@ -78,7 +78,7 @@ A new release also checks the first of those, and each caller's balance, on all 
 - The confidence interval, against the examples in Newcombe's 1998 paper.
 - Importing, spotting duplicates, the limit on a list, searching, downloading, accounts, and everything on the page.
 - Races, stale screens, lost replies and crashes, in simulation, and the longest list on the built server.
-- That a store from the release before still opens, and its prospects on rounded numbers still work.
+- That a store that has prospects on rounded numbers still opens, and that they can be taken and logged.
 
 Nothing can check that a caller really read the pitch, or logged the truth.
 
