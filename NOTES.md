@@ -9,11 +9,19 @@ None.
 - A **visitor** can only sign in or reset a password. Everyone joins by invitation.
 - A **caller** takes prospects from an open campaign, and logs results for their own. They see a prospect, and the pitch to use, only after taking them. They never see the names still on the list, another caller's prospects or the comparison.
 - A **lead** writes campaigns, keeps their lists, opens and pauses them, and sees everything in them. They can log a result for any caller's prospect, and can invite and disable callers. They can't take a prospect.
+- Only leads see the **do-not-call list**, paste into it or lift from it. Callers learn of it only by the marks on their own prospects and the count that's left.
 - An **admin** is a lead who can also give roles, and disable other leads and admins.
 
 ### The list
 - Nobody is added on a number that a spreadsheet has rounded. That's one whose whole text, apart from spaces around it, is digits, an optional fraction after a point or a comma, `E+` or `e+`, and digits.
 - Everything that an earlier release saved still opens. A prospect that it saved on a rounded number stays, and can be taken and logged like any other.
+
+### Do not call
+- There's one list for all campaigns. A number is listed while an unlifted entry has the same last seven digits before any extension, whatever the names. No number has two unlifted entries.
+- Nobody is dealt while their number is listed, in any campaign. Until it's lifted they're held back, and aren't among those who are left to take.
+- A call with "Asked not to be called again" and its listing are saved together or not at all. It's never refused for the list's size or the number's form, and no later call undoes it.
+- No entry is ever erased. Its only change is to be lifted, once, by a lead who gives a reason.
+- Listing or lifting changes no deal, no result and no figure in the results. Someone who was dealt still counts when their time ends.
 
 ### Dealing
 - Once dealt, a prospect's version can't be changed by anyone. Nor can their caller, their deadline or their details, and they can't be put back or removed.
@@ -45,6 +53,16 @@ Leads and the server's clock are trusted, and a caller who misbehaves can be dis
 - **A prospect who was never reached counts,** as someone who didn't say yes. Otherwise a caller could drop a poor name by not calling it.
 - **A yes that was given in time but logged late doesn't count.** It's kept in the history, and nothing can be backdated.
 - **A lead doesn't make calls.** They see and edit the list, so could arrange who is drawn next.
+
+### Working with the do-not-call list
+- The tick goes with any outcome, in time or late, and the page asks first. The history shows it for good, even if the number was already listed, which adds no entry.
+- The leads' page has every entry, newest first, lifted or not. It's searched and downloaded as the table of prospects is.
+- A paste has one number to a line. Blank lines are ignored, and one that isn't an acceptable phone is reported by its number and left out. The lead is told how many were added, and how many were already listed or repeated.
+- A paste whose new numbers would take the list past 20,000 unlifted entries adds none.
+- A lift's reason has up to 200 characters, and isn't blank. Lifting a lifted entry is refused, and listing its number again makes a new one.
+- A held-back prospect stays in their campaign, counts toward its 5,000, and can be removed. Adding one works, and the lead is told how many of those added are held back. The question before a campaign is deleted counts them too.
+- A dealt prospect is marked "Do not call" while their number is listed. Their sheet warns and has no link to dial, and their caller has them in that pile and no other. The lead's download has the mark in its last column, which is blank for anyone who is held back.
+- Calls can still be logged for a marked prospect. A caller who owes a result for one logs Not reached without ringing, before taking another.
 
 ### The rest
 - A call is logged as said yes, said no, undecided or not reached. A mistake is mended by logging another before the deadline. The page asks before a call replaces a yes.
