@@ -65,6 +65,15 @@ pub fn unseal<T>(db: State, user: User, key: ProspectKey, sealed: Private<T>) ->
   sealed.read(private_rows.read_as(key.1))
 }
 
+// Looks inside something private that belongs to an entry on the do-not-call list.
+pub fn unseal_entry<T>(_: Staff, entry_id: Str, sealed: Private<T>) -> read T? {
+  from sealed
+
+  claim (result is not none) == (sealed.owner == entry_id)
+
+  sealed.read(private_rows.read_as(entry_id))
+}
+
 pub fn contact(db: State, user: User, key: ProspectKey) -> Contact {
   if db.prospects.get(key) is some(sealed) and unseal(db, user, key, sealed) is some(found) {
     return found.contact

@@ -111,6 +111,7 @@ fn set_up_users(name: Str) -> Customer {
     people: [user],
     staff: [copy admin, copy clerk],  // They may see every user's data.
     staff_only: [
+      "/_calls/do_not_call/*",
       "/_calls/people/*",
       "/_calls/prospects/*",
       "/_calls/results/*",

@@ -20,8 +20,9 @@ import ./privacy
 import ./routes
 import ./state { database }
 
-// Only access.unseal can look inside a saved prospect, or the note on a call.
-claim never uses private_rows.read_as except [access.unseal]
+// Only access.unseal can look inside a saved prospect, or the note on a call. The do-not-call
+// list is opened by access.unseal_entry, which only a lead's request can call.
+claim never uses private_rows.read_as except [access.unseal, access.unseal_entry]
 
 // Only the draw starts a deal.
 claim never uses deal.Deal.new except [desk.Draw.save]

@@ -70,13 +70,7 @@ export mutation add(
   listed = list(staff, db, tx.now, id)
   var known = Set.of(listed.map(it => identity(it.contact))), added = 0
   for contact in contacts {
-    if is_rounded(contact.phone) {
-      fail calls.invalid(
-        "A spreadsheet has rounded {contact.phone}. Enter the full number.",
-        field: "phone",
-      )
-    }
-
+    check_not_rounded(contact.phone)
     if known.has(identity(contact)) { continue }
     if listed.size + added >= max_prospects {
       fail calls.invalid(
@@ -91,6 +85,12 @@ export mutation add(
   }
 
   added
+}
+
+pub fn check_not_rounded(number: Str) {
+  if is_rounded(number) {
+    fail calls.invalid("A spreadsheet has rounded {number}. Enter the full number.", field: "phone")
+  }
 }
 
 // Colleagues may share a switchboard, so the name counts too.

@@ -39,3 +39,6 @@ pub data Listing { contact: Contact }
 pub type Outcome = yes | no | undecided | not_reached
 
 pub data Call { outcome: Outcome, note: Private<Note>, logged_by: Text, logged_at: Moment }
+
+// One number on the do-not-call list, as it was written. That has the entry's id as its owner.
+pub data Entry { phone: Private<Phone>, listed_by: Text, listed_at: Moment }

@@ -6,6 +6,7 @@ import ./account_mail
 import ./call_log
 import ./campaigns
 import ./desk
+import ./do_not_call
 import ./people
 import ./prospects
 import ./reset
@@ -30,7 +31,10 @@ pub fn add(edit router: backend.Router) {
   results.add_routes(edit router)
 
   // A whole list is added in one request, and this has room for the longest.
-  router.with(http.Options { max_body: 16_000_000 }, group => prospects.add_routes(edit group))
+  router.with(http.Options { max_body: 16_000_000 }, group => {
+    do_not_call.add_routes(edit group)
+    prospects.add_routes(edit group)
+  })
 
   backend.add_sign_out(edit router, database)
   router.background(() => account_mail.send_codes(database))

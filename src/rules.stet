@@ -154,3 +154,12 @@ pub fn callers_stay_balanced(before: State, after: State) -> Bool {
     is_balanced(after, key.0, dealt.caller_id) or not is_balanced(before, key.0, dealt.caller_id)
   })
 }
+
+// ## The do-not-call list
+
+pub fn entries_are_kept(before: State, after: State, tx: Tx) -> Bool {
+  after.do_not_call.all_changes(before.do_not_call, (_, old_entry, new_entry) => {
+    entry = new_entry else return false
+    old_entry is none and entry.listed_by == tx.user_id and entry.listed_at == tx.now
+  })
+}

@@ -4,8 +4,9 @@ import server/members
 import server/private_rows { Private }
 import server/saved_state
 import server/store
+import ../share/phone { local_digits }
 import ./deal { Deal, Version }
-import ./records { Call, Campaign, Listing }
+import ./records { Call, Campaign, Entry, Listing }
 import ./roles { Role }
 import ./rules
 import ./valid
@@ -27,7 +28,17 @@ pub DealIndexes is store.Indexes<ProspectKey, Deal> {
   }
 }
 
-// Whatever is private has its prospect as its owner, and only access.stet can look inside it.
+// The key is the digits by which an entry's number is matched.
+pub data EntryIndexes { in_force: store.Index<Text> }
+
+pub EntryIndexes is store.Indexes<Text, Entry> {
+  fn add_keys(edit self, _id: Text, entry: Entry) {
+    number = local_digits(entry.phone.read_for_index(@in_force))
+    @in_force.add_unique(number)
+  }
+}
+
+// Whatever is private is owned by its prospect or entry, and only access.stet can look inside it.
 pub type State {
   // By user id. Show these to others, and not email addresses.
   pub names: store.Table<Text, UserName> = store.Table(),
@@ -39,6 +50,9 @@ pub type State {
 
   // By the prospect's key, and then the call's id.
   pub calls: store.Table<(Text, Text, Text), Call> = store.Table(),
+
+  // One list for all campaigns, by id.
+  pub do_not_call: store.Table<Text, Entry, store.InMemory, EntryIndexes> = store.Table(),
 }
 
 pub State is store.Tables
@@ -72,6 +86,11 @@ pub spec fn State.deals_in(self, campaign_id: Str) -> [Deal] {
   @deals.entries().filter(row => row.0.0 == campaign_id).map(row => row.1)
 }
 
+// Whether this number, however it's written, is on the do-not-call list.
+pub fn State.is_listed(self, phone: Str) -> Bool {
+  @do_not_call.count_by(it => it.in_force, local_digits(phone)) > 0
+}
+
 pub const database = saved_state.Database<State>.new()
 
 // Users sign in with an email address that they've shown is theirs. Their session is in a cookie.
@@ -94,7 +113,7 @@ pub State is saved_state.Stored {
   // saved. Each `proved require` also has `stet prove` show that no mutation can break that rule.
   fn rules(before: State, after: State, edit tx: saved_state.Tx) {
     // A new table won't compile until it's listed here, as a reminder to give it a rule.
-    State { names, campaigns: _, prospects: _, deals: _, calls: _ } = after
+    State { names, campaigns: _, prospects: _, deals: _, calls: _, do_not_call: _ } = after
     is_lead = roles.is_lead(tx.role)
 
     only_own_name = names.all_changes(before.names, (member_id, _, _) => member_id == tx.user_id)
@@ -165,6 +184,18 @@ pub State is saved_state.Stored {
       rules.deals_come_one_at_a_time(before, after),
     )
     proved require kept_one_at_a_time
+
+    kept_entries = tx.keeps_rule(
+      "a do-not-call entry says who listed it and when, and is never erased",
+      rules.entries_are_kept(before, after, tx),
+    )
+    proved require kept_entries
+
+    kept_listers = tx.keeps_rule(
+      "only a lead changes the do-not-call list",
+      is_lead or after.do_not_call.all_changes(before.do_not_call, (_, _, _) => false),
+    )
+    proved require kept_listers
 
     // This is proved but never run, since running it would mean looking inside private rows.
     proved require tx.skips_proof or rules.adds_no_rounded_number(before, after)

@@ -1,12 +1,12 @@
 // These tests break each rule on purpose. The mutations never do, so nothing else would notice if a
 // rule were weakened or removed. Each names the rule that has to refuse the change, so that another
 // can't cover for it.
-import ./records { Contact, Outcome, Pitch, Terms }
+import ./records { Contact, Outcome, Phone, Pitch, Terms }
 
 const start = Moment.epoch()
 
 // Spring is open, and gives prospects a week. Ann has been dealt prospect 1, with version A, and
-// has logged a yes.
+// has logged a yes. Lee has put a number that's nobody's on the do-not-call list.
 fn sample_state() -> State {
   var sample = State {}
   pitch = Pitch { title: "Hello", script: "Hello there." }
@@ -22,6 +22,7 @@ fn sample_state() -> State {
 
   sample.deals.put(("spring", "1"), Deal("ann", :a, start, 7).with_outcome(:yes))
   sample.calls.put(("spring", "1", "first"), call_by("ann", start))
+  sample.do_not_call.put("old", entry_by("lee", start, "555 0199"))
   sample
 }
 
@@ -31,6 +32,10 @@ fn listing(name: Str) -> Private<Listing> {
 
 fn call_by(logged_by: Str, logged_at: Moment, outcome: Outcome = :yes) -> Call {
   Call { outcome, note: Private("1", records.Note("")), logged_by, logged_at }
+}
+
+fn entry_by(listed_by: Str, listed_at: Moment = start, number: Phone = "(415) 555-0100") -> Entry {
+  Entry { phone: Private("", number), listed_by, listed_at }
 }
 
 // Returns the first rule that the edit breaks. Lee is a lead, Ada is an admin, and anyone else is a
@@ -222,4 +227,27 @@ test "each caller's totals for the two versions differ by at most one" {
 test "rows that were saved out of balance are refused too" {
   expect dealing_after(("spring", "2"), Deal("ann", :a, start, 7), start + 168h, :a)
     == "each caller's totals for the two versions differ by at most one"
+}
+
+// ## The do-not-call list
+
+fn adding_entry(user_id: Str, entry: Entry) -> Text? {
+  broken_by(user_id, db => db.do_not_call.put("new", entry))
+}
+
+fn editing_entry(user_id: Str, change: fn(edit Entry)) -> Text? {
+  broken_by(user_id, db => _ = db.do_not_call.update("old", row => change(edit row)))
+}
+
+test "a do-not-call entry says who listed it and when, and is never erased" {
+  rule = "a do-not-call entry says who listed it and when, and is never erased"
+  expect adding_entry("ada", entry_by("ada")) is none
+  expect adding_entry("ada", each(entry_by("lee"), entry_by("ada", start - 1h))) == rule
+  expect editing_entry("ada", row => row.listed_by = "ada") == rule
+  expect editing_entry("lee", row => row.phone = entry_by("lee").phone) == rule
+  expect broken_by("ada", db => db.do_not_call.remove("old")) == rule
+}
+
+test "only a lead changes the do-not-call list" {
+  expect adding_entry("ann", entry_by("ann")) == "only a lead changes the do-not-call list"
 }

@@ -1,0 +1,55 @@
+// The numbers that nobody is to ring, in any campaign. Only leads can see the list.
+import calls
+import server/backend { Staff, Tx }
+import server/private_rows { Private }
+import ./access
+import ./account
+import ./prospects
+import ./records { Entry, Phone }
+import ./state { State }
+
+const max_in_force = 20_000
+
+pub data ShownEntry { key id: Text, phone: Text, listed_by: Text, listed_at: Moment }
+
+// The newest comes first.
+export query list(staff: Staff, db: State) -> List<ShownEntry> {
+  db.do_not_call.all().reversed().to_list().map(((id, entry)) => describe(db, staff, id, entry))
+}
+
+fn describe(db: State, staff: Staff, id: Str, entry: Entry) -> ShownEntry {
+  ShownEntry {
+    id,
+    phone: access.unseal_entry(staff, id, entry.phone) else panic("an entry owns its number"),
+    listed_by: account.name_of(db, entry.listed_by),
+    listed_at: entry.listed_at,
+  }
+}
+
+// Returns how many were added. The rest were already listed, or repeated.
+export mutation paste(_: Staff, edit db: State, edit tx: Tx, phones: List<Phone>) -> Int {
+  in_force = db.do_not_call.all_by(it => it.in_force).count()
+  var added = 0
+  for phone in phones {
+    prospects.check_not_rounded(phone)
+    if not add(edit db, edit tx, phone) { continue }
+    added += 1
+    if in_force + added > max_in_force {
+      fail calls.invalid(
+        "A paste can't take the list past {max_in_force.with_commas()} numbers, so none were added."
+      )
+    }
+  }
+
+  added
+}
+
+// Returns false, and adds no entry, if the number is already listed.
+fn add(edit db: State, edit tx: Tx, phone: Phone) -> Bool {
+  if db.is_listed(phone) { return false }
+
+  id = tx.new_id()
+  entry = Entry { phone: Private(id, phone), listed_by: tx.user_id, listed_at: tx.now }
+  db.do_not_call.insert(id, entry)
+  true
+}
