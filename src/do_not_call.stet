@@ -5,12 +5,21 @@ import server/private_rows { Private }
 import ./access
 import ./account
 import ./prospects
-import ./records { Entry, Phone }
+import ./records { Entry, Lift, Phone, Reason }
 import ./state { State }
 
 const max_in_force = 20_000
 
-pub data ShownEntry { key id: Text, phone: Text, listed_by: Text, listed_at: Moment }
+// The fields from `lifted_by` on are blank until it's lifted.
+pub data ShownEntry {
+  key id: Text,
+  phone: Text,
+  listed_by: Text,
+  listed_at: Moment,
+  lifted_by: Text = "",
+  lifted_at: Moment? = none,
+  reason: Text = "",
+}
 
 // The newest comes first.
 export query list(staff: Staff, db: State) -> List<ShownEntry> {
@@ -18,12 +27,21 @@ export query list(staff: Staff, db: State) -> List<ShownEntry> {
 }
 
 fn describe(db: State, staff: Staff, id: Str, entry: Entry) -> ShownEntry {
-  ShownEntry {
+  var shown = ShownEntry {
     id,
     phone: access.unseal_entry(staff, id, entry.phone) else panic("an entry owns its number"),
     listed_by: account.name_of(db, entry.listed_by),
     listed_at: entry.listed_at,
   }
+
+  if entry.lift is some(lifted) {
+    shown.lifted_by = account.name_of(db, lifted.lifted_by)
+    shown.lifted_at = lifted.lifted_at
+    shown.reason =
+      access.unseal_entry(staff, id, lifted.reason) else panic("an entry owns its reason")
+  }
+
+  shown
 }
 
 // Returns how many were added. The rest were already listed, or repeated.
@@ -52,4 +70,13 @@ fn add(edit db: State, edit tx: Tx, phone: Phone) -> Bool {
   entry = Entry { phone: Private(id, phone), listed_by: tx.user_id, listed_at: tx.now }
   db.do_not_call.insert(id, entry)
   true
+}
+
+// This goes by the entry and not its number, so an old screen can't lift a later request.
+export mutation lift(_: Staff, edit db: State, edit tx: Tx, id: Text, reason: Reason) {
+  var entry = db.do_not_call.get(id) else fail calls.not_found("That entry isn't on the list.")
+  if entry.lift is not none { fail calls.invalid("That entry has already been lifted.") }
+
+  entry.lift = Lift { reason: Private(id, reason), lifted_by: tx.user_id, lifted_at: tx.now }
+  db.do_not_call.put(id, entry)
 }

@@ -49,11 +49,34 @@ test "a caller or a visitor can't see or change the list" with scenarios {
   play(() => {
     ((lee, _), ann) = (drafted(), joined("ann"))
     _ = pasted(lee, ["555 0100"])
+    listed = entries(lee)
     for (outsider, status) in [(ann, 403), (anonymous(), 401)] {
       expect outsider.post_call(Server.do_not_call.list()).status() == status
       expect outsider.post_call(Server.do_not_call.paste(["555 0101"])).status() == status
+      expect outsider.post_call(Server.do_not_call.lift(listed[0].id, "Why not")).status() == status
     }
 
-    expect numbers(lee) == ["555 0100"]
+    expect entries(lee) == listed
   })
+}
+
+test "a lifted entry stays, and listing its number again makes a new one" with scenarios {
+  play(() => {
+    ((lee, _), admin) = (drafted(), signed_in("admin"))
+    _ = pasted(lee, ["555 0100"])
+    first = entries(lee)[0].id
+    admin.send(Server.do_not_call.lift(first, "A typo"))
+    expect pasted(lee, ["415 555 0100"]) == 1
+
+    expect lee.send(Server.do_not_call.lift(first, "Again")) fails e
+      and e.message == "That entry has already been lifted."
+    expect lee.send(Server.do_not_call.lift("none", "Again")) fails e and e.kind is :not_found
+    expect entries(lee).map(it => "{it.phone}|{it.listed_by}|{it.lifted_by}|{it.reason}")
+      == ["415 555 0100|lee||", "555 0100|lee|{admin.send(Server.account.my_name())}|A typo"]
+  })
+}
+
+test "a reason has up to 200 characters, and isn't blank" {
+  expect Reason.of("é".repeat(200)) is not none
+  expect Reason.of("é".repeat(201)) is none and Reason.of(each("", " \u{a0}")) is none
 }

@@ -40,5 +40,10 @@ pub type Outcome = yes | no | undecided | not_reached
 
 pub data Call { outcome: Outcome, note: Private<Note>, logged_by: Text, logged_at: Moment }
 
-// One number on the do-not-call list, as it was written. That has the entry's id as its owner.
-pub data Entry { phone: Private<Phone>, listed_by: Text, listed_at: Moment }
+pub type Reason = Text
+  where not it.is_blank() and it.char_count() <= 200, "Give a reason of up to 200 characters."
+
+pub data Lift { reason: Private<Reason>, lifted_by: Text, lifted_at: Moment }
+
+// One number on the do-not-call list, as it was written. It's in force until it has a lift.
+pub data Entry { phone: Private<Phone>, listed_by: Text, listed_at: Moment, lift: Lift? = none }

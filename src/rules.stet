@@ -3,6 +3,7 @@ import server/private_rows
 import server/saved_state { Tx }
 import ../share/phone { is_rounded }
 import ./deal { Deal }
+import ./records { Entry }
 import ./roles
 import ./state { ProspectKey, State }
 
@@ -160,6 +161,15 @@ pub fn callers_stay_balanced(before: State, after: State) -> Bool {
 pub fn entries_are_kept(before: State, after: State, tx: Tx) -> Bool {
   after.do_not_call.all_changes(before.do_not_call, (_, old_entry, new_entry) => {
     entry = new_entry else return false
-    old_entry is none and entry.listed_by == tx.user_id and entry.listed_at == tx.now
+    was = old_entry else return entry.listed_by == tx.user_id and entry.listed_at == tx.now
+    entry == Entry { ..was, lift: entry.lift }
+  })
+}
+
+pub fn entries_are_lifted_by_leads(before: State, after: State, tx: Tx) -> Bool {
+  after.do_not_call.all_changes(before.do_not_call, (_, old_entry, new_entry) => {
+    if old_entry?.lift is not none { return false }
+    lift = new_entry?.lift else return true
+    roles.is_lead(tx.role) and lift.lifted_by == tx.user_id and lift.lifted_at == tx.now
   })
 }

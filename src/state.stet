@@ -33,6 +33,7 @@ pub data EntryIndexes { in_force: store.Index<Text> }
 
 pub EntryIndexes is store.Indexes<Text, Entry> {
   fn add_keys(edit self, _id: Text, entry: Entry) {
+    if entry.lift is not none { return }
     number = local_digits(entry.phone.read_for_index(@in_force))
     @in_force.add_unique(number)
   }
@@ -191,9 +192,15 @@ pub State is saved_state.Stored {
     )
     proved require kept_entries
 
+    kept_lifts = tx.keeps_rule(
+      "only a lead lifts an entry, just once, and the lift says who and when",
+      rules.entries_are_lifted_by_leads(before, after, tx),
+    )
+    proved require kept_lifts
+
     kept_listers = tx.keeps_rule(
-      "only a lead changes the do-not-call list",
-      is_lead or after.do_not_call.all_changes(before.do_not_call, (_, _, _) => false),
+      "only a lead lists a number",
+      is_lead or after.do_not_call.all_changes(before.do_not_call, (_, was, _) => was is not none),
     )
     proved require kept_listers
 

@@ -1,7 +1,7 @@
 // These tests break each rule on purpose. The mutations never do, so nothing else would notice if a
 // rule were weakened or removed. Each names the rule that has to refuse the change, so that another
 // can't cover for it.
-import ./records { Contact, Outcome, Phone, Pitch, Terms }
+import ./records { Contact, Lift, Outcome, Phone, Pitch, Terms }
 
 const start = Moment.epoch()
 
@@ -248,6 +248,25 @@ test "a do-not-call entry says who listed it and when, and is never erased" {
   expect broken_by("ada", db => db.do_not_call.remove("old")) == rule
 }
 
-test "only a lead changes the do-not-call list" {
-  expect adding_entry("ann", entry_by("ann")) == "only a lead changes the do-not-call list"
+test "only a lead lists a number" {
+  expect adding_entry("ann", entry_by("ann")) == "only a lead lists a number"
+}
+
+fn lift_by(lifted_by: Str, lifted_at: Moment = start) -> Lift {
+  Lift { reason: Private("", records.Reason("A typo")), lifted_by, lifted_at }
+}
+
+test "only a lead lifts an entry, just once, and the lift says who and when" {
+  rule = "only a lead lifts an entry, just once, and the lift says who and when"
+  expect editing_entry("ada", row => row.lift = lift_by("ada")) is none
+  expect editing_entry("ann", row => row.lift = lift_by("ann")) == rule
+  forged = each(lift_by("lee"), lift_by("ada", start - 1h))
+  expect editing_entry("ada", row => row.lift = forged) == rule
+
+  var lifted = sample_state()
+  _ = lifted.do_not_call.update("old", row => row.lift = lift_by("lee"))
+  second: Lift? = each(none, some(lift_by("ada")))
+  expect broken_from(lifted, "ada", start, db => {
+    _ = db.do_not_call.update("old", row => row.lift = second)
+  }) == rule
 }
