@@ -81,3 +81,11 @@ pub fn contact(db: State, user: User, key: ProspectKey) -> Contact {
 
   fail not_yours()
 }
+
+// Whether a prospect's number is on the do-not-call list. A caller's draw depends on that for
+// prospects who aren't theirs, so this looks inside any row, and gives away nothing else.
+pub fn is_do_not_call(db: State, key: ProspectKey) -> Bool {
+  db.prospects.get(key) is some(sealed)
+    and sealed.read(private_rows.read_as(sealed.owner)) is some(listing)
+    and db.is_listed(listing.contact.phone)
+}

@@ -2,19 +2,22 @@
 import calls { Edit, Seen }
 import server/backend { Now, Staff, Tx, User }
 import ./access
+import ./prospects
 import ./records { Campaign, CampaignName, Terms }
 import ./state { State }
 
 // A campaign is finished if it's paused and nobody's time is still running.
 pub type Stage = open | draft | paused | finished
 
-// For a caller, `running`, `ended` and so the stage go by only their own prospects.
+// `untaken` is how many are left to take, so it leaves out the `held_back`. A caller is sent 0 for
+// those, and their `running`, `ended` and so the stage go by only their own prospects.
 pub data Summary {
   key id: Text,
   name: Text,
   stage: Stage,
   waiting_days: Int,
   untaken: Int,
+  held_back: Int,
   running: Int,
   ended: Int,
 }
@@ -36,12 +39,15 @@ fn summarize(db: State, user: User, now: Moment, id: Str) -> Summary {
   deals = access.deals(db, user, id)
   ended = deals.count(((_, dealt)) => dealt.has_ended(now))
   running = deals.size - ended
+  untaken = prospects.left_to_take(db, id).size
+  undealt = db.prospects.count_under(id) - db.deals.count_under(id)
   Summary {
     id,
     name: campaign.name,
     stage: stage_of(campaign.is_open, running, ended),
     waiting_days: campaign.terms.waiting_days,
-    untaken: db.prospects.count_under(id) - db.deals.count_under(id),
+    untaken,
+    held_back: if access.is_lead(user) { undealt - untaken } else { 0 },
     running,
     ended,
   }

@@ -30,9 +30,7 @@ fn obstacle(db: State, user: User, now: Moment, id: Str) -> Text? {
     return "Log a result for your latest prospect before you take another."
   }
 
-  if db.deals.count_under(id) >= db.prospects.count_under(id) {
-    return "There's nobody left to take."
-  }
+  if not prospects.is_anyone_left(db, id) { return "There's nobody left to take." }
 
   none
 }
@@ -129,7 +127,7 @@ fn draw_prospect(db: State, campaign_id: Str, ticket: Size) -> Text {
   claim db.prospects.has((campaign_id, result)) and not db.deals.has((campaign_id, result))
   claim is_drawn_by(ticket, untaken_in(db, campaign_id), result)
 
-  untaken = db.prospects.keys_in(:under(campaign_id)).filter(key => not db.deals.has(key))
+  untaken = prospects.left_to_take(db, campaign_id)
 
   // These two lists have the same keys, and both are in order.
   spec listed = db.prospects.entries().map(row => row.0)

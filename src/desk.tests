@@ -37,7 +37,7 @@ pub fn called_by(caller: TestClient, id: Str, outcome: Outcome) -> Prospect {
   taken
 }
 
-fn refusal(caller: TestClient, id: Str) -> Text? {
+pub fn refusal(caller: TestClient, id: Str) -> Text? {
   _ = caller.send(Server.desk.take_next(id)) catch e { return "{e.message}" }
   none
 }

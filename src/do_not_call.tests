@@ -1,9 +1,14 @@
+import calls { Seen }
+import csv
 import tasks
+import test_tabs { BrowserTab, css }
 import server/scenarios { TestClient, anonymous, kill, start }
 import ../share/phone { Number, NumberStyle }
 import ./account { joined, signed_in }
 import ./campaigns { drafted }
+import ./desk { called_by, open_campaign, opened, refusal, taken_by }
 import ./main { play }
+import ./prospects { numbered }
 
 pub fn pasted(lead: TestClient, phones: [Phone]) -> Int {
   lead.send(Server.do_not_call.paste(phones))
@@ -79,4 +84,87 @@ test "a lifted entry stays, and listing its number again makes a new one" with s
 test "a reason has up to 200 characters, and isn't blank" {
   expect Reason.of("é".repeat(200)) is not none
   expect Reason.of("é".repeat(201)) is none and Reason.of(each("", " \u{a0}")) is none
+}
+
+// ## Prospects who are held back
+
+const nobody_left = "There's nobody left to take."
+
+fn left_and_held(person: TestClient, id: Str) -> (Int, Int) {
+  summary = person.send(Server.campaigns.summary(id))
+  (summary.untaken, summary.held_back)
+}
+
+fn downloaded(tab: BrowserTab) -> List<Text> {
+  tab.click("Download")
+  file = tab.downloads().last() else panic("nothing was downloaded")
+  csv.rows(file.text(), ',').map(row => row.join("|"))
+}
+
+test "a listed number is held back in every campaign, until it's lifted" with scenarios {
+  play(() => {
+    ((lee, first), ann) = (opened(2), joined("ann"))
+    _ = pasted(lee, ["+1 415 555 0001 x12"])
+    ids = [first, open_campaign(lee, 2)]
+    for id in ids {
+      expect left_and_held(lee, id) == (1, 1) and left_and_held(ann, id) == (1, 0)
+      expect called_by(ann, id, :no).contact.name == "Prospect 2"
+      expect refusal(ann, id) == nobody_left
+    }
+
+    lee.send(Server.do_not_call.lift(entries(lee)[0].id, "A typo"))
+    expect ann.send(Server.campaigns.list()).map(it => it.untaken) == [1, 1]
+    for id in ids { expect taken_by(ann, id).contact.name == "Prospect 1" }
+  })
+}
+
+test "a take that races with a paste is either dealt first or held back" with scenarios {
+  play(() => {
+    ((lee, id), ann) = (opened(1), joined("ann"))
+    replies = simulate(only: [], () => tasks.map_index(2, i => {
+      if i == 0 { return lee.post_call(Server.do_not_call.paste(["555 0001"])) }
+      ann.post_call(Server.desk.take_next(id))
+    }))
+
+    is_dealt = replies[1].status() == 200
+    expect numbers(lee) == ["555 0001"] and (is_dealt or replies[1].contains("nobody left"))
+    expect left_and_held(lee, id) == (0, if is_dealt { 0 } else { 1 })
+  })
+}
+
+test "a held-back prospect is in the table, its filter and its download, and can be removed"
+    with scenarios, test_tabs {
+  play(() => {
+    (lee, id) = opened(2)
+    _ = pasted(lee, ["555 0002"])
+    tab = lee.open_tab("/campaigns/{id}/prospects")
+    expect tab.is_visible("2 days to say yes · 1 left to take")
+    tab.click(css("button:not(th *)", text: "Status"))
+    tab.click(css("label", showing: "Held back"))
+    tab.press("escape")
+    expect tab.texts(css("tbody td:nth-child(n+3)")) == ["555 0002", "Held back", "", "", "", ""]
+    expect tab.count(css("tbody a")) == 0
+    expect downloaded(tab)[1..] == ["Prospect 2|'555 0002|Acme||Held back||||"]
+
+    tab.click("Select Prospect 2")
+    tab.click("Remove selected")
+    tab.click("Remove")
+    expect left_and_held(lee, id) == (1, 0) and numbers(lee) == ["555 0002"]
+  })
+}
+
+test "a lead who deletes a campaign is told of its held-back prospects too"
+    with scenarios, test_tabs {
+  play(() => {
+    (lee, id) = opened(1)
+    _ = pasted(lee, ["555 0002"])
+    as_it_was = lee.send(Server.campaigns.summary(id))
+    _ = lee.send(Server.prospects.add(id, numbered(2)))
+    expect lee.send(Server.campaigns.delete(Seen.of(as_it_was))) fails e
+      and e.code == "changed_elsewhere"
+
+    tab = lee.open_tab("/campaigns/{id}/pitches")
+    tab.click("Delete campaign")
+    expect tab.is_visible("Its pitches and its 2 prospects will go too.")
+  })
 }

@@ -14,7 +14,8 @@ import ./state { ProspectKey, State }
 // The lead's page is sent the whole list, to sort and search.
 const max_prospects = 5_000
 
-pub type Progress = untaken | running | ended
+// Someone who isn't taken is held back while their number is on the do-not-call list.
+pub type Progress = untaken | held_back | running | ended
 
 // The fields after `progress` are blank until the prospect is taken.
 pub data Prospect {
@@ -40,7 +41,13 @@ pub fn describe(db: State, user: User, now: Moment, key: ProspectKey) -> Prospec
   }
 
   contact = access.contact(db, user, key)
-  dealt = db.deals.get(key) else return Prospect { id: key.1, contact }
+  is_do_not_call = access.is_do_not_call(db, key)
+  dealt = db.deals.get(key) else return Prospect {
+    id: key.1,
+    contact,
+    progress: if is_do_not_call { :held_back } else { :untaken },
+  }
+
   Prospect {
     id: key.1,
     contact,
@@ -52,23 +59,38 @@ pub fn describe(db: State, user: User, now: Moment, key: ProspectKey) -> Prospec
   }
 }
 
+// Everyone in a campaign who is neither dealt nor held back.
+pub fn left_to_take(db: State, campaign_id: Str) -> List<ProspectKey> {
+  db.prospects.keys_in(:under(campaign_id)).filter(key => can_be_taken(db, key))
+}
+
+pub fn is_anyone_left(db: State, campaign_id: Str) -> Bool {
+  db.prospects.keys_in(:under(campaign_id)).any(key => can_be_taken(db, key))
+}
+
+fn can_be_taken(db: State, key: ProspectKey) -> Bool {
+  not db.deals.has(key) and not access.is_do_not_call(db, key)
+}
+
 export query list(staff: Staff, db: State, now: Now, id: Text) -> List<Prospect> {
   _ = access.campaign_to_lead(db, staff, id)
   lead = User.of_staff(staff)
   db.prospects.all().under(id).keys().map(key => describe(db, lead, now, key))
 }
 
-// Returns how many were added. Anyone who's already listed is skipped, so that one person can't be
-// dealt both pitches.
+// How many were added, and how many of those are held back.
+pub data Added { count: Int, held_back: Int }
+
+// Anyone who's already in the campaign is skipped, so that one person can't be dealt both pitches.
 export mutation add(
   staff: Staff,
   edit db: State,
   edit tx: Tx,
   id: Text,
   contacts: List<Contact>,
-) -> Int {
+) -> Added {
   listed = list(staff, db, tx.now, id)
-  var known = Set.of(listed.map(it => identity(it.contact))), added = 0
+  var known = Set.of(listed.map(it => identity(it.contact))), added = 0, held_back = 0
   for contact in contacts {
     check_not_rounded(contact.phone)
     if known.has(identity(contact)) { continue }
@@ -82,9 +104,10 @@ export mutation add(
     prospect_id = tx.new_id()
     db.prospects.insert((id, prospect_id), Private(prospect_id, Listing { contact }))
     added += 1
+    if db.is_listed(contact.phone) { held_back += 1 }
   }
 
-  added
+  Added { count: added, held_back }
 }
 
 pub fn check_not_rounded(number: Str) {

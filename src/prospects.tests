@@ -25,12 +25,12 @@ test "nobody is listed twice, however their name and number are written" with sc
   play(() => {
     (lee, id) = drafted()
     zoe = Contact { name: "Zoë Hart", phone: "020 7946 0101" }
-    expect lee.send(Server.prospects.add(id, [zoe, zoe])) == 1
+    expect lee.send(Server.prospects.add(id, [zoe, zoe])).count == 1
 
     again = Contact { name: " ZOË  hart", phone: "+44 (20) 7946-0101" }
     colleague = Contact { name: "Raj Rao", phone: "020 7946 0101" }
     namesake = Contact { name: "Zoë Hart", phone: "020 7946 0999" }
-    expect lee.send(Server.prospects.add(id, [again, colleague, namesake])) == 2
+    expect lee.send(Server.prospects.add(id, [again, colleague, namesake])).count == 2
     expect names(lee, id) == ["Zoë Hart", "Raj Rao", "Zoë Hart"]
   })
 }
@@ -43,7 +43,7 @@ test "someone who has been dealt can't be added again, and so get the other pitc
     _ = called_by(ann, id, :no)
     again =
       each(Contact { ..pat, name: "Pat O’Neil" }, Contact { ..pat, phone: "415 555 0101 x12" })
-    expect lee.send(Server.prospects.add(id, [again])) == 0
+    expect lee.send(Server.prospects.add(id, [again])).count == 0
   })
 }
 

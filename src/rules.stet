@@ -2,6 +2,7 @@
 import server/private_rows
 import server/saved_state { Tx }
 import ../share/phone { is_rounded }
+import ./access
 import ./deal { Deal }
 import ./records { Entry }
 import ./roles
@@ -157,6 +158,12 @@ pub fn callers_stay_balanced(before: State, after: State) -> Bool {
 }
 
 // ## The do-not-call list
+
+pub fn deals_nobody_listed(before: State, after: State) -> Bool {
+  after.deals.all_changes(before.deals, (key, old_deal, _) => {
+    old_deal is not none or not access.is_do_not_call(after, key)
+  })
+}
 
 pub fn entries_are_kept(before: State, after: State, tx: Tx) -> Bool {
   after.do_not_call.all_changes(before.do_not_call, (_, old_entry, new_entry) => {

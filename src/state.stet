@@ -186,6 +186,12 @@ pub State is saved_state.Stored {
     )
     proved require kept_one_at_a_time
 
+    kept_held_back = tx.keeps_rule(
+      "nobody is dealt while their number is on the do-not-call list",
+      rules.deals_nobody_listed(before, after),
+    )
+    proved require kept_held_back
+
     kept_entries = tx.keeps_rule(
       "a do-not-call entry says who listed it and when, and is never erased",
       rules.entries_are_kept(before, after, tx),

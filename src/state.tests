@@ -239,6 +239,22 @@ fn editing_entry(user_id: Str, change: fn(edit Entry)) -> Text? {
   broken_by(user_id, db => _ = db.do_not_call.update("old", row => change(edit row)))
 }
 
+test "nobody is dealt while their number is on the do-not-call list" {
+  is_lifted = each(false, true)
+  var before = sample_state()
+  before.do_not_call.put("new", Entry {
+    ..entry_by("lee"),
+    lift: if is_lifted { lift_by("lee") } else { none },
+  })
+
+  expect broken_from(
+    before,
+    "bo",
+    start,
+    db => db.deals.put(("spring", "2"), Deal("bo", :a, start, 7)),
+  ) == only_if(not is_lifted, "nobody is dealt while their number is on the do-not-call list")
+}
+
 test "a do-not-call entry says who listed it and when, and is never erased" {
   rule = "a do-not-call entry says who listed it and when, and is never erased"
   expect adding_entry("ada", entry_by("ada")) is none

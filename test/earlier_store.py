@@ -24,7 +24,7 @@ def check():
     assert [call["outcome"] for call in sheet["history"]] == ["yes"]
     assert (sheet["contact"], sheet["version"]) == (dealt["contact"], dealt["version"])
     assert caller("desk/take_next", id=campaign) == untaken["id"]
-    assert lead("prospects/add", id=campaign, contacts=[{"name": "Bo Ng", "phone": "07700 900123"}]) == 1
+    assert lead("prospects/add", id=campaign, contacts=[{"name": "Bo Ng", "phone": "07700 900123"}])["count"] == 1
 
 
 subprocess.run(["tar", "-xzf", Path(__file__).with_suffix(".tar.gz")], check=True)

@@ -22,7 +22,7 @@ def make_calls(caller, campaign):
 
 def check_list_is_full(lead, campaign):
     """The limit counts those who are already listed, but not a duplicate that's skipped."""
-    assert lead("prospects/add", id=campaign, contacts=[longest_contact(0)]) == 0
+    assert lead("prospects/add", id=campaign, contacts=[longest_contact(0)])["count"] == 0
     try:
         lead("prospects/add", id=campaign, contacts=[longest_contact(PROSPECTS)])
     except error.HTTPError as refusal:
@@ -37,7 +37,7 @@ def check():
     terms = {"a": pitch, "b": pitch, "waiting_days": 365}
     campaign = lead("campaigns/create", written={"name": "Full list", "terms": terms})
     contacts = [longest_contact(number) for number in range(PROSPECTS)]
-    assert lead("prospects/add", id=campaign, contacts=contacts) == PROSPECTS
+    assert lead("prospects/add", id=campaign, contacts=contacts)["count"] == PROSPECTS
     check_list_is_full(lead, campaign)
     lead("campaigns/open", id=campaign, seen=terms)
 

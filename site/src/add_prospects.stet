@@ -22,9 +22,13 @@ pub view AddProspectsDialog(campaign_id: Text, on.close) {
 
   fn add(contacts: List<Contact>) {
     added = await Server.prospects.add(campaign_id, contacts)
-    var news = "Added {added.with_noun("prospect", "prospects")}."
-    if added < contacts.size {
-      news += " Skipped {contacts.size - added} already on the list."
+    var news = "Added {added.count.with_noun("prospect", "prospects")}."
+    if added.held_back > 0 {
+      news += " {added.held_back.with_noun("is", "are")} held back by the do-not-call list."
+    }
+
+    if added.count < contacts.size {
+      news += " Skipped {contacts.size - added.count} already on the list."
     }
 
     toasts.show(news)

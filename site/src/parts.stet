@@ -37,6 +37,7 @@ pub view CampaignHeading(summary: Summary) {
 
 pub table progress_label(progress: Progress) -> Str {
   :untaken => "Not taken"
+  :held_back => "Held back"
   :running => "Still running"
   :ended   => "Counted"
 }

@@ -111,8 +111,8 @@ view DeleteButton(summary: Summary) {
     type="button"
     class="ghost"
     on.click={
-      detail =
-        "Its pitches and its {summary.untaken.with_noun("prospect", "prospects")} will go too."
+      count = summary.untaken + summary.held_back
+      detail = "Its pitches and its {count.with_noun("prospect", "prospects")} will go too."
       if await dialog.confirm(
         "Delete {summary.name}?",
         detail,

@@ -114,7 +114,7 @@ view ProspectsLayout(id: Text, children: view()) at "/campaigns/{id}/prospects" 
 view ProspectCell(campaign_id: Text, prospect: Prospect, field: Str) {
   match field {
     "prospect.contact.name" => <div class="who">
-      if prospect.progress is :untaken {
+      if prospect.progress is :untaken | :held_back {
         <span>{prospect.contact.name}</span>
       } else {
         <a href="/campaigns/{campaign_id}/prospects/{prospect.id}">{prospect.contact.name}</a>
@@ -126,7 +126,7 @@ view ProspectCell(campaign_id: Text, prospect: Prospect, field: Str) {
     "prospect.progress" => "{progress_label(prospect.progress)}"
     "prospect.caller" => "{prospect.caller}"
     "prospect.version" => if prospect.version is some(version) { <Mark version={version}/> }
-    "prospect.outcome" => if prospect.progress is not :untaken {
+    "prospect.outcome" => if prospect.progress is :running | :ended {
       <OutcomeBadge outcome={prospect.outcome}/>
     }
     else => if prospect.ends_at is some(ends_at) { "{locale.date_time(ends_at)}" }
