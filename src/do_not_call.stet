@@ -1,5 +1,6 @@
 // The numbers that nobody is to ring, in any campaign. Only leads can see the list.
 import calls
+import fields
 import server/backend { Staff, Tx }
 import server/private_rows { Private }
 import ./access
@@ -20,6 +21,8 @@ pub data ShownEntry {
   lifted_at: Moment? = none,
   reason: Text = "",
 }
+
+pub ShownEntry is fields.Fields
 
 // The newest comes first.
 export query list(staff: Staff, db: State) -> List<ShownEntry> {

@@ -2,12 +2,13 @@ import calls { Seen }
 import csv
 import tasks
 import test_tabs { BrowserTab, css }
-import server/scenarios { TestClient, anonymous, kill, start }
+import server/scenarios { TestClient, anonymous, kill, start, wait }
 import ../share/phone { Number, NumberStyle }
 import ./account { joined, signed_in }
 import ./campaigns { drafted }
 import ./desk { called_by, open_campaign, opened, refusal, taken_by }
 import ./main { play }
+import ./people { invited }
 import ./prospects { numbered }
 
 pub fn pasted(lead: TestClient, phones: [Phone]) -> Int {
@@ -166,5 +167,53 @@ test "a lead who deletes a campaign is told of its held-back prospects too"
     tab = lee.open_tab("/campaigns/{id}/pitches")
     tab.click("Delete campaign")
     expect tab.is_visible("Its pitches and its 2 prospects will go too.")
+  })
+}
+
+// ## The leads' page
+
+fn found_by(tab: BrowserTab, search: Str) -> List<Text> {
+  tab.type("Search", search)
+  wait(1s)
+  tab.texts(css("tbody td:first-child"))
+}
+
+test "only a lead has the page, which starts empty" with scenarios, test_tabs {
+  play(() => {
+    (office, desk) = (drafted().0.open_tab("/"), joined("ann").open_tab("/"))
+    office.click("Do not call")
+    expect office.is_visible("No number has been listed yet.")
+    expect office.texts(css("header nav [aria-current]")) == ["Do not call"]
+
+    expect not desk.is_visible("Do not call")
+    desk.visit("/do-not-call")
+    expect desk.texts(css("h1")) == ["You don't have permission to do that."]
+  })
+}
+
+test "a lead searches the entries, and downloads those that match" with scenarios, test_tabs {
+  play(() => {
+    ((lee, _), (max, _)) = (drafted(), invited("max", :lead))
+    _ = pasted(lee, ["07700900123", "(415) 555-7702"])
+    wait(24h)
+    max.send(Server.do_not_call.lift(entries(lee)[1].id, "=A typo"))
+
+    tab = lee.open_tab("/do-not-call")
+    expect found_by(tab, "lee") == ["(415) 555-7702", "07700900123"]
+    expect tab.texts(css("tbody small")) == ["lee", "lee", "max"]
+    expect tab.texts(css(".who span")).map(it => it.first_bytes(17))
+      == ["Mar 1, 2027, 9:00", "Mar 1, 2027, 9:00", "Mar 2, 2027, 9:00"]
+    for search in ["+14155557702", "555 7702 x12", "5770", "in force"] {
+      expect found_by(tab, search) == ["(415) 555-7702"]
+    }
+
+    expect found_by(tab, "+14155557703").is_empty()
+    expect found_by(tab, each("typo max", "+44 7700 900123")) == ["07700900123"]
+    lifted = entries(lee)[1]
+    lifted_at = lifted.lifted_at else panic("it was lifted")
+    expect downloaded(tab) == [
+      "Phone|Listed by|Listed|Lifted by|Lifted|Reason",
+      "'07700900123|lee|{lifted.listed_at}|max|{lifted_at}|'=A typo",
+    ]
   })
 }

@@ -6,6 +6,7 @@ import ./layout { Doorway, Layout }
 import ./account_screen
 import ./campaigns_screen
 import ./desk_screens
+import ./do_not_call_screen
 import ./people_screen
 import ./pitches_screens
 import ./prospects_screens

@@ -1,5 +1,6 @@
-// Saves prospects and their results as a spreadsheet.
+// Saves prospects and their results, or the do-not-call list, as a spreadsheet.
 import csv
+import ../../src/do_not_call { ShownEntry }
 import ../../src/prospects { Prospect }
 import ./parts { letter, outcome_label, progress_label }
 
@@ -9,9 +10,23 @@ pub fn save_prospects(prospects: [Prospect]) {
     "Name", "Phone", "Company", "Note", "Status", "Caller", "Version", "Result", "Time ends",
   ])
   for prospect in prospects { sheet.write_row(cells(prospect)) }
+  save("prospects.csv", edit sheet)
+}
 
+pub fn save_entries(entries: [ShownEntry]) {
+  var sheet = csv.Writer.for_people(',', [:codes, :words, :general, :words, :general, :words])
+  sheet.write_row(["Phone", "Listed by", "Listed", "Lifted by", "Lifted", "Reason"])
+  for entry in entries {
+    lifted_at: Text = if entry.lifted_at is some(at) { "{at}" } else { "" }
+    sheet.write_row([entry.phone, entry.listed_by, "{entry.listed_at}", entry.lifted_by, lifted_at, entry.reason])
+  }
+
+  save("do-not-call.csv", edit sheet)
+}
+
+fn save(name: Str, edit sheet: csv.Writer) {
   // Excel needs the byte-order mark to read the file as UTF-8.
-  Files.download(Files.from_bytes("prospects.csv", "text/csv", "\u{feff}{sheet.take_text()}"))
+  Files.download(Files.from_bytes(name, "text/csv", "\u{feff}{sheet.take_text()}"))
 }
 
 fn cells(prospect: Prospect) -> List<Text> {

@@ -34,10 +34,13 @@ pub view Shell(children: view()) in Layout {
     <header>
       <Brand/>
       <nav>
-        <a href="/" aria-current={if @section is not "people" | "account" { "page" }}>
+        <a href="/" aria-current={if @section is not "do-not-call" | "people" | "account" { "page" }}>
           <Icon name={icons.megaphone}/>"Campaigns"
         </a>
         if @is_lead {
+          <a href="/do-not-call" aria-current={if @section == "do-not-call" { "page" }}>
+            <Icon name={icons.phone_off}/>"Do not call"
+          </a>
           <a href="/people" aria-current={if @section == "people" { "page" }}>
             <Icon name={icons.users}/>"People"
           </a>

@@ -5,7 +5,6 @@ import locale
 import router
 import extra/data_table { column, DataTable, FilterOption, Query }
 import widgets/dialog
-import ../../share/phone { digits, is_found_by }
 import ../../src/call_log
 import ../../src/deal { Version }
 import ../../src/prospects { Progress, Prospect }
@@ -14,29 +13,12 @@ import ./add_prospects { AddProspectsDialog }
 import ./call_sheet { CallSheetView }
 import ./campaign_layout { CampaignLayout }
 import ./download
+import ./number_search { fits_only_as_number, found_by }
 import ./parts { letter, Mark, outcome_label, OutcomeBadge, progress_label }
 
-// The table's search only matches text, so `found_by` gives it more to match. That's the phone's
-// digits, or the search itself if that fits the number in some other way, as with a country code.
 data ProspectRow { prospect: Prospect, found_by: Text }
 
 ProspectRow is fields.Fields
-
-fn row_for(prospect: Prospect, number_search: Text?) -> ProspectRow {
-  if number_search is some(search) and fits_only_as_number(prospect, search) {
-    return ProspectRow { prospect, found_by: search }
-  }
-
-  ProspectRow { prospect, found_by: digits(prospect.contact.phone) }
-}
-
-fn fits_only_as_number(prospect: Prospect, search: Str) -> Bool {
-  number = prospect.contact.phone
-  is_found_by(number, search)
-    and not search.words()
-      .list()
-      .all(word => number.contains(word) or digits(number).contains(word))
-}
 
 fn columns() -> List<data_table.Column> {
   versions = Version.all.map(it => FilterOption { value: it.name, label: letter(it) })
@@ -61,13 +43,9 @@ view ProspectsLayout(id: Text, children: view()) at "/campaigns/{id}/prospects" 
   var query = Query {}
 
   // The table reads all its rows again whenever any changes, so this is none unless one needs it.
-  live number_search: Text? = if @listed.any(it => fits_only_as_number(it, @query.search)) {
-    @query.search
-  } else {
-    none
-  }
-
-  live rows = @listed.map(it => row_for(it, @number_search))
+  live is_number = @listed.any(it => fits_only_as_number(it.contact.phone, @query.search))
+  live number_search: Text? = if @is_number { @query.search } else { none }
+  live rows = @listed.map(it => ProspectRow { prospect: it, found_by: found_by(it.contact.phone, @number_search) })
   live table = data_table.table(
     @rows,
     row => row.prospect.id,

@@ -1,0 +1,75 @@
+// The leads' do-not-call list. For anyone else the query is refused, and they get the error page.
+import fields
+import icons { Icon }
+import locale
+import extra/data_table { column, DataTable, FilterOption, Query }
+import ../../src/do_not_call { ShownEntry }
+import ./download
+import ./layout { Shell }
+import ./number_search { fits_only_as_number, found_by }
+
+table Status | label: Str {
+  in_force | "In force"
+  lifted | "Lifted"
+}
+
+data EntryRow { entry: ShownEntry, status: Status, found_by: Text }
+
+EntryRow is fields.Fields
+
+fn row_for(entry: ShownEntry, number_search: Text?) -> EntryRow {
+  status: Status = if entry.lifted_at is none { :in_force } else { :lifted }
+  EntryRow { entry, status, found_by: found_by(entry.phone, number_search) }
+}
+
+fn columns() -> List<data_table.Column> {
+  statuses = Status.all.map(it => FilterOption { value: it.name, label: it.label })
+  [
+    column("entry.phone", "Phone", sortable: false, also_shows: ["found_by"]),
+    column("entry.listed_at", "Listed", cell_class: "wrap", also_shows: ["entry.listed_by"]),
+    column("status", "Status", options: statuses),
+    column("entry.lifted_at", "Lifted", cell_class: "wrap", also_shows: ["entry.lifted_by"]),
+    column("entry.reason", "Reason", sortable: false, cell_class: "wrap"),
+  ]
+}
+
+view DoNotCallScreen() at "/do-not-call" in Shell {
+  live entries = await Server.do_not_call.list()
+  var query = Query {}
+
+  // The table reads all its rows again whenever any changes, so this is none unless one needs it.
+  live is_number = @entries.any(it => fits_only_as_number(it.phone, @query.search))
+  live number_search: Text? = if @is_number { @query.search } else { none }
+  live rows = @entries.map(it => row_for(it, @number_search))
+  live table = data_table.table(@rows, row => row.entry.id, columns(), @query, on.query: @query = value)
+
+  <title>"Do not call"</title>
+  <header>
+    <hgroup>
+      <h1>"Do not call"</h1>
+      <p>"Nobody is dealt, in any campaign, while an entry in force has their last seven digits."</p>
+    </hgroup>
+  </header>
+  <DataTable table={@table} label="Entries" empty="No number has been listed yet.">
+    view cell(row, field) { <EntryCell row={row} field={field}/> }
+    view buttons() {
+      <button on.click={download.save_entries(@table.matching_rows().map(row => row.entry))}>
+        <Icon name={icons.download}/>"Download"
+      </button>
+    }
+  </DataTable>
+}
+
+view EntryCell(row: EntryRow, field: Str) {
+  match field {
+    "entry.phone" => "{row.entry.phone}"
+    "entry.listed_at" => <Signature name={row.entry.listed_by} at={row.entry.listed_at}/>
+    "status" => "{row.status.label}"
+    "entry.lifted_at" => if row.entry.lifted_at is some(at) { <Signature name={row.entry.lifted_by} at={at}/> }
+    else => "{row.entry.reason}"
+  }
+}
+
+view Signature(name: Str, at: Moment) {
+  <div class="who"><span>{locale.date_time(at)}</span><small class="muted">{name}</small></div>
+}
