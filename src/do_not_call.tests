@@ -217,3 +217,34 @@ test "a lead searches the entries, and downloads those that match" with scenario
     ]
   })
 }
+
+test "a lead pastes numbers, and is told of those that hold back an import"
+    with scenarios, test_tabs {
+  play(() => {
+    (lee, id) = drafted()
+    _ = pasted(lee, ["(415) 555-0100"])
+    tab = lee.open_tab("/do-not-call")
+    tab.click("Paste numbers")
+    tab.type(
+      "Numbers, one to a line",
+      "07700 900123\n\n+44 7700 900123\n1234\n4.47701E+11\n212 555 0100",
+    )
+    expect tab.texts(css(".problems p")) == [
+      "Line 4 needs a phone number.",
+      "Line 5 has a phone number that a spreadsheet has rounded. Enter the full number.",
+    ]
+    tab.click("Add 3 numbers")
+    expect tab.is_visible(
+      "Added 1 number. 2 were already listed or repeated. 2 lines were left out."
+    )
+    expect found_by(tab, "") == ["07700 900123", "(415) 555-0100"]
+
+    tab.visit("/campaigns/{id}/prospects")
+    tab.click("Add prospects")
+    tab.type("Paste your rows", "Bo Ng,+447700900123\nAnn Li,07700 900124")
+    tab.click("Add 2 prospects")
+    expect tab.is_visible("Added 2 prospects. 1 is held back by the do-not-call list.")
+    expect tab.texts(css("tbody td:nth-child(4)")) == ["Held back", "Not taken"]
+    expect tab.is_visible("2 days to say yes · 1 left to take")
+  })
+}

@@ -4,6 +4,7 @@ import icons { Icon }
 import locale
 import extra/data_table { column, DataTable, FilterOption, Query }
 import ../../src/do_not_call { ShownEntry }
+import ./do_not_call_dialogs { PasteDialog }
 import ./download
 import ./layout { Shell }
 import ./number_search { fits_only_as_number, found_by }
@@ -36,6 +37,7 @@ fn columns() -> List<data_table.Column> {
 view DoNotCallScreen() at "/do-not-call" in Shell {
   live entries = await Server.do_not_call.list()
   var query = Query {}
+  var is_pasting = false
 
   // The table reads all its rows again whenever any changes, so this is none unless one needs it.
   live is_number = @entries.any(it => fits_only_as_number(it.phone, @query.search))
@@ -56,8 +58,10 @@ view DoNotCallScreen() at "/do-not-call" in Shell {
       <button on.click={download.save_entries(@table.matching_rows().map(row => row.entry))}>
         <Icon name={icons.download}/>"Download"
       </button>
+      <button on.click={@is_pasting = true}><Icon name={icons.plus}/>"Paste numbers"</button>
     }
   </DataTable>
+  if @is_pasting { <PasteDialog on.close={@is_pasting = false}/> }
 }
 
 view EntryCell(row: EntryRow, field: Str) {

@@ -1,4 +1,5 @@
-// Reads prospects from a CSV file, or from cells that were copied out of a spreadsheet.
+// Reads prospects from a CSV file, or from cells that were copied out of a spreadsheet. It also
+// reads a bare column of numbers, for the do-not-call list.
 import csv
 import unicode
 import ../../share/phone { digits, is_rounded, least_digits }
@@ -189,4 +190,20 @@ fn filled_cells(row: [Text], columns: [Int]) -> List<Text> {
 fn cell(row: [Text], column: Int?) -> Text {
   at = column else return ""
   unicode.trim(csv.unescape_formula(row.get(at) else ""))
+}
+
+// Every line that isn't blank gives either a phone or a problem.
+pub data NumberReading { phones: List<Phone> = [], problems: List<Text> = [] }
+
+// A whole line is one cell, since a number may have a comma before its extension.
+pub fn read_numbers(text: Str) -> NumberReading {
+  var reading = NumberReading {}
+  for index, line in text.lines() {
+    if line.is_blank() { continue }
+    reading.phones.push(first_number([cell([line], 0)])) catch BadRow(bad) {
+      reading.problems.push("Line {index + 1} {bad.reason}.")
+    }
+  }
+
+  reading
 }

@@ -1,4 +1,4 @@
-import ../../share/phone { Rounded }
+import ../../share/phone { Number, NumberStyle, Rounded }
 
 const zoe = Contact { name: "Hart, Zoë", phone: "555 0101", company: "Acme", note: "Mornings" }
 const raj = Contact { name: "Raj Rao", phone: "555 0102" }
@@ -340,4 +340,39 @@ test "prospects are read as they were written, though their cells have a heading
   })
 
   expect read_contacts(as_sheet(contacts, style, has_heading, quote: "\"")) == Reading { contacts }
+}
+
+// ## A column of numbers
+
+type PastedLine = blank | number(Number, NumberStyle) | rounded(Rounded) | too_short | too_long
+
+test "each pasted line is kept as it's written, or reported by its number, unless it's blank" (
+  lines: List<PastedLine>,
+) {
+  ending = each("\n", " \r\n")
+  var text = "", phones = List<Text>(), reported = List<Text>()
+  for index, line in lines {
+    written: Text = match line {
+      :blank => ""
+      :number(number, style) => number.written(style)
+      :rounded(rounded) => rounded.written()
+      :too_short => "1234"
+      :too_long => "1".repeat(41)
+    }
+
+    text += "{written}{ending}"
+    if line is :number(_, _) {
+      phones.push(written)
+    } else if line is not :blank {
+      reported.push("{index + 1}")
+    }
+  }
+
+  reading = read_numbers(text)
+  expect reading.phones.map(it => Text(it)) == phones
+  expect reading.problems.map(it => Text(it.words().list()[1])) == reported
+}
+
+test "a number that's copied from our own download loses the mark that guards it" {
+  expect read_numbers("'07700900123").phones == ["07700900123"]
 }

@@ -1,0 +1,1 @@
+.problems { flex: 1; max-height: 9rem; overflow-y: auto }

@@ -1,0 +1,53 @@
+// The dialogs where a lead changes the do-not-call list.
+import widgets/dialog
+import widgets/toasts
+import ../../src/do_not_call
+import ./spreadsheet { NumberReading, read_numbers }
+
+pub view PasteDialog(on.close) {
+  var text = ""
+  live reading = read_numbers(@text)
+
+  fn paste(take sent: NumberReading) {
+    added = await Server.do_not_call.paste(sent.phones)
+    var news = "Added {added.with_noun("number", "numbers")}."
+    if added < sent.phones.size {
+      news += " {(sent.phones.size - added).with_noun("was", "were")} already listed or repeated."
+    }
+
+    if not sent.problems.is_empty() {
+      news += " {sent.problems.size.with_noun("line was", "lines were")} left out."
+    }
+
+    toasts.show(news)
+    await on.close()
+  }
+
+  <dialog.AlertDialog class="roomy" aria-label="Add to the do-not-call list" on.close={on.close()}>
+    // As with a list of prospects, this is too sensitive to keep on the device.
+    <form data-never-store="" on.submit={await paste(@reading)}>
+      <h2>"Add to the do-not-call list"</h2>
+      <label>
+        "Numbers, one to a line"
+        <textarea class="rows" placeholder="415 555 0134" value={edit @text} autofocus></textarea>
+      </label>
+      if not @reading.problems.is_empty() { <Problems problems={@reading.problems}/> }
+      <footer>
+        <button type="button" on.click={on.close()}>"Cancel"</button>
+        <button class="primary" disabled={@reading.phones.is_empty()}>
+          "Add {@reading.phones.size.with_noun("number", "numbers")}"
+        </button>
+      </footer>
+    </form>
+  </dialog.AlertDialog>
+}
+
+// Every one is shown, since each may be someone who would go on being rung.
+view Problems(problems: [Text]) {
+  <div class="alert warning">
+    <div class="problems">
+      <strong>"{problems.size.with_noun("line", "lines")} will be left out"</strong>
+      for problem in problems row_height 24 { <p>{problem}</p> }
+    </div>
+  </div>
+}
