@@ -6,6 +6,7 @@ import server/private_rows { Private }
 import ./access
 import ./account
 import ./deal { Version }
+import ./do_not_call
 import ./records { Call, Contact, Note, Outcome, Pitch }
 import ./state { ProspectKey, State }
 
@@ -32,6 +33,7 @@ pub data LoggedCall {
   logged_by: Text,
   logged_at: Moment,
   is_late: Bool,
+  asked_not_to_call: Bool,
 }
 
 export query sheet(user: User, db: State, now: Now, id: Text, prospect_id: Text) -> CallSheet {
@@ -132,6 +134,7 @@ fn history(db: State, user: User, key: ProspectKey) -> List<LoggedCall> {
     logged_by: account.name_of(db, call.logged_by),
     logged_at: call.logged_at,
     is_late: dealt.has_ended(call.logged_at),
+    asked_not_to_call: call.asked_not_to_call,
   })
 }
 
@@ -146,6 +149,7 @@ export mutation log(
   calls_seen: Seen<Int>,
   outcome: Outcome,
   note: Note,
+  asked_not_to_call: Bool = false,
 ) -> Bool {
   spec was = (old db).deals.row((id, prospect_id))
 
@@ -180,9 +184,18 @@ export mutation log(
     note: Private(prospect_id, note),
     logged_by: tx.user_id,
     logged_at: tx.now,
+    asked_not_to_call,
   }
 
   db.calls.insert((id, prospect_id, tx.new_id()), call)
+  if asked_not_to_call {
+    contact = access.contact(db, user, key) catch _ {
+      panic("whoever may see a deal may see its prospect")
+    }
+
+    _ = do_not_call.add(edit db, edit tx, contact.phone, prospect: key)
+  }
+
   if dealt.has_ended(tx.now) { return false }
 
   dealt.outcome = outcome

@@ -1,22 +1,25 @@
 // The numbers that nobody is to ring, in any campaign. Only leads can see the list.
 import calls
 import fields
-import server/backend { Staff, Tx }
+import server/backend { Staff, Tx, User }
 import server/private_rows { Private }
 import ./access
 import ./account
 import ./prospects
 import ./records { Entry, Lift, Phone, Reason }
-import ./state { State }
+import ./state { ProspectKey, State }
 
 const max_in_force = 20_000
 
-// The fields from `lifted_by` on are blank until it's lifted.
+// `prospect` and `campaign` are names, and are blank unless it came from a call. The fields after
+// them are blank until it's lifted.
 pub data ShownEntry {
   key id: Text,
   phone: Text,
   listed_by: Text,
   listed_at: Moment,
+  prospect: Text = "",
+  campaign: Text = "",
   lifted_by: Text = "",
   lifted_at: Moment? = none,
   reason: Text = "",
@@ -35,6 +38,12 @@ fn describe(db: State, staff: Staff, id: Str, entry: Entry) -> ShownEntry {
     phone: access.unseal_entry(staff, id, entry.phone) else panic("an entry owns its number"),
     listed_by: account.name_of(db, entry.listed_by),
     listed_at: entry.listed_at,
+  }
+
+  // A dealt prospect is never removed, and nor is their campaign.
+  if entry.prospect is some(key) {
+    shown.prospect = access.contact(db, User.of_staff(staff), key).name
+    shown.campaign = access.campaign_to_lead(db, staff, key.0).name
   }
 
   if entry.lift is some(lifted) {
@@ -66,11 +75,11 @@ export mutation paste(_: Staff, edit db: State, edit tx: Tx, phones: List<Phone>
 }
 
 // Returns false, and adds no entry, if the number is already listed.
-fn add(edit db: State, edit tx: Tx, phone: Phone) -> Bool {
+pub fn add(edit db: State, edit tx: Tx, phone: Phone, prospect: ProspectKey? = none) -> Bool {
   if db.is_listed(phone) { return false }
 
   id = tx.new_id()
-  entry = Entry { phone: Private(id, phone), listed_by: tx.user_id, listed_at: tx.now }
+  entry = Entry { phone: Private(id, phone), listed_by: tx.user_id, listed_at: tx.now, prospect }
   db.do_not_call.insert(id, entry)
   true
 }

@@ -5,11 +5,14 @@ import test_tabs { BrowserTab, css }
 import server/scenarios { TestClient, anonymous, kill, start, wait }
 import ../share/phone { Number, NumberStyle }
 import ./account { joined, signed_in }
-import ./campaigns { drafted }
+import ./call_log { log_as }
+import ./campaigns { drafted, Setup, spring }
 import ./desk { called_by, open_campaign, opened, refusal, taken_by }
 import ./main { play }
 import ./people { invited }
 import ./prospects { numbered }
+import ./records { CampaignName, Contact, Outcome }
+import ./results
 
 pub fn pasted(lead: TestClient, phones: [Phone]) -> Int {
   lead.send(Server.do_not_call.paste(phones))
@@ -200,7 +203,7 @@ test "a lead searches the entries, and downloads those that match" with scenario
 
     tab = lee.open_tab("/do-not-call")
     expect found_by(tab, "lee") == ["(415) 555-7702", "07700900123"]
-    expect tab.texts(css("tbody small")) == ["lee", "lee", "max"]
+    expect tab.texts(css("tbody small")) == ["lee", "", "lee", "", "max"]
     expect tab.texts(css(".who span")).map(it => it.first_bytes(17))
       == ["Mar 1, 2027, 9:00", "Mar 1, 2027, 9:00", "Mar 2, 2027, 9:00"]
     for search in ["+14155557702", "555 7702 x12", "5770", "in force"] {
@@ -212,8 +215,8 @@ test "a lead searches the entries, and downloads those that match" with scenario
     lifted = entries(lee)[1]
     lifted_at = lifted.lifted_at else panic("it was lifted")
     expect downloaded(tab) == [
-      "Phone|Listed by|Listed|Lifted by|Lifted|Reason",
-      "'07700900123|lee|{lifted.listed_at}|max|{lifted_at}|'=A typo",
+      "Phone|Listed by|Listed|Prospect|Campaign|Lifted by|Lifted|Reason",
+      "'07700900123|lee|{lifted.listed_at}|||max|{lifted_at}|'=A typo",
     ]
   })
 }
@@ -246,5 +249,103 @@ test "a lead pastes numbers, and is told of those that hold back an import"
     expect tab.is_visible("Added 2 prospects. 1 is held back by the do-not-call list.")
     expect tab.texts(css("tbody td:nth-child(4)")) == ["Held back", "Not taken"]
     expect tab.is_visible("2 days to say yes · 1 left to take")
+  })
+}
+
+// ## Requests on a call
+
+const tick = "Asked not to be called again"
+
+fn request_as(person: TestClient, id: Str, prospect_id: Str, outcome: Outcome) {
+  seen: Int = person.send(Server.call_log.sheet(id, prospect_id)).history.size
+  _ = person.send(Server.call_log.log(id, prospect_id, Seen.of(seen), outcome, "", true))
+}
+
+fn ticks_in_history(person: TestClient, id: Str, prospect_id: Str) -> List<Bool> {
+  person.send(Server.call_log.sheet(id, prospect_id)).history.map(it => it.asked_not_to_call)
+}
+
+fn log_with_tick(tab: BrowserTab, outcome: Str) {
+  tab.click(outcome)
+  tab.click(css("label", text: tick))
+  tab.click("Log call")
+}
+
+test "a request goes with any outcome, lists its number once, and outlasts later calls"
+    with scenarios {
+  play(() => {
+    ((lee, id), ann) = (opened(1), joined("ann"))
+    prospect_id = taken_by(ann, id).id
+    for outcome in Outcome.all {
+      request_as(if outcome is :yes { lee } else { ann }, id, prospect_id, outcome)
+      expect ann.send(Server.call_log.sheet(id, prospect_id)).outcome == outcome
+    }
+
+    log_as(ann, id, prospect_id, :yes)
+    expect ticks_in_history(ann, id, prospect_id) == [false, true, true, true, true]
+    expect entries(lee).map(it => "{it.phone}|{it.listed_by}|{it.prospect}|{it.lifted_by}")
+      == ["555 0001|lee|Prospect 1|"]
+  })
+}
+
+test "a request that's refused saves no call and no entry" with scenarios {
+  play(() => {
+    ((lee, id), ann, bo) = (opened(1), joined("ann"), joined("bo"))
+    prospect_id = called_by(ann, id, :yes).id
+    expect ann.send(Server.call_log.log(id, prospect_id, Seen.of(0), :no, "", true)) fails e
+      and e.code == "changed_elsewhere"
+    expect bo.send(Server.call_log.log(id, prospect_id, Seen.of(1), :no, "", true)) fails e
+      and e.kind is :not_found
+    expect ticks_in_history(ann, id, prospect_id) == [false] and numbers(lee).is_empty()
+  })
+}
+
+test "a call and its listing are saved together, even if the server crashes or its disk fails"
+    with scenarios {
+  set_time_limit(120s)
+  play(() => {
+    ((lee, id), ann) = (opened(1), joined("ann"))
+    prospect_id = taken_by(ann, id).id
+    request = Server.call_log.log(id, prospect_id, Seen.of(0), :no, "", true)
+    is_confirmed = simulate(() => ann.send(request) catch _ { false })
+    saved = (ticks_in_history(ann, id, prospect_id).size, numbers(lee).size)
+    expect saved == (1, 1) or (saved == (0, 0) and not is_confirmed)
+  })
+}
+
+test "a late request lists the number once it's confirmed, and the yes still counts"
+    with scenarios, test_tabs {
+  play(() => {
+    ((lee, id), ann) = (opened(1), joined("ann"))
+    prospect_id = called_by(ann, id, :yes).id
+    wait(48h)
+    tab = ann.open_tab("/desk/{id}/{prospect_id}")
+    log_with_tick(tab, "Said no")
+    expect tab.is_visible("Put Prospect 1 on the do-not-call list?")
+    tab.click("Cancel")
+    expect ticks_in_history(ann, id, prospect_id) == [false] and numbers(lee).is_empty()
+
+    tab.click("Log call")
+    tab.click("Log and list")
+    expect tab.is_visible("Logged for Prospect 1, but their time had ended, so it doesn't count.")
+    sides = lee.send(Server.results.of_campaign(id)).sides
+    expect numbers(lee) == ["555 0001"] and sides.a.counted.yes + sides.b.counted.yes == 1
+    tab.visit("/desk/{id}/{prospect_id}")
+    expect tab.texts(css(".history .badge")) == ["Too late to count", tick]
+    expect not tab.is_checked(css("input[type=checkbox]"))
+  })
+}
+
+test "a lead whose request would replace a yes has to confirm both" with scenarios, test_tabs {
+  play(() => {
+    ((lee, id), ann) = (opened(1), joined("ann"))
+    prospect_id = called_by(ann, id, :yes).id
+    tab = lee.open_tab("/campaigns/{id}/prospects/{prospect_id}")
+    log_with_tick(tab, "Said no")
+    tab.click("Replace it")
+    is_confirmed = each(true, false)
+    tab.click(if is_confirmed { "Log and list" } else { "Cancel" })
+    expect (ann.send(Server.call_log.sheet(id, prospect_id)).outcome == :no) == is_confirmed
+    expect (numbers(lee) == ["555 0001"]) == is_confirmed
   })
 }

@@ -180,3 +180,18 @@ pub fn entries_are_lifted_by_leads(before: State, after: State, tx: Tx) -> Bool 
     roles.is_lead(tx.role) and lift.lifted_by == tx.user_id and lift.lifted_at == tx.now
   })
 }
+
+// Another rule sees to it that a caller's call is to their own prospect.
+pub fn entries_come_from_leads_or_calls(before: State, after: State, tx: Tx) -> Bool {
+  after.do_not_call.all_changes(before.do_not_call, (_, old_entry, new_entry) => {
+    (none, some(entry)) = (old_entry, new_entry) else return true
+    key = entry.prospect else return roles.is_lead(tx.role)
+    after.calls.count_under(key) > before.calls.count_under(key)
+  })
+}
+
+pub fn requests_are_listed(before: State, after: State) -> Bool {
+  after.calls.all_changes(before.calls, (key, _, new_call) => {
+    new_call?.asked_not_to_call != true or access.is_do_not_call(after, (key.0, key.1))
+  })
+}

@@ -205,10 +205,16 @@ pub State is saved_state.Stored {
     proved require kept_lifts
 
     kept_listers = tx.keeps_rule(
-      "only a lead lists a number",
-      is_lead or after.do_not_call.all_changes(before.do_not_call, (_, was, _) => was is not none),
+      "only a lead lists a number without a call",
+      rules.entries_come_from_leads_or_calls(before, after, tx),
     )
     proved require kept_listers
+
+    kept_requests = tx.keeps_rule(
+      "a request not to be called is only saved with its number listed",
+      rules.requests_are_listed(before, after),
+    )
+    proved require kept_requests
 
     // This is proved but never run, since running it would mean looking inside private rows.
     proved require tx.skips_proof or rules.adds_no_rounded_number(before, after)

@@ -264,8 +264,29 @@ test "a do-not-call entry says who listed it and when, and is never erased" {
   expect broken_by("ada", db => db.do_not_call.remove("old")) == rule
 }
 
-test "only a lead lists a number" {
-  expect adding_entry("ann", entry_by("ann")) == "only a lead lists a number"
+fn anns_entry(prospect_id: Text, number: Phone = "555 0100") -> Entry {
+  Entry { ..entry_by("ann", start, number), prospect: ("spring", prospect_id) }
+}
+
+// Has Ann log that prospect 1 asked not to be called, and save this entry with the call.
+fn requesting(entry: Entry?) -> Text? {
+  broken_by("ann", db => {
+    db.calls.put(("spring", "1", "next"), Call { ..call_by("ann", start), asked_not_to_call: true })
+    if entry is some(it) { db.do_not_call.put("new", it) }
+  })
+}
+
+test "only a lead lists a number without a call" {
+  rule = "only a lead lists a number without a call"
+  expect adding_entry("ann", each(entry_by("ann"), anns_entry("1"))) == rule
+  expect requesting(anns_entry("2")) == rule
+}
+
+test "a request not to be called is only saved with its number listed" {
+  rule = "a request not to be called is only saved with its number listed"
+  expect requesting(anns_entry("1")) is none
+  expect requesting(none) == rule
+  expect requesting(anns_entry("1", "555 0101")) == rule
 }
 
 fn lift_by(lifted_by: Str, lifted_at: Moment = start) -> Lift {

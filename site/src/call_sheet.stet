@@ -56,7 +56,7 @@ view Standing(sheet: CallSheet) {
 view LogForm(campaign_id: Text, sheet: CallSheet, on.logged) {
   live decision = calls.deciding_on(Int(sheet.history.size))
 
-  fn log(outcome: Outcome, note: Note) -> Bool {
+  fn log(outcome: Outcome, note: Note, asked_not_to_call: Bool) -> Bool {
     name = sheet.contact.name
     if sheet.outcome == :yes and outcome != :yes and not sheet.has_ended {
       detail = "The last call before their time ends is the one that counts."
@@ -65,7 +65,14 @@ view LogForm(campaign_id: Text, sheet: CallSheet, on.logged) {
       }
     }
 
-    if await Server.call_log.log(campaign_id, sheet.id, @decision.seen, outcome, note) {
+    if asked_not_to_call {
+      question = "Put {name} on the do-not-call list?"
+      detail = "Nobody on {sheet.contact.phone} will be dealt, in any campaign. Only a lead can lift that."
+      if not await dialog.confirm(question, detail, accept: "Log and list") { return false }
+    }
+
+    is_in_time = await Server.call_log.log(campaign_id, sheet.id, @decision.seen, outcome, note, asked_not_to_call)
+    if is_in_time {
       toasts.show("Logged for {name}: {outcome_label(outcome)}.", kind: :success)
     } else {
       toasts.show(
@@ -96,6 +103,7 @@ view LogForm(campaign_id: Text, sheet: CallSheet, on.logged) {
         }
       </div>
     </fieldset>
+    <label><input type="checkbox" name="asked_not_to_call"/>"Asked not to be called again"</label>
     <div class="note">
       <div>
         <input
@@ -129,6 +137,7 @@ view HistoryRow(call: LoggedCall) {
         "{call.logged_by}, "<RelativeTime at={call.logged_at} is_past={true}/>
       </small>
       if call.is_late { <span class="badge warning">"Too late to count"</span> }
+      if call.asked_not_to_call { <span class="badge danger">"Asked not to be called again"</span> }
     </p>
     if not call.note.is_blank() { <p>{call.note}</p> }
   </li>

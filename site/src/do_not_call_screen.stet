@@ -28,6 +28,7 @@ fn columns() -> List<data_table.Column> {
   [
     column("entry.phone", "Phone", sortable: false, also_shows: ["found_by"]),
     column("entry.listed_at", "Listed", cell_class: "wrap", also_shows: ["entry.listed_by"]),
+    column("entry.prospect", "Prospect", cell_class: "wrap", also_shows: ["entry.campaign"]),
     column("status", "Status", options: statuses),
     column("entry.lifted_at", "Lifted", cell_class: "wrap", also_shows: ["entry.lifted_by"]),
     column("entry.reason", "Reason", sortable: false, cell_class: "wrap"),
@@ -68,6 +69,9 @@ view EntryCell(row: EntryRow, field: Str) {
   match field {
     "entry.phone" => "{row.entry.phone}"
     "entry.listed_at" => <Signature name={row.entry.listed_by} at={row.entry.listed_at}/>
+    "entry.prospect" => <div class="who">
+      {row.entry.prospect}<small class="muted">{row.entry.campaign}</small>
+    </div>
     "status" => "{row.status.label}"
     "entry.lifted_at" => if row.entry.lifted_at is some(at) { <Signature name={row.entry.lifted_by} at={at}/> }
     else => "{row.entry.reason}"

@@ -14,11 +14,13 @@ pub fn save_prospects(prospects: [Prospect]) {
 }
 
 pub fn save_entries(entries: [ShownEntry]) {
-  var sheet = csv.Writer.for_people(',', [:codes, :words, :general, :words, :general, :words])
-  sheet.write_row(["Phone", "Listed by", "Listed", "Lifted by", "Lifted", "Reason"])
+  var sheet = csv.Writer.for_people(',', [:codes, :words, :general, :words, :words, :words, :general, :words])
+  sheet.write_row(["Phone", "Listed by", "Listed", "Prospect", "Campaign", "Lifted by", "Lifted", "Reason"])
   for entry in entries {
     lifted_at: Text = if entry.lifted_at is some(at) { "{at}" } else { "" }
-    sheet.write_row([entry.phone, entry.listed_by, "{entry.listed_at}", entry.lifted_by, lifted_at, entry.reason])
+    sheet.write_row([entry.phone, entry.listed_by, "{entry.listed_at}", entry.prospect,
+      entry.campaign,
+      entry.lifted_by, lifted_at, entry.reason])
   }
 
   save("do-not-call.csv", edit sheet)
