@@ -349,3 +349,67 @@ test "a lead whose request would replace a yes has to confirm both" with scenari
     expect (numbers(lee) == ["555 0001"]) == is_confirmed
   })
 }
+
+// ## From a request to its lift
+
+fn campaign_of(lead: TestClient, name: CampaignName, contacts: [Contact]) -> Text {
+  id = lead.send(Server.campaigns.create(Setup { ..spring, name }))
+  _ = lead.send(Server.prospects.add(id, contacts))
+  lead.send(Server.campaigns.open(id, Seen.of(spring.terms)))
+  id
+}
+
+test "Jane's request in Spring holds her back in Summer, until a lead lifts it"
+    with scenarios, test_tabs {
+  play(() => {
+    ((lee, _), (max, _)) = (invited("lee", :lead), invited("max", :lead))
+    (ann, bo) = (joined("ann"), joined("bo"))
+    spring_id =
+      campaign_of(lee, "Spring", [Contact { name: "Jane Smith", phone: "(415) 555-0100" }])
+    summer_id = campaign_of(lee, "Summer", [
+      Contact { name: "J. Smith", phone: "+1 415 555 0100 x12" },
+      Contact { name: "Raj Rao", phone: "415 555 0101" },
+    ])
+
+    jane = taken_by(ann, spring_id)
+    request_as(ann, spring_id, jane.id, :no)
+    tab = lee.open_tab("/do-not-call")
+    expect found_by(tab, "jane spring") == ["(415) 555-0100"]
+    expect tab.texts(css("tbody small")) == ["ann", "Spring"]
+      and tab.has_text(css("tbody"), "Jane Smith")
+    expect downloaded(tab)[1..]
+      == ["'(415) 555-0100|ann|{entries(lee)[0].listed_at}|Jane Smith|Spring|||"]
+    expect lee.send(Server.prospects.list(summer_id)).map(it => it.progress)
+      == [:held_back, :untaken]
+    expect left_and_held(lee, summer_id) == (1, 1)
+    raj = called_by(bo, summer_id, :no)
+    expect raj.contact.name == "Raj Rao" and refusal(bo, summer_id) == nobody_left
+
+    old_screen = max.open_tab("/do-not-call")
+    for screen in [old_screen, tab] { screen.click("Lift (415) 555-0100") }
+    tab.type("Your reason", " ")
+    tab.click("Lift it")
+    expect tab.is_visible("Give a reason of up to 200 characters.")
+    expect left_and_held(lee, summer_id) == (0, 1)
+    tab.type("Your reason", "She wrote to ask for a call")
+    tab.click("Lift it")
+    expect left_and_held(lee, summer_id) == (1, 0)
+    expect tab.is_visible("She wrote to ask for a call") and tab.count(css("tbody button")) == 0
+
+    again = taken_by(bo, summer_id)
+    expect again.contact.name == "J. Smith" and again.version != raj.version
+    expect ticks_in_history(ann, spring_id, jane.id) == [true]
+    request_as(bo, summer_id, again.id, :undecided)
+    old_screen.type("Your reason", "She's keen")
+    old_screen.click("Lift it")
+    expect old_screen.is_visible("That entry has already been lifted.")
+    expect entries(lee).map(it => "{it.phone}|{it.listed_by}|{it.campaign}|{it.lifted_by}")
+      == ["+1 415 555 0100 x12|bo|Summer|", "(415) 555-0100|ann|Spring|lee"]
+
+    for screen in [old_screen, tab] { screen.close() }
+    wait(48h)
+    sides = lee.send(Server.results.of_campaign(spring_id)).sides
+    counted = if jane.version == :a { sides.a.counted } else { sides.b.counted }
+    expect (counted.yes, counted.total, counted.no) == (0, 1, 1)
+  })
+}

@@ -1,7 +1,8 @@
 // The dialogs where a lead changes the do-not-call list.
 import widgets/dialog
 import widgets/toasts
-import ../../src/do_not_call
+import ../../src/do_not_call { ShownEntry }
+import ./layout { Field }
 import ./spreadsheet { NumberReading, read_numbers }
 
 pub view PasteDialog(on.close) {
@@ -50,4 +51,25 @@ view Problems(problems: [Text]) {
       for problem in problems row_height 24 { <p>{problem}</p> }
     </div>
   </div>
+}
+
+pub view LiftDialog(entry: ShownEntry, on.close) {
+  <dialog.AlertDialog aria-label="Lift an entry" on.close={on.close()}>
+    <form
+      key={entry.id}
+      on.submit={
+        await Server.do_not_call.lift(entry.id, form)
+        toasts.show("Lifted {entry.phone}.")
+        await on.close()
+      }
+    >
+      <h2>"Lift {entry.phone}?"</h2>
+      <p class="muted">"Prospects on this number can then be dealt and rung again. The entry stays, with your name and reason."</p>
+      <Field label="Your reason" name="reason" autocomplete="off" autofocus/>
+      <footer>
+        <button type="button" on.click={on.close()}>"Cancel"</button>
+        <button class="danger">"Lift it"</button>
+      </footer>
+    </form>
+  </dialog.AlertDialog>
 }

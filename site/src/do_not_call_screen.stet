@@ -4,7 +4,7 @@ import icons { Icon }
 import locale
 import extra/data_table { column, DataTable, FilterOption, Query }
 import ../../src/do_not_call { ShownEntry }
-import ./do_not_call_dialogs { PasteDialog }
+import ./do_not_call_dialogs { LiftDialog, PasteDialog }
 import ./download
 import ./layout { Shell }
 import ./number_search { fits_only_as_number, found_by }
@@ -32,6 +32,7 @@ fn columns() -> List<data_table.Column> {
     column("status", "Status", options: statuses),
     column("entry.lifted_at", "Lifted", cell_class: "wrap", also_shows: ["entry.lifted_by"]),
     column("entry.reason", "Reason", sortable: false, cell_class: "wrap"),
+    data_table.actions_column("Actions", width: 80),
   ]
 }
 
@@ -39,6 +40,7 @@ view DoNotCallScreen() at "/do-not-call" in Shell {
   live entries = await Server.do_not_call.list()
   var query = Query {}
   var is_pasting = false
+  var lifting: ShownEntry? = none
 
   // The table reads all its rows again whenever any changes, so this is none unless one needs it.
   live is_number = @entries.any(it => fits_only_as_number(it.phone, @query.search))
@@ -54,7 +56,7 @@ view DoNotCallScreen() at "/do-not-call" in Shell {
     </hgroup>
   </header>
   <DataTable table={@table} label="Entries" empty="No number has been listed yet.">
-    view cell(row, field) { <EntryCell row={row} field={field}/> }
+    view cell(row, field) { <EntryCell row={row} field={field} on.lift={@lifting = row.entry}/> }
     view buttons() {
       <button on.click={download.save_entries(@table.matching_rows().map(row => row.entry))}>
         <Icon name={icons.download}/>"Download"
@@ -63,9 +65,10 @@ view DoNotCallScreen() at "/do-not-call" in Shell {
     }
   </DataTable>
   if @is_pasting { <PasteDialog on.close={@is_pasting = false}/> }
+  if @lifting is some(entry) { <LiftDialog entry={entry} on.close={@lifting = none}/> }
 }
 
-view EntryCell(row: EntryRow, field: Str) {
+view EntryCell(row: EntryRow, field: Str, on.lift) {
   match field {
     "entry.phone" => "{row.entry.phone}"
     "entry.listed_at" => <Signature name={row.entry.listed_by} at={row.entry.listed_at}/>
@@ -74,7 +77,10 @@ view EntryCell(row: EntryRow, field: Str) {
     </div>
     "status" => "{row.status.label}"
     "entry.lifted_at" => if row.entry.lifted_at is some(at) { <Signature name={row.entry.lifted_by} at={at}/> }
-    else => "{row.entry.reason}"
+    "entry.reason" => "{row.entry.reason}"
+    else => if row.status is :in_force {
+      <button class="small" aria-label="Lift {row.entry.phone}" on.click={on.lift()}>"Lift"</button>
+    }
   }
 }
 
