@@ -23,6 +23,7 @@ pub data CallSheet {
   ends_at: Moment,
   has_ended: Bool,
   outcome: Outcome?,
+  is_do_not_call: Bool,
   history: List<LoggedCall>,
 }
 
@@ -70,6 +71,7 @@ export query sheet(user: User, db: State, now: Now, id: Text, prospect_id: Text)
     ends_at: dealt.ends_at,
     has_ended: dealt.has_ended(now),
     outcome: dealt.outcome,
+    is_do_not_call: access.is_do_not_call(db, key),
     history: history(db, user, key),
   }
 }

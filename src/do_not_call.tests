@@ -10,7 +10,7 @@ import ./campaigns { drafted, Setup, spring }
 import ./desk { called_by, open_campaign, opened, refusal, taken_by }
 import ./main { play }
 import ./people { invited }
-import ./prospects { numbered }
+import ./prospects { numbered, Prospect }
 import ./records { CampaignName, Contact, Outcome }
 import ./results
 
@@ -148,7 +148,7 @@ test "a held-back prospect is in the table, its filter and its download, and can
     tab.press("escape")
     expect tab.texts(css("tbody td:nth-child(n+3)")) == ["555 0002", "Held back", "", "", "", ""]
     expect tab.count(css("tbody a")) == 0
-    expect downloaded(tab)[1..] == ["Prospect 2|'555 0002|Acme||Held back||||"]
+    expect downloaded(tab)[1..] == ["Prospect 2|'555 0002|Acme||Held back|||||"]
 
     tab.click("Select Prospect 2")
     tab.click("Remove selected")
@@ -347,6 +347,77 @@ test "a lead whose request would replace a yes has to confirm both" with scenari
     tab.click(if is_confirmed { "Log and list" } else { "Cancel" })
     expect (ann.send(Server.call_log.sheet(id, prospect_id)).outcome == :no) == is_confirmed
     expect (numbers(lee) == ["555 0001"]) == is_confirmed
+  })
+}
+
+// ## Prospects who are already dealt
+
+const advice = "They still need a result, so log Not reached without ringing."
+
+fn piles(tab: BrowserTab) -> Text { tab.texts(css("[role=tab]")).join(", ") }
+
+fn unreached(lead: TestClient, id: Str) -> Int {
+  lead.send(Server.results.of_campaign(id)).callers.sum(it => it.unreached_a + it.unreached_b)
+}
+
+test "a dealt prospect is marked while their number is listed, and still needs a result"
+    with scenarios, test_tabs {
+  play(() => {
+    ((lee, _), ann) = (drafted(), joined("ann"))
+    id = campaign_of(lee, "Summer", [Contact { name: "Raj Rao", phone: "415 555 0101" }])
+    raj = taken_by(ann, id)
+    _ = lee.send(Server.prospects.add(id, numbered(1)))
+    tab = ann.open_tab("/desk/{id}/{raj.id}")
+    following_up = "Follow up (1), Answered (0), Ended (0), Do not call (0)"
+    expect piles(tab) == following_up and tab.count(css("a.phone")) == 1
+
+    _ = pasted(lee, ["4155550101"])
+    wait(5s)
+    expect ann.send(Server.desk.mine(id)).prospects == [Prospect { ..raj, is_do_not_call: true }]
+    expect piles(tab) == "Follow up (0), Answered (0), Ended (0), Do not call (1)"
+    expect tab.texts(css(".alert strong")) == ["Do not call"] and tab.is_visible(advice)
+    expect tab.is_visible("415 555 0101") and tab.count(css(".call-sheet a")) == 0
+    expect refusal(ann, id) == "Log a result for your latest prospect before you take another."
+    expect unreached(lee, id) == 1
+
+    tab.click("Not reached")
+    tab.click("Log call")
+    expect tab.is_visible("Take a prospect") and unreached(lee, id) == 1
+    tab.click("Do not call (1)")
+    expect tab.texts(css("aside .badge")) == ["Do not call", "Not reached"]
+    tab.click(css("aside a"))
+    expect tab.count(css(".alert")) == 1 and not tab.is_visible(advice)
+
+    lee.send(Server.do_not_call.lift(entries(lee)[0].id, "A typo"))
+    wait(5s)
+    expect piles(tab) == following_up and tab.count(css("a.phone")) == 1
+    tab.click("Follow up (1)")
+    expect tab.texts(css("aside .badge")) == ["Not reached"] and tab.count(css(".alert")) == 0
+  })
+}
+
+test "a request marks another caller's ended prospect, for them and for the lead"
+    with scenarios, test_tabs {
+  play(() => {
+    ((lee, id), ann, bo) = (opened(1), joined("ann"), joined("bo"))
+    bos = taken_by(bo, id).id
+    _ = lee.send(Server.prospects.add(id, numbered(2)))
+    wait(48h)
+    _ = called_by(bo, id, :yes)
+    other = open_campaign(lee, 1)
+    request_as(ann, other, taken_by(ann, other).id, :no)
+
+    desk = bo.open_tab("/desk/{id}/{bos}")
+    expect piles(desk) == "Follow up (0), Answered (1), Ended (0), Do not call (1)"
+    expect desk.count(css(".alert")) == 1 and not desk.is_visible(advice)
+
+    office = lee.open_tab("/campaigns/{id}/prospects")
+    expect office.texts(css("tbody .badge")) == ["Do not call", "Not called", "Said yes"]
+    rows = downloaded(office)
+    expect rows[0].ends_with("|Time ends|Do not call")
+    expect rows[1].ends_with("Z|Do not call") and rows[2].ends_with("Z|")
+    _ = found_by(office, "do not call counted")
+    expect office.texts(css(".who a")) == ["Prospect 1"]
   })
 }
 

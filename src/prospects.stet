@@ -26,6 +26,7 @@ pub data Prospect {
   version: Version? = none,
   outcome: Outcome? = none,
   ends_at: Moment? = none,
+  is_do_not_call: Bool = false,
 }
 
 pub Prospect is fields.Fields
@@ -56,6 +57,7 @@ pub fn describe(db: State, user: User, now: Moment, key: ProspectKey) -> Prospec
     version: dealt.version,
     outcome: dealt.outcome,
     ends_at: dealt.ends_at,
+    is_do_not_call,
   }
 }
 

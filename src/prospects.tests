@@ -269,8 +269,8 @@ test "a lead downloads the list, in which no cell can run as a formula" with sce
     letter = if taken.version == :a { "A" } else { "B" }
     ends_at = taken.ends_at else panic("they were dealt")
     expect csv.rows(tab.downloads()[0].text(), ',')[1..].map(row => row.join("|")) == [
-      "Prospect 1|'555 0001|Acme||Still running|ann|{letter}|Said yes|{ends_at}",
-      "'=1+1|'+1 555 0100|||Not taken||||",
+      "Prospect 1|'555 0001|Acme||Still running|ann|{letter}|Said yes|{ends_at}|",
+      "'=1+1|'+1 555 0100|||Not taken|||||",
     ]
   })
 }
@@ -318,7 +318,7 @@ test "a lead finds someone who rings back, and the download and the filters foll
     expect found_by(tab, each("rao", "+14155557702", "5557702", "5770")) == ["Raj Rao"]
     tab.click("Download")
     expect csv.rows(tab.downloads()[0].text(), ',')[1..].map(row => row.join("|"))
-      == ["Raj Rao|'(415) 555-7702|||Not taken||||"]
+      == ["Raj Rao|'(415) 555-7702|||Not taken|||||"]
 
     tab.click(css("button:not(th *)", text: "Status"))
     tab.click(css("label", showing: "Counted"))

@@ -1,5 +1,5 @@
 .call-sheet { --gap: 1.25rem; overflow-wrap: anywhere }
-p, form, fieldset, ol { margin: 0 }
+p, form, fieldset, ol, .alert { margin: 0 }
 .standing { flex-wrap: nowrap; align-items: baseline; max-width: none }
 .standing :global(.badge) { flex: none }
 .heading { display: flex; align-items: start; justify-content: space-between; gap: 1rem }

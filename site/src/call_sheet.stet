@@ -12,11 +12,12 @@ import ./parts { letter, Mark, outcome_label, OutcomeBadge }
 pub view CallSheetView(campaign_id: Text, sheet: CallSheet, on.close) {
   <article class="call-sheet stack">
     <div class="heading">
-      <ContactDetails contact={sheet.contact}/>
+      <ContactDetails contact={sheet.contact} may_dial={not sheet.is_do_not_call}/>
       <button class="ghost icon" aria-label="Close" on.click={on.close()}>
         <Icon name={icons.x}/>
       </button>
     </div>
+    if sheet.is_do_not_call { <DoNotCallWarning sheet={sheet}/> }
     <div class="version-card version-{sheet.version.name} stack">
       <h3>
         <Mark version={sheet.version}/><span>"Version {letter(sheet.version)}: {sheet.title}"</span>
@@ -29,14 +30,31 @@ pub view CallSheetView(campaign_id: Text, sheet: CallSheet, on.close) {
   </article>
 }
 
-view ContactDetails(contact: Contact) {
+view ContactDetails(contact: Contact, may_dial: Bool) {
   <div class="contact">
     <h2>{contact.name}</h2>
     <p class="row">
-      <a class="phone" href={Href.tel(contact.phone)}><Icon name={icons.phone}/>{contact.phone}</a>
+      if may_dial {
+        <a class="phone" href={Href.tel(contact.phone)}><Icon name={icons.phone}/>{contact.phone}</a>
+      } else {
+        <span class="phone"><Icon name={icons.phone_off}/>{contact.phone}</span>
+      }
       <span>{contact.company}</span>
     </p>
     if not contact.note.is_blank() { <p class="muted">{contact.note}</p> }
+  </div>
+}
+
+view DoNotCallWarning(sheet: CallSheet) {
+  <div class="alert danger" role="alert">
+    <Icon name={icons.phone_off}/>
+    <div>
+      <strong>"Do not call"</strong>
+      <p>"This number is on the do-not-call list. If they ring us, you can still log the call."</p>
+      if sheet.outcome is none and not sheet.has_ended {
+        <p>"They still need a result, so log Not reached without ringing."</p>
+      }
+    </div>
   </div>
 }
 

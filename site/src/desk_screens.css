@@ -1,4 +1,4 @@
-.desk { display: grid; grid-template-columns: minmax(0, 1fr) 23rem; align-items: start; gap: 2rem }
+.desk { display: grid; grid-template-columns: minmax(0, 1fr) 26rem; align-items: start; gap: 2rem }
 @media (max-width: 56rem) { .desk { grid-template-columns: minmax(0, 1fr) } }
 
 .next { display: grid; justify-items: center; gap: 1rem; max-width: 26rem; margin: 3rem auto; text-align: center }

@@ -2,12 +2,13 @@
 import csv
 import ../../src/do_not_call { ShownEntry }
 import ../../src/prospects { Prospect }
-import ./parts { letter, outcome_label, progress_label }
+import ./parts { do_not_call_label, letter, outcome_label, progress_label }
 
 pub fn save_prospects(prospects: [Prospect]) {
   var sheet = csv.Writer.for_people(',', [:words, :words, :words, :words])
   sheet.write_row([
     "Name", "Phone", "Company", "Note", "Status", "Caller", "Version", "Result", "Time ends",
+    "Do not call",
   ])
   for prospect in prospects { sheet.write_row(cells(prospect)) }
   save("prospects.csv", edit sheet)
@@ -41,6 +42,6 @@ fn cells(prospect: Prospect) -> List<Text> {
     progress_label(prospect.progress),
   ]
   (some(version), some(ends_at)) =
-    (prospect.version, prospect.ends_at) else return known + ["", "", "", ""]
-  known + [prospect.caller, letter(version), outcome_label(prospect.outcome), "{ends_at}"]
+    (prospect.version, prospect.ends_at) else return known + ["", "", "", "", ""]
+  known + [prospect.caller, letter(version), outcome_label(prospect.outcome), "{ends_at}", do_not_call_label(prospect.is_do_not_call)]
 }

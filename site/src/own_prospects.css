@@ -1,4 +1,5 @@
 aside { --gap: 0.75rem }
+aside :global([role=tablist]) { flex-wrap: wrap; justify-content: space-between; gap: 0 0.5rem; max-width: 26rem }
 ul { max-height: 62vh; margin: 0; padding: 0; overflow-y: auto; list-style: none }
 li { margin: 0 }
 a {

@@ -6,15 +6,17 @@ import widgets/tabs
 import ../../share/phone { is_found_by }
 import ../../src/prospects { Prospect }
 import ../../src/records { Contact }
-import ./parts { Mark, OutcomeBadge }
+import ./parts { DoNotCallBadge, Mark, OutcomeBadge }
 
 table Pile  | label: Str  | if_empty: Str {
   follow_up | "Follow up" | "There's nobody to follow up."
   answered  | "Answered"  | "A yes or a no stays here until its time ends."
   ended     | "Ended"     | "Nobody's time has ended yet."
+  do_not_call | "Do not call" | "None of your prospects is on the do-not-call list."
 }
 
 fn pile_of(prospect: Prospect) -> Pile {
+  if prospect.is_do_not_call { return :do_not_call }
   if prospect.progress is :ended { return :ended }
   if prospect.outcome is some(:yes | :no) { :answered } else { :follow_up }
 }
@@ -80,6 +82,7 @@ view Rows(campaign_id: Text, rows: [Prospect], if_empty: Str) {
           <div>
             <strong>{prospect.contact.name}</strong>
             <small class="muted">{prospect.contact.company}</small>
+            if prospect.is_do_not_call { <span><DoNotCallBadge/></span> }
           </div>
           <div>
             <OutcomeBadge outcome={prospect.outcome}/>

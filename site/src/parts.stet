@@ -55,3 +55,7 @@ pub view OutcomeBadge(outcome: Outcome?) {
     {outcome_label(outcome)}
   </span>
 }
+
+pub fn do_not_call_label(is_do_not_call: Bool) -> Str { if is_do_not_call { "Do not call" } else { "" } }
+
+pub view DoNotCallBadge() { <span class="badge danger">{do_not_call_label(true)}</span> }

@@ -14,11 +14,20 @@ import ./call_sheet { CallSheetView }
 import ./campaign_layout { CampaignLayout }
 import ./download
 import ./number_search { fits_only_as_number, found_by }
-import ./parts { letter, Mark, outcome_label, OutcomeBadge, progress_label }
+import ./parts { do_not_call_label, DoNotCallBadge, letter, Mark, outcome_label, OutcomeBadge, progress_label }
 
-data ProspectRow { prospect: Prospect, found_by: Text }
+// The last two give the table's search more text to match.
+data ProspectRow { prospect: Prospect, found_by: Text, mark: Text }
 
 ProspectRow is fields.Fields
+
+fn row_for(prospect: Prospect, number_search: Text?) -> ProspectRow {
+  ProspectRow {
+    prospect,
+    found_by: found_by(prospect.contact.phone, number_search),
+    mark: do_not_call_label(prospect.is_do_not_call),
+  }
+}
 
 fn columns() -> List<data_table.Column> {
   versions = Version.all.map(it => FilterOption { value: it.name, label: letter(it) })
@@ -30,7 +39,7 @@ fn columns() -> List<data_table.Column> {
     ]),
     column("prospect.contact.phone", "Phone", sortable: false, also_shows: ["found_by"]),
     column("prospect.contact.note", "Note", sortable: false, hidden: true, cell_class: "wrap"),
-    column("prospect.progress", "Status", options: statuses),
+    column("prospect.progress", "Status", options: statuses, also_shows: ["mark"]),
     column("prospect.caller", "Caller", filter: true),
     column("prospect.version", "Version", options: versions),
     column("prospect.outcome", "Result", options: outcomes),
@@ -45,7 +54,7 @@ view ProspectsLayout(id: Text, children: view()) at "/campaigns/{id}/prospects" 
   // The table reads all its rows again whenever any changes, so this is none unless one needs it.
   live is_number = @listed.any(it => fits_only_as_number(it.contact.phone, @query.search))
   live number_search: Text? = if @is_number { @query.search } else { none }
-  live rows = @listed.map(it => ProspectRow { prospect: it, found_by: found_by(it.contact.phone, @number_search) })
+  live rows = @listed.map(it => row_for(it, @number_search))
   live table = data_table.table(
     @rows,
     row => row.prospect.id,
@@ -101,7 +110,10 @@ view ProspectCell(campaign_id: Text, prospect: Prospect, field: Str) {
     </div>
     "prospect.contact.phone" => "{prospect.contact.phone}"
     "prospect.contact.note" => "{prospect.contact.note}"
-    "prospect.progress" => "{progress_label(prospect.progress)}"
+    "prospect.progress" => <div>
+      <div>{progress_label(prospect.progress)}</div>
+      if prospect.is_do_not_call { <DoNotCallBadge/> }
+    </div>
     "prospect.caller" => "{prospect.caller}"
     "prospect.version" => if prospect.version is some(version) { <Mark version={version}/> }
     "prospect.outcome" => if prospect.progress is :running | :ended {
