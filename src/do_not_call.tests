@@ -203,7 +203,7 @@ test "a lead searches the entries, and downloads those that match" with scenario
 
     tab = lee.open_tab("/do-not-call")
     expect found_by(tab, "lee") == ["(415) 555-7702", "07700900123"]
-    expect tab.texts(css("tbody small")) == ["lee", "", "lee", "", "max"]
+    expect tab.texts(css("tbody small")) == ["lee", "lee", "max"]
     expect tab.texts(css(".who span")).map(it => it.first_bytes(17))
       == ["Mar 1, 2027, 9:00", "Mar 1, 2027, 9:00", "Mar 2, 2027, 9:00"]
     for search in ["+14155557702", "555 7702 x12", "5770", "in force"] {

@@ -1,1 +1,2 @@
-.problems { flex: 1; max-height: 9rem; overflow-y: auto }
+.problems { flex: 1; max-height: 9.5rem; overflow-y: auto }
+p { margin: 0 }

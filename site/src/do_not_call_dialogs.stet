@@ -48,7 +48,7 @@ view Problems(problems: [Text]) {
   <div class="alert warning">
     <div class="problems">
       <strong>"{problems.size.with_noun("line", "lines")} will be left out"</strong>
-      for problem in problems row_height 24 { <p>{problem}</p> }
+      for problem in problems row_height 20 { <p>{problem}</p> }
     </div>
   </div>
 }

@@ -72,9 +72,9 @@ view EntryCell(row: EntryRow, field: Str, on.lift) {
   match field {
     "entry.phone" => "{row.entry.phone}"
     "entry.listed_at" => <Signature name={row.entry.listed_by} at={row.entry.listed_at}/>
-    "entry.prospect" => <div class="who">
-      {row.entry.prospect}<small class="muted">{row.entry.campaign}</small>
-    </div>
+    "entry.prospect" => if not row.entry.prospect.is_empty() {
+      <div class="who">{row.entry.prospect}<small class="muted">{row.entry.campaign}</small></div>
+    }
     "status" => "{row.status.label}"
     "entry.lifted_at" => if row.entry.lifted_at is some(at) { <Signature name={row.entry.lifted_by} at={at}/> }
     "entry.reason" => "{row.entry.reason}"
