@@ -2,7 +2,7 @@
 import json, os, re, subprocess, time, uuid
 from contextlib import contextmanager
 from pathlib import Path
-from urllib import request
+from urllib import error, request
 
 URL = os.environ["URL"].rstrip("/")
 PASSWORD = "a-long-test-password"
@@ -36,6 +36,15 @@ def client():
             return json.loads(reply.read() or "null")
 
     return call
+
+
+def refusal(call, export, **arguments):
+    """Returns the body of the reply to a call that has to be refused."""
+    try:
+        call(export, **arguments)
+    except error.HTTPError as refused:
+        return refused.read().decode()
+    raise AssertionError(f"{export} wasn't refused")
 
 
 def wait_for_log(pattern, count):

@@ -1,9 +1,8 @@
 #!/usr/bin/env python3
 """Gives the built server the longest list that it allows, and has four callers work it at once."""
 from concurrent.futures import ThreadPoolExecutor
-from urllib import error
 
-from built_server import invited, running, signed_in
+from built_server import invited, refusal, running, signed_in
 
 PROSPECTS = 5000
 CALLS_EACH = 51
@@ -23,12 +22,7 @@ def make_calls(caller, campaign):
 def check_list_is_full(lead, campaign):
     """The limit counts those who are already listed, but not a duplicate that's skipped."""
     assert lead("prospects/add", id=campaign, contacts=[longest_contact(0)])["count"] == 0
-    try:
-        lead("prospects/add", id=campaign, contacts=[longest_contact(PROSPECTS)])
-    except error.HTTPError as refusal:
-        assert "up to 5,000 prospects" in refusal.read().decode()
-    else:
-        raise AssertionError("a full list took one more")
+    assert "up to 5,000 prospects" in refusal(lead, "prospects/add", id=campaign, contacts=[longest_contact(PROSPECTS)])
 
 
 def check():
