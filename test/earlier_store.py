@@ -26,6 +26,12 @@ def check():
     assert caller("desk/take_next", id=campaign) == untaken["id"]
     assert lead("prospects/add", id=campaign, contacts=[{"name": "Bo Ng", "phone": "07700 900123"}])["count"] == 1
 
+    # A request isn't refused for its number's form, and marks the other prospect on that number too.
+    request = {"calls_seen": 1, "outcome": "no", "note": "", "asked_not_to_call": True}
+    caller("call_log/log", id=campaign, prospect_id=dealt["id"], **request)
+    assert [entry["phone"] for entry in lead("do_not_call/list")] == ["4.47701E+11"]
+    assert [it["is_do_not_call"] for it in lead("prospects/list", id=campaign)] == [True, True, False]
+
 
 subprocess.run(["tar", "-xzf", Path(__file__).with_suffix(".tar.gz")], check=True)
 with running():
