@@ -6,6 +6,7 @@ import ./account { joined, signed_in }
 import ./call_log
 import ./campaigns { Setup, spring }
 import ./desk { open_campaign, opened, taken_by }
+import ./do_not_call { pasted }
 import ./main { play }
 import ./people { invited }
 import ./prospects { numbered }
@@ -24,7 +25,7 @@ test "each route keeps users apart" with scenarios {
   ])
 }
 
-// The test above lets a `:shared` route send anything. Each of the next four plays a scene twice,
+// The test above lets a `:shared` route send anything. Each of the next six plays a scene twice,
 // changing only a secret, and fails if any route then sends an outsider something different.
 test "only a lead can tell what a caller's email address is" with scenarios {
   set_time_limit(5m)
@@ -92,6 +93,33 @@ test "a caller can't tell what another's prospect said" with scenarios {
   })
 }
 
+test "a caller can't tell that a number is listed, unless it's a prospect's" with scenarios {
+  set_time_limit(5m)
+  two_worlds.run(play, worlds => {
+    ((lee, id), bo) = (opened(2), joined("bo"))
+    _ = taken_by(bo, id)
+    _ = worlds.secretly(
+      owner: lee,
+      outsiders: [bo, anonymous()],
+      () => lee.post_call(Server.do_not_call.paste(["555 0111"])),
+    )
+  })
+}
+
+test "a caller whose prospect is marked can't tell who listed the number, or why" with scenarios {
+  set_time_limit(5m)
+  two_worlds.run(play, worlds => {
+    ((lee, id), ann, bo) = (opened(1), joined("ann"), joined("bo"))
+    (anns, _) = (taken_by(ann, id).id, taken_by(bo, open_campaign(lee, 1)))
+    _ = worlds.secretly_either(
+      owner: lee,
+      outsiders: [bo, anonymous()],
+      () => ann.post_call(Server.call_log.log(id, anns, Seen.of(0), :no, "Never again", true)),
+      () => lee.post_call(Server.do_not_call.paste(["+1 415 555 0001"])),
+    )
+  })
+}
+
 // List what a lower role may use after `except`, so that a route that's added later is refused too.
 const only_for_admins = """
   /_calls/people/* except /_calls/people/list /_calls/people/invite /_calls/people/withdraw
@@ -107,6 +135,7 @@ fn set_up_users(name: Str) -> Customer {
     (invited("clerk-{name}", :lead), invited("left-{name}", :lead))
   give_prospect(admin, user, name)
   delete_a_draft(admin)
+  _ = pasted(admin, ["555 0188"])
   Customer {
     people: [user],
     staff: [copy admin, copy clerk],  // They may see every user's data.

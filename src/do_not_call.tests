@@ -256,7 +256,7 @@ test "a lead pastes numbers, and is told of those that hold back an import"
 
 const tick = "Asked not to be called again"
 
-fn request_as(person: TestClient, id: Str, prospect_id: Str, outcome: Outcome) {
+pub fn request_as(person: TestClient, id: Str, prospect_id: Str, outcome: Outcome) {
   seen: Int = person.send(Server.call_log.sheet(id, prospect_id)).history.size
   _ = person.send(Server.call_log.log(id, prospect_id, Seen.of(seen), outcome, "", true))
 }

@@ -10,7 +10,8 @@ import ./records { Outcome }
 import ./campaigns { spring }
 import ./comparison { Side }
 import ./deal { Version }
-import ./prospects
+import ./do_not_call { pasted, request_as }
+import ./prospects { numbered }
 
 // Has a caller take a prospect for each outcome, and log the next one for whichever version comes.
 fn make_calls(caller: TestClient, id: Str, take for_a: List<Outcome>, take for_b: List<Outcome>) {
@@ -197,6 +198,9 @@ type Caller = ann | bo
 type Step =
   | deal(Caller)
   | log(pick: u8, said: Outcome, by_lead: Bool)
+  | request(pick: u8, said: Outcome)
+  | paste(pick: u8)
+  | lift(pick: u8)
   | next_day
   | pause_or_open
   | crash
@@ -204,7 +208,21 @@ type Step =
 type Steps = List<Step> where it.size <= 24
 
 // The waiting period is two days, and a step takes far less than one.
-data Taken { id: Text, caller: Caller, version: Version, day: Int, outcome: Outcome? = none }
+data Taken {
+  id: Text,
+  phone: Text,
+  caller: Caller,
+  version: Version,
+  day: Int,
+  outcome: Outcome? = none,
+}
+
+data PlainEntry { phone: Text, is_lifted: Bool = false }
+
+// Each number is written in just one way here.
+fn is_listed(entries: [PlainEntry], phone: Str) -> Bool {
+  entries.any(it => it.phone == phone and not it.is_lifted)
+}
 
 fn plain_tally(taken: [Taken]) -> Tally {
   Tally {
@@ -231,14 +249,19 @@ fn plain_unreached(taken: [Taken], version: Version) -> Int {
 fn play_against_model(steps: [Step]) {
   ((lee, id), callers) = (opened(5), Caller.all.map(it => joined(it.name)))
   var taken = List<Taken>(), today = 0, is_open = true
+  var entries = List<PlainEntry>()  // with the newest first
+  var untaken = numbered(5).map(it => it.phone)
   for step in steps {
     match step {
       :deal(caller) => {
         is_busy = taken.any(it => it.caller == caller and it.outcome is none and today - it.day < 2)
-        if is_open and not is_busy and taken.size < 5 {
+        if is_open and not is_busy and untaken.any(it => not is_listed(entries, it)) {
           dealt = taken_by(callers[Int(caller)], id)
           version = dealt.version else panic("they were dealt")
-          taken.push(Taken { id: dealt.id, caller, version, day: today })
+          phone = dealt.contact.phone
+          expect untaken.has(phone) and not is_listed(entries, phone)
+          untaken.retain(it => it != phone)
+          taken.push(Taken { id: dealt.id, phone, caller, version, day: today })
         } else {
           expect callers[Int(caller)].send(Server.desk.take_next(id)) fails e
             and e.kind is :invalid | :not_found
@@ -249,6 +272,28 @@ fn play_against_model(steps: [Step]) {
         edit picked = taken[at]
         log_as(if by_lead { lee } else { callers[Int(picked.caller)] }, id, picked.id, said)
         if today - picked.day < 2 { picked.outcome = said }
+      }
+      :request(pick, said) => if not taken.is_empty() {
+        at = Int(pick) % taken.size
+        edit picked = taken[at]
+        request_as(callers[Int(picked.caller)], id, picked.id, said)
+        if today - picked.day < 2 { picked.outcome = said }
+        if not is_listed(entries, picked.phone) {
+          entries.insert(0, PlainEntry { phone: picked.phone })
+        }
+      }
+      :paste(pick) => {
+        phone = numbered(5)[pick % 5].phone
+        is_new = not is_listed(entries, phone)
+        expect pasted(lee, [phone]) == if is_new { 1 } else { 0 }
+        if is_new { entries.insert(0, PlainEntry { phone }) }
+      }
+      :lift(pick) => if not entries.is_empty() {
+        at = Int(pick) % entries.size
+        entry_id = lee.send(Server.do_not_call.list())[at].id
+        expect (lee.send(Server.do_not_call.lift(entry_id, "A typo")) fails _)
+          == entries[at].is_lifted
+        entries[at].is_lifted = true
       }
       :next_day => {
         wait(24h)
@@ -279,8 +324,11 @@ fn play_against_model(steps: [Step]) {
 
     (summary, running) =
       (lee.send(Server.campaigns.summary(id)), taken.count(it => today - it.day < 2))
-    expect (summary.untaken, summary.running, summary.ended)
-      == (5 - taken.size, running, taken.size - running)
+    held_back = untaken.count(it => is_listed(entries, it))
+    expect (summary.untaken, summary.held_back, summary.running, summary.ended)
+      == (5 - taken.size - held_back, held_back, running, taken.size - running)
+    expect lee.send(Server.do_not_call.list()).map(it => (it.phone, it.lifted_at is not none))
+      == entries.map(it => (it.phone, it.is_lifted))
     for caller in Caller.all {
       shown = (callers[Int(caller)].send(Server.desk.mine(id)) catch e {
         expect e.kind is :not_found and not is_open and not taken.any(it => it.caller == caller)
@@ -292,6 +340,7 @@ fn play_against_model(steps: [Step]) {
           .filter(it => it.caller == caller)
           .reversed()
           .map(it => (it.id, some(it.version), it.outcome, today - it.day >= 2))
+      expect shown.all(it => it.is_do_not_call == is_listed(entries, it.contact.phone))
     }
   }
 }
@@ -299,8 +348,9 @@ fn play_against_model(steps: [Step]) {
 test "the server agrees with a plain list of who was taken" (steps: Steps) with scenarios {
   set_time_limit(120s)
 
-  // Generated lists are mostly short, so each follows an opening with one prospect nearly ended.
-  opening: List<Step> = [:deal(:ann), :next_day, :deal(:bo)]
+  // Generated lists are mostly short, so each follows an opening with one prospect nearly ended,
+  // and another held back.
+  opening: List<Step> = [:paste(4), :deal(:ann), :next_day, :deal(:bo)]
   ending: List<Step> = [:next_day, :next_day]
   play(() => play_against_model(opening + steps + ending))
 }
