@@ -35,7 +35,9 @@ view ContactDetails(contact: Contact, may_dial: Bool) {
     <h2>{contact.name}</h2>
     <p class="row">
       if may_dial {
-        <a class="phone" href={Href.tel(contact.phone)}><Icon name={icons.phone}/>{contact.phone}</a>
+        <a class="phone" href={Href.tel(contact.phone)}>
+          <Icon name={icons.phone}/>{contact.phone}
+        </a>
       } else {
         <span class="phone"><Icon name={icons.phone_off}/>{contact.phone}</span>
       }
@@ -85,11 +87,14 @@ view LogForm(campaign_id: Text, sheet: CallSheet, on.logged) {
 
     if asked_not_to_call {
       question = "Put {name} on the do-not-call list?"
-      detail = "Nobody on {sheet.contact.phone} will be dealt, in any campaign. Only a lead can lift that."
+      detail =
+        "Nobody on {sheet.contact.phone} will be dealt, in any campaign. Only a lead can lift that."
       if not await dialog.confirm(question, detail, accept: "Log and list") { return false }
     }
 
-    is_in_time = await Server.call_log.log(campaign_id, sheet.id, @decision.seen, outcome, note, asked_not_to_call)
+    is_in_time = await Server.call_log.log(
+      campaign_id, sheet.id, @decision.seen, outcome, note, asked_not_to_call,
+    )
     if is_in_time {
       toasts.show("Logged for {name}: {outcome_label(outcome)}.", kind: :success)
     } else {
@@ -155,7 +160,9 @@ view HistoryRow(call: LoggedCall) {
         "{call.logged_by}, "<RelativeTime at={call.logged_at} is_past={true}/>
       </small>
       if call.is_late { <span class="badge warning">"Too late to count"</span> }
-      if call.asked_not_to_call { <span class="badge danger">"Asked not to be called again"</span> }
+      if call.asked_not_to_call {
+        <span class="badge danger">"Asked not to be called again"</span>
+      }
     </p>
     if not call.note.is_blank() { <p>{call.note}</p> }
   </li>

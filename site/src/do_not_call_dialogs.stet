@@ -64,7 +64,9 @@ pub view LiftDialog(entry: ShownEntry, on.close) {
       }
     >
       <h2>"Lift {entry.phone}?"</h2>
-      <p class="muted">"Prospects on this number can then be dealt and rung again. The entry stays, with your name and reason."</p>
+      <p class="muted">
+        "Prospects on this number can then be dealt and rung again. The entry stays, with your name and reason."
+      </p>
       <Field label="Your reason" name="reason" autocomplete="off" autofocus/>
       <footer>
         <button type="button" on.click={on.close()}>"Cancel"</button>

@@ -10,8 +10,8 @@ import ./layout { Shell }
 import ./number_search { fits_only_as_number, found_by }
 
 table Status | label: Str {
-  in_force | "In force"
-  lifted | "Lifted"
+  in_force   | "In force"
+  lifted     | "Lifted"
 }
 
 data EntryRow { entry: ShownEntry, status: Status, found_by: Text }
@@ -46,17 +46,22 @@ view DoNotCallScreen() at "/do-not-call" in Shell {
   live is_number = @entries.any(it => fits_only_as_number(it.phone, @query.search))
   live number_search: Text? = if @is_number { @query.search } else { none }
   live rows = @entries.map(it => row_for(it, @number_search))
-  live table = data_table.table(@rows, row => row.entry.id, columns(), @query, on.query: @query = value)
+  live table =
+    data_table.table(@rows, row => row.entry.id, columns(), @query, on.query: @query = value)
 
   <title>"Do not call"</title>
   <header>
     <hgroup>
       <h1>"Do not call"</h1>
-      <p>"Nobody is dealt, in any campaign, while an entry in force has their last seven digits."</p>
+      <p>
+        "Nobody is dealt, in any campaign, while an entry in force has their last seven digits."
+      </p>
     </hgroup>
   </header>
   <DataTable table={@table} label="Entries" empty="No number has been listed yet.">
-    view cell(row, field) { <EntryCell row={row} field={field} on.lift={@lifting = row.entry}/> }
+    view cell(row, field) {
+      <EntryCell row={row} field={field} on.lift={@lifting = row.entry}/>
+    }
     view buttons() {
       <button on.click={download.save_entries(@table.matching_rows().map(row => row.entry))}>
         <Icon name={icons.download}/>"Download"
@@ -76,7 +81,9 @@ view EntryCell(row: EntryRow, field: Str, on.lift) {
       <div class="who">{row.entry.prospect}<small class="muted">{row.entry.campaign}</small></div>
     }
     "status" => "{row.status.label}"
-    "entry.lifted_at" => if row.entry.lifted_at is some(at) { <Signature name={row.entry.lifted_by} at={at}/> }
+    "entry.lifted_at" => if row.entry.lifted_at is some(at) {
+      <Signature name={row.entry.lifted_by} at={at}/>
+    }
     "entry.reason" => "{row.entry.reason}"
     else => if row.status is :in_force {
       <button class="small" aria-label="Lift {row.entry.phone}" on.click={on.lift()}>"Lift"</button>

@@ -15,13 +15,23 @@ pub fn save_prospects(prospects: [Prospect]) {
 }
 
 pub fn save_entries(entries: [ShownEntry]) {
-  var sheet = csv.Writer.for_people(',', [:codes, :words, :general, :words, :words, :words, :general, :words])
-  sheet.write_row(["Phone", "Listed by", "Listed", "Prospect", "Campaign", "Lifted by", "Lifted", "Reason"])
+  var sheet =
+    csv.Writer.for_people(',', [:codes, :words, :general, :words, :words, :words, :general, :words])
+  sheet.write_row([
+    "Phone", "Listed by", "Listed", "Prospect", "Campaign", "Lifted by", "Lifted", "Reason",
+  ])
   for entry in entries {
     lifted_at: Text = if entry.lifted_at is some(at) { "{at}" } else { "" }
-    sheet.write_row([entry.phone, entry.listed_by, "{entry.listed_at}", entry.prospect,
+    sheet.write_row([
+      entry.phone,
+      entry.listed_by,
+      "{entry.listed_at}",
+      entry.prospect,
       entry.campaign,
-      entry.lifted_by, lifted_at, entry.reason])
+      entry.lifted_by,
+      lifted_at,
+      entry.reason,
+    ])
   }
 
   save("do-not-call.csv", edit sheet)
@@ -43,5 +53,11 @@ fn cells(prospect: Prospect) -> List<Text> {
   ]
   (some(version), some(ends_at)) =
     (prospect.version, prospect.ends_at) else return known + ["", "", "", "", ""]
-  known + [prospect.caller, letter(version), outcome_label(prospect.outcome), "{ends_at}", do_not_call_label(prospect.is_do_not_call)]
+  known + [
+    prospect.caller,
+    letter(version),
+    outcome_label(prospect.outcome),
+    "{ends_at}",
+    do_not_call_label(prospect.is_do_not_call),
+  ]
 }

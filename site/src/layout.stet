@@ -34,7 +34,10 @@ pub view Shell(children: view()) in Layout {
     <header>
       <Brand/>
       <nav>
-        <a href="/" aria-current={if @section is not "do-not-call" | "people" | "account" { "page" }}>
+        <a
+          href="/"
+          aria-current={if @section is not "do-not-call" | "people" | "account" { "page" }}
+        >
           <Icon name={icons.megaphone}/>"Campaigns"
         </a>
         if @is_lead {

@@ -8,10 +8,10 @@ import ../../src/prospects { Prospect }
 import ../../src/records { Contact }
 import ./parts { DoNotCallBadge, Mark, OutcomeBadge }
 
-table Pile  | label: Str  | if_empty: Str {
-  follow_up | "Follow up" | "There's nobody to follow up."
-  answered  | "Answered"  | "A yes or a no stays here until its time ends."
-  ended     | "Ended"     | "Nobody's time has ended yet."
+table Pile    | label: Str    | if_empty: Str {
+  follow_up   | "Follow up"   | "There's nobody to follow up."
+  answered    | "Answered"    | "A yes or a no stays here until its time ends."
+  ended       | "Ended"       | "Nobody's time has ended yet."
   do_not_call | "Do not call" | "None of your prospects is on the do-not-call list."
 }
 

@@ -36,10 +36,10 @@ pub view CampaignHeading(summary: Summary) {
 }
 
 pub table progress_label(progress: Progress) -> Str {
-  :untaken => "Not taken"
+  :untaken   => "Not taken"
   :held_back => "Held back"
-  :running => "Still running"
-  :ended   => "Counted"
+  :running   => "Still running"
+  :ended     => "Counted"
 }
 
 pub table outcome_label(outcome: Outcome?) -> Str {
@@ -56,6 +56,10 @@ pub view OutcomeBadge(outcome: Outcome?) {
   </span>
 }
 
-pub fn do_not_call_label(is_do_not_call: Bool) -> Str { if is_do_not_call { "Do not call" } else { "" } }
+pub fn do_not_call_label(is_do_not_call: Bool) -> Str {
+  if is_do_not_call { "Do not call" } else { "" }
+}
 
-pub view DoNotCallBadge() { <span class="badge danger">{do_not_call_label(true)}</span> }
+pub view DoNotCallBadge() {
+  <span class="badge danger">{do_not_call_label(true)}</span>
+}

@@ -14,7 +14,9 @@ import ./call_sheet { CallSheetView }
 import ./campaign_layout { CampaignLayout }
 import ./download
 import ./number_search { fits_only_as_number, found_by }
-import ./parts { do_not_call_label, DoNotCallBadge, letter, Mark, outcome_label, OutcomeBadge, progress_label }
+import ./parts {
+  do_not_call_label, DoNotCallBadge, letter, Mark, outcome_label, OutcomeBadge, progress_label,
+}
 
 // The last two give the table's search more text to match.
 data ProspectRow { prospect: Prospect, found_by: Text, mark: Text }
