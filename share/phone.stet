@@ -19,10 +19,15 @@ expect digits("+1 (415) 555-0100") == "14155550100"
 // The digits by which two numbers are compared. A number may be written with or without its country
 // and area codes, and whatever follows it, such as an extension.
 pub fn local_digits(phone: Str) -> Text {
+  // The proofs about the do-not-call list's index rely on this.
+  claim never panics
+
   var found = ""
-  for char in phone.chars {
-    if found.size >= least_digits and char is 'a'..='z' | 'A'..='Z' | ',' | ';' | '#' { break }
-    if char.is_digit() { found.push_char(char) }
+  for at, byte in phone.bytes {
+    invariant found.size <= at
+
+    if found.size >= least_digits and byte is 'a'..='z' | 'A'..='Z' | ',' | ';' | '#' { break }
+    if byte.is_digit() { found.push(byte) }
   }
 
   Text(found[max(0, found.size - 7)..])

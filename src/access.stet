@@ -7,6 +7,7 @@ import ./deal { Deal }
 import ./records { Campaign, Contact }
 import ./roles
 import ./state { ProspectKey, State }
+import ./valid
 
 pub fn is_lead(user: User) -> Bool { roles.is_lead(user.role) }
 
@@ -44,7 +45,7 @@ pub fn deals(db: State, user: User, campaign_id: Str) -> List<(ProspectKey, Deal
 }
 
 // A caller gets the same refusal for a prospect who isn't theirs as for one who doesn't exist.
-fn not_yours() -> calls.CallError { calls.not_found("That prospect isn't on your list.") }
+pub fn not_yours() -> calls.CallError { calls.not_found("That prospect isn't on your list.") }
 
 pub fn deal_for(db: State, user: User, key: ProspectKey) -> Deal {
   dealt = db.deals.get(key) else fail not_yours()
@@ -85,6 +86,8 @@ pub fn contact(db: State, user: User, key: ProspectKey) -> Contact {
 // Whether a prospect's number is on the do-not-call list. A caller's draw depends on that for
 // prospects who aren't theirs, so this looks inside any row, and gives away nothing else.
 pub fn is_do_not_call(db: State, key: ProspectKey) -> Bool {
+  claim result == valid.is_do_not_call(db, key)
+
   db.prospects.get(key) is some(sealed)
     and sealed.read(private_rows.read_as(sealed.owner)) is some(listing)
     and db.is_listed(listing.contact.phone)

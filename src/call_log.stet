@@ -9,6 +9,7 @@ import ./deal { Version }
 import ./do_not_call
 import ./records { Call, Contact, Note, Outcome, Pitch }
 import ./state { ProspectKey, State }
+import ./valid
 
 // `script` is that of the dealt version only, with its blanks filled in. `history` has the latest
 // call first.
@@ -48,6 +49,7 @@ export query sheet(user: User, db: State, now: Now, id: Text, prospect_id: Text)
   claim if succeeds and saved is some(it) {
     (result.version, result.outcome, result.ends_at) == (it.version, it.outcome, it.ends_at)
       and result.has_ended == (it.ends_at <= now)
+      and result.is_do_not_call == valid.is_do_not_call(db, (id, prospect_id))
       and db.campaigns.row(id) is some(campaign)
       and match it.version {
         :a => result.has_pitch(campaign.terms.a)
@@ -169,8 +171,13 @@ export mutation log(
       and any call_id: Text {
         (old db).calls.row((id, prospect_id, call_id)) is none
           and db.calls.row((id, prospect_id, call_id))?.outcome == outcome
+          and db.calls.row((id, prospect_id, call_id))?.asked_not_to_call == asked_not_to_call
       }
   }
+
+  // A request leaves their number listed, even if it's late, and no other call touches the list.
+  claim if succeeds and asked_not_to_call { valid.is_do_not_call(db, (id, prospect_id)) }
+  claim asked_not_to_call or identical(db.do_not_call, (old db).do_not_call)
 
   // Nobody else's result changes.
   claim every other: ProspectKey {

@@ -5,6 +5,7 @@ import ./access
 import ./prospects
 import ./records { Campaign, CampaignName, Terms }
 import ./state { State }
+import ./valid
 
 // A campaign is finished if it's paused and nobody's time is still running.
 pub type Stage = open | draft | paused | finished
@@ -35,6 +36,8 @@ table stage_of(is_open: Bool, running: Int, ended: Int) -> Stage {
 }
 
 fn summarize(db: State, user: User, now: Moment, id: Str) -> Summary {
+  claim if succeeds { result.untaken == valid.left_in(db, id).size }
+
   campaign = access.campaign(db, user, id)
   deals = access.deals(db, user, id)
   ended = deals.count(((_, dealt)) => dealt.has_ended(now))

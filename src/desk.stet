@@ -11,6 +11,11 @@ import ./valid
 pub data Desk { prospects: List<Prospect>, obstacle: Text? }
 
 export query mine(user: User, db: State, now: Now, id: Text) -> Desk {
+  // Once the campaign is found, a refusal can say nothing about a prospect.
+  claim if fails refusal and access.campaign_to_call(db, user, id) succeeds {
+    refusal is calls.CallError(told) and identical(told, access.not_yours())
+  }
+
   _ = access.campaign_to_call(db, user, id)
   latest_first = access.deals(db, user, id).sorted_by(((_, dealt)) => dealt.dealt_at).reversed()
   Desk {
@@ -59,7 +64,7 @@ Draw is backend.Change {
   fn save(self, user: User, edit db: State, edit tx: Tx) -> Text {
     // The ticket alone picks the name, and the coin picks the version if the totals are level.
     claim if succeeds {
-      is_drawn_by(@ticket, untaken_in(old db, @campaign_id), result)
+      is_drawn_by(@ticket, valid.left_in(old db, @campaign_id), result)
     }
 
     claim if succeeds
@@ -73,6 +78,9 @@ Draw is backend.Change {
       db.deals.row((@campaign_id, result))?.caller_id == tx.user_id
         and db.deals.differs_only_at((old db).deals, (@campaign_id, result))
     }
+
+    // Nobody who has asked not to be called is handed to a caller.
+    claim if succeeds { not valid.is_do_not_call(db, (@campaign_id, result)) }
 
     claim succeeds == may_take(old db, user, tx.now, @campaign_id)
     claim if succeeds and valid.is_balanced(old db) { valid.is_balanced(db) }
@@ -102,7 +110,7 @@ Draw is backend.Change {
 spec fn may_take(db: State, user: User, now: Moment, id: Text) -> Bool {
   user.role < 1
     and db.campaigns.row(id)?.is_open == true
-    and db.deals.count_in(:under(id)) < db.prospects.count_in(:under(id))
+    and any key: ProspectKey { key.0 == id and valid.is_left(db, key) }
     and every key: ProspectKey {
       if key.0 == id and db.deals.row(key) is some(it) and it.caller_id == user.id {
         it.outcome is not none or it.ends_at <= now
@@ -110,14 +118,7 @@ spec fn may_take(db: State, user: User, now: Moment, id: Text) -> Bool {
     }
 }
 
-// Everyone on a campaign's list who hasn't been dealt, once each.
-spec fn untaken_in(db: State, campaign_id: Str) -> [ProspectKey] {
-  db.prospects.entries()
-    .map(row => row.0)
-    .filter(key => key.0 == campaign_id and db.deals.row(key) is none)
-}
-
-// Each of them has one of the ticket's possible remainders, and so the same chance.
+// Each who is left has one of the ticket's possible remainders, and so the same chance.
 spec fn is_drawn_by(ticket: Size, untaken: [ProspectKey], prospect_id: Str) -> Bool {
   untaken.size > 0 and prospect_id == untaken[ticket % untaken.size].1
 }
@@ -125,30 +126,8 @@ spec fn is_drawn_by(ticket: Size, untaken: [ProspectKey], prospect_id: Str) -> B
 // At least one prospect has to be left, which `obstacle` has checked.
 fn draw_prospect(db: State, campaign_id: Str, ticket: Size) -> Text {
   claim db.prospects.has((campaign_id, result)) and not db.deals.has((campaign_id, result))
-  claim is_drawn_by(ticket, untaken_in(db, campaign_id), result)
+  claim is_drawn_by(ticket, valid.left_in(db, campaign_id), result)
 
   untaken = prospects.left_to_take(db, campaign_id)
-
-  // These two lists have the same keys, and both are in order.
-  spec listed = db.prospects.entries().map(row => row.0)
-  spec saved = untaken_in(db, campaign_id)
-  prove untaken.strictly_sorted((a, b) => a < b)
-  prove db.prospects.entries().strictly_sorted((a, b) => a.0 < b.0)
-  prove listed.strictly_sorted((a, b) => a < b)
-  prove saved.strictly_sorted((a, b) => a < b)
-  prove every key in untaken {
-    key.0 == campaign_id and db.prospects.row(key) is not none and db.deals.row(key) is none
-  }
-
-  prove every key in untaken { listed.has(key) }
-  prove every key in untaken { saved.has(key) }
-  prove every key in listed { db.prospects.row(key) is not none }
-  prove every key in saved {
-    key.0 == campaign_id and db.prospects.row(key) is not none and db.deals.row(key) is none
-  }
-
-  prove every key in saved { untaken.has(key) }
-  proof same_members_sorted(untaken, saved, (a, b) => a < b)
-
   untaken[ticket % untaken.size].1
 }

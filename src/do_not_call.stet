@@ -8,6 +8,7 @@ import ./account
 import ./prospects
 import ./records { Entry, Lift, Phone, Reason }
 import ./state { ProspectKey, State }
+import ./valid
 
 const max_in_force = 20_000
 
@@ -58,9 +59,16 @@ fn describe(db: State, staff: Staff, id: Str, entry: Entry) -> ShownEntry {
 
 // Returns how many were added. The rest were already listed, or repeated.
 export mutation paste(_: Staff, edit db: State, edit tx: Tx, phones: List<Phone>) -> Int {
+  claim changes_only_the_list(old db, db)
+  claim if succeeds {
+    every phone in phones { valid.is_listed(db, phone) }
+  }
+
   in_force = db.do_not_call.all_by(it => it.in_force).count()
   var added = 0
-  for phone in phones {
+  for at, phone in phones {
+    invariant every done in phones[..at] { valid.is_listed(db, done) }
+
     prospects.check_not_rounded(phone)
     if not add(edit db, edit tx, phone) { continue }
     added += 1
@@ -76,19 +84,36 @@ export mutation paste(_: Staff, edit db: State, edit tx: Tx, phones: List<Phone>
 
 // Returns false, and adds no entry, if the number is already listed.
 pub fn add(edit db: State, edit tx: Tx, phone: Phone, prospect: ProspectKey? = none) -> Bool {
+  claim valid.is_listed(db, phone)
+  claim result != valid.is_listed(old db, phone)
+  claim every other: Phone {
+    if valid.is_listed(old db, other) { valid.is_listed(db, other) }
+  }
+
   if db.is_listed(phone) { return false }
 
   id = tx.new_id()
   entry = Entry { phone: Private(id, phone), listed_by: tx.user_id, listed_at: tx.now, prospect }
   db.do_not_call.insert(id, entry)
+  proof valid.an_entry_lists_its_number(old db, db, id, phone)
   true
 }
 
 // This goes by the entry and not its number, so an old screen can't lift a later request.
 export mutation lift(_: Staff, edit db: State, edit tx: Tx, id: Text, reason: Reason) {
+  claim changes_only_the_list(old db, db)
+  claim db.do_not_call.differs_only_at((old db).do_not_call, id)
+  claim succeeds == ((old db).do_not_call.row(id) is some(was) and was.lift is none)
+  claim if succeeds { db.do_not_call.row(id)?.lift is not none }
+
   var entry = db.do_not_call.get(id) else fail calls.not_found("That entry isn't on the list.")
   if entry.lift is not none { fail calls.invalid("That entry has already been lifted.") }
 
   entry.lift = Lift { reason: Private(id, reason), lifted_by: tx.user_id, lifted_at: tx.now }
   db.do_not_call.put(id, entry)
+}
+
+// The results are worked out from the other tables, so they can't change either.
+spec fn changes_only_the_list(before: State, after: State) -> Bool {
+  identical(after, State { ..before, do_not_call: after.do_not_call })
 }

@@ -23,7 +23,11 @@ import ./state { database }
 // Only access.unseal can look inside a saved prospect, or the note on a call. The do-not-call
 // list is opened by access.unseal_entry, which only a lead's request can call. And all that
 // access.is_do_not_call tells of a prospect is whether their number is on that list.
-claim never uses private_rows.read_as except [access.unseal, access.unseal_entry, access.is_do_not_call]
+claim never uses private_rows.read_as except [
+  access.unseal,
+  access.unseal_entry,
+  access.is_do_not_call,
+]
 
 // Only the draw starts a deal.
 claim never uses deal.Deal.new except [desk.Draw.save]

@@ -10,6 +10,7 @@ import ./account
 import ./deal { Version }
 import ./records { Contact, Listing, Outcome }
 import ./state { ProspectKey, State }
+import ./valid
 
 // The lead's page is sent the whole list, to sort and search.
 const max_prospects = 5_000
@@ -32,6 +33,12 @@ pub data Prospect {
 pub Prospect is fields.Fields
 
 pub fn describe(db: State, user: User, now: Moment, key: ProspectKey) -> Prospect {
+  // privacy.stet relies on these two, by which a refusal doesn't depend on anyone's details.
+  claim succeeds
+    == (db.prospects.row(key)?.owner == key.1
+      and (user.role >= 1 or db.deals.row(key)?.caller_id == user.id))
+  claim if fails refusal { identical(refusal, access.not_yours()) }
+
   claim if succeeds {
     result.version == db.deals.row(key)?.version and result.outcome == db.deals.row(key)?.outcome
   }
@@ -41,8 +48,14 @@ pub fn describe(db: State, user: User, now: Moment, key: ProspectKey) -> Prospec
     (result.progress is :ended) == (db.deals.row(key) is some(it) and it.ends_at <= now)
   }
 
+  // Someone whose number is listed is held back, or marked if they've already been dealt.
+  claim if succeeds {
+    (result.progress is :held_back) == (valid.is_do_not_call(db, key) and db.deals.row(key) is none)
+      and result.is_do_not_call == (valid.is_do_not_call(db, key) and db.deals.row(key) is not none)
+  }
+
   contact = access.contact(db, user, key)
-  is_do_not_call = access.is_do_not_call(db, key)
+  is_do_not_call = db.is_listed(contact.phone)
   dealt = db.deals.get(key) else return Prospect {
     id: key.1,
     contact,
@@ -63,14 +76,31 @@ pub fn describe(db: State, user: User, now: Moment, key: ProspectKey) -> Prospec
 
 // Everyone in a campaign who is neither dealt nor held back.
 pub fn left_to_take(db: State, campaign_id: Str) -> List<ProspectKey> {
-  db.prospects.keys_in(:under(campaign_id)).filter(key => can_be_taken(db, key))
+  claim result == valid.left_in(db, campaign_id)
+
+  left = db.prospects.keys_in(:under(campaign_id)).filter(key => can_be_taken(db, key))
+
+  // These two lists have the same keys, and both are in order.
+  proof valid.left_in_has_each_in_order(db, campaign_id)
+  spec saved = valid.left_in(db, campaign_id)
+  prove left.strictly_sorted((a, b) => a < b)
+  prove every key in left { key.0 == campaign_id and valid.is_left(db, key) }
+  prove every key in left { saved.has(key) }
+  prove every key in saved { left.has(key) }
+  proof same_members_sorted(left, saved, (a, b) => a < b)
+
+  left
 }
 
 pub fn is_anyone_left(db: State, campaign_id: Str) -> Bool {
+  claim result == any key: ProspectKey { key.0 == campaign_id and valid.is_left(db, key) }
+
   db.prospects.keys_in(:under(campaign_id)).any(key => can_be_taken(db, key))
 }
 
-fn can_be_taken(db: State, key: ProspectKey) -> Bool {
+pub fn can_be_taken(db: State, key: ProspectKey) -> Bool {
+  claim if db.prospects.has(key) { result == valid.is_left(db, key) }
+
   not db.deals.has(key) and not access.is_do_not_call(db, key)
 }
 

@@ -38,7 +38,13 @@ pub data Listing { contact: Contact }
 // Only a yes is a success.
 pub type Outcome = yes | no | undecided | not_reached
 
-pub data Call { outcome: Outcome, note: Private<Note>, logged_by: Text, logged_at: Moment, asked_not_to_call: Bool = false }
+pub data Call {
+  outcome: Outcome,
+  note: Private<Note>,
+  logged_by: Text,
+  logged_at: Moment,
+  asked_not_to_call: Bool = false,
+}
 
 pub type Reason = Text
   where not it.is_blank() and it.char_count() <= 200, "Give a reason of up to 200 characters."
@@ -47,4 +53,10 @@ pub data Lift { reason: Private<Reason>, lifted_by: Text, lifted_at: Moment }
 
 // One number on the do-not-call list, as it was written. It's in force until it has a lift. If it
 // came from a call, `prospect` has the campaign's id and the prospect's.
-pub data Entry { phone: Private<Phone>, listed_by: Text, listed_at: Moment, prospect: (Text, Text)? = none, lift: Lift? = none }
+pub data Entry {
+  phone: Private<Phone>,
+  listed_by: Text,
+  listed_at: Moment,
+  prospect: (Text, Text)? = none,
+  lift: Lift? = none,
+}

@@ -89,7 +89,9 @@ pub spec fn State.deals_in(self, campaign_id: Str) -> [Deal] {
 
 // Whether this number, however it's written, is on the do-not-call list.
 pub fn State.is_listed(self, phone: Str) -> Bool {
-  @do_not_call.count_by(it => it.in_force, local_digits(phone)) > 0
+  claim result == valid.is_listed(self, phone)
+
+  @do_not_call.find(it => it.in_force, local_digits(phone)) is not none
 }
 
 pub const database = saved_state.Database<State>.new()

@@ -1,6 +1,9 @@
 // What's true of all the saved deals, however many changes they've been through. Nothing here runs.
 // A new server starts out with it, and `State.rules` has it proved that each change keeps it.
+import server/private_rows { Private }
+import ../share/phone { local_digits }
 import ./deal { Deal, Version }
+import ./records { Entry, Phone }
 import ./state { ProspectKey, State }
 
 pub proof fn a_new_state_is_valid() { claim is_balanced(State {}) and is_one_at_a_time(State {}) }
@@ -33,6 +36,72 @@ pub spec fn is_one_at_a_time(db: State) -> Bool {
       }
     }
   }
+}
+
+// ## The do-not-call list, as the rows themselves have it
+
+pub spec fn inside<T>(sealed: Private<T>) -> T? { sealed.read(private_rows.read_as(sealed.owner)) }
+
+pub spec fn blocks(entry: Entry, phone: Str) -> Bool {
+  entry.lift is none
+    and inside(entry.phone) is some(listed)
+    and local_digits(listed) == local_digits(phone)
+}
+
+pub spec fn is_listed(db: State, phone: Str) -> Bool {
+  db.do_not_call.contents().filter((_, entry) => blocks(entry, phone)).size() > 0
+}
+
+pub spec fn is_do_not_call(db: State, key: ProspectKey) -> Bool {
+  db.prospects.row(key) is some(sealed)
+    and inside(sealed) is some(listing)
+    and is_listed(db, listing.contact.phone)
+}
+
+pub spec fn is_left(db: State, key: ProspectKey) -> Bool {
+  db.prospects.row(key) is not none and db.deals.row(key) is none and not is_do_not_call(db, key)
+}
+
+// Everyone on a campaign's list who is neither dealt nor held back, once each.
+pub spec fn left_in(db: State, campaign_id: Str) -> [ProspectKey] {
+  db.prospects.entries().map(row => row.0).filter(key => key.0 == campaign_id and is_left(db, key))
+}
+
+pub proof fn an_entry_lists_its_number(before: State, after: State, id: Text, phone: Str) {
+  require after.do_not_call.differs_only_at(before.do_not_call, id)
+  require before.do_not_call.row(id) is none
+  require after.do_not_call.row(id) is some(entry) and blocks(entry, phone)
+
+  claim is_listed(after, phone)
+  claim every other: Phone {
+    if is_listed(before, other) { is_listed(after, other) }
+  }
+}
+
+pub proof fn left_in_has_each_in_order(db: State, campaign_id: Str) {
+  spec left = left_in(db, campaign_id)
+
+  claim left.strictly_sorted((a, b) => a < b)
+  claim every key in left { key.0 == campaign_id and is_left(db, key) }
+  claim every key: ProspectKey {
+    if key.0 == campaign_id and is_left(db, key) { left.has(key) }
+  }
+
+  spec keys = db.prospects.entries().map(row => row.0)
+  prove db.prospects.entries().strictly_sorted((a, b) => a.0 < b.0)
+  prove keys.strictly_sorted((a, b) => a < b)
+  prove every key: ProspectKey {
+    if db.prospects.row(key) is not none { keys.has(key) }
+  }
+}
+
+pub proof fn same_are_left(one: State, other: State, campaign_id: Str) {
+  require every key: ProspectKey { is_left(one, key) == is_left(other, key) }
+  claim left_in(one, campaign_id) == left_in(other, campaign_id)
+
+  left_in_has_each_in_order(one, campaign_id)
+  left_in_has_each_in_order(other, campaign_id)
+  same_members_sorted(left_in(one, campaign_id), left_in(other, campaign_id), (a, b) => a < b)
 }
 
 // ## Why it's enough to look at the callers who get a new deal
