@@ -2,7 +2,7 @@
 
 A prospect list that deals out two opening pitches evenly, and shows which one gets more yeses.
 
-A **lead** writes the two pitches, sets how many days a prospect has to say yes, and pastes in a list. A **caller** takes a prospect, who is drawn at random, and only then sees the name and the pitch to use. They make the call and log it. The lead sees the two versions' yeses side by side, and whether the gap is more than luck would explain. Prospects whose time is still running are kept apart. The results by caller show how many of each version went unreached, which is where skimming shows. NOTES.md has the rules.
+A **lead** writes the two pitches, sets how many days a prospect has to say yes, and pastes in a list. A **caller** takes a prospect, who is drawn at random, and only then sees the name and the pitch to use. They make the call and log it. The lead sees the two versions' yeses side by side, and whether the gap is more than luck would explain. Prospects whose time is still running are kept apart. The results by caller show how many of each version went unreached, which is where skimming shows. Anyone who asks not to be called goes on one do-not-call list, and isn't dealt in any campaign. NOTES.md has the rules.
 
 ## Starting it
 
@@ -26,6 +26,17 @@ With no heading, the columns are name, phone, company and note. A heading has to
 A column with any other title is ignored, so rename a Surname, a Tel, a Mobile number or a Phone 2. A heading that lacks a known name or phone is read as an ordinary row, and the sheet as if it had none, so an ID in the second column would become the phone. And any title with the right ending is taken at its word, even Assistant Phone or Do Not Phone. Check the preview before you add a list, since a dealt prospect's details can't be mended.
 
 A second heading partway down governs the rows below it. A row there with a number in a phone column is always a prospect. Without one, the word "Contact" can mislead: `Bo,,Contact,Mobile` is taken for a heading, and `Id,Contact,Work Phone` for a prospect who needs a number. So add sheets that have different columns one at a time.
+
+## The do-not-call list
+A number is listed by a tick on a call, or by a lead's paste under Do not call. Notes from before there was a list aren't read, so paste the numbers of anyone who asked in one.
+
+Two numbers match if they have the same last seven digits before any extension, whatever the names. Once there are five digits, an extension begins at a letter from A to Z, a comma, a semicolon or #. That has limits, and the first holds back too many while the rest can miss someone:
+- **Area and country codes are ignored.** (415) 555-0100 also holds back 212 555 0100, and one request holds back everyone on a switchboard. In a list of 20,000, about one unrelated number in 500 matches by chance. They all share one entry, so lifting it frees them all, even one who asked later.
+- **It knows numbers, and not people.** Someone's mobile isn't covered by their office line.
+- **An extension with no such mark is part of the number.** "415 555 0100 12" doesn't match 415 555 0100.
+- **Two numbers in one line or cell count as one.** That's the first if a comma or a word comes between them, and the second if only a slash or a space does. Likewise "Acct 123456 tel 555 0100" is 123456.
+- **A number of five or six digits matches only the same five or six.** 900123 doesn't match 07700 900123.
+- **A rounded number has lost its last digits.** A request from someone who was saved on 4.47701E+11 lists that text. It covers everyone who was saved on it, but not their real number, so paste that too.
 
 ## A pitch's blanks
 `[first name]`, `[name]`, `[company]` and `[caller]` are filled in, whatever their case. A blank company is "your company". The first name is worked out from the whole name, even if a sheet gave it a column of its own:
@@ -51,14 +62,18 @@ For every mutation, including any that's added later (src/state.stet, src/rules.
 - A logged call says who logged it and when, and is never edited or removed.
 - Only a lead changes a campaign or its list.
 - Nobody is added on a number that's recognized as one that a spreadsheet has rounded, such as 4.47701E+11. Recognizing them is only tested.
+- Nobody is dealt while an unlifted do-not-call entry matches their number. Which digits of a number are compared is only tested, here and below.
+- A call that asks not to be called again is only saved with its number listed. Only a lead can add an entry without a call.
+- An entry says who listed it and when, and is never erased. Its only change is one lift, by a lead, which says who and when.
 
 For today's queries and mutations:
-- **Taking** (src/desk.stet). One fresh random number picks the name from everyone who's left on the list. Another picks the version whenever the caller's totals are level. A caller who owes no result is never refused while the campaign is open and has more prospects than deals. No other module can make a deal, but new code in src/desk.stet or src/deal.stet could choose a name unnoticed.
-- **The call sheet** (src/call_log.stet). It has the saved version, result and deadline, and that version's pitch. Only the prospect's caller or a lead gets one, and only after the deal. Filling in the pitch's blanks and listing the history are only tested.
-- **Logging** (src/call_log.stet). A call from the prospect's caller or a lead is accepted if their page is up to date. It's saved with the outcome that they gave, and changes nobody else's result.
+- **Taking** (src/desk.stet). One fresh random number picks the name from everyone on the list who is neither dealt nor held back. Another picks the version whenever the caller's totals are level. A caller who owes no result is never refused while the campaign is open and one of those is left. A campaign's "left to take" is a true count of them (src/campaigns.stet). No other module can make a deal, but new code in src/desk.stet or src/deal.stet could choose a name unnoticed.
+- **The call sheet** (src/call_log.stet). It has the saved version, result and deadline, and that version's pitch. It's marked Do not call just when the number is listed. Only the prospect's caller or a lead gets one, and only after the deal. Filling in the pitch's blanks and listing the history are only tested.
+- **Logging** (src/call_log.stet). A call from the prospect's caller or a lead is accepted if their page is up to date. It's saved with the outcome and the tick that they gave, and changes nobody else's result. With the tick, the number ends up listed, however long the list is or late the call. Without it, the list is untouched.
+- **Pasting and lifting** (src/do_not_call.stet). They change nothing but the do-not-call list, and so no deal or result. A paste that's accepted leaves each of its numbers listed. A lift works just when its entry is in force, and touches no other.
 - **The results that a lead is sent** (src/results.stet and src/comparison.stet). For the campaign, and for each caller who has a deal, every figure is a true count of the saved deals: the total, yes, no, undecided, not reached and not called. Exactly those whose time has ended are counted, and the rest are kept apart, with their early yeses. A caller's "Unreached, A" and "Unreached, B" count just their prospects of that version, running or ended, whose result is not reached or who have none. The verdict is given only the counted figures. Its arithmetic, and the next and last deadlines, are only tested.
-- **The lists of prospects** (src/prospects.stet). A row has the saved version and result, and is marked as counted just when its time has ended. Which rows are listed is only tested.
-- **Privacy** (src/access.stet and src/privacy.stet). A prospect's details and the notes on their calls can be opened only for a lead, or for the caller who took them. A caller's desk, call sheets and campaign summary don't depend on the details of anyone who isn't theirs, even in a refusal. That the other exports give nothing away is only tested.
+- **The lists of prospects** (src/prospects.stet). A row has the saved version and result, and is marked as counted just when its time has ended. It's held back, or marked if it's dealt, just when its number is listed. Which rows are listed is only tested.
+- **Privacy** (src/access.stet and src/privacy.stet). A prospect's details and the notes on their calls can be opened only for a lead, or for the caller who took them, though any code can ask whether a prospect's number is listed. An entry's written number and its lift's reason can be opened only in a lead's request. A caller's desk, call sheets and campaign summary don't depend on the details of anyone who isn't theirs, even in a refusal, except that the desk and the summary depend on whether that person is held back. That the other exports give nothing away is only tested.
 
 A prospect here is one entry on a list. That a person has only one entry rests on spotting duplicates, which is only tested.
 
@@ -68,17 +83,20 @@ The proofs trust Stet's store, sign-in and random numbers, and the server's cloc
 A change that breaks one of these is refused:
 - A result is that of the last call in time, in the order that the history shows.
 - Only a lead can set someone else's name.
+- No number has two unlifted do-not-call entries.
 
 A new release also checks the first of those, and each caller's balance, on all the saved rows, and doesn't start if either is broken.
 
 ## What's only tested
 - That the app accepts the other requests that it should, and saves a call's note.
 - That callers can't get the comparison, the unreached figures, another's results, or a pitch by any way but their call sheet.
-- The counts on the list of campaigns, and that a desk has all of its caller's prospects. Both are compared with a plain model, over generated days of calls.
+- That callers learn nothing else of the do-not-call list, such as who listed a number.
+- Reading a paste, its counts and its limit of 20,000, and the entries that a lead is shown.
+- The other counts on the list of campaigns, and that a desk has all of its caller's prospects. Both are compared with a plain model, over generated days of calls.
 - The confidence interval, against the examples in Newcombe's 1998 paper.
 - Importing, spotting duplicates, the limit on a list, searching, downloading, accounts, and everything on the page.
-- Races, stale screens, lost replies and crashes, in simulation, and the longest list on the built server.
-- That a store that has prospects on rounded numbers still opens, and that they can be taken and logged.
+- Races, stale screens, lost replies and crashes, in simulation, and the longest lists on the built server.
+- That a store that has prospects on rounded numbers still opens, and that they can be taken and logged. So does one from before the do-not-call list.
 
 Nothing can check that a caller really read the pitch, or logged the truth.
 
@@ -96,6 +114,6 @@ Stet's pages are experimental, and `stet doc KNOWN.pages` lists their known bugs
 For a hosting service, run `stet release --verify --target x86_64-linux-gnu` and then `stet deploy docker`, which adds a Dockerfile and out/backup. Ship everything in out/, and give it these settings. `stet doc DEPLOY BACKUPS` has the rest.
 - HOST=0.0.0.0 serves other machines, and PORT is 8080 by default. HOSTS lists the names that people call it by, separated by commas, such as notes.example.com or a router's nas.lan or nas.fritz.box. The server refuses any other, apart from an address or a local name such as localhost.
 - STET_BEHIND_PROXY=https says that a proxy in front of it handles TLS. With no proxy, as on a local network, set it to `none`. Passwords and cookies then travel unencrypted.
-- DATA is the folder that it saves in, which has to be on a disk that lasts. After the first start, set DATA_THERE=1, so that it won't start empty if that disk is missing. Back it up with `out/backup --from FOLDER --to NEW_FOLDER`, and never with cp.
+- DATA is the folder that it saves in, which has to be on a disk that lasts. After the first start, set DATA_THERE=1, so that it won't start empty if that disk is missing. Back it up with `out/backup --from FOLDER --to NEW_FOLDER`, and never with cp. A release from before the do-not-call list can't open what this one saves, so back up before you upgrade.
 - ADMIN_EMAIL and ADMIN_PASSWORD add an admin. Use an address that's yours, since its mail can reset the password. If no admin can sign in, a new address adds another.
 - SMTP is the mail relay's HOST:PORT, and SMTP_LOGIN is user:password@HOST if it needs a login. MAIL_FROM is the sender's address, and SITE_URL is where a mail's links lead.
