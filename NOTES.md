@@ -1,14 +1,14 @@
 # Notes
 
 ## Open questions
-- **Should a lead who lifts an entry be shown later requests for its number?** Listing a listed number adds no entry, so a second request shows only in that prospect's history. It may even be from someone else with the same last seven digits. Today a lift frees them all, with no warning.
+- **Should a hand-over be allowed to take a caller's totals more than one apart?** The ticket moves all the running prospects, but SPEC.md says that each caller's totals differ by at most one. They clash if, say, Ann's running prospects have one more A than B and so have Bo's. Today the spec wins: that hand-over is refused whole, and the lead is told the totals. Another caller may do, or the same one after their next take, but a small team or a paused campaign may have nobody who fits.
 
 ## Rules that always hold
 
 ### Who may see and do what
 - A **visitor** can only sign in or reset a password. Everyone joins by invitation.
-- A **caller** takes prospects from an open campaign, and logs results for their own. They see a prospect, and the pitch to use, only after taking them. They never see the names still on the list, another caller's prospects or the comparison.
-- A **lead** writes campaigns, keeps their lists, opens and pauses them, and sees everything in them. They can log a result for any caller's prospect, and can invite and disable callers. They can't take a prospect.
+- A **caller** takes prospects from an open campaign, and logs results for their own. They see a prospect, and the pitch to use, only after taking them or being handed them. They never see the names still on the list, another caller's prospects or the comparison.
+- A **lead** writes campaigns, keeps their lists, opens and pauses them, and sees everything in them. They can log a result for any caller's prospect, hand a caller's prospects over, and invite and disable callers. They can't take a prospect.
 - Only leads see the **do-not-call list**, paste into it or lift from it. Callers learn of it only by the marks on their own prospects and the count that's left.
 - An **admin** is a lead who can also give roles, and disable other leads and admins.
 
@@ -24,11 +24,19 @@
 - Listing or lifting changes no deal, no result and no figure in the results. Someone who was dealt still counts when their time ends.
 
 ### Dealing
-- Once dealt, a prospect's version can't be changed by anyone. Nor can their caller, their deadline or their details, and they can't be put back or removed.
-- In each campaign, each caller's totals for the two versions differ by at most one.
+- Once dealt, a prospect's version can't be changed by anyone. Nor can their deadline or their details, and they can't be put back or removed.
+- In each campaign, each caller's totals for the two versions differ by at most one. Those count the prospects who are theirs now, whoever took them.
 - No caller picks a name or a version. The name is drawn at random from all who are left, and a coin decides the version whenever the caller's totals are level.
-- A caller has to log a result for their latest prospect in a campaign before taking another, unless that prospect's time has ended.
+- A caller can't take a prospect while one of theirs in that campaign is running with no result, even one who was handed to them.
 - Everyone in a campaign gets the same two pitches and the same number of days. Those can't change once anyone has been dealt.
+
+### Handing over
+- Only a lead hands prospects over, and nothing else changes a prospect's caller.
+- A hand-over moves all of one caller's running prospects in one campaign, whatever their result, or else changes nothing. Ended ones stay.
+- They go only to another caller, who has joined and isn't disabled.
+- A hand-over changes nobody's version, deadline, details, result or logged calls, and none of the campaign's overall figures.
+- Once a prospect has moved, their former caller can't see them or log a call for them.
+- A prospect's history always says who took them. Each hand-over adds a line with the lead, from whom, to whom and when, which is never edited or removed.
 
 ### Results
 - Only prospects whose full waiting period has ended enter the comparison, including those who agreed early. Every such prospect enters it.
@@ -52,6 +60,7 @@ Leads and the server's clock are trusted, and a caller who misbehaves can be dis
 - **The waiting period starts when the prospect is taken,** and not when they're reached, so nobody can move it. A day is 24 hours.
 - **A prospect who was never reached counts,** as someone who didn't say yes. Otherwise a caller could drop a poor name by not calling it.
 - **A yes that was given in time but logged late doesn't count.** It's kept in the history, and nothing can be backdated.
+- **A lead isn't shown later requests for a listed number.** The question before a lift says that it frees everyone with the same last seven digits, even someone who asked later.
 - **A lead doesn't make calls.** They see and edit the list, so could arrange who is drawn next.
 
 ### Working with the do-not-call list
@@ -64,12 +73,20 @@ Leads and the server's clock are trusted, and a caller who misbehaves can be dis
 - A dealt prospect is marked "Do not call" while their number is listed. Their sheet warns and has no link to dial, and their caller has them in that pile and no other. The lead's download has the mark in its last column, which is blank for anyone who is held back.
 - Calls can still be logged for a marked prospect. A caller who owes a result for one logs Not reached without ringing, before taking another.
 
+### Working with hand-overs
+- Anyone who has running prospects has a "Hand over" button in the results by caller, even if they're disabled or now a lead, or the campaign is paused.
+- The lead is told how many will move. If that number has changed by the time they confirm, nothing moves, and they're asked to look again.
+- A hand-over is refused if it would leave either caller's totals more than one apart (see the open question).
+- Those who moved are the new caller's everywhere, including the counted yeses and the unreached figures. Someone who is left with no prospects has no row.
+- The new caller owes any result that was owed, on top of their own, so they may owe several. The former caller no longer does.
+- Prospects can be handed on again, or back. Hand-overs and calls are in one history, with the latest first.
+
 ### The rest
 - A call is logged as said yes, said no, undecided or not reached. A mistake is mended by logging another before the deadline. The page asks before a call replaces a yes.
 - Pausing a campaign stops new deals. Its clocks keep running, and callers who have prospects in it can still log them. It's shown as finished once none is running, and can be opened again.
 - A draft can't be opened from a screen that has unsaved changes to it.
 - A campaign can be renamed at any time, but deleted only before its first deal.
-- A disabled caller's prospects stay theirs, and still count.
+- A disabled caller's prospects still count, and stay theirs unless they're handed over.
 - A list holds up to 5,000 prospects, each with a name and a phone number. Until one is taken, a lead can remove them, and so mend their details by adding them again.
 - A phone number is any text of up to 40 characters with at least five digits, even a date, unless it's rounded. An import reports a row that has only a rounded one, and the server refuses a whole list that has any.
 - Closing the dialog that adds prospects, as adding does, discards any rows that weren't added.
