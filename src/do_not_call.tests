@@ -458,6 +458,10 @@ test "Jane's request in Spring holds her back in Summer, until a lead lifts it"
 
     old_screen = max.open_tab("/do-not-call")
     for screen in [old_screen, tab] { screen.click("Lift (415) 555-0100") }
+    expect tab.has_text(
+      css("dialog"),
+      "This frees everyone with the same last seven digits, even someone who asked later.",
+    )
     tab.type("Your reason", " ")
     tab.click("Lift it")
     expect tab.is_visible("Give a reason of up to 200 characters.")

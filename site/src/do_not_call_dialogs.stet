@@ -65,7 +65,7 @@ pub view LiftDialog(entry: ShownEntry, on.close) {
     >
       <h2>"Lift {entry.phone}?"</h2>
       <p class="muted">
-        "Prospects on this number can then be dealt and rung again. The entry stays, with your name and reason."
+        "This frees everyone with the same last seven digits, even someone who asked later. They can then be dealt and rung again. The entry stays, with your name and reason."
       </p>
       <Field label="Your reason" name="reason" autocomplete="off" autofocus/>
       <footer>
