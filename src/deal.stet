@@ -6,7 +6,7 @@ pub type Version = a | b
 
 // Other modules can't build one field by field, so main.stet's claim about `Deal.new` covers them.
 pub type Deal {
-  pub readonly caller_id: Text,
+  pub readonly caller_id: Text,  // Whoever took them, until they're handed over.
   pub readonly version: Version,
   pub readonly dealt_at: Moment,
   pub readonly ends_at: Moment,
@@ -22,6 +22,8 @@ pub fn Deal.new(caller_id: Str, version: Version, now: Moment, waiting_days: Wai
 }
 
 pub fn Deal.with_outcome(self, outcome: Outcome?) -> Deal { Deal { ..self, outcome } }
+
+pub fn Deal.with_caller(self, caller_id: Str) -> Deal { Deal { ..self, caller_id } }
 
 pub fn Deal.has_ended(self, now: Moment) -> Bool { now >= @ends_at }
 

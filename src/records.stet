@@ -46,6 +46,9 @@ pub data Call {
   asked_not_to_call: Bool = false,
 }
 
+// A lead's moving of one prospect from one caller to another.
+pub data HandOver { from_id: Text, to_id: Text, handed_by: Text, handed_at: Moment }
+
 pub type Reason = Text
   where not it.is_blank() and it.char_count() <= 200, "Give a reason of up to 200 characters."
 

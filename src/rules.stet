@@ -58,11 +58,12 @@ fn is_only_one_uncalled(db: State, key: ProspectKey, dealt: Deal) -> Bool {
   })
 }
 
-// A deal is never removed, and only its outcome can change.
+// A deal is never removed, and only its outcome and its caller can change.
 pub fn deals_are_final(before: State, after: State) -> Bool {
   after.deals.all_changes(before.deals, (_, old_deal, new_deal) => {
     was = old_deal else return true
-    new_deal == was.with_outcome(new_deal?.outcome)
+    dealt = new_deal else return false
+    dealt == was.with_outcome(dealt.outcome).with_caller(dealt.caller_id)
   })
 }
 
@@ -135,8 +136,36 @@ fn matches_history(db: State, key: ProspectKey) -> Bool {
   dealt.outcome is none
 }
 
+// ## Hand-overs
+
+pub fn callers_change_only_by_hand_overs(before: State, after: State) -> Bool {
+  after.deals.all_changes(before.deals, (key, old_deal, new_deal) => {
+    was = old_deal else return true
+    new_deal?.caller_id == was.caller_id
+      or after.hand_overs.count_under(key) > before.hand_overs.count_under(key)
+  })
+}
+
+pub fn hand_overs_are_only_added_by_leads(before: State, after: State, tx: Tx) -> Bool {
+  after.hand_overs.all_changes(before.hand_overs, (_, old_row, new_row) => {
+    (none, some(handed)) = (old_row, new_row) else return false
+    roles.is_lead(tx.role) and handed.handed_by == tx.user_id and handed.handed_at == tx.now
+  })
+}
+
+pub fn hand_overs_move_running_prospects(before: State, after: State) -> Bool {
+  after.hand_overs.all_changes(before.hand_overs, (key, _, new_row) => {
+    handed = new_row else return true
+    was = before.deals.get((key.0, key.1)) else return false
+    handed.handed_at < was.ends_at
+      and handed.from_id == was.caller_id
+      and handed.to_id != was.caller_id
+      and after.deals.get((key.0, key.1))?.caller_id == handed.to_id
+  })
+}
+
 // ## Balance
-// Deals are final, so only a new one can move a caller's totals.
+// A deal's version is final, so a caller's totals move only when they gain or lose a prospect.
 
 fn is_balanced(db: State, campaign_id: Str, caller_id: Str) -> Bool {
   gap = db.dealt_count(campaign_id, caller_id, :a) - db.dealt_count(campaign_id, caller_id, :b)
@@ -144,16 +173,22 @@ fn is_balanced(db: State, campaign_id: Str, caller_id: Str) -> Bool {
 }
 
 pub fn callers_are_balanced(before: State, after: State) -> Bool {
-  after.deals.all_changes(before.deals, (key, old_deal, new_deal) => {
-    (none, some(dealt)) = (old_deal, new_deal) else return true
-    is_balanced(after, key.0, dealt.caller_id)
-  })
+  all_who_gain_or_lose(before, after, (id, caller_id) => is_balanced(after, id, caller_id))
 }
 
 pub fn callers_stay_balanced(before: State, after: State) -> Bool {
+  all_who_gain_or_lose(before, after, (id, caller_id) => {
+    is_balanced(after, id, caller_id) or not is_balanced(before, id, caller_id)
+  })
+}
+
+// `passes` is given a campaign's id and a caller's.
+fn all_who_gain_or_lose(before: State, after: State, passes: fn(Str, Str) -> Bool) -> Bool {
   after.deals.all_changes(before.deals, (key, old_deal, new_deal) => {
-    (none, some(dealt)) = (old_deal, new_deal) else return true
-    is_balanced(after, key.0, dealt.caller_id) or not is_balanced(before, key.0, dealt.caller_id)
+    if old_deal?.caller_id == new_deal?.caller_id { return true }
+    if old_deal is some(was) and not passes(key.0, was.caller_id) { return false }
+    dealt = new_deal else return true
+    passes(key.0, dealt.caller_id)
   })
 }
 

@@ -6,7 +6,7 @@ import server/saved_state
 import server/store
 import ../share/phone { local_digits }
 import ./deal { Deal, Version }
-import ./records { Call, Campaign, Entry, Listing }
+import ./records { Call, Campaign, Entry, HandOver, Listing }
 import ./roles { Role }
 import ./rules
 import ./valid
@@ -51,6 +51,9 @@ pub type State {
 
   // By the prospect's key, and then the call's id.
   pub calls: store.Table<(Text, Text, Text), Call> = store.Table(),
+
+  // By the prospect's key, and then the hand-over's id.
+  pub hand_overs: store.Table<(Text, Text, Text), HandOver> = store.Table(),
 
   // One list for all campaigns, by id.
   pub do_not_call: store.Table<Text, Entry, store.InMemory, EntryIndexes> = store.Table(),
@@ -116,7 +119,8 @@ pub State is saved_state.Stored {
   // saved. Each `proved require` also has `stet prove` show that no mutation can break that rule.
   fn rules(before: State, after: State, edit tx: saved_state.Tx) {
     // A new table won't compile until it's listed here, as a reminder to give it a rule.
-    State { names, campaigns: _, prospects: _, deals: _, calls: _, do_not_call: _ } = after
+    State { names, campaigns: _, prospects: _, deals: _, calls: _, hand_overs: _, do_not_call: _ } =
+      after
     is_lead = roles.is_lead(tx.role)
 
     only_own_name = names.all_changes(before.names, (member_id, _, _) => member_id == tx.user_id)
@@ -141,10 +145,28 @@ pub State is saved_state.Stored {
     proved require kept_fair_start
 
     kept_deals = tx.keeps_rule(
-      "once dealt, a prospect's version, caller, deadline and details never change",
+      "once dealt, a prospect's version, deadline and details never change",
       rules.deals_are_final(before, after) and rules.dealt_prospects_are_fixed(before, after),
     )
     proved require kept_deals
+
+    kept_callers = tx.keeps_rule(
+      "a prospect's caller changes only by a hand-over",
+      rules.callers_change_only_by_hand_overs(before, after),
+    )
+    proved require kept_callers
+
+    kept_hand_overs = tx.keeps_rule(
+      "a hand-over says which lead made it and when, and is never edited or removed",
+      rules.hand_overs_are_only_added_by_leads(before, after, tx),
+    )
+    proved require kept_hand_overs
+
+    kept_moves = tx.keeps_rule(
+      "a hand-over moves a running prospect from their caller to another",
+      rules.hand_overs_move_running_prospects(before, after),
+    )
+    proved require kept_moves
 
     kept_deadlines = tx.keeps_rule(
       "a result can't change once the time is up",
@@ -177,7 +199,7 @@ pub State is saved_state.Stored {
     proved require kept_results_logged
 
     kept_balance = tx.keeps_rule(
-      "no deal takes a caller out of balance",
+      "no deal or hand-over takes a caller out of balance",
       rules.callers_stay_balanced(before, after),
     )
     proved require kept_balance

@@ -139,11 +139,10 @@ test "a caller can't take a prospect while another is running with no result" {
   expect two_at_once == rule
 }
 
-test "once dealt, a prospect's version, caller, deadline and details never change" {
-  rule = "once dealt, a prospect's version, caller, deadline and details never change"
+test "once dealt, a prospect's version, deadline and details never change" {
+  rule = "once dealt, a prospect's version, deadline and details never change"
   user_id = each("ann", "lee", "ada", "")
   expect editing_deal(user_id, row => row = deal.forged(row, version: :b)) == rule
-  expect editing_deal(user_id, row => row = deal.forged(row, caller_id: "bo")) == rule
   expect editing_deal(user_id, row => row = deal.forged(row, ends_at: row.ends_at + 1h)) == rule
   expect broken_by(user_id, db => db.deals.remove(("spring", "1"))) == rule
 
@@ -214,7 +213,7 @@ test "a result is that of the history's last call in time" {
 }
 
 test "each caller's totals for the two versions differ by at most one" {
-  rule = "no deal takes a caller out of balance"
+  rule = "no deal or hand-over takes a caller out of balance"
   expect dealing("ann", Deal("ann", :b, start, 7)) is none
   expect dealing("ann", Deal("ann", :a, start, 7)) == rule
   both_b = broken_by("bo", db => {
@@ -227,6 +226,72 @@ test "each caller's totals for the two versions differ by at most one" {
 test "rows that were saved out of balance are refused too" {
   expect dealing_after(("spring", "2"), Deal("ann", :a, start, 7), start + 168h, :a)
     == "each caller's totals for the two versions differ by at most one"
+}
+
+// ## Hand-overs
+
+const lees_hand_over = HandOver { from_id: "ann", to_id: "bo", handed_by: "lee", handed_at: start }
+
+// Gives one of Spring's prospects to Bo, and saves this as the reason.
+fn give_to_bo(edit db: State, prospect_id: Str, handed: HandOver = lees_hand_over) {
+  _ = db.deals.update(("spring", prospect_id), row => row = row.with_caller("bo"))
+  db.hand_overs.put(("spring", prospect_id, "next"), handed)
+}
+
+fn handing(user_id: Str, handed: HandOver, now: Moment = start) -> Text? {
+  broken_by(user_id, now, db => give_to_bo(edit db, "1", handed))
+}
+
+test "a prospect's caller changes only by a hand-over" {
+  expect handing("lee", lees_hand_over) is none
+  user_id = each("ann", "lee", "ada", "")
+  expect editing_deal(user_id, row => row = deal.forged(row, caller_id: "bo"))
+    == "a prospect's caller changes only by a hand-over"
+}
+
+test "a hand-over says which lead made it and when, and is never edited or removed" {
+  rule = "a hand-over says which lead made it and when, and is never edited or removed"
+  user_id = each("ann", "bo", "", "ada")
+  expect handing(user_id, HandOver { ..lees_hand_over, handed_by: user_id })
+    == only_if(user_id != "ada", rule)
+  expect handing("ada", lees_hand_over) == rule
+  expect handing("lee", lees_hand_over, start + 1h) == rule
+
+  var handed = sample_state()
+  give_to_bo(edit handed, "1")
+  key = ("spring", "1", "next")
+  adas = HandOver { ..lees_hand_over, handed_by: "ada" }
+  expect broken_from(handed, "ada", start, db => db.hand_overs.put(key, adas)) == rule
+  expect broken_from(handed, "ada", start, db => db.hand_overs.remove(key)) == rule
+}
+
+test "a hand-over moves a running prospect from their caller to another" {
+  rule = "a hand-over moves a running prospect from their caller to another"
+  now = start + each(168h - 1ms, 168h)
+  expect handing("lee", HandOver { ..lees_hand_over, handed_at: now }, now)
+    == only_if(now == start + 168h, rule)
+  expect handing("lee", HandOver { ..lees_hand_over, from_id: "cy" }) == rule
+  expect handing("lee", HandOver { ..lees_hand_over, to_id: "cy" }) == rule
+  expect broken_by("lee", db => give_to_bo(edit db, "2")) == rule
+  unmoved = HandOver { ..lees_hand_over, to_id: each("ann", "bo") }
+  expect broken_by("lee", db => db.hand_overs.put(("spring", "1", "next"), unmoved)) == rule
+}
+
+test "a hand-over takes neither of its callers out of balance" {
+  rule = "no deal or hand-over takes a caller out of balance"
+  version = each(Version.a, Version.b)
+  var bo_has_one = sample_state()
+  bo_has_one.deals.put(("spring", "2"), Deal("bo", version, start, 7))
+  expect broken_from(bo_has_one, "lee", start, db => give_to_bo(edit db, "1"))
+    == only_if(version is :a, rule)
+
+  // Ann would be left with two of B.
+  var ann_has_three = sample_state()
+  for id in ["2", "3"] {
+    ann_has_three.deals.put(("spring", id), Deal("ann", :b, start, 7))
+  }
+
+  expect broken_from(ann_has_three, "lee", start, db => give_to_bo(edit db, "1")) == rule
 }
 
 // ## The do-not-call list
