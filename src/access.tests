@@ -7,8 +7,9 @@ import ./call_log
 import ./campaigns { Setup, spring }
 import ./desk { open_campaign, opened, taken_by }
 import ./do_not_call { pasted }
+import ./hand_overs { handing }
 import ./main { play }
-import ./people { invited }
+import ./people { id_of, invited }
 import ./prospects { numbered }
 import ./records { Contact, Pitch, PitchTitle, Script, Terms }
 
@@ -25,7 +26,7 @@ test "each route keeps users apart" with scenarios {
   ])
 }
 
-// The test above lets a `:shared` route send anything. Each of the next six plays a scene twice,
+// The test above lets a `:shared` route send anything. Each of the next seven plays a scene twice,
 // changing only a secret, and fails if any route then sends an outsider something different.
 test "only a lead can tell what a caller's email address is" with scenarios {
   set_time_limit(5m)
@@ -38,6 +39,12 @@ test "only a lead can tell what a caller's email address is" with scenarios {
       () => admin.post_call(Server.people.invite("Ann", "amy@example.com", :caller)),
     )
   })
+}
+
+// The tests can't make this request up by themselves, since its arguments have to agree.
+fn try_hand_over(caller: TestClient, id: Str, from_name: Str, to_name: Str) {
+  admin = signed_in("admin")
+  expect handing(caller, id, id_of(admin, from_name), id_of(admin, to_name), 1) is not none
 }
 
 test "a caller can't tell who is still on the list" with scenarios {
@@ -55,6 +62,7 @@ test "a caller can't tell who is still on the list" with scenarios {
         Contact { name: "Cold Cal", phone: "555 0222" },
       ])),
     )
+    try_hand_over(bo, id, "bo", "lee")
   })
 }
 
@@ -68,6 +76,7 @@ test "a caller who hasn't taken anyone can't tell what the pitches say" with sce
       () => lee.post_call(Server.campaigns.update(id, Edit.of(spring, pitching("Cheap")))),
       () => lee.post_call(Server.campaigns.update(id, Edit.of(spring, pitching("Quick")))),
     )
+    try_hand_over(bo, id, "bo", "lee")
   })
 }
 
@@ -90,6 +99,22 @@ test "a caller can't tell what another's prospect said" with scenarios {
       outsiders: [bo, anonymous()],
       () => ann.post_call(Server.call_log.log(id, anns, Seen.of(0), :yes, "Wants a demo")),
     )
+    try_hand_over(bo, id, "ann", "bo")
+  })
+}
+
+test "a former caller can't tell what a prospect said after they moved" with scenarios {
+  set_time_limit(5m)
+  two_worlds.run(play, worlds => {
+    ((lee, id), (ann, ann_id), (bo, bo_id)) = (opened(1), invited("ann"), invited("bo"))
+    moved = taken_by(ann, id).id
+    expect handing(lee, id, ann_id, bo_id, 1) is none
+    _ = worlds.secretly(
+      owner: bo,
+      outsiders: [ann, anonymous()],
+      () => bo.post_call(Server.call_log.log(id, moved, Seen.of(0), :yes, "Wants a demo")),
+    )
+    try_hand_over(ann, id, "bo", "ann")
   })
 }
 
@@ -103,6 +128,7 @@ test "a caller can't tell that a number is listed, unless it's a prospect's" wit
       outsiders: [bo, anonymous()],
       () => lee.post_call(Server.do_not_call.paste(["555 0111"])),
     )
+    try_hand_over(bo, id, "bo", "lee")
   })
 }
 
@@ -117,6 +143,7 @@ test "a caller whose prospect is marked can't tell who listed the number, or why
       () => ann.post_call(Server.call_log.log(id, anns, Seen.of(0), :no, "Never again", true)),
       () => lee.post_call(Server.do_not_call.paste(["+1 415 555 0001"])),
     )
+    try_hand_over(bo, id, "ann", "bo")
   })
 }
 
@@ -141,6 +168,7 @@ fn set_up_users(name: Str) -> Customer {
     staff: [copy admin, copy clerk],  // They may see every user's data.
     staff_only: [
       "/_calls/do_not_call/*",
+      "/_calls/hand_overs/*",
       "/_calls/people/*",
       "/_calls/prospects/*",
       "/_calls/results/*",

@@ -7,6 +7,7 @@ import ./call_log
 import ./campaigns
 import ./desk
 import ./do_not_call
+import ./hand_overs
 import ./people
 import ./prospects
 import ./reset
@@ -26,6 +27,7 @@ pub fn add(edit router: backend.Router) {
   call_log.add_routes(edit router)
   campaigns.add_routes(edit router)
   desk.add_routes(edit router)
+  hand_overs.add_routes(edit router)
   people.add_routes(edit router)
   reset.add_routes(edit router)
   results.add_routes(edit router)
