@@ -7,16 +7,18 @@ import ./access
 import ./account
 import ./deal { Version }
 import ./do_not_call
+import ./hand_overs { ShownHandOver }
 import ./records { Call, Contact, Note, Outcome, Pitch }
 import ./state { ProspectKey, State }
 import ./valid
 
-// `script` is that of the dealt version only, with its blanks filled in. `history` has the latest
-// call first.
+// `script` is that of the dealt version only, with its blanks filled in. `history` and `hand_overs`
+// each have the latest first, and their ids sort in the order that they were made.
 pub data CallSheet {
   id: Text,
   contact: Contact,
   caller: Text,
+  taken_by: Text,
   version: Version,
   title: Text,
   script: Text,
@@ -26,6 +28,7 @@ pub data CallSheet {
   outcome: Outcome?,
   is_do_not_call: Bool,
   history: List<LoggedCall>,
+  hand_overs: List<ShownHandOver>,
 }
 
 pub data LoggedCall {
@@ -62,10 +65,12 @@ export query sheet(user: User, db: State, now: Now, id: Text, prospect_id: Text)
   terms = access.campaign(db, user, id).terms
   pitch = if dealt.version is :a { terms.a } else { terms.b }
   caller = account.name_of(db, dealt.caller_id)
+  handed = hand_overs.history(db, key)
   CallSheet {
     id: prospect_id,
     contact,
     caller,
+    taken_by: handed.last()?.from else caller,
     version: dealt.version,
     title: pitch.title,
     script: fill_in(pitch.script, contact, caller),
@@ -75,6 +80,7 @@ export query sheet(user: User, db: State, now: Now, id: Text, prospect_id: Text)
     outcome: dealt.outcome,
     is_do_not_call: access.is_do_not_call(db, key),
     history: history(db, user, key),
+    hand_overs: handed,
   }
 }
 

@@ -7,6 +7,20 @@ import ./records { HandOver }
 import ./roles
 import ./state { ProspectKey, State }
 
+// A line of a prospect's history, with everyone's name as it is today.
+pub data ShownHandOver { key id: Text, from: Text, to: Text, handed_by: Text, handed_at: Moment }
+
+// The latest comes first, so the last is from whoever took the prospect.
+pub fn history(db: State, key: ProspectKey) -> List<ShownHandOver> {
+  db.hand_overs.all().under(key).reversed().to_list().map(((row_key, handed)) => ShownHandOver {
+    id: row_key.2,
+    from: account.name_of(db, handed.from_id),
+    to: account.name_of(db, handed.to_id),
+    handed_by: account.name_of(db, handed.handed_by),
+    handed_at: handed.handed_at,
+  })
+}
+
 // Moves all of them in one campaign, or none. `count_seen` is the number that the lead confirmed.
 export mutation hand_over(
   staff: Staff,

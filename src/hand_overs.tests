@@ -1,10 +1,13 @@
-import server/scenarios { TestClient, anonymous, wait }
-import ./call_log
+import test_tabs { css }
+import server/scenarios { TestClient, anonymous, becomes_true, kill, start, wait }
+import ./call_log { log_as }
 import ./deal { Version }
 import ./desk { called_by, open_campaign, opened, refusal, taken_by }
+import ./do_not_call { pasted }
 import ./main { play }
 import ./people { invited }
 import ./prospects { Prospect }
+import ./records { Contact, Outcome }
 import ./results
 import ./campaigns
 
@@ -163,9 +166,119 @@ test "a caller who is handed a prospect with no result owes that as well as thei
     expect owed.size == 2
     for prospect in if each(false, true) { owed.reversed() } else { owed } {
       expect refusal(bo, id)?.starts_with("Log a result") == true
-      call_log.log_as(bo, id, prospect.id, :no)
+      log_as(bo, id, prospect.id, :no)
     }
 
     expect refusal(bo, id) is none
+  })
+}
+
+// ## What the callers see
+
+// Ann has four running prospects and Bo has two, as in the ticket. Returns Ann's.
+fn work_spring(ann: TestClient, bo: TestClient, id: Str) -> List<Prospect> {
+  for _ in 0..2 { _ = called_by(bo, id, :no) }
+  [Outcome.undecided, :undecided, :not_reached, :yes].map(outcome => {
+    wait(1m)
+    taken = taken_by(ann, id)
+    log_as(ann, id, taken.id, outcome, "Ann's note")
+    taken
+  })
+}
+
+fn counted_yeses(lead: TestClient, id: Str) -> List<(Text, Int)> {
+  rows = lead.send(Server.results.of_campaign(id)).callers
+  rows.map(it => (it.name, it.sides.a.counted.yes + it.sides.b.counted.yes))
+}
+
+test "the new caller has the same sheet, with its history, and a yes counts at the same deadline"
+    with scenarios, test_tabs {
+  play(() => {
+    ((lee, id), (ann, ann_id), (bo, bo_id)) = (opened(8), invited("ann"), invited("bo"))
+    undecided = copy work_spring(ann, bo, id)[0]
+    anns = ann.send(Server.call_log.sheet(id, undecided.id))
+    wait(3h)
+    expect handing(lee, id, ann_id, bo_id, 4) is none
+    wait(2h)
+
+    bos = bo.send(Server.call_log.sheet(id, undecided.id))
+    expect (bos.version, bos.ends_at, bos.history) == (anns.version, anns.ends_at, anns.history)
+    tab = bo.open_tab("/desk/{id}/{undecided.id}")
+    expect tab.has_text(css(".spoken"), "it's bo.")
+    expect tab.has_text(css(".standing"), "logged before Mar 3, 2027, 9:01")
+    expect tab.texts(css(".history small")) == [
+      "Handed over from ann to bo by lee, 2 hours ago",
+      "ann, 5 hours ago",
+      "Taken by ann, 5 hours ago",
+    ]
+    expect tab.has_text(css(".history"), "Ann's note")
+
+    tab.click("Said yes")
+    tab.click("Log call")
+    tab.visit("/desk/{id}/{undecided.id}")
+    expect tab.texts(css(".history small"))[..2]
+      == ["bo, now", "Handed over from ann to bo by lee, 2 hours ago"]
+    tab.close()
+
+    wait(anns.ends_at - Clock.now() - 1s)
+    expect counted_yeses(lee, id) == [("bo", 0)]
+    wait(1s)
+    expect counted_yeses(lee, id) == [("bo", 1)]
+  })
+}
+
+test "prospects can be handed on, and their histories keep each hand-over through a restart"
+    with scenarios, test_tabs {
+  play(() => {
+    ((lee, id), (ann, ann_id), (bo, bo_id)) = (opened(8), invited("ann"), invited("bo"))
+    ((max, _), (cy, cy_id)) = (invited("max", :lead), invited("cy"))
+    anns = work_spring(ann, bo, id).map(it => it.id)
+    expect handing(lee, id, ann_id, bo_id, 4) is none
+    expect handing(max, id, ann_id, cy_id, 4)?.contains("nobody to move") == true
+    expect handing(lee, id, bo_id, cy_id, 6) is none
+    if each(false, true) {
+      kill()
+      start([])
+    }
+
+    expect dealt_by_caller(lee, id) == ["cy 3 3"]
+    (first, second) = ("Handed over from ann to bo by lee", "Handed over from bo to cy by lee")
+    for prospect in cy.send(Server.desk.mine(id)).prospects {
+      tab = cy.open_tab("/desk/{id}/{prospect.id}")
+      lines = tab.texts(css(".history small")).map(line => Text(line.cut(',').0))
+      if anns.has(prospect.id) {
+        expect lines == [second, first, "ann", "Taken by ann"]
+      } else {
+        expect lines == [second, "bo", "Taken by bo"]
+      }
+
+      tab.close()
+    }
+  })
+}
+
+test "a marked prospect with no result holds up their new caller, and not their former one"
+    with scenarios, test_tabs {
+  play(() => {
+    ((lee, id), (ann, ann_id), (cy, cy_id)) = (opened(0), invited("ann"), invited("cy"))
+    _ = lee.send(Server.prospects.add(id, [Contact { name: "Raj Rao", phone: "415 555 0101" }]))
+    raj = taken_by(ann, id)
+    _ = lee.send(Server.prospects.add(id, prospects.numbered(2)))
+    _ = pasted(lee, ["415 555 0101"])
+    anns_tab = ann.open_tab("/desk/{id}/{raj.id}")
+    expect handing(lee, id, ann_id, cy_id, 1) is none
+
+    expect becomes_true(5s, () => anns_tab.is_visible("That prospect isn't on your list."))
+    expect not anns_tab.screen().contains("Raj") and refusal(ann, id) is none
+
+    tab = cy.open_tab("/desk/{id}")
+    tab.click("Do not call (1)")
+    expect tab.texts(css("aside strong")) == ["Raj Rao"] and not tab.is_visible("Take a prospect")
+    expect refusal(cy, id)?.starts_with("Log a result") == true
+    tab.click("Go to Raj Rao")
+    expect tab.has_text(css(".alert"), "This number is on the do-not-call list.")
+    tab.click("Not reached")
+    tab.click("Log call")
+    expect refusal(cy, id) is none
   })
 }

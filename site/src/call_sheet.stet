@@ -6,6 +6,7 @@ import widgets/dialog
 import widgets/relative_time { RelativeTime }
 import widgets/toasts
 import ../../src/call_log { CallSheet, LoggedCall }
+import ../../src/hand_overs { ShownHandOver }
 import ../../src/records { Contact, Note, Outcome }
 import ./parts { letter, Mark, outcome_label, OutcomeBadge }
 
@@ -141,18 +142,47 @@ view LogForm(campaign_id: Text, sheet: CallSheet, on.logged) {
   </form>
 }
 
+type HistoryLine = call(LoggedCall) | hand_over(ShownHandOver)
+
+fn HistoryLine.id(self) -> Text {
+  match self {
+    :call(call) => call.id
+    :hand_over(handed) => handed.id
+  }
+}
+
+fn latest_first(sheet: CallSheet) -> List<HistoryLine> {
+  logged = sheet.history.map(it => HistoryLine.call(it))
+  handed = sheet.hand_overs.map(it => HistoryLine.hand_over(it))
+  (logged + handed).sorted_by(line => line.id()).reversed()
+}
+
 view History(sheet: CallSheet) {
   <ol class="history" aria-label="History">
-    for call in sheet.history { <HistoryRow call={call}/> }
+    for line in latest_first(sheet) key line.id() {
+      match line {
+        :call(call) => <CallRow call={call}/>
+        :hand_over(handed) => <HandOverRow handed={handed}/>
+      }
+    }
     <li>
       <small class="muted">
-        "Taken by {sheet.caller}, "<RelativeTime at={sheet.dealt_at} is_past={true}/>
+        "Taken by {sheet.taken_by}, "<RelativeTime at={sheet.dealt_at} is_past={true}/>
       </small>
     </li>
   </ol>
 }
 
-view HistoryRow(call: LoggedCall) {
+view HandOverRow(handed: ShownHandOver) {
+  <li>
+    <small class="muted">
+      "Handed over from {handed.from} to {handed.to} by {handed.handed_by}, "
+      <RelativeTime at={handed.handed_at} is_past={true}/>
+    </small>
+  </li>
+}
+
+view CallRow(call: LoggedCall) {
   <li>
     <p class="row">
       <strong>{outcome_label(call.outcome)}</strong>
