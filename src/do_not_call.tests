@@ -99,7 +99,7 @@ fn left_and_held(person: TestClient, id: Str) -> (Int, Int) {
   (summary.untaken, summary.held_back)
 }
 
-fn downloaded(tab: BrowserTab) -> List<Text> {
+pub fn downloaded(tab: BrowserTab) -> List<Text> {
   tab.click("Download")
   file = tab.downloads().last() else panic("nothing was downloaded")
   csv.rows(file.text(), ',').map(row => row.join("|"))

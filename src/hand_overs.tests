@@ -1,9 +1,9 @@
-import test_tabs { css }
+import test_tabs { BrowserTab, css }
 import server/scenarios { TestClient, anonymous, becomes_true, kill, start, wait }
 import ./call_log { log_as }
 import ./deal { Version }
 import ./desk { called_by, open_campaign, opened, refusal, taken_by }
-import ./do_not_call { pasted }
+import ./do_not_call { downloaded, pasted }
 import ./main { play }
 import ./people { invited }
 import ./prospects { Prospect }
@@ -280,5 +280,102 @@ test "a marked prospect with no result holds up their new caller, and not their 
     tab.click("Not reached")
     tab.click("Log call")
     expect refusal(cy, id) is none
+  })
+}
+
+// ## The lead's page
+
+fn asking(lead: TestClient, id: Str, name: Str) -> BrowserTab {
+  tab = lead.open_tab("/campaigns/{id}")
+  tab.click("Hand over {name}'s prospects")
+  tab
+}
+
+test "a lead hands a disabled caller's prospects over, and the overall figures stay as they were"
+    with scenarios, test_tabs {
+  play(() => {
+    ((lee, id), (ann, ann_id), (bo, bo_id)) = (opened(8), invited("ann"), invited("bo"))
+    _ = work_spring(ann, bo, id)
+    lee.send(Server.people.set_disabled(ann_id, true))
+    (figures, summary) =
+      (lee.send(Server.results.of_campaign(id)), lee.send(Server.campaigns.summary(id)))
+
+    tab = asking(lee, id, "ann")
+    expect tab.is_visible("4 running prospects will move.")
+    tab.type("New caller", bo_id)
+    tab.click("Hand them over")
+    expect tab.is_visible("Handed over 4 prospects.") and tab.count(css("dialog")) == 0
+    expect tab.count(css("tbody tr")) == 1 and tab.texts(css("tbody td"))[..3] == ["bo", "3", "3"]
+    after = lee.send(Server.results.of_campaign(id))
+    expect after == results.Results { ..figures, callers: after.callers }
+    expect lee.send(Server.campaigns.summary(id)) == summary and summary.untaken == 2
+
+    tab.click("Prospects")
+    expect tab.count(css("td", text: "bo")) == 6 and tab.count(css("td", text: "ann")) == 0
+    expect downloaded(tab).count(row => row.contains("|Still running|bo|")) == 6
+    desk = bo.open_tab("/desk/{id}")
+    expect desk.is_visible("Follow up (3)") and desk.is_visible("Answered (3)")
+  })
+}
+
+test "a lead is offered only the other callers who have joined and aren't disabled"
+    with scenarios, test_tabs {
+  play(() => {
+    ((lee, id), (ann, _), (_, di_id)) = (opened(3), invited("ann"), invited("di"))
+    lee.send(Server.people.set_disabled(di_id, true))
+    lee.send(Server.people.invite("ed", "ed@example.com", :caller))
+    _ = call_two(ann, id)
+    wait(48h)
+    _ = taken_by(ann, id)
+    lee.send(Server.campaigns.pause(id))
+
+    tab = asking(lee, id, "ann")
+    expect tab.is_visible("1 running prospect will move.")
+    expect tab.has_text(css("dialog"), "No other caller can have them.")
+    lee.send(Server.people.set_disabled(di_id, false))
+    expect becomes_true(5s, () => not tab.has_text(css("dialog"), "No other caller"))
+    expect tab.texts(css("option")) == ["Choose a caller", "di (di@example.com)"]
+
+    // Nobody is chosen for them.
+    tab.click("Hand them over")
+    tab.click("Cancel")
+    expect table_of(lee, id).all(it => it.caller == "ann")
+  })
+}
+
+test "a lead whose hand-over is overtaken by another's is told that there's nobody to move"
+    with scenarios, test_tabs {
+  play(() => {
+    ((lee, id), (ann, ann_id), (_, bo_id)) = (opened(2), invited("ann"), invited("bo"))
+    ((max, _), (_, cy_id)) = (invited("max", :lead), invited("cy"))
+    _ = call_two(ann, id)
+    tab = asking(max, id, "ann")
+    tab.type("New caller", cy_id)
+    tab.set_network(:late_request(2s))
+    tab.click("Hand them over")
+    expect handing(lee, id, ann_id, bo_id, 2) is none
+    wait(10s)
+
+    expect tab.is_visible("That caller has no running prospects here, so there's nobody to move.")
+    expect tab.is_disabled("Hand them over") and dealt_by_caller(lee, id) == ["bo 1 1"]
+  })
+}
+
+test "a lead has to confirm again if the number who would move changes" with scenarios, test_tabs {
+  play(() => {
+    ((lee, id), (ann, _), (_, bo_id)) = (opened(3), invited("ann"), invited("bo"))
+    _ = called_by(ann, id, :no)
+    tab = asking(lee, id, "ann")
+    tab.type("New caller", bo_id)
+    _ = called_by(ann, id, :no)
+    expect becomes_true(5s, () => tab.is_visible("2 running prospects will move."))
+    tab.click("Hand them over")
+    expect dealt_by_caller(lee, id) == ["ann 1 1"]
+
+    tab.set_network(:lost_reply(1))
+    tab.click("Hand them over")
+    wait(3s)
+    expect becomes_true(45s, () => tab.is_visible("Handed over 2 prospects."))
+    expect dealt_by_caller(lee, id) == ["bo 1 1"]
   })
 }

@@ -50,7 +50,8 @@ test "the lead sees each version's counts, with the running prospects apart"
     expect tab.has_text(css(".running"), "next is counted Mar 5, 2027, 9:00")
     expect tab.has_text(css(".running"), "last Mar 5, 2027, 10:00")
     expect tab.texts(css("tbody td")) == [
-      "ann", "4", "4", "0 of 2", "1 of 2", "1", "0", "bo", "3", "3", "1 of 3", "2 of 3", "0", "0",
+      "ann", "4", "4", "0 of 2", "1 of 2", "1", "0", "Hand over",
+      "bo", "3", "3", "1 of 3", "2 of 3", "0", "0", "",
     ]
 
     tab.visit("/")
@@ -88,7 +89,7 @@ test "a caller with an odd total is shown with one more of the version that they
     (a, b) = if taken_by(ann, id).version == :a { ("1", "0") } else { ("0", "1") }
     expect becomes_true(
       5s,
-      () => tab.texts(css("tbody td")) == ["ann", a, b, "0 of 0", "0 of 0", a, b],
+      () => tab.texts(css("tbody td")) == ["ann", a, b, "0 of 0", "0 of 0", a, b, "Hand over"],
     )
   })
 }
@@ -96,7 +97,7 @@ test "a caller with an odd total is shown with one more of the version that they
 fn cells_by_caller(lead: TestClient, id: Str) -> List<Text> {
   tab = lead.open_tab("/campaigns/{id}")
   expect tab.texts(css("thead th"))[3..]
-    == ["Counted yeses, A", "Counted yeses, B", "Unreached, A", "Unreached, B"]
+    == ["Counted yeses, A", "Counted yeses, B", "Unreached, A", "Unreached, B", "Actions"]
   cells = tab.texts(css("tbody td"))
   tab.close()
   cells
@@ -106,15 +107,15 @@ test "a prospect is unreached until a call reaches them in time" with scenarios,
   play(() => {
     ((lee, id), ann) = (opened(4), joined("ann"))
     make_calls(ann, id, [:not_reached, :not_reached], [:yes, :no])
-    expect cells_by_caller(lee, id) == ["ann", "2", "2", "0 of 0", "0 of 0", "2", "0"]
+    expect cells_by_caller(lee, id) == ["ann", "2", "2", "0 of 0", "0 of 0", "2", "0", "Hand over"]
 
     skipped = lee.send(Server.prospects.list(id)).filter(it => it.version == :a)
     log_as(ann, id, skipped[0].id, :undecided)
-    expect cells_by_caller(lee, id) == ["ann", "2", "2", "0 of 0", "0 of 0", "1", "0"]
+    expect cells_by_caller(lee, id) == ["ann", "2", "2", "0 of 0", "0 of 0", "1", "0", "Hand over"]
 
     wait(48h)
     log_as(ann, id, skipped[1].id, :yes)
-    expect cells_by_caller(lee, id) == ["ann", "2", "2", "0 of 2", "1 of 2", "1", "0"]
+    expect cells_by_caller(lee, id) == ["ann", "2", "2", "0 of 2", "1 of 2", "1", "0", ""]
   })
 }
 
@@ -123,9 +124,9 @@ test "a prospect with no result is unreached, before and after their time ends"
   play(() => {
     ((lee, id), bo) = (opened(1), joined("bo"))
     (a, b) = if taken_by(bo, id).version == :a { ("1", "0") } else { ("0", "1") }
-    expect cells_by_caller(lee, id) == ["bo", a, b, "0 of 0", "0 of 0", a, b]
+    expect cells_by_caller(lee, id) == ["bo", a, b, "0 of 0", "0 of 0", a, b, "Hand over"]
     wait(48h)
-    expect cells_by_caller(lee, id) == ["bo", a, b, "0 of {a}", "0 of {b}", a, b]
+    expect cells_by_caller(lee, id) == ["bo", a, b, "0 of {a}", "0 of {b}", a, b, ""]
   })
 }
 

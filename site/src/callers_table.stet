@@ -1,10 +1,12 @@
 // How many of each version each caller was dealt, how their counted prospects answered, and how
-// many they haven't reached.
+// many they haven't reached. A lead hands a caller's prospects over from here.
 import extra/data_table { column }
 import ../../src/comparison { Side }
 import ../../src/results { CallerResults }
+import ./hand_over_dialog { HandOverDialog }
 
-pub view CallersTable(callers: List<CallerResults>) {
+pub view CallersTable(campaign_id: Text, callers: List<CallerResults>) {
+  var handing: CallerResults? = none
   live columns = [
     column("name", "Caller"),
     column("dealt_a", "Dealt A", numeric: true, has_data: false),
@@ -13,6 +15,7 @@ pub view CallersTable(callers: List<CallerResults>) {
     column("yes_b", "Counted yeses, B", numeric: true, has_data: false),
     column("unreached_a", "Unreached, A"),
     column("unreached_b", "Unreached, B"),
+    data_table.actions_column("Actions", width: 120),
   ]
   live table =
     data_table.table(callers, caller => caller.id, @columns, default_sort: "name", is_paged: false)
@@ -26,11 +29,30 @@ pub view CallersTable(callers: List<CallerResults>) {
         "yes_b" => "{yeses(caller.sides.b)}"
         "unreached_a" => "{caller.unreached_a}"
         "unreached_b" => "{caller.unreached_b}"
+        "actions" => if running(caller) > 0 {
+          <button
+            class="small"
+            aria-label="Hand over {caller.name}'s prospects"
+            on.click={@handing = caller}
+          >
+            "Hand over"
+          </button>
+        }
         else => "{caller.name}"
       }
     }
   </data_table.Table>
+  if @handing is some(from) {
+    <HandOverDialog
+      campaign_id={campaign_id}
+      from={from}
+      running={callers.filter(it => it.id == from.id).sum(running)}
+      on.close={@handing = none}
+    />
+  }
 }
+
+fn running(caller: CallerResults) -> Int { caller.sides.a.running.total + caller.sides.b.running.total }
 
 fn dealt(side: Side) -> Int { side.counted.total + side.running.total }
 

@@ -38,7 +38,7 @@ view ResultsScreen(id: Text) at "/campaigns/{id}" in CampaignLayout {
           "Each caller's totals for A and B stay within one, so a strong caller lifts both. The unreached are all who are Not reached or Not called, running or ended."
         </p>
       </hgroup>
-      <CallersTable callers={@found.callers}/>
+      <CallersTable campaign_id={id} callers={@found.callers}/>
     </div>
   }
 }

@@ -1,0 +1,2 @@
+p { margin: 0 }
+h2, p { overflow-wrap: anywhere }
