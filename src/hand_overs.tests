@@ -1,3 +1,4 @@
+import tasks
 import test_tabs { BrowserTab, css }
 import server/scenarios { TestClient, anonymous, becomes_true, kill, start, wait }
 import ./call_log { log_as }
@@ -170,6 +171,63 @@ test "a caller who is handed a prospect with no result owes that as well as thei
     }
 
     expect refusal(bo, id) is none
+  })
+}
+
+// ## Races and crashes
+
+test "of two hand-overs and a call at once, one hand-over wins, and the call can't come after it"
+    with scenarios {
+  play(() => {
+    ((lee, id), (ann, ann_id)) = (opened(1), invited("ann"))
+    to_ids = ["bo", "cy"].map(name => invited(name).1)
+    prospect_id = taken_by(ann, id).id
+    replies = simulate(only: [], () => tasks.map_index(3, i => {
+      if i < 2 {
+        return lee.post_call(Server.hand_overs.hand_over(id, ann_id, to_ids[i], Seen.of(1)))
+      }
+
+      ann.post_call(Server.call_log.log(id, prospect_id, Seen.of(0), :yes, ""))
+    }))
+
+    sheet = lee.send(Server.call_log.sheet(id, prospect_id))
+    expect sheet.hand_overs.size == 1
+    expect replies[if sheet.caller == "bo" { 1 } else { 0 }].contains("nobody to move")
+    expect sheet.history.size == if replies[2].status() == 200 { 1 } else { 0 }
+    expect sheet.history.all(call => call.id < sheet.hand_overs[0].id)
+  })
+}
+
+test "a hand-over that races with the new caller's take leaves them in balance" with scenarios {
+  play(() => {
+    ((lee, id), (ann, ann_id), (bo, bo_id)) = (opened(2), invited("ann"), invited("bo"))
+    _ = called_by(ann, id, :no)
+    replies = simulate(only: [], () => tasks.map_index(2, i => {
+      if i == 0 { return bo.post_call(Server.desk.take_next(id)) }
+      lee.post_call(Server.hand_overs.hand_over(id, ann_id, bo_id, Seen.of(1)))
+    }))
+
+    expect replies[0].status() == 200
+    if replies[1].contains("That would leave bo") {
+      expect dealt_by_caller(lee, id) is ["ann 1 0", "bo 1 0"] | ["ann 0 1", "bo 0 1"]
+    } else {
+      expect dealt_by_caller(lee, id) == ["bo 1 1"]
+    }
+  })
+}
+
+test "a hand-over is saved whole and once, even if the server crashes or its disk fails"
+    with scenarios {
+  play(() => {
+    ((lee, id), (ann, ann_id), (_, bo_id)) = (opened(2), invited("ann"), invited("bo"))
+    moving = call_two(ann, id)
+    same_call = lee.with_header("idempotency-key", "hand-over")
+    _ = simulate(
+      () => same_call.post_call(Server.hand_overs.hand_over(id, ann_id, bo_id, Seen.of(2)))
+    )
+    expect dealt_by_caller(lee, id) is ["ann 1 1"] | ["bo 1 1"]
+    expect handing(same_call, id, ann_id, bo_id, 2) is none
+    expect moving.all(it => lee.send(Server.call_log.sheet(id, it.id)).hand_overs.size == 1)
   })
 }
 

@@ -4,8 +4,9 @@ import server/scenarios { TestClient, becomes_true, kill, start, wait }
 import ./account { joined }
 import ./call_log { log_as }
 import ./desk { called_by, open_campaign, opened, taken_by }
+import ./hand_overs { handing }
 import ./main { play }
-import ./people { invited }
+import ./people { id_of, invited }
 import ./records { Outcome }
 import ./campaigns { spring }
 import ./comparison { Side }
@@ -202,6 +203,7 @@ type Step =
   | request(pick: u8, said: Outcome)
   | paste(pick: u8)
   | lift(pick: u8)
+  | hand_over(from: Caller, to: Caller)
   | next_day
   | pause_or_open
   | crash
@@ -216,6 +218,7 @@ data Taken {
   version: Version,
   day: Int,
   outcome: Outcome? = none,
+  earlier_callers: List<Caller> = [],  // with the latest first
 }
 
 data PlainEntry { phone: Text, is_lifted: Bool = false }
@@ -247,8 +250,29 @@ fn plain_unreached(taken: [Taken], version: Version) -> Int {
   taken.count(it => it.version == version and it.outcome is not some(:yes | :no | :undecided))
 }
 
+// Returns none if the hand-over has to be refused.
+fn plain_hand_over(taken: [Taken], from: Caller, to: Caller, today: Int) -> List<Taken>? {
+  var after = List<Taken>(), moved = 0
+  for it in taken {
+    if it.caller == from and today - it.day < 2 {
+      after.push(Taken { ..it, caller: to, earlier_callers: [from] + it.earlier_callers })
+      moved += 1
+    } else {
+      after.push(it)
+    }
+  }
+
+  is_even = Caller.all.all(caller => {
+    hand = after.filter(it => it.caller == caller)
+    (hand.count(it => it.version is :a) - hand.count(it => it.version is :b)).abs() <= 1
+  })
+
+  if moved > 0 and from != to and is_even { after } else { none }
+}
+
 fn play_against_model(steps: [Step]) {
   ((lee, id), callers) = (opened(5), Caller.all.map(it => joined(it.name)))
+  caller_ids = Caller.all.map(it => id_of(lee, it.name))
   var taken = List<Taken>(), today = 0, is_open = true
   var entries = List<PlainEntry>()  // with the newest first
   var untaken = numbered(5).map(it => it.phone)
@@ -295,6 +319,13 @@ fn play_against_model(steps: [Step]) {
         expect (lee.send(Server.do_not_call.lift(entry_id, "A typo")) fails _)
           == entries[at].is_lifted
         entries[at].is_lifted = true
+      }
+      :hand_over(from, to) => {
+        count = taken.count(it => it.caller == from and today - it.day < 2)
+        expected = plain_hand_over(taken, from, to, today)
+        refused = handing(lee, id, caller_ids[Int(from)], caller_ids[Int(to)], count)
+        expect (refused is none) == (expected is not none)
+        if expected is some(after) { taken = copy after }
       }
       :next_day => {
         wait(24h)
@@ -344,6 +375,13 @@ fn play_against_model(steps: [Step]) {
       expect shown.all(it => it.is_do_not_call == is_listed(entries, it.contact.phone))
     }
   }
+
+  for it in taken {
+    sheet = lee.send(Server.call_log.sheet(id, it.id))
+    expect sheet.hand_overs.map(handed => handed.from)
+      == it.earlier_callers.map(caller => Text(caller.name))
+    expect sheet.taken_by == (it.earlier_callers.last() else it.caller).name
+  }
 }
 
 test "the server agrees with a plain list of who was taken" (steps: Steps) with scenarios {
@@ -352,6 +390,6 @@ test "the server agrees with a plain list of who was taken" (steps: Steps) with 
   // Generated lists are mostly short, so each follows an opening with one prospect nearly ended,
   // and another held back.
   opening: List<Step> = [:paste(4), :deal(:ann), :next_day, :deal(:bo)]
-  ending: List<Step> = [:next_day, :next_day]
+  ending: List<Step> = [:hand_over(:bo, :ann), :next_day, :hand_over(:ann, :bo), :next_day]
   play(() => play_against_model(opening + steps + ending))
 }
