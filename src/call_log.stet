@@ -51,6 +51,7 @@ export query sheet(user: User, db: State, now: Now, id: Text, prospect_id: Text)
 
   claim if succeeds and saved is some(it) {
     (result.version, result.outcome, result.ends_at) == (it.version, it.outcome, it.ends_at)
+      and result.caller == (db.names.row(it.caller_id) else "")
       and result.has_ended == (it.ends_at <= now)
       and result.is_do_not_call == valid.is_do_not_call(db, (id, prospect_id))
       and db.campaigns.row(id) is some(campaign)

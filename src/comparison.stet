@@ -1,5 +1,6 @@
 // Counts the results of each version, keeping apart the prospects whose time is still running.
 import ./deal { Deal, Version }
+import ./valid
 
 pub data Tally { total: Int, yes: Int, no: Int, undecided: Int, not_reached: Int, not_called: Int }
 
@@ -42,6 +43,45 @@ pub proof fn an_early_answer_changes_nothing(
   require with_one_more == deals + [early] and now < early.ends_at
   claim compare(with_one_more, now).a.counted == compare(deals, now).a.counted
   claim compare(with_one_more, now).b.counted == compare(deals, now).b.counted
+}
+
+// Who calls a prospect makes no difference to any figure.
+pub proof fn callers_change_nothing(shown: Comparison, deals: [Deal], others: [Deal], now: Moment) {
+  require deals.map(it => it.with_caller("")) == others.map(it => it.with_caller(""))
+  claim shown.is_true_of(deals, now) == shown.is_true_of(others, now)
+
+  side_ignores_callers(shown.a, deals, :a, now)
+  side_ignores_callers(shown.b, deals, :b, now)
+  side_ignores_callers(shown.a, others, :a, now)
+  side_ignores_callers(shown.b, others, :b, now)
+}
+
+proof fn side_ignores_callers(shown: Side, deals: [Deal], version: Version, now: Moment) {
+  claim is_fair(shown, deals, version, now)
+    == is_fair(shown, deals.map(it => it.with_caller("")), version, now)
+
+  valid.filter_of_map(
+    deals,
+    it => it.with_caller(""),
+    it => it.version == version and it.ends_at <= now,
+  )
+  valid.filter_of_map(
+    deals,
+    it => it.with_caller(""),
+    it => it.version == version and now < it.ends_at,
+  )
+  tally_ignores_callers(
+    shown.counted,
+    deals.filter(it => it.version == version and it.ends_at <= now),
+  )
+  tally_ignores_callers(
+    shown.running,
+    deals.filter(it => it.version == version and now < it.ends_at),
+  )
+}
+
+proof fn tally_ignores_callers(shown: Tally, deals: [Deal]) {
+  claim is_tally_of(shown, deals) == is_tally_of(shown, deals.map(it => it.with_caller("")))
 }
 
 fn side(deals: [Deal], version: Version, now: Moment) -> Side {

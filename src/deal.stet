@@ -23,7 +23,14 @@ pub fn Deal.new(caller_id: Str, version: Version, now: Moment, waiting_days: Wai
 
 pub fn Deal.with_outcome(self, outcome: Outcome?) -> Deal { Deal { ..self, outcome } }
 
-pub fn Deal.with_caller(self, caller_id: Str) -> Deal { Deal { ..self, caller_id } }
+pub fn Deal.with_caller(self, caller_id: Str) -> Deal {
+  // A hand-over and the rules both call this, so only this claim would notice it changing more.
+  claim result.caller_id == caller_id
+  claim (result.version, result.dealt_at, result.ends_at, result.outcome)
+    == (@version, @dealt_at, @ends_at, @outcome)
+
+  Deal { ..self, caller_id }
+}
 
 pub fn Deal.has_ended(self, now: Moment) -> Bool { now >= @ends_at }
 

@@ -3,9 +3,12 @@ import calls { Seen }
 import server/backend { Staff, Tx }
 import ./access
 import ./account
+import ./comparison { Comparison }
+import ./deal { Version }
 import ./records { HandOver }
 import ./roles
 import ./state { ProspectKey, State }
+import ./valid
 
 // A line of a prospect's history, with everyone's name as it is today.
 pub data ShownHandOver { key id: Text, from: Text, to: Text, handed_by: Text, handed_at: Moment }
@@ -31,6 +34,38 @@ export mutation hand_over(
   to_id: Text,
   count_seen: Seen<Int>,
 ) {
+  // Just that caller's running prospects in that campaign move, and only their caller changes.
+  claim if succeeds {
+    every key: ProspectKey {
+      db.deals.row(key)
+        == if is_running_with(old db, id, from_id, tx.now, key) {
+          (old db).deals.row(key)?.with_caller(to_id)
+        } else {
+          (old db).deals.row(key)
+        }
+    }
+  }
+
+  // Each of them gains one line of history, and nobody else does.
+  claim if succeeds {
+    every key: ProspectKey {
+      db.hand_overs.count_in(:under(key)) - (old db).hand_overs.count_in(:under(key))
+        == if is_running_with(old db, id, from_id, tx.now, key) { 1 } else { 0 }
+    }
+  }
+
+  // Nobody's details or calls change, and nor does the comparison, today or on any later day.
+  claim identical(db, State { ..old db, deals: db.deals, hand_overs: db.hand_overs })
+  claim if succeeds {
+    every shown: Comparison {
+      every moment: Moment {
+        shown.is_true_of(db.deals_in(id), moment) == shown.is_true_of((old db).deals_in(id), moment)
+      }
+    }
+  }
+
+  claim succeeds == may_hand_over(old db, old tx, id, from_id, to_id, count_seen.value)
+
   _ = access.campaign_to_lead(db, staff, id)
   moving = running_prospects(db, id, from_id, tx.now)
   if moving.is_empty() {
@@ -46,14 +81,104 @@ export mutation hand_over(
   handed = HandOver { from_id, to_id, handed_by: tx.user_id, handed_at: tx.now }
   move(edit db, moving, tx.new_id(), handed)
 
+  // Only the callers have changed, and the totals are those that `may_hand_over` works out.
+  proof totals_follow(old db, db, id, moving, to_id, to_id)
+  proof totals_follow(old db, db, id, moving, to_id, from_id)
+  proof valid.same_deals_but_for_callers(old db, db, id)
+  prove every shown: Comparison {
+    every moment: Moment {
+      shown.is_true_of(db.deals_in(id), moment) == shown.is_true_of((old db).deals_in(id), moment)
+    }
+  } by {
+    comparison.callers_change_nothing(shown, db.deals_in(id), (old db).deals_in(id), moment)
+  }
+
   // A refusal undoes the move.
   check_balance(db, id, to_id)
   check_balance(db, id, from_id)
 }
 
+// Someone would move, the lead knows how many, they'd go to another caller who can sign in, and
+// both callers would be left in balance.
+spec fn may_hand_over(db: State, tx: Tx, id: Str, from_id: Str, to_id: Str, count: Int) -> Bool {
+  moving = running_with(db, id, from_id, tx.now)
+  db.campaigns.has(id)
+    and 0 < moving.size
+    and count == moving.size
+    and to_id != from_id
+    and tx.members.get(to_id) is some(member)
+    and member.role < 1
+    and not member.disabled
+    and not member.invited
+    and would_balance(db, id, moving, to_id, to_id)
+    and would_balance(db, id, moving, to_id, from_id)
+}
+
+spec fn would_balance(
+  db: State,
+  id: Str,
+  moving: [ProspectKey],
+  to_id: Str,
+  caller_id: Str,
+) -> Bool {
+  a = total_after(db, id, moving, to_id, caller_id, :a)
+  b = total_after(db, id, moving, to_id, caller_id, :b)
+  -1 <= a - b <= 1
+}
+
+spec fn total_after(
+  db: State,
+  id: Str,
+  moving: [ProspectKey],
+  to_id: Str,
+  caller_id: Str,
+  version: Version,
+) -> Int {
+  db.deals.contents()
+    .filter((key, it) => {
+      key.0 == id
+        and it.version == version
+        and if moving.has(key) { to_id == caller_id } else { it.caller_id == caller_id }
+    })
+    .size()
+}
+
+spec fn is_running_with(db: State, id: Str, caller_id: Str, now: Moment, key: ProspectKey) -> Bool {
+  key.0 == id and db.deals.row(key) is some(it) and it.caller_id == caller_id and now < it.ends_at
+}
+
+spec fn running_with(db: State, id: Str, caller_id: Str, now: Moment) -> [ProspectKey] {
+  db.deals.entries().map(row => row.0).filter(key => is_running_with(db, id, caller_id, now, key))
+}
+
 fn running_prospects(db: State, id: Str, caller_id: Str, now: Moment) -> List<ProspectKey> {
+  claim result == running_with(db, id, caller_id, now)
+  claim result.all_distinct(key => key)
+  claim every key: ProspectKey {
+    result.has(key) == is_running_with(db, id, caller_id, now, key)
+  }
+
   own_deals = db.deals.all_with_key(it => it.caller, (id, caller_id)).to_list()
-  own_deals.filter(((_, dealt)) => not dealt.has_ended(now)).map(((key, _)) => key)
+  found = own_deals.filter(((_, dealt)) => not dealt.has_ended(now)).map(((key, _)) => key)
+
+  // These two lists have the same keys, and both are in order.
+  spec keys = db.deals.entries().map(row => row.0)
+  spec saved = running_with(db, id, caller_id, now)
+  prove db.deals.entries().strictly_sorted((a, b) => a.0 < b.0)
+  prove keys.strictly_sorted((a, b) => a < b)
+  prove saved.strictly_sorted((a, b) => a < b)
+  prove own_deals.strictly_sorted((a, b) => a.0 < b.0)
+  prove found.strictly_sorted((a, b) => a < b)
+  prove every key: ProspectKey {
+    found.has(key) == is_running_with(db, id, caller_id, now, key)
+  }
+
+  prove every key in found { keys.has(key) }
+  prove every key in found { saved.has(key) }
+  prove every key in saved { found.has(key) }
+  proof same_members_sorted(found, saved, (a, b) => a < b)
+
+  found
 }
 
 fn why_not_to(db: State, tx: Tx, from_id: Str, to_id: Str) -> Text? {
@@ -68,11 +193,60 @@ fn why_not_to(db: State, tx: Tx, from_id: Str, to_id: Str) -> Text? {
 }
 
 fn move(edit db: State, keys: [ProspectKey], hand_over_id: Str, handed: HandOver) {
-  for key in keys {
+  proved require keys.all_distinct(key => key)
+  claim has_moved(old db, db, keys, hand_over_id, handed)
+
+  for at, key in keys {
+    invariant has_moved(old db, db, keys[..at], hand_over_id, handed)
+
     dealt = db.deals.get(key) else panic("only a dealt prospect is running")
     db.deals.put(key, dealt.with_caller(handed.to_id))
     db.hand_overs.insert((key.0, key.1, hand_over_id), handed)
   }
+}
+
+// Each of these prospects has the new caller and one more line, and no other row has changed.
+spec fn has_moved(
+  before: State,
+  after: State,
+  keys: [ProspectKey],
+  id: Str,
+  handed: HandOver,
+) -> Bool {
+  every key: ProspectKey {
+    was = before.deals.row(key)
+    after.deals.row(key) == if keys.has(key) { was?.with_caller(handed.to_id) } else { was }
+  }
+    and every key: (Text, Text, Text) {
+      if keys.has((key.0, key.1)) and key.2 == id {
+        before.hand_overs.row(key) is none and after.hand_overs.row(key) == handed
+      } else {
+        after.hand_overs.row(key) == before.hand_overs.row(key)
+      }
+    }
+    and every key: ProspectKey {
+      after.hand_overs.count_in(:under(key))
+        == before.hand_overs.count_in(:under(key)) + (if keys.has(key) { 1 } else { 0 })
+    }
+}
+
+proof fn totals_follow(
+  before: State,
+  after: State,
+  id: Str,
+  moving: [ProspectKey],
+  to_id: Str,
+  caller_id: Str,
+) {
+  require every key: ProspectKey {
+    was = before.deals.row(key)
+    after.deals.row(key) == if moving.has(key) { was?.with_caller(to_id) } else { was }
+  }
+
+  claim after.dealt_to(id, caller_id, :a).size()
+    == total_after(before, id, moving, to_id, caller_id, :a)
+  claim after.dealt_to(id, caller_id, :b).size()
+    == total_after(before, id, moving, to_id, caller_id, :b)
 }
 
 // The spec keeps each caller's totals within one, and a hand-over is no exception (NOTES.md).

@@ -21,7 +21,8 @@ pub spec fn is_within_one(db: State, campaign_id: Str, caller_id: Str) -> Bool {
   -1 <= a - b <= 1
 }
 
-// In a campaign, no two of a caller's prospects who have no result are ever running at once.
+// In a campaign, no two of a caller's prospects who have no result are ever running at once, unless
+// one of them was handed over.
 pub spec fn is_one_at_a_time(db: State) -> Bool {
   every key: ProspectKey {
     every other_key: ProspectKey {
@@ -31,11 +32,17 @@ pub spec fn is_one_at_a_time(db: State) -> Bool {
           and db.deals.row(other_key) is some(other)
           and one.caller_id == other.caller_id
           and one.outcome is none
-          and other.outcome is none {
+          and other.outcome is none
+          and not was_handed_over(db, key)
+          and not was_handed_over(db, other_key) {
         one.ends_at <= other.dealt_at or other.ends_at <= one.dealt_at
       }
     }
   }
+}
+
+spec fn was_handed_over(db: State, key: ProspectKey) -> Bool {
+  any id: Text { db.hand_overs.row((key.0, key.1, id)) is not none }
 }
 
 // ## The do-not-call list, as the rows themselves have it
@@ -104,12 +111,16 @@ pub proof fn same_are_left(one: State, other: State, campaign_id: Str) {
   same_members_sorted(left_in(one, campaign_id), left_in(other, campaign_id), (a, b) => a < b)
 }
 
-// ## Why it's enough to look at the callers who get a new deal
+// ## Why it's enough to look at the callers who gain or lose a prospect
 
-spec fn only_adds_balanced_deals(before: State, after: State) -> Bool {
+spec fn balances_each_move(before: State, after: State) -> Bool {
   every key: ProspectKey {
     match (before.deals.row(key), after.deals.row(key)) {
-      (some(was), now) => now?.caller_id == was.caller_id and now?.version == was.version
+      (some(was), some(now)) => now.version == was.version
+        and (now.caller_id == was.caller_id
+          or (is_within_one(after, key.0, was.caller_id)
+            and is_within_one(after, key.0, now.caller_id)))
+      (some(_), none) => false
       (none, some(dealt)) => is_within_one(after, key.0, dealt.caller_id)
       (none, none) => true
     }
@@ -117,9 +128,9 @@ spec fn only_adds_balanced_deals(before: State, after: State) -> Bool {
 }
 
 pub proof fn balance_is_kept(before: State, after: State) {
-  claim if is_balanced(before) and only_adds_balanced_deals(before, after) { is_balanced(after) }
+  claim if is_balanced(before) and balances_each_move(before, after) { is_balanced(after) }
 
-  if is_balanced(before) and only_adds_balanced_deals(before, after) {
+  if is_balanced(before) and balances_each_move(before, after) {
     prove every campaign_id: Text {
       every caller_id: Text { is_within_one(after, campaign_id, caller_id) }
     } by {
@@ -139,9 +150,8 @@ proof fn total_is_unchanged(
   caller_id: Text,
   version: Version,
 ) {
-  // Such a caller can't have had a new deal.
-  require only_adds_balanced_deals(before, after)
-    and not is_within_one(after, campaign_id, caller_id)
+  // Such a caller can't have gained or lost a prospect.
+  require balances_each_move(before, after) and not is_within_one(after, campaign_id, caller_id)
   claim before.dealt_to(campaign_id, caller_id, version).size()
     == after.dealt_to(campaign_id, caller_id, version).size()
 }
@@ -167,5 +177,51 @@ pub proof fn a_deal_adds_one(
     prove now.size() == was.with_entry(key, dealt).size()
   } else {
     prove now == was
+  }
+}
+
+// ## What a hand-over leaves alone
+
+pub proof fn same_deals_but_for_callers(before: State, after: State, campaign_id: Str) {
+  require every key: ProspectKey {
+    after.deals.row(key)?.with_caller("") == before.deals.row(key)?.with_caller("")
+  }
+
+  claim after.deals_in(campaign_id).map(it => it.with_caller(""))
+    == before.deals_in(campaign_id).map(it => it.with_caller(""))
+
+  spec was = before.deals.entries().map(row => (row.0, row.1.with_caller("")))
+  spec now = after.deals.entries().map(row => (row.0, row.1.with_caller("")))
+  prove before.deals.entries().strictly_sorted((a, b) => a.0 < b.0)
+  prove after.deals.entries().strictly_sorted((a, b) => a.0 < b.0)
+  prove was.strictly_sorted((a, b) => a.0 < b.0)
+  prove now.strictly_sorted((a, b) => a.0 < b.0)
+  prove every row in was { now.has(row) }
+  prove every row in now { was.has(row) }
+  same_members_sorted(was, now, (a, b) => a.0 < b.0)
+  filter_of_map(
+    before.deals.entries(),
+    row => (row.0, row.1.with_caller("")),
+    row => row.0.0 == campaign_id,
+  )
+  filter_of_map(
+    after.deals.entries(),
+    row => (row.0, row.1.with_caller("")),
+    row => row.0.0 == campaign_id,
+  )
+  prove before.deals_in(campaign_id).map(it => it.with_caller(""))
+    == was.filter(row => row.0.0 == campaign_id).map(row => row.1)
+  prove after.deals_in(campaign_id).map(it => it.with_caller(""))
+    == now.filter(row => row.0.0 == campaign_id).map(row => row.1)
+}
+
+pub proof fn filter_of_map<T: Exact>(items: [T], change: fn(T) -> T, keeps: fn(T) -> Bool) {
+  require every item in items { keeps(change(item)) == keeps(item) }
+  claim identical(items.map(change).filter(keeps), items.filter(keeps).map(change))
+
+  if items.size > 0 {
+    spec rest = items[..items.size - 1]
+    filter_of_map(rest, change, keeps)
+    prove identical(items, rest + [items[items.size - 1]])
   }
 }

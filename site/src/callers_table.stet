@@ -52,7 +52,9 @@ pub view CallersTable(campaign_id: Text, callers: List<CallerResults>) {
   }
 }
 
-fn running(caller: CallerResults) -> Int { caller.sides.a.running.total + caller.sides.b.running.total }
+fn running(caller: CallerResults) -> Int {
+  caller.sides.a.running.total + caller.sides.b.running.total
+}
 
 fn dealt(side: Side) -> Int { side.counted.total + side.running.total }
 

@@ -19,6 +19,7 @@ pub view HandOverDialog(campaign_id: Text, from: CallerResults, running: Int, on
   }
 
   <dialog.AlertDialog aria-label="Hand over prospects" on.close={on.close()}>
+    // allow(unchecked-edit): the picker starts blank, and shows no saved value.
     <form key={from.id} data-never-store="" on.submit={await hand_over(form)}>
       <h2>"Hand over {from.name}'s prospects?"</h2>
       <p class="muted">
