@@ -1,7 +1,7 @@
 # Notes
 
 ## Open questions
-- **Should a hand-over be allowed to take a caller's totals more than one apart?** The ticket moves all the running prospects, but SPEC.md says that each caller's totals differ by at most one. They clash if, say, Ann's running prospects have one more A than B and so have Bo's. Today the spec wins: that hand-over is refused whole, and the lead is told the totals. Another caller may do, or the same one after their next take, but a small team or a paused campaign may have nobody who fits.
+- **Should a hand-over be allowed to take a caller's totals more than one apart?** The ticket moves all the running prospects, but SPEC.md says that each caller's totals differ by at most one. They clash if, say, Ann's running prospects have one more A than B and so have Bo's. Today the spec wins: that hand-over is refused whole, and the lead is told the totals. Another caller may do, or the same one after their next take, but a small team or a paused campaign may have nobody who fits. And nobody does if it's the prospects who stay that would be uneven, which only an earlier hand-over can bring about.
 
 ## Rules that always hold
 

@@ -2,7 +2,7 @@
 
 A prospect list that deals out two opening pitches evenly, and shows which one gets more yeses.
 
-A **lead** writes the two pitches, sets how many days a prospect has to say yes, and pastes in a list. A **caller** takes a prospect, who is drawn at random, and only then sees the name and the pitch to use. They make the call and log it. The lead sees the two versions' yeses side by side, and whether the gap is more than luck would explain. Prospects whose time is still running are kept apart. The results by caller show how many of each version went unreached, which is where skimming shows. Anyone who asks not to be called goes on one do-not-call list, and isn't dealt in any campaign. NOTES.md has the rules.
+A **lead** writes the two pitches, sets how many days a prospect has to say yes, and pastes in a list. A **caller** takes a prospect, who is drawn at random, and only then sees the name and the pitch to use. They make the call and log it. The lead sees the two versions' yeses side by side, and whether the gap is more than luck would explain. Prospects whose time is still running are kept apart. The results by caller show how many of each version went unreached, which is where skimming shows. Anyone who asks not to be called goes on one do-not-call list, and isn't dealt in any campaign. If a caller leaves, a lead can hand their running prospects to another. NOTES.md has the rules.
 
 ## Starting it
 
@@ -14,6 +14,7 @@ The server also starts with no settings, but everyone joins by invitation, so no
 
     stet run --watch       # serves it on port 8081, and shows each change that you save
     stet test --scripts    # needs Node 22.15 or later, Python 3 and Chromium
+    slow/full_hand_over.py tmp/main    # after `stet build`. It takes over a minute
     stet prove
     stet accept            # records the saved types, after they change
 
@@ -38,6 +39,11 @@ Two numbers match if they have the same last seven digits before any extension, 
 - **A number of five or six digits matches only the same five or six.** 900123 doesn't match 07700 900123.
 - **A rounded number has lost its last digits.** A request from someone who was saved on 4.47701E+11 lists that text. It covers everyone who was saved on it, but not their real number, so paste that too.
 
+## Handing over
+Press Hand over in a campaign's results by caller, and pick the new caller. All the running prospects in that campaign move, or none do.
+- **It's refused if either caller's totals for A and B would end up more than one apart.** The message gives the totals. If it's the new caller's, try another, or the same one after their next take.
+- **The results by caller follow the prospects.** So the new caller's row gains the yeses and the unreached that were logged before the move. Look at the former caller's figures first if you suspect skimming, since afterward only the histories say who took whom.
+
 ## A pitch's blanks
 `[first name]`, `[name]`, `[company]` and `[caller]` are filled in, whatever their case. A blank company is "your company". The first name is worked out from the whole name, even if a sheet gave it a column of its own:
 1. A first word that ends in a comma is dropped, if more follow. So "Hart, Zoë" is Zoë.
@@ -53,10 +59,11 @@ That's a guess, and it's wrong for these:
 
 ## What's proved
 For every mutation, including any that's added later (src/state.stet, src/rules.stet and src/valid.stet):
-- Once dealt, a prospect's version, caller, deadline and details never change, and they're never removed. Nor do that campaign's pitches or waiting period change.
-- In each campaign, each caller's two totals are at most one apart, counting the saved deals themselves.
+- Once dealt, a prospect's version, deadline and details never change, and they're never removed. Nor do that campaign's pitches or waiting period change.
+- A prospect's caller changes only by a lead's hand-over, and only while they're running. It's saved with that lead, from whom, to whom and when, and is never edited or removed.
+- In each campaign, each caller's two totals are at most one apart, counting the saved deals that are theirs now.
 - A deal is to the caller who asked, from an open campaign, and runs for the full waiting period. Leads and admins get none.
-- In each campaign, a caller has at most one running prospect with no result.
+- Nobody takes a prospect while another of theirs in that campaign is running with no result. So a caller has at most one such prospect, apart from any that were handed over.
 - A result changes only when a call is logged, and a call that's logged in time becomes the result.
 - A result can't change once its time is up. Only that prospect's caller or a lead logs one.
 - A logged call says who logged it and when, and is never edited or removed.
@@ -68,12 +75,13 @@ For every mutation, including any that's added later (src/state.stet, src/rules.
 
 For today's queries and mutations:
 - **Taking** (src/desk.stet). One fresh random number picks the name from everyone on the list who is neither dealt nor held back. Another picks the version whenever the caller's totals are level. A caller who owes no result is never refused while the campaign is open and one of those is left. A campaign's "left to take" is a true count of them (src/campaigns.stet). No other module can make a deal, but new code in src/desk.stet or src/deal.stet could choose a name unnoticed.
-- **The call sheet** (src/call_log.stet). It has the saved version, result and deadline, and that version's pitch. It's marked Do not call just when the number is listed. Only the prospect's caller or a lead gets one, and only after the deal. Filling in the pitch's blanks and listing the history are only tested.
+- **The call sheet** (src/call_log.stet). It has the saved caller, version, result and deadline, and that version's pitch. It's marked Do not call just when the number is listed. Only the prospect's caller or a lead gets one, and only after the deal. Filling in the pitch's blanks and listing the history, with its hand-overs and who took them, are only tested.
 - **Logging** (src/call_log.stet). A call from the prospect's caller or a lead is accepted if their page is up to date. It's saved with the outcome and the tick that they gave, and changes nobody else's result. With the tick, the number ends up listed, however long the list is or late the call. Without it, the list is untouched.
+- **Handing over** (src/hand_overs.stet). Exactly that caller's running prospects in that campaign move, and each gains one saved hand-over. Only their caller changes. The lists, the calls and the do-not-call list are untouched, and the campaign's counts for A and B are as they would have been, then and at any later time. It's accepted just when someone would move, the lead confirmed that number, the new caller is another caller who has joined and isn't disabled, and both would be left in balance. Everywhere else here, a prospect's caller is the one who has them now, so a former caller gets no sheet and can't log a call, unless they're a lead.
 - **Pasting and lifting** (src/do_not_call.stet). They change nothing but the do-not-call list, and so no deal or result. A paste that's accepted leaves each of its numbers listed. A lift works just when its entry is in force, and touches no other.
 - **The results that a lead is sent** (src/results.stet and src/comparison.stet). For the campaign, and for each caller who has a deal, every figure is a true count of the saved deals: the total, yes, no, undecided, not reached and not called. Exactly those whose time has ended are counted, and the rest are kept apart, with their early yeses. A caller's "Unreached, A" and "Unreached, B" count just their prospects of that version, running or ended, whose result is not reached or who have none. The verdict is given only the counted figures. Its arithmetic, and the next and last deadlines, are only tested.
 - **The lists of prospects** (src/prospects.stet). A row has the saved version and result, and is marked as counted just when its time has ended. It's held back, or marked if it's dealt, just when its number is listed. Which rows are listed is only tested.
-- **Privacy** (src/access.stet and src/privacy.stet). A prospect's details and the notes on their calls can be opened only for a lead, or for the caller who took them, though any code can ask whether a prospect's number is listed. An entry's written number and its lift's reason can be opened only in a lead's request. A caller's desk, call sheets and campaign summary don't depend on the details of anyone who isn't theirs, even in a refusal, except that the desk and the summary depend on whether that person is held back. That the other exports give nothing away is only tested.
+- **Privacy** (src/access.stet and src/privacy.stet). A prospect's details and the notes on their calls can be opened only for a lead, or for their caller, though any code can ask whether a prospect's number is listed. An entry's written number and its lift's reason can be opened only in a lead's request. A caller's desk, call sheets and campaign summary don't depend on the details of anyone who isn't theirs, even in a refusal, except that the desk and the summary depend on whether that person is held back. That the other exports give nothing away is only tested.
 
 A prospect here is one entry on a list. That a person has only one entry rests on spotting duplicates, which is only tested.
 
@@ -91,12 +99,13 @@ A new release also checks the first of those, and each caller's balance, on all 
 - That the app accepts the other requests that it should, and saves a call's note.
 - That callers can't get the comparison, the unreached figures, another's results, or a pitch by any way but their call sheet.
 - That callers learn nothing else of the do-not-call list, such as who listed a number.
+- The number that a lead is shown before a hand-over, the callers that they're offered, and the reason for a refusal.
 - Reading a paste, its counts and its limit of 20,000, and the entries that a lead is shown.
 - The other counts on the list of campaigns, and that a desk has all of its caller's prospects. Both are compared with a plain model, over generated days of calls.
 - The confidence interval, against the examples in Newcombe's 1998 paper.
 - Importing, spotting duplicates, the limit on a list, searching, downloading, accounts, and everything on the page.
 - Races, stale screens, lost replies and crashes, in simulation, and the longest lists on the built server.
-- That a store that has prospects on rounded numbers still opens, and that they can be taken and logged. So does one from before the do-not-call list.
+- That a store that has prospects on rounded numbers still opens, and that they can be taken and logged. So do one from before the do-not-call list and one from before hand-overs.
 
 Nothing can check that a caller really read the pitch, or logged the truth.
 
@@ -104,6 +113,7 @@ Nothing can check that a caller really read the pitch, or logged the truth.
 The page uses the starter's look, data_table, dialog, toasts, tabs, menus, relative_time, avatar, icons and the file button from uploads. These were left:
 - The tabs widget, for a campaign's three sections. Each has an address, so they're links.
 - data_table, for People and a caller's own prospects. Those are short lists with no columns to compare.
+- combobox, for picking the new caller. A team is a short list, so it's a plain select.
 - The queue in uploads. A CSV file is read in the page, so that the lead can check it before it's sent.
 - diff_view, for the pitches. They're rivals, and not two drafts of one text.
 - Tooltips, since every explanation is on the screen, where a phone shows it too.
@@ -114,6 +124,6 @@ Stet's pages are experimental, and `stet doc KNOWN.pages` lists their known bugs
 For a hosting service, run `stet release --verify --target x86_64-linux-gnu` and then `stet deploy docker`, which adds a Dockerfile and out/backup. Ship everything in out/, and give it these settings. `stet doc DEPLOY BACKUPS` has the rest.
 - HOST=0.0.0.0 serves other machines, and PORT is 8080 by default. HOSTS lists the names that people call it by, separated by commas, such as notes.example.com or a router's nas.lan or nas.fritz.box. The server refuses any other, apart from an address or a local name such as localhost.
 - STET_BEHIND_PROXY=https says that a proxy in front of it handles TLS. With no proxy, as on a local network, set it to `none`. Passwords and cookies then travel unencrypted.
-- DATA is the folder that it saves in, which has to be on a disk that lasts. After the first start, set DATA_THERE=1, so that it won't start empty if that disk is missing. Back it up with `out/backup --from FOLDER --to NEW_FOLDER`, and never with cp. A release from before the do-not-call list can't open what this one saves, so back up before you upgrade.
+- DATA is the folder that it saves in, which has to be on a disk that lasts. After the first start, set DATA_THERE=1, so that it won't start empty if that disk is missing. Back it up with `out/backup --from FOLDER --to NEW_FOLDER`, and never with cp. A release from before hand-overs can't open what this one saves, so back up before you upgrade.
 - ADMIN_EMAIL and ADMIN_PASSWORD add an admin. Use an address that's yours, since its mail can reset the password. If no admin can sign in, a new address adds another.
 - SMTP is the mail relay's HOST:PORT, and SMTP_LOGIN is user:password@HOST if it needs a login. MAIL_FROM is the sender's address, and SITE_URL is where a mail's links lead.

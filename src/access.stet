@@ -57,7 +57,7 @@ pub fn deal_for(db: State, user: User, key: ProspectKey) -> Deal {
 pub fn unseal<T>(db: State, user: User, key: ProspectKey, sealed: Private<T>) -> read T? {
   from sealed
 
-  // Only a lead can, or the caller who has taken that prospect.
+  // Only a lead can, or the caller who has that prospect now.
   claim if result is not none {
     sealed.owner == key.1 and (user.role >= 1 or db.deals.row(key)?.caller_id == user.id)
   }
