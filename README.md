@@ -58,11 +58,13 @@ That's a guess, and it's wrong for these:
 - A first name of two words, or a lone name with a degree. "Mary Jo Hart" is Mary, and "Cher, PhD" is PhD.
 
 ## What's proved
-For every mutation, including any that's added later (src/state.stet, src/rules.stet and src/valid.stet):
+A prospect's details are their name, phone, company and note. Their caller is whoever has them now, and they're running until their time ends.
+
+For every change that the server saves, even by code that's added later (src/state.stet, src/rules.stet and src/valid.stet):
 - Once dealt, a prospect's version, deadline and details never change, and they're never removed. Nor do that campaign's pitches or waiting period change.
-- A prospect's caller changes only by a lead's hand-over, and only while they're running. It's saved with that lead, from whom, to whom and when, and is never edited or removed.
-- In each campaign, each caller's two totals are at most one apart, counting the saved deals that are theirs now.
-- A deal is to the caller who asked, from an open campaign, and runs for the full waiting period. Leads and admins get none.
+- A prospect's caller changes only by a lead's hand-over, and only while they're running. The hand-over is saved with that lead, from whom, to whom and when, and is never edited or removed.
+- In each campaign, each caller's totals for A and B are at most one apart, counting the prospects who are theirs now.
+- A deal is to the caller who asked, from an open campaign, and runs for the full waiting period. Leads and admins can't take one.
 - Nobody takes a prospect while another of theirs in that campaign is running with no result. So a caller has at most one such prospect, apart from any that were handed over.
 - A result changes only when a call is logged, and a call that's logged in time becomes the result.
 - A result can't change once its time is up. Only that prospect's caller or a lead logs one.
@@ -73,19 +75,49 @@ For every mutation, including any that's added later (src/state.stet, src/rules.
 - A call that asks not to be called again is only saved with its number listed. Only a lead can add an entry without a call.
 - An entry says who listed it and when, and is never erased. Its only change is one lift, by a lead, which says who and when.
 
-For today's queries and mutations:
-- **Taking** (src/desk.stet). One fresh random number picks the name from everyone on the list who is neither dealt nor held back. Another picks the version whenever the caller's totals are level. A caller who owes no result is never refused while the campaign is open and one of those is left. A campaign's "left to take" is a true count of them (src/campaigns.stet). No other module can make a deal, but new code in src/desk.stet or src/deal.stet could choose a name unnoticed.
-- **The call sheet** (src/call_log.stet). It has the saved caller, version, result and deadline, and that version's pitch. It's marked Do not call just when the number is listed. Only the prospect's caller or a lead gets one, and only after the deal. Filling in the pitch's blanks and listing the history, with its hand-overs and who took them, are only tested.
-- **Logging** (src/call_log.stet). A call from the prospect's caller or a lead is accepted if their page is up to date. It's saved with the outcome and the tick that they gave, and changes nobody else's result. With the tick, the number ends up listed, however long the list is or late the call. Without it, the list is untouched.
-- **Handing over** (src/hand_overs.stet). Exactly that caller's running prospects in that campaign move, and each gains one saved hand-over. Only their caller changes. The lists, the calls and the do-not-call list are untouched, and the campaign's counts for A and B are as they would have been, then and at any later time. It's accepted just when someone would move, the lead confirmed that number, the new caller is another caller who has joined and isn't disabled, and both would be left in balance. Everywhere else here, a prospect's caller is the one who has them now, so a former caller gets no sheet and can't log a call, unless they're a lead.
-- **Pasting and lifting** (src/do_not_call.stet). They change nothing but the do-not-call list, and so no deal or result. A paste that's accepted leaves each of its numbers listed. A lift works just when its entry is in force, and touches no other.
-- **The results that a lead is sent** (src/results.stet and src/comparison.stet). For the campaign, and for each caller who has a deal, every figure is a true count of the saved deals: the total, yes, no, undecided, not reached and not called. Exactly those whose time has ended are counted, and the rest are kept apart, with their early yeses. A caller's "Unreached, A" and "Unreached, B" count just their prospects of that version, running or ended, whose result is not reached or who have none. The verdict is given only the counted figures. Its arithmetic, and the next and last deadlines, are only tested.
-- **The lists of prospects** (src/prospects.stet). A row has the saved version and result, and is marked as counted just when its time has ended. It's held back, or marked if it's dealt, just when its number is listed. Which rows are listed is only tested.
-- **Privacy** (src/access.stet and src/privacy.stet). A prospect's details and the notes on their calls can be opened only for a lead, or for their caller, though any code can ask whether a prospect's number is listed. An entry's written number and its lift's reason can be opened only in a lead's request. A caller's desk, call sheets and campaign summary don't depend on the details of anyone who isn't theirs, even in a refusal, except that the desk and the summary depend on whether that person is held back. That the other exports give nothing away is only tested.
+For the code as it is today:
+- **Taking** (src/desk.stet and src/campaigns.stet).
+  - A fresh random number picks the name from everyone on the list who is neither dealt nor held back. "Left to take" is a true count of those.
+  - Another picks the version whenever the caller's totals are level.
+  - A caller who owes no result is never refused while the campaign is open and someone is left to take.
+  - Code that's added later could pick a name some other way, and no proof would notice.
+- **The call sheet** (src/call_log.stet).
+  - Only the prospect's caller or a lead gets one, and only after the deal.
+  - It has the saved caller, version, result and deadline, and that version's pitch. It's marked Do not call just when the number is listed.
+  - That it has the right prospect's details is only tested. So are filling in the pitch's blanks, and the history.
+- **Logging** (src/call_log.stet).
+  - A call from the prospect's caller or a lead is accepted if their page is up to date. It's saved with the outcome that they gave, and changes nobody else's result.
+  - If they tick "Asked not to be called again", the call says so and the number ends up listed, however long the list is or late the call. If they don't, the list is untouched.
+- **Handing over** (src/hand_overs.stet).
+  - Exactly that caller's running prospects in that campaign move, and the move is saved for each of them.
+  - Only their caller changes. The lists, the calls, the do-not-call list and the campaign's counts for A and B stay as they were.
+  - It's accepted just when all of these hold: someone would move; the lead confirmed how many; they'd go to another caller, who has joined and isn't disabled; and each of the two would have totals at most one apart.
+  - Afterward, the former caller gets no sheet for them and can't log a call, unless that person is now a lead.
+- **Pasting and lifting** (src/do_not_call.stet).
+  - They change nothing but the do-not-call list, and so no deal or result.
+  - A paste that's accepted leaves each of its numbers listed. That a paste or a tick lists no other number is only tested.
+  - A lift works just when its entry is in force, and touches no other entry.
+- **The results that a lead is sent** (src/results.stet and src/comparison.stet).
+  - For the campaign and for each caller, these are true counts of the saved deals: the total, yes, no, undecided, not reached and not called.
+  - Exactly those whose time has ended are counted. The rest are kept apart, with their early yeses.
+  - A caller's "Unreached, A" and "Unreached, B" count their prospects of that version, running or ended, whose result is not reached or who have none.
+  - The verdict goes by the counted figures alone. That it names the right winner is only tested, as are the next and last deadlines.
+- **A row in the lead's table or a caller's piles** (src/prospects.stet).
+  - It has the saved version and result, and says that the time has ended just when it has.
+  - It's held back, or marked Do not call if it's dealt, just when its number is listed.
+  - That it has the right details, caller and deadline is only tested. So is which rows are listed.
+- **Privacy** (src/access.stet and src/privacy.stet).
+  - The server can read a prospect's details, or the notes on their calls, only for a lead or for their caller. The one exception is to check whether their number is listed.
+  - It can read a do-not-call entry's number as it was written, or the reason for a lift, only for a lead.
+  - A caller's desk, call sheets and campaign summary give away no details of anyone who isn't theirs, even in a refusal. They do show how many are left to take, which depends on who is held back.
+  - That the server's other replies give nothing away is only tested.
 
-A prospect here is one entry on a list. That a person has only one entry rests on spotting duplicates, which is only tested.
-
-The proofs trust Stet's store, sign-in and random numbers, and the server's clock. If that clock is set back, a prospect whose time had ended can be running again, and their result can change. They say nothing of a request that panics, and they stop at what the server sends. Those about all the rows start from an empty store, so they don't cover rows that another release saved.
+Where the proofs stop:
+- A prospect here is one entry on a list. That a person has only one entry rests on spotting duplicates, which is only tested.
+- They trust Stet's store, sign-in and random numbers, and the server's clock. If that clock is set back, a prospect whose time had ended can be running again, and their result can change.
+- They end at what the server sends, so they don't cover the page, its searches or its downloads. A page that's offline can still show an old sheet, even after a hand-over or a listing.
+- They say nothing of a request that crashes with a panic.
+- The two limits on a caller, on their totals and on prospects with no result, are proved from an empty store. So those proofs don't cover rows that another release saved.
 
 ## What's checked as it runs
 A change that breaks one of these is refused:
