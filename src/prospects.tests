@@ -211,6 +211,34 @@ test "a lead pastes a list or opens its file, and is told what was left out"
   })
 }
 
+fn pasting(lead: TestClient, id: Str, lines: [Text]) -> BrowserTab {
+  tab = lead.open_tab("/campaigns/{id}/prospects")
+  tab.click("Add prospects")
+  tab.type("Paste your rows", lines.join("\n"))
+  tab
+}
+
+test "a second heading is pointed out before the list is added, unless it repeats the first"
+    with scenarios, test_tabs {
+  play(() => {
+    (lee, id) = drafted()
+    tab = pasting(lee, id, [
+      "Name,Phone",
+      "Al Ray,415 555 0100",
+      "Name,Phone",
+      "Bo Lin,415 555 0101",
+      "Account ID,Phone,Name",
+      "0012345,415 555 0102,Cy Orr",
+    ])
+
+    expect tab.texts(css("dialog .alert p")) == ["Line 5 is taken for a new heading."]
+    expect not tab.has_text(css("dialog"), "can't be added")
+    tab.click("Add 3 prospects")
+    expect lee.send(Server.prospects.list(id)).map(it => "{it.contact.name},{it.contact.phone}")
+      == ["Al Ray,415 555 0100", "Bo Lin,415 555 0101", "Cy Orr,415 555 0102"]
+  })
+}
+
 test "a pasted list is still there after a look at the other tab" with scenarios, test_tabs {
   play(() => {
     (lee, id) = drafted()

@@ -104,6 +104,33 @@ test "a prospect with no number is reported, though their note ends in phone" {
   expect reading.problems[0].starts_with("Line 2 ")
 }
 
+test "a prospect with no number is reported, and the rows after them are still offered" {
+  sheet = """
+    Type,Name,Phone,Phone type
+    Contact,Al Ray,415 555 0100,Mobile
+    Contact,Bo Lin,,Mobile
+    Contact,Cy Orr,415 555 0102,Mobile
+    Contact,Di Fox,415 555 0103,Mobile
+    """
+
+  expect read_contacts(sheet) == Reading {
+    contacts: [
+      Contact { name: "Al Ray", phone: "415 555 0100" },
+      Contact { name: "Cy Orr", phone: "415 555 0102" },
+      Contact { name: "Di Fox", phone: "415 555 0103" },
+    ],
+    problems: ["Line 3 needs a phone number."],
+  }
+}
+
+test "of 500 rows that end in a heading's words, only the one with no number is left out" {
+  var people = List.filled_by(500, i => Contact { name: "Pat {i}", phone: "555{i.zero_pad(4)}" })
+  var rows = people.map(it => Text("{it.name},{it.phone},Contact,Phone"))
+  rows[9] = "{people.remove(9).name},,Contact,Phone"
+  expect read_contacts("Name,Phone,Type,Prefers\n{rows.join("\n")}")
+    == Reading { contacts: people, problems: ["Line 11 needs a phone number."] }
+}
+
 test "a heading may follow a report's title" {
   expect read_contacts("Spring list\nId,Contact,Work Phone\n77777,Raj Rao,555 0102")
     == Reading { contacts: [raj], problems: ["Line 1 needs a phone number."] }
