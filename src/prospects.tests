@@ -239,6 +239,16 @@ test "a second heading is pointed out before the list is added, unless it repeat
   })
 }
 
+test "each row that can't be added is named, and not just the first few" with scenarios, test_tabs {
+  play(() => {
+    (lee, id) = drafted()
+    tab = pasting(lee, id, List.filled_by(12, i => Text("Pat {i},n/a")))
+    expect tab.is_visible("12 rows can't be added")
+    expect tab.texts(css("dialog .alert p"))
+      == List.filled_by(12, i => "Line {i + 1} needs a phone number.")
+  })
+}
+
 test "a pasted list is still there after a look at the other tab" with scenarios, test_tabs {
   play(() => {
     (lee, id) = drafted()

@@ -369,6 +369,117 @@ test "prospects are read as they were written, though their cells have a heading
   expect read_contacts(as_sheet(contacts, style, has_heading, quote: "\"")) == Reading { contacts }
 }
 
+// ## No row is lost
+
+// What an export may have beside a name and a number.
+table Label | text: Str {
+  blank     | ""
+  contact   | "Contact"
+  phone     | "Phone"
+  mobile    | "Mobile"
+  no_phone  | "No phone"
+}
+
+table Layout | heading: Str                  | row: Str {
+  type_last  | "Name,Phone,Type,Prefers"     | "NAME,NUMBER,TYPE,LABEL"
+  type_first | "Type,Name,Phone,Prefers"     | "TYPE,NAME,NUMBER,LABEL"
+  by_contact | "Prefers,Type,Mobile,Contact" | "LABEL,TYPE,NUMBER,NAME"
+}
+
+data Labeled { has_number: Bool, kind: Label, label: Label }
+
+fn pat_on(line: Int) -> Contact {
+  Contact { name: "Pat {line}", phone: "555{line.zero_pad(4)}" }
+}
+
+fn Labeled.written(self, layout: Layout, line: Int) -> Text {
+  layout.row
+    .replace("NAME", pat_on(line).name)
+    .replace("NUMBER", if @has_number { Text(pat_on(line).phone) } else { "" })
+    .replace("TYPE", @kind.text)
+    .replace("LABEL", @label.text)
+}
+
+test "a row is offered just when it has a number, whatever labels it and its neighbors have" (
+  layout: Layout,
+  rows: List<Labeled>,
+) {
+  var sheet = Text(layout.heading), expected = Reading {}
+  for index, row in rows {
+    line = index + 2
+    sheet += "\n{row.written(layout, line)}"
+    if row.has_number {
+      expected.contacts.push(pat_on(line))
+    } else {
+      expected.problems.push("Line {line} needs a phone number.")
+    }
+  }
+
+  expect read_contacts(sheet) == expected
+}
+
+// A remark begins "Line 3" or "Lines 3 to 5".
+fn is_named_in(remarks: [Text], line: Int) -> Bool {
+  remarks.any(remark => {
+    words = remark.words().list()
+    last = if words[0] == "Lines" { words[3] } else { words[1] }
+    (words[1].to_int(), last.to_int()) is (some(from), some(to)) and from <= line <= to
+  })
+}
+
+fn is_pointed_out(reading: Reading, line: Int) -> Bool { is_named_in(reading.problems, line) }
+
+// A lookalike has a heading's own words, and no number.
+type SheetLine = blank | heading(Layout) | row(Layout, Labeled) | lookalike
+
+test "every row is offered or pointed out, but for the first heading and repeats of the one in force" (
+  lines: List<SheetLine>,
+) {
+  written = List.filled_by(lines.size, i => match lines[i] {
+    :blank => Text(" ,,")
+    :heading(layout) => Text(layout.heading)
+    :row(layout, row) => row.written(layout, i + 1)
+    :lookalike => Text("Pat {i + 1},,Name,Mobile")
+  })
+
+  reading = read_contacts(written.join("\n"))
+  var in_force: Text? = none, is_at_top = true
+  for index, text in written {
+    line = index + 1
+    if lines[index] is :blank or is_named_in(reading.problems, line) { continue }
+    if not reading.contacts.any(it => it.phone == pat_on(line).phone) {
+      // With no heading above it, a row that has its number where README.md says isn't one.
+      is_first_heading =
+        is_at_top and lines[index] is not :row(:type_last, Labeled { has_number: true, .. })
+      expect is_pointed_out(reading, line) == not (is_first_heading or text == in_force)
+      in_force = text
+    }
+
+    is_at_top = false
+  }
+}
+
+test "a row isn't lost between two ditto marks" (
+  are_dittos: List<Bool>,
+  style: Style,
+  has_heading: Bool,
+) {
+  contacts = List.filled_by(are_dittos.size, i => Contact {
+    ..pat_on(i + 2),
+    note: if are_dittos[i] { "\"" } else { "Mornings" },
+  })
+
+  reading = read_contacts(as_sheet(contacts, style, has_heading))
+  if are_dittos.count(it => it) % 2 == 1 {
+    expect reading.contacts.is_empty() and reading.problems[0].contains("can't be read")
+    return
+  }
+
+  for index, contact in contacts {
+    expect reading.contacts.has(contact) or is_pointed_out(reading, index + 2)
+  }
+}
+
 // ## A column of numbers
 
 type PastedLine = blank | number(Number, NumberStyle) | rounded(Rounded) | too_short | too_long
