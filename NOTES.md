@@ -14,6 +14,7 @@
 
 ### The list
 - Nobody is added on a number that a spreadsheet has rounded. That's one whose whole text, apart from spaces around it, is digits, an optional fraction after a point or a comma, `E+` or `e+`, and digits.
+- Every row of an import is offered or pointed out by its line, apart from blank ones, the first heading and repeats of the heading in force. If a quotation mark makes the list unreadable, that line is pointed out and nobody is offered.
 - Everything that an earlier release saved still opens. A prospect that it saved on a rounded number stays, and can be taken and logged like any other.
 
 ### Do not call

@@ -26,7 +26,13 @@ With no heading, the columns are name, phone, company and note. A heading has to
 
 A column with any other title is ignored, so rename a Surname, a Tel, a Mobile number or a Phone 2. A heading that lacks a known name or phone is read as an ordinary row, and the sheet as if it had none, so an ID in the second column would become the phone. And any title with the right ending is taken at its word, even Assistant Phone or Do Not Phone. Check the preview before you add a list, since a dealt prospect's details can't be mended.
 
-A second heading partway down governs the rows below it. A row there with a number in a phone column is always a prospect. Without one, the word "Contact" can mislead: `Bo,,Contact,Mobile` is taken for a heading, and `Id,Contact,Work Phone` for a prospect who needs a number. So add sheets that have different columns one at a time.
+A second heading partway down governs the rows below it, and is pointed out by its line unless it repeats the heading in force. The rule is that **a row is a second heading if it has a heading's titles and no number in a phone column, with "Contact" counting as a title only in the name's column or a phone's.** So under `Name,Phone`, the row `Bo,,Contact,Mobile` is a prospect who needs a number. That can be wrong either way, and the line is pointed out in both:
+- `Bo,,Name,Mobile` is taken for a heading.
+- `Id,Phone,Contact` is taken for a prospect who needs a number, so the rows below it are read by the old columns. Retitle it Name, or add that sheet by itself.
+
+The first heading is never pointed out, and may have Contact in any column. So a sheet with no heading loses its first row if that has a heading's titles and no plain number, as `Bo,,Contact,Mobile` does. Give such a sheet a heading.
+
+Two ditto marks (") make one cell of all that's between them. So a row is pointed out if one of its cells has both a line break and the sheet's separator, even if that's just a long note.
 
 ## The do-not-call list
 A number is listed by a tick on a call, or by a lead's paste under Do not call. Notes from before there was a list aren't read, so paste the numbers of anyone who asked in one.

@@ -8,14 +8,13 @@ import widgets/toasts
 import ../../src/prospects
 import ../../src/records { Contact }
 import ./layout { Field }
+import ./line_warning { LineWarning }
 import ./spreadsheet { read_contacts, Reading }
 
 table Way | label: Str {
   many    | "From a spreadsheet"
   one     | "Just one"
 }
-
-const problems_shown = 5
 
 pub view AddProspectsDialog(campaign_id: Text, on.close) {
   var way = Way.many
@@ -113,16 +112,11 @@ view Preview(reading: Reading) {
       ", on {first.phone}."
     </p>
   }
-  if not reading.problems.is_empty() {
-    <div class="alert warning">
-      <div>
-        <strong>"{reading.problems.size.with_noun("row", "rows")} can't be added"</strong>
-        for problem in reading.problems[..min(problems_shown, reading.problems.size)] {
-          <p>{problem}</p>
-        }
-      </div>
-    </div>
-  }
+  <LineWarning
+    title="{reading.problems.size.with_noun("row", "rows")} can't be added"
+    remarks={reading.problems}
+  />
+  <LineWarning title="Check before you add" remarks={reading.doubts}/>
 }
 
 view OneProspectForm(on.add: Contact, on.cancel) {

@@ -3,6 +3,7 @@ import widgets/dialog
 import widgets/toasts
 import ../../src/do_not_call { ShownEntry }
 import ./layout { Field }
+import ./line_warning { LineWarning }
 import ./spreadsheet { NumberReading, read_numbers }
 
 pub view PasteDialog(on.close) {
@@ -32,7 +33,10 @@ pub view PasteDialog(on.close) {
         "Numbers, one to a line"
         <textarea class="rows" placeholder="415 555 0134" value={edit @text} autofocus></textarea>
       </label>
-      if not @reading.problems.is_empty() { <Problems problems={@reading.problems}/> }
+      <LineWarning
+        title="{@reading.problems.size.with_noun("line", "lines")} will be left out"
+        remarks={@reading.problems}
+      />
       <footer>
         <button type="button" on.click={on.close()}>"Cancel"</button>
         <button class="primary" disabled={@reading.phones.is_empty()}>
@@ -41,16 +45,6 @@ pub view PasteDialog(on.close) {
       </footer>
     </form>
   </dialog.AlertDialog>
-}
-
-// Every one is shown, since each may be someone who would go on being rung.
-view Problems(problems: [Text]) {
-  <div class="alert warning">
-    <div class="problems">
-      <strong>"{problems.size.with_noun("line", "lines")} will be left out"</strong>
-      for problem in problems row_height 20 { <p>{problem}</p> }
-    </div>
-  </div>
 }
 
 pub view LiftDialog(entry: ShownEntry, on.close) {

@@ -5,11 +5,17 @@ import unicode
 import ../../share/phone { digits, is_rounded, least_digits }
 import ../../src/records { Company, Contact, ContactName, Note, Phone }
 
-// Every row but the heading, and any that's blank, gives either a contact or a problem.
-pub data Reading { contacts: List<Contact> = [], problems: List<Text> = [] }
+// Every row gives a contact, a problem or a doubt, unless it's blank, the first heading or a repeat
+// of the heading in force. A problem's row is left out, and a doubt's may have been misread.
+pub data Reading {
+  contacts: List<Contact> = [],
+  problems: List<Text> = [],
+  doubts: List<Text> = [],
+}
 
 // Where each field is in a row. The defaults are for a sheet that has no heading.
 data Columns {
+  titles: List<Text> = [],
   name_parts: List<Int> = [0],
   phones: List<Int> = [1],  // in the order that they're tried
   company: Int? = 2,
@@ -34,13 +40,24 @@ fn read_rows(text: Str) -> Reading {
   leniency = csv.Leniency { quotes: :allow_bare, trim_around_quotes: true }
   repaired = csv.repair(text, separator, leniency)
   var reader = csv.reader(repaired, separator), reading = Reading {}, columns = Columns {}
-  var has_heading = false
   while reader.next() {
     if reader.row.all(it => it.is_blank()) { continue }
-    is_at_top = not has_heading and reading.contacts.is_empty()
+
+    // Two ditto marks quote all that's between them, which makes one cell of several rows.
+    if reader.row.any(it => it.has('\n') and it.has(separator)) {
+      last_line = reader.line + reader.row.sum(it => it.bytes.count(byte => byte == '\n'))
+      reading.doubts.push(
+        "Lines {reader.line} to {last_line} are read as one row, because of their quotation marks."
+      )
+    }
+
+    is_at_top = columns.titles.is_empty() and reading.contacts.is_empty()
     if as_heading(reader.row) is some(named) and not is_prospect(reader.row, columns, is_at_top) {
+      if not is_at_top and named.titles != columns.titles {
+        reading.doubts.push("Line {reader.line} is taken for a new heading.")
+      }
+
       columns = named
-      has_heading = true
       continue
     }
 
@@ -53,23 +70,20 @@ fn read_rows(text: Str) -> Reading {
 }
 
 // Whether a row that has a heading's words is a prospect all the same. An export may give a row's
-// type as "Contact", and a note may say "Prefers phone".
+// type as "Contact", and a note may say "Prefers phone". README.md has this rule, and its limit.
 fn is_prospect(row: [Text], columns: Columns, is_at_top: Bool) -> Bool {
   titles = titles_in(row)
-  has_main_phone = titles.any(is_main_phone)
   numbers = filled_cells(row, columns.phones).filter(it => digits(it).size >= least_digits)
+  has_name_title = name_columns(titles.filter(it => it != "contact")) is not none
+    or titles_in(filled_cells(row, columns.name_parts + columns.phones)).has("contact")
 
   // At the top, the phone's column is only a guess, and may hold a title such as "Sales 2025-2026".
   if is_at_top {
-    return not has_main_phone and numbers.any(it => it.find_in(letters) is none)
+    is_plain_heading = has_name_title and titles.any(is_main_phone)
+    return not is_plain_heading and numbers.any(it => it.find_in(letters) is none)
   }
 
-  if not numbers.is_empty() { return true }
-
-  // With no number to go by, see whether the name's column has a name in it, and not a title.
-  name = titles_in(filled_cells(row, columns.name_parts))
-  is_named = name_columns(name) is none and phone_columns(name).is_empty()
-  is_named and titles.has("contact") and not has_main_phone
+  not numbers.is_empty() or not has_name_title
 }
 
 // With no heading to go by, csv.guess_separator can take the commas within cells for separators.
@@ -118,6 +132,7 @@ fn as_heading(row: [Text]) -> Columns? {
   if phones.is_empty() { return none }
 
   Columns {
+    titles,
     name_parts: try name_columns(titles),
     phones,
     company: titles.find_where(it => it is "company" | "company name" | "organization"),

@@ -141,6 +141,27 @@ test "a sheet with no heading may begin with a note that ends in phone" {
     == [Contact { name: "Al", phone: "555 0101", company: "Contact", note: "Prefers phone" }]
 }
 
+test "a sheet with no heading may label its first row Contact and Mobile" {
+  expect read_contacts("Al,555 0101,Contact,Mobile").contacts
+    == [Contact { name: "Al", phone: "555 0101", company: "Contact", note: "Mobile" }]
+}
+
+test "below the top, Contact is a title only in the name's column or a phone's" {
+  first = "Name,Phone\nRaj Rao,555 0102"
+  expect read_contacts("{first}\nId,Contact,Work Phone\n77777,Raj Rao,555 0102")
+    == Reading { contacts: [raj, raj], doubts: ["Line 3 is taken for a new heading."] }
+  expect read_contacts("{first}\nId,Phone,Contact")
+    == Reading { contacts: [raj], problems: ["Line 3 needs a phone number."] }
+}
+
+test "a note may run over lines, and is doubted only if it could be several rows" {
+  expect read_contacts(
+    "Al,555 0101,,\"Mornings, please\"\nBo,555 0102,,\"Mornings\nor never\""
+  ).doubts.is_empty()
+  expect read_contacts("Al,555 0101,,\"\r\nBo,555 0102,,\"\r\nCy,555 0103").doubts
+    == ["Lines 1 to 2 are read as one row, because of their quotation marks."]
+}
+
 test "a heading may have a number or a comma in it, or follow another sheet's rows" {
   heading = each(
     "Name;Sales 2025-2026;Phone",
@@ -151,7 +172,7 @@ test "a heading may have a number or a comma in it, or follow another sheet's ro
 
   expect read_contacts("{heading}\nRaj Rao;12000;555 0102") == Reading { contacts: [raj] }
   expect read_contacts("Name,Phone\nRaj Rao,555 0102\nWork Phone,Contact\n555 0102,Raj Rao")
-    == Reading { contacts: [raj, raj] }
+    == Reading { contacts: [raj, raj], doubts: ["Line 3 is taken for a new heading."] }
 }
 
 fn rounded_on(line: Int) -> Text {
@@ -427,7 +448,9 @@ fn is_named_in(remarks: [Text], line: Int) -> Bool {
   })
 }
 
-fn is_pointed_out(reading: Reading, line: Int) -> Bool { is_named_in(reading.problems, line) }
+fn is_pointed_out(reading: Reading, line: Int) -> Bool {
+  is_named_in(reading.problems + reading.doubts, line)
+}
 
 // A lookalike has a heading's own words, and no number.
 type SheetLine = blank | heading(Layout) | row(Layout, Labeled) | lookalike
