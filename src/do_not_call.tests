@@ -252,6 +252,55 @@ test "a lead pastes numbers, and is told of those that hold back an import"
   })
 }
 
+const doubtful_paste: [Str] = [
+  "415 555 0100\t2027-01-08",
+  "2027-01-08 Jane 415 555 0100",
+  "4155550100.0",
+  "4,155,550,100",
+  "415 555 0301, 415 555 0302",
+  "555 0303 / 555 0304",
+  "Bo Ng, +44 7700 900123 x12",
+  "415.555.0110",
+  "4,47701E+11",
+]
+
+test "a lead is shown the digits that each doubtful line would match, and may mend it or add anyway"
+    with scenarios, test_tabs {
+  play(() => {
+    (lee, _) = drafted()
+    id = campaign_of(lee, "Summer", [Contact { name: "Jane", phone: "415 555 0100" }])
+    tab = lee.open_tab("/do-not-call")
+    tab.click("Paste numbers")
+    tab.type("Numbers, one to a line", doubtful_paste.join("\n"))
+    warnings: List<Text> = [
+      "Line 1 would match the digits 0270108.",
+      "Line 2 would match the digits 0270108.",
+      "Line 3 would match the digits 5501000.",
+      "Line 4 would match the digits 4155550.",
+      "Line 5 would match the digits 5550301.",
+      "Line 6 would match the digits 5550304.",
+      "Line 9 has a phone number that a spreadsheet has rounded. Enter the full number.",
+    ]
+    expect tab.texts(css(".problems p")) == warnings
+    expect tab.texts(css(".problems strong")) == ["6 lines are doubtful", "1 line will be left out"]
+
+    if each(false, true) {
+      tab.type("Numbers, one to a line", "415 555 0100\n{doubtful_paste[1..].join("\n")}")
+      expect tab.texts(css(".problems p")) == warnings[1..]
+      tab.click("Add 8 numbers")
+      expect tab.is_visible("Added 8 numbers. 5 were doubtful. 1 line was left out.")
+      expect left_and_held(lee, id) == (0, 1)
+    } else {
+      tab.click("Add 8 numbers")
+      expect tab.is_visible(
+        "Added 7 numbers. 1 was already listed or repeated. 6 were doubtful. 1 line was left out."
+      )
+      expect numbers(lee).reversed() == [0, 2, 3, 4, 5, 6, 7].map(at => Text(doubtful_paste[at]))
+      expect left_and_held(lee, id) == (1, 0)
+    }
+  })
+}
+
 // ## Requests on a call
 
 const tick = "Asked not to be called again"
