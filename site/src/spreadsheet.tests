@@ -1,4 +1,4 @@
-import ../../share/phone { Number, NumberStyle, Rounded }
+import ../../share/phone { local_digits, Number, NumberStyle, Rounded }
 
 const zoe = Contact { name: "Hart, Zoë", phone: "555 0101", company: "Acme", note: "Mornings" }
 const raj = Contact { name: "Raj Rao", phone: "555 0102" }
@@ -532,6 +532,55 @@ test "each pasted line is kept as it's written, or reported by its number, unles
   reading = read_numbers(text)
   expect reading.phones.map(it => Text(it)) == phones
   expect reading.problems.map(it => Text(it.words().list()[1])) == reported
+}
+
+table Divider | text: Str {
+  tab         | "\t"
+  comma       | ", "
+  semicolon   | ";"
+  slash       | " / "
+}
+
+table Neighbor | text: Str {
+  name         | "Jane"
+  row_id       | "7"
+  date         | "2027-01-08"
+  other_number | "555 0199"
+}
+
+// What a spreadsheet or a hand does to a number on its way to the list.
+type Copying =
+  | alone
+  | before(Divider, Neighbor)
+  | after(Divider, Neighbor)
+  | after_a_date
+  | as_a_float
+  | in_thousands
+
+fn copied(number: Number, style: NumberStyle, copying: Copying) -> Text {
+  (written, figures) = (number.written(style), digits(number.local))
+  match copying {
+    :alone => written
+    :before(divider, neighbor) => "{written}{divider.text}{neighbor.text}"
+    :after(divider, neighbor) => "{neighbor.text}{divider.text}{written}"
+    :after_a_date => "2027-01-08 Jane 415 {number.local}"
+    :as_a_float => "415{figures}.0"
+    :in_thousands => ("415{figures}".to_int() else panic("it's all digits")).with_commas()
+  }
+}
+
+test "a pasted line holds back each number in it, or else the lead is told what it would match" (
+  number: Number,
+  style: NumberStyle,
+  copying: Copying,
+) {
+  line = copied(number, style, copying)
+  reading = read_numbers("\n{line}")
+  [listed] = reading.phones else panic("each of these is an acceptable phone")
+  matched = local_digits(listed)
+  if matched != digits(number.local) or line.contains(Neighbor.other_number.text) {
+    expect reading.problems == ["Line 2 would match the digits {matched}."]
+  }
 }
 
 test "a number that's copied from our own download loses the mark that guards it" {
