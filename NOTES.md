@@ -67,7 +67,7 @@ Leads and the server's clock are trusted, and a caller who misbehaves can be dis
 ### Working with the do-not-call list
 - The tick goes with any outcome, in time or late, and the page asks first. The history shows it for good, even if the number was already listed, which adds no entry.
 - The leads' page has every entry, newest first, lifted or not. It's searched and downloaded as the table of prospects is, and can be filtered to those in force or lifted. A paste's last line is its newest entry, and names are shown as they are today.
-- A paste has one number to a line. Blank lines are ignored, and one that isn't an acceptable phone is reported by its number and left out. The lead is told how many were added, and how many were already listed or repeated.
+- A paste has one number to a line. Blank lines are ignored, and one that isn't an acceptable phone is reported by its number and left out. The lead is told how many were added, already listed or repeated, doubtful and left out. The doubtful ones are among the first two, and README.md says which they are.
 - A paste whose new numbers would take the list past 20,000 unlifted entries adds none.
 - A lift's reason has up to 200 characters, and isn't blank. Lifting a lifted entry is refused, and listing its number again makes a new one.
 - A held-back prospect stays in their campaign, counts toward its 5,000, and can be removed. Adding one works, and the lead is told how many of those added are held back. The question before a campaign is deleted counts them too.

@@ -45,6 +45,11 @@ Two numbers match if they have the same last seven digits before any extension, 
 - **A number of five or six digits matches only the same five or six.** 900123 doesn't match 07700 900123.
 - **A rounded number has lost its last digits.** A request from someone who was saved on 4.47701E+11 lists that text. It covers everyone who was saved on it, but not their real number, so paste that too.
 
+Before a paste is added, each doubtful line is shown with the digits that it would match, so that you can mend it. If you add it anyway, it's listed as it's written. A line is doubtful if it has more than 15 digits, or a tab, comma, semicolon or slash with a digit somewhere on each side, or if it ends in `.0`. That rule has limits:
+- **It misses other digits that come with no such mark, while there are 15 or fewer.** "555 0303 555 0304", "555 0303 or 555 0304", "415 555 0100 12" and "4155550100.00" get no warning, and each misses a number.
+- **It doubts some good lines,** such as "415/555 0100" and "555 0100,,12#".
+- **It looks only at a paste.** A prospect who was saved on 4155550100.0 isn't held back by 415 555 0100, and a tick on their call lists that text with no warning.
+
 ## Handing over
 Press Hand over in a campaign's results by caller, and pick the new caller. All the running prospects in that campaign move, or none do.
 - **It's refused if either caller's totals for A and B would end up more than one apart.** The message gives the totals. If it's the new caller's, try another, or the same one after their next take.

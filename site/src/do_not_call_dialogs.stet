@@ -17,6 +17,10 @@ pub view PasteDialog(on.close) {
       news += " {(sent.phones.size - added).with_noun("was", "were")} already listed or repeated."
     }
 
+    if not sent.doubts.is_empty() {
+      news += " {sent.doubts.size.with_noun("was", "were")} doubtful."
+    }
+
     if not sent.problems.is_empty() {
       news += " {sent.problems.size.with_noun("line was", "lines were")} left out."
     }
@@ -33,6 +37,10 @@ pub view PasteDialog(on.close) {
         "Numbers, one to a line"
         <textarea class="rows" placeholder="415 555 0134" value={edit @text} autofocus></textarea>
       </label>
+      <LineWarning
+        title="{@reading.doubts.size.with_noun("line is", "lines are")} doubtful"
+        remarks={@reading.doubts}
+      />
       <LineWarning
         title="{@reading.problems.size.with_noun("line", "lines")} will be left out"
         remarks={@reading.problems}

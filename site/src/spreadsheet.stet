@@ -2,7 +2,7 @@
 // reads a bare column of numbers, for the do-not-call list.
 import csv
 import unicode
-import ../../share/phone { digits, is_rounded, least_digits }
+import ../../share/phone { digits, is_rounded, least_digits, local_digits }
 import ../../src/records { Company, Contact, ContactName, Note, Phone }
 
 // Every row gives a contact, a problem or a doubt, unless it's blank, the first heading or a repeat
@@ -207,18 +207,37 @@ fn cell(row: [Text], column: Int?) -> Text {
   unicode.trim(csv.unescape_formula(row.get(at) else ""))
 }
 
-// Every line that isn't blank gives either a phone or a problem.
-pub data NumberReading { phones: List<Phone> = [], problems: List<Text> = [] }
+// Every line that isn't blank gives either a phone or a problem. Some phones have a doubt too.
+pub data NumberReading {
+  phones: List<Phone> = [],
+  problems: List<Text> = [],
+  doubts: List<Text> = [],
+}
 
 // A whole line is one cell, since a number may have a comma before its extension.
 pub fn read_numbers(text: Str) -> NumberReading {
   var reading = NumberReading {}
   for index, line in text.lines() {
     if line.is_blank() { continue }
-    reading.phones.push(first_number([cell([line], 0)])) catch BadRow(bad) {
+    phone = first_number([cell([line], 0)]) catch BadRow(bad) {
       reading.problems.push("Line {index + 1} {bad.reason}.")
+      continue
     }
+
+    if is_doubtful(phone) {
+      reading.doubts.push("Line {index + 1} would match the digits {local_digits(phone)}.")
+    }
+
+    reading.phones.push(phone)
   }
 
   reading
+}
+
+// Whether it may have more in it than one number. README.md has this rule, and its limit.
+fn is_doubtful(phone: Str) -> Bool {
+  pieces = unicode.split_where(phone, it => it is '\t' | ',' | ';' | '/')
+  digits(phone).size > 15
+    or pieces.count(it => not digits(it).is_empty()) > 1
+    or phone.ends_with(".0")
 }

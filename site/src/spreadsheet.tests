@@ -579,7 +579,30 @@ test "a pasted line holds back each number in it, or else the lead is told what 
   [listed] = reading.phones else panic("each of these is an acceptable phone")
   matched = local_digits(listed)
   if matched != digits(number.local) or line.contains(Neighbor.other_number.text) {
-    expect reading.problems == ["Line 2 would match the digits {matched}."]
+    expect reading.doubts == ["Line 2 would match the digits {matched}."]
+  }
+}
+
+test "a line is doubtful for over 15 digits, a divider between digits, or .0 at its end" {
+  for line in [
+    "1234567890123456",
+    "415/555 0100",
+    "555 0100,,12#",
+    "7; Jane 555 0100",
+    "5550100.0\u{a0}",
+  ] {
+    expect read_numbers(line).doubts.size == 1
+  }
+
+  for line in [
+    "123456789012345",
+    "Ng, Bo\t555 0100; n/a",
+    "555 0100\t",
+    "555.0100",
+    "5550100.00",
+    "1,2",
+  ] {
+    expect read_numbers(line).doubts.is_empty()
   }
 }
 
