@@ -71,6 +71,17 @@ test "a heading that ends in phone is the phone's, and an account's number isn't
     == Reading { contacts: [Contact { ..jane, company: "Acme" }] }
 }
 
+test "a no-break space in a title doesn't make an import take the switchboard or an id" {
+  (space, separator) = (each("\u{a0}", "\u{202f}"), each("\t", ","))
+  al = Contact { name: "Al Ray", phone: "415 555 0100" }
+  switchboard = "Name|Phone_|Company Phone\nAl Ray|415 555 0100|212 555 0000"
+  expect read_contacts(switchboard.replace("_", space).replace("|", separator))
+    == Reading { contacts: [al] }
+  account = "_Name_|Account ID|Phone_number|Company_name\nAl Ray|0012345|415 555 0100|Acme"
+  expect read_contacts(account.replace("_", space).replace("|", separator))
+    == Reading { contacts: [Contact { ..al, company: "Acme" }] }
+}
+
 test "a row's best number is used, and its first and last names are joined" {
   sheet = """
     First Name,Last Name,Company Phone,Phone,Mobile
