@@ -374,6 +374,41 @@ test "a row gets its name, and its first good number with the main phone columns
   }
 }
 
+// All of Unicode's spaces that stay on one line, and those that have no width.
+const spaces = " \u{a0}\u{1680}\u{2000}\u{2001}\u{2002}\u{2003}\u{2004}\u{2005}\u{2006}\u{2007}\u{2008}\u{2009}\u{200a}\u{202f}\u{205f}\u{3000}"
+const spaces_of_no_width = "\u{180e}\u{200b}\u{2060}\u{feff}"
+
+// Each _ is the next of these, in turn.
+fn spaced(heading: Str, picks: [u8]) -> Text {
+  kinds = unicode.graphemes(spaces + spaces_of_no_width).list()
+  var text = ""
+  for at, piece in heading.split('_').list() {
+    if at > 0 { text += kinds[picks[at % picks.size] % kinds.size] }
+    text += piece
+  }
+
+  text
+}
+
+test "a sheet is read the same whatever kinds of space its titles have" (
+  naming: Naming,
+  phone: Title,
+  picks: [u8; 7],
+  is_quoted: Bool,
+  style: Style,
+) {
+  titles = "{naming.titles}/Company Phone/{phone.text}/Company name/Notes".split('/').list()
+  gapped = titles.map(it => Text("{it.replace(" ", "_")}_"))
+  heading =
+    gapped.map(it => Text(if is_quoted { "_\"{it}\"" } else { "_{it}" })).join(style.separator)
+  row = "{naming.cells}/555 0000/555 0101/Acme/Mornings".replace("/", style.separator)
+  plain = read_contacts("{titles.join(style.separator)}\n{row}\n{row}")
+  expect plain.contacts.size == 2
+  expect read_contacts(
+    "{spaced(heading, picks)}\n{row}\n{spaced(heading, picks.reversed())}\n{row}"
+  ) == plain
+}
+
 table Lookalike | text: Str {
   name          | "Name"
   contact       | "Contact"
