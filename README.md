@@ -19,7 +19,7 @@ The server also starts with no settings, but everyone joins by invitation, so no
     stet accept            # records the saved types, after they change
 
 ## Importing a list
-With no heading, the columns are name, phone, company and note. A heading has to have both a name and a phone, by these titles, in any case:
+With no heading, the columns are name, phone, company and note. A heading has to have both a name and a phone, by these titles, in any case and with any kind of space around or between their words:
 - **The name** is under Name, Full name, Contact or Contact name. A sheet with none of those may have both First name and Last name, which are joined by a space. Either cell may be blank.
 - **The phone** is the first acceptable number in the row under Phone, Phone number, Telephone or Mobile, from left to right. Failing that, it's the first under any other title that ends in "phone" or "phone number".
 - **The company** is under Company, Company name or Organization, and **the note** under Note or Notes.

@@ -103,7 +103,7 @@ fn is_heading(line: Str, separator: csv.Separator) -> Bool {
 
   // The wrong separator leaves pieces such as "Role;Phone", which would pass for a phone's title.
   pieces = line.split(separator).list().filter(piece => not separators.any(it => piece.has(it)))
-  as_heading(pieces.map(it => it.replace("\"", ""))) is not none
+  as_heading(pieces.map(it => Text(it))) is not none
 }
 
 fn separator_before_number(line: Str) -> csv.Separator? {
@@ -141,7 +141,17 @@ fn as_heading(row: [Text]) -> Columns? {
   }
 }
 
-fn titles_in(row: [Text]) -> List<Text> { row.map(it => it.trim().lower_ascii()) }
+fn titles_in(row: [Text]) -> List<Text> { row.map(as_title) }
+
+// Cells from a web page or a mail have all kinds of space, some with no width. One that comes
+// before a quoted title leaves its quotation marks in the cell.
+fn as_title(text: Str) -> Text {
+  words = unicode.split_where(
+    text.replace("\"", ""),
+    it => it.is_space() or unicode.is_default_ignorable(it),
+  )
+  words.filter(it => not it.is_empty()).join(" ").lower_ascii()
+}
 
 fn name_columns(titles: [Text]) -> List<Int>? {
   whole = titles.find_where(it => it is "name" | "full name" | "contact" | "contact name")
