@@ -47,6 +47,20 @@ test "someone who has been dealt can't be added again, and so get the other pitc
   })
 }
 
+fn on_one_number(names: [Str]) -> List<Contact> {
+  names.map(name => Contact { name, phone: "0532 555 0100" })
+}
+
+test "a Turkish name in capitals is a duplicate, but one without its accents isn't" with scenarios {
+  play(() => {
+    (lee, id) = drafted()
+    _ = lee.send(Server.prospects.add(id, on_one_number(["Ayşe Yıldız", "İpek Demir", "Zoë Hart"])))
+    more = on_one_number(["AYŞE YILDIZ", "İPEK DEMİR", "ipek demir", "AYSE YILDIZ", "Zoe Hart"])
+    expect lee.send(Server.prospects.add(id, more)).count == 2
+    expect names(lee, id) == ["Ayşe Yıldız", "İpek Demir", "Zoë Hart", "AYSE YILDIZ", "Zoe Hart"]
+  })
+}
+
 test "a list that would be too long isn't added in part" with scenarios {
   set_time_limit(120s)
   play(() => {
