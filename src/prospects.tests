@@ -95,16 +95,30 @@ test "a deleted campaign leaves no prospects behind, and can't be given more" wi
 
 // ## Ways to write one person
 
-// The last two differ only in where a vowel sign comes.
-table Name | plain: Str {
-  pat      | "Pat O'Neil"
-  mary     | "Mary-Jo St. John"
-  zoe      | "Zoë Hart"
-  ram      | "राम राव"
-  rama     | "रमा राव"
+// Some differ only in an accent, and the last two only in where a vowel sign comes.
+table Name        | plain: Str {
+  pat             | "Pat O'Neil"
+  mary            | "Mary-Jo St. John"
+  zoe             | "Zoë Hart"
+  isil            | "Işıl İnci"
+  isil_unaccented | "Isıl İnci"
+  ines            | "Inés Ruiz"
+  ines_accented   | "Ínés Ruiz"
+  ram             | "राम राव"
+  rama            | "रमा राव"
 }
 
-type NameStyle = plain | shouted | spaced | typeset | unpunctuated | decomposed | from_address_book
+type NameStyle =
+  | plain
+  | shouted
+  | shouted_in_turkish
+  | lowered
+  | lowered_in_turkish
+  | spaced
+  | typeset
+  | unpunctuated
+  | decomposed
+  | from_address_book
 
 data Entry { name: Name, number: Number, name_style: NameStyle, number_style: NumberStyle }
 
@@ -113,6 +127,9 @@ fn Entry.written(self) -> Contact {
   name: Text = match @name_style {
     :plain => plain
     :shouted => unicode.upper(plain)
+    :shouted_in_turkish => unicode.upper(plain.replace("i", "İ"))
+    :lowered => unicode.lower(plain)
+    :lowered_in_turkish => unicode.lower(plain.replace("I", "ı").replace("İ", "i"))
     :spaced => " {plain.replace(" ", " \u{a0}")} "
     :typeset => plain.replace("'", "’").replace("-", "–")
     :unpunctuated => plain.replace("'", "").replace(".", "").replace("-", " ")
@@ -129,6 +146,19 @@ test "two entries are duplicates just when they have one name and one number" (
 ) {
   is_same_person = one.name == other.name and one.number == other.number
   expect (identity(one.written()) == identity(other.written())) == is_same_person
+}
+
+fn identity_of(name: Str) -> (Text, Text) { identity(Contact { name, phone: "555 0100" }) }
+
+test "no letter of any alphabet makes a second person by its case" {
+  for code in 0..0x20000 {
+    char = Char.of(code) else continue
+    if not unicode.is_upper(char) and not unicode.is_lower(char) { continue }
+    name = "a{char}a"
+    for other in [unicode.upper(name), unicode.lower(name), unicode.nfd(name)] {
+      expect (other, identity_of(other)) == (other, identity_of(name))
+    }
+  }
 }
 
 // ## Through the page
