@@ -92,6 +92,6 @@ Leads and the server's clock are trusted, and a caller who misbehaves can be dis
 - A phone number is any text of up to 40 characters with at least five digits, even a date, unless it's rounded. An import reports a row that has only a rounded one, and the server refuses a whole list that has any.
 - Closing the dialog that adds prospects, as adding does, discards any rows that weren't added.
 - An import reports and leaves out a row that has more cells than its heading, or more than four if there's none.
-- A prospect is skipped as a duplicate if their campaign has one with the same name and the same last seven digits before any extension. A name's case, spaces, punctuation and invisible marks don't count, but its accents and the order of its words do. Other campaigns aren't looked at. Someone who was saved on a rounded number can be added again on their full one.
+- A prospect is skipped as a duplicate if their campaign has one with the same name and the same last seven digits before any extension. A name's case, spaces, punctuation and invisible marks don't count, but its accents and the order of its words do. I, i, İ and ı are one letter. Duplicates that an earlier release saved both stay. Other campaigns aren't looked at. Someone who was saved on a rounded number can be added again on their full one.
 - A caller's search and a lead's both find a number however it's written, by its last seven digits. The lead's also finds any row whose text has all the words that were typed. Filters narrow what's found, and Download has just those rows.
 - There's no verdict until each version has 20 counted prospects. After that, a version is ahead if the 95% confidence interval for the gap doesn't include zero.

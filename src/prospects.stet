@@ -151,7 +151,10 @@ pub fn check_not_rounded(number: Str) {
 // Colleagues may share a switchboard, so the name counts too.
 fn identity(contact: Contact) -> (Text, Text) {
   letters = unicode.split_where(contact.name, is_ignored_in_name).join("")
-  (unicode.name_key(letters), local_digits(contact.phone))
+
+  // Turkish pairs I with ı and İ with i, so all four are one letter. The key has İ as i and a dot.
+  name = unicode.nfd(unicode.name_key(letters)).replace("ı", "i").replace("i\u{307}", "i")
+  (name, local_digits(contact.phone))
 }
 
 fn is_ignored_in_name(char: Char) -> Bool {
