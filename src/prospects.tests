@@ -5,7 +5,7 @@ import server/scenarios { TestClient, stored_rows, wait }
 import ../share/phone { Number, NumberStyle }
 import ./account { joined }
 import ./campaigns { drafted }
-import ./desk { called_by, opened }
+import ./desk { called_by, opened, taken_by }
 import ./main { play }
 
 // They're called "Prospect 1" and so on.
@@ -435,6 +435,35 @@ test "a lead's search finds words in any column, as well as a number" with scena
     expect found_by(tab, "+14155557702") == ["Raj Rao", "Zoë Hart"]
     expect found_by(tab, "+14155557703").is_empty()
     expect found_by(tab, "") == ["Raj Rao", "Zoë Hart"]
+  })
+}
+
+// Ticks this choice of a filter, or takes its tick off.
+fn toggle(tab: BrowserTab, filter: Str, choice: Str) {
+  tab.click(css("button:not(th *)", showing: filter))
+  tab.click(css("label", showing: choice))
+  tab.press("escape")
+}
+
+test "a lead finds who was dealt and not called, running or ended" with scenarios, test_tabs {
+  play(() => {
+    ((lee, id), ann, bo) = (opened(4), joined("ann"), joined("bo"))
+    agreed = Text(called_by(ann, id, :yes).contact.name)
+    (anns, bos) = (Text(taken_by(ann, id).contact.name), Text(taken_by(bo, id).contact.name))
+    if each(false, true) { wait(48h) }
+
+    tab = lee.open_tab("/campaigns/{id}/prospects")
+    expect found_by(tab, "Not called") == [anns, bos].sorted()
+    expect found_by(tab, "ann not called") == [anns]
+    tab.click("Download")
+    expect csv.rows(tab.downloads()[0].text(), ',')[1..].map(row => "{row[0]}|{row[7]}")
+      == ["{anns}|Not called"]
+
+    expect found_by(tab, "").size == 4
+    toggle(tab, "Result", "Not called")
+    expect tab.texts(css(".who > :first-child")) == [anns, bos].sorted()
+    toggle(tab, "Result", "Said yes")
+    expect tab.texts(css(".who > :first-child")) == [agreed, anns, bos].sorted()
   })
 }
 
