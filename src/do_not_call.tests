@@ -10,7 +10,7 @@ import ./campaigns { drafted, Setup, spring }
 import ./desk { called_by, open_campaign, opened, refusal, taken_by }
 import ./main { play }
 import ./people { invited }
-import ./prospects { numbered, Prospect }
+import ./prospects { check_each_word_finds_its_rows, numbered, Prospect }
 import ./records { CampaignName, Contact, Outcome }
 import ./results
 
@@ -218,6 +218,17 @@ test "a lead searches the entries, and downloads those that match" with scenario
       "Phone|Listed by|Listed|Prospect|Campaign|Lifted by|Lifted|Reason",
       "'07700900123|lee|{lifted.listed_at}|||max|{lifted_at}|'=A typo",
     ]
+  })
+}
+
+test "a search for any word that an entry shows finds that entry" with scenarios, test_tabs {
+  play(() => {
+    ((lee, id), ann) = (opened(1), joined("ann"))
+    request_as(ann, id, taken_by(ann, id).id, :no)
+    _ = pasted(lee, ["07700 900123"])
+    wait(24h)
+    lee.send(Server.do_not_call.lift(entries(lee)[0].id, "A typo"))
+    check_each_word_finds_its_rows(lee.open_tab("/do-not-call"))
   })
 }
 

@@ -6,6 +6,7 @@ import ../share/phone { Number, NumberStyle }
 import ./account { joined }
 import ./campaigns { drafted }
 import ./desk { called_by, opened, taken_by }
+import ./do_not_call { pasted }
 import ./main { play }
 
 // They're called "Prospect 1" and so on.
@@ -464,6 +465,65 @@ test "a lead finds who was dealt and not called, running or ended" with scenario
     expect tab.texts(css(".who > :first-child")) == [anns, bos].sorted()
     toggle(tab, "Result", "Said yes")
     expect tab.texts(css(".who > :first-child")) == [agreed, anns, bos].sorted()
+  })
+}
+
+// The table has a prospect for each status, result and mark that a row can show.
+fn table_of_every_kind() -> BrowserTab {
+  ((lee, id), ann, bo) = (opened(8), joined("ann"), joined("bo"))
+  _ = taken_by(bo, id)
+  wait(48h)
+  for outcome in Outcome.all { _ = called_by(ann, id, outcome) }
+  marked = taken_by(ann, id).contact.phone
+  untaken = lee.send(Server.prospects.list(id)).filter(it => it.progress is :untaken)
+  _ = pasted(lee, [marked, untaken[0].contact.phone])
+  lee.open_tab("/campaigns/{id}/prospects")
+}
+
+// Searches a table for each word that it shows, apart from the time of day, which isn't searched.
+pub fn check_each_word_finds_its_rows(tab: BrowserTab) {
+  rows = words_by_row(tab)
+  expect rows.size > 1 and rows.all(words => words.size > 4)
+  for word in Set.of(rows.flat_map(words => words)) {
+    _ = found_by(tab, word)
+    found = words_by_row(tab)
+    expect rows.filter(it => it.has(word) and not found.has(it)) == []
+  }
+}
+
+fn words_by_row(tab: BrowserTab) -> List<List<Text>> {
+  List.filled_by(tab.count(css("tbody tr")), i => {
+    cells = "tbody tr:nth-child({i + 1}) td"
+    texts = tab.texts(css("{cells}:not(:has(*)), {cells} :not(:has(*), button)")).join(" ")
+    unicode.words(texts.replace(",", ""))
+      .filter(it => not it.has(':') and it is not "AM" | "PM")
+      .map(it => Text(it))
+  })
+}
+
+test "a search for any word that a row shows finds that row" with scenarios, test_tabs {
+  set_time_limit(120s)
+  play(() => check_each_word_finds_its_rows(table_of_every_kind()))
+}
+
+test "whatever a column shows is a choice of its filter, which finds just those rows"
+    with scenarios, test_tabs {
+  play(() => {
+    tab = table_of_every_kind()
+    for (filter, cells) in [
+      ("Status", "td:nth-child(4) div > div"),
+      ("Caller", "td:nth-child(5)"),
+      ("Version", "td:nth-child(6)"),
+      ("Result", "td:nth-child(7)"),
+    ] {
+      shown = tab.texts(css("tbody {cells}")).filter(it => not it.is_empty())
+      expect shown.size >= 6
+      for choice in Set.of(shown) {
+        toggle(tab, filter, choice)
+        expect tab.texts(css("tbody {cells}")) == shown.filter(it => it == choice)
+        toggle(tab, filter, choice)
+      }
+    }
   })
 }
 
