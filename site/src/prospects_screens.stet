@@ -18,14 +18,25 @@ import ./parts {
   do_not_call_label, DoNotCallBadge, letter, Mark, outcome_label, OutcomeBadge, progress_label,
 }
 
-// The last two give the table's search more text to match.
-data ProspectRow { prospect: Prospect, found_by: Text, mark: Text }
+// The table can't search or filter by an absent outcome, so being not called is a case here.
+table Result | outcome: Outcome? {
+  yes | :yes
+  no | :no
+  undecided | :undecided
+  not_reached | :not_reached
+  not_called | none
+}
+
+// There's no result until they're dealt. The last two give the table's search more text to match.
+data ProspectRow { prospect: Prospect, result: Result?, found_by: Text, mark: Text }
 
 ProspectRow is fields.Fields
 
 fn row_for(prospect: Prospect, number_search: Text?) -> ProspectRow {
+  is_dealt = prospect.progress is :running | :ended
   ProspectRow {
     prospect,
+    result: Result.all.first_where(it => is_dealt and it.outcome == prospect.outcome),
     found_by: found_by(prospect.contact.phone, number_search),
     mark: do_not_call_label(prospect.is_do_not_call),
   }
@@ -33,7 +44,7 @@ fn row_for(prospect: Prospect, number_search: Text?) -> ProspectRow {
 
 fn columns() -> List<data_table.Column> {
   versions = Version.all.map(it => FilterOption { value: it.name, label: letter(it) })
-  outcomes = Outcome.all.map(it => FilterOption { value: it.name, label: outcome_label(it) })
+  results = Result.all.map(it => FilterOption { value: it.name, label: outcome_label(it.outcome) })
   statuses = Progress.all.map(it => FilterOption { value: it.name, label: progress_label(it) })
   [
     column("prospect.contact.name", "Name", cell_class: "wrap", also_shows: [
@@ -44,7 +55,7 @@ fn columns() -> List<data_table.Column> {
     column("prospect.progress", "Status", options: statuses, also_shows: ["mark"]),
     column("prospect.caller", "Caller", filter: true),
     column("prospect.version", "Version", options: versions),
-    column("prospect.outcome", "Result", options: outcomes),
+    column("result", "Result", options: results),
     column("prospect.ends_at", "Time ends"),
   ]
 }
@@ -118,7 +129,7 @@ view ProspectCell(campaign_id: Text, prospect: Prospect, field: Str) {
     </div>
     "prospect.caller" => "{prospect.caller}"
     "prospect.version" => if prospect.version is some(version) { <Mark version={version}/> }
-    "prospect.outcome" => if prospect.progress is :running | :ended {
+    "result" => if prospect.progress is :running | :ended {
       <OutcomeBadge outcome={prospect.outcome}/>
     }
     else => if prospect.ends_at is some(ends_at) { "{locale.date_time(ends_at)}" }
