@@ -1,7 +1,7 @@
 # Notes
 
 ## Open questions
-- **Should a hand-over be allowed to take a caller's totals more than one apart?** The ticket moves all the running prospects, but SPEC.md says that each caller's totals differ by at most one. They clash if, say, Ann's running prospects have one more A than B and so have Bo's. Today the spec wins: that hand-over is refused whole, and the lead is told the totals. Another caller may do, or the same one after their next take, but a small team or a paused campaign may have nobody who fits. And nobody does if it's the prospects who stay that would be uneven, which only an earlier hand-over can bring about.
+None.
 
 ## Rules that always hold
 
@@ -28,7 +28,7 @@
 - Once dealt, a prospect's version can't be changed by anyone. Nor can their deadline or their details, and they can't be put back or removed.
 - In each campaign, each caller's totals for the two versions differ by at most one. Those count the prospects who are theirs now, whoever took them.
 - No caller picks a name or a version. The name is drawn at random from all who are left, and a coin decides the version whenever the caller's totals are level.
-- A caller can't take a prospect while one of theirs in that campaign is running with no result, even one who was handed to them.
+- No take or hand-over gives a caller a second running prospect with no result in one campaign. So they can't take one while one of theirs is running with no result, even one who was handed to them.
 - Everyone in a campaign gets the same two pitches and the same number of days. Those can't change once anyone has been dealt.
 
 ### Handing over
@@ -62,6 +62,7 @@ Leads and the server's clock are trusted, and a caller who misbehaves can be dis
 - **A prospect who was never reached counts,** as someone who didn't say yes. Otherwise a caller could drop a poor name by not calling it.
 - **A yes that was given in time but logged late doesn't count.** It's kept in the history, and nothing can be backdated.
 - **A lead isn't shown later requests for a listed number.** The question before a lift says that it frees everyone with the same last seven digits, even someone who asked later.
+- **A hand-over that would leave either caller's totals more than one apart is refused whole,** and the lead is told the totals. Another caller may do, or the same one after their next take, but there may be nobody who fits.
 - **A lead doesn't make calls.** They see and edit the list, so could arrange who is drawn next.
 
 ### Working with the do-not-call list
@@ -77,9 +78,10 @@ Leads and the server's clock are trusted, and a caller who misbehaves can be dis
 ### Working with hand-overs
 - Anyone who has running prospects has a "Hand over" button in the results by caller, even if they're disabled or now a lead, or the campaign is paused.
 - The lead is told how many will move. If that number has changed by the time they confirm, nothing moves, and they're asked to look again.
-- A hand-over is refused if it would leave either caller's totals more than one apart (see the open question).
+- A hand-over is refused if it would leave the new caller with more than one running prospect with no result, and the lead is told that results have to be logged first. If the totals would be uneven too, that's said once the results are in.
+- A caller whom an earlier release saved with several such prospects keeps them. They can't take another until none is left, nor be handed anyone, even someone with a result, until at most one is.
 - Those who moved are the new caller's everywhere, including the counted yeses and the unreached figures. Someone who is left with no prospects has no row.
-- The new caller owes any result that was owed, on top of their own, so they may owe several. The former caller no longer does.
+- The new caller owes any result that was owed, and the former caller no longer does.
 - Prospects can be handed on again, or back. Hand-overs and calls are in one history, with the latest first.
 
 ### The rest
