@@ -53,6 +53,7 @@ Before a paste is added, each doubtful line is shown with the digits that it wou
 ## Handing over
 Press Hand over in a campaign's results by caller, and pick the new caller. All the running prospects in that campaign move, or none do.
 - **It's refused if either caller's totals for A and B would end up more than one apart.** The message gives the totals. If it's the new caller's, try another, or the same one after their next take.
+- **It's refused if the new caller would have more than one running prospect with no result.** Log results first, for either caller's, until at most one is left. A lead can log Not reached for a caller who has gone.
 - **The results by caller follow the prospects.** So the new caller's row gains the yeses and the unreached that were logged before the move. Look at the former caller's figures first if you suspect skimming, since afterward only the histories say who took whom.
 
 ## A pitch's blanks

@@ -94,6 +94,7 @@ export mutation hand_over(
   }
 
   // A refusal undoes the move.
+  check_owed_results(db, id, to_id, tx.now)
   check_balance(db, id, to_id)
   check_balance(db, id, from_id)
 }
@@ -247,6 +248,16 @@ proof fn totals_follow(
     == total_after(before, id, moving, to_id, caller_id, :a)
   claim after.dealt_to(id, caller_id, :b).size()
     == total_after(before, id, moving, to_id, caller_id, :b)
+}
+
+// With several, a caller could ring only those that they liked the look of.
+fn check_owed_results(db: State, id: Str, caller_id: Str, now: Moment) {
+  owed = running_prospects(db, id, caller_id, now).count(key => db.deals.get(key)?.outcome is none)
+  if owed <= 1 { return }
+
+  fail calls.invalid(
+    "That would leave {account.name_of(db, caller_id)} with {owed.with_commas()} running prospects who have no result, so nobody was moved. Results have to be logged first."
+  )
 }
 
 // The spec keeps each caller's totals within one, and a hand-over is no exception (NOTES.md).

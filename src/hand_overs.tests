@@ -157,20 +157,50 @@ test "a hand-over that would leave the former caller out of balance is refused" 
   })
 }
 
-test "a caller who is handed a prospect with no result owes that as well as their own"
+// ## Results that are owed
+
+const bo_would_owe_two = "That would leave bo with 2 running prospects who have no result, so nobody was moved. Results have to be logged first."
+
+test "a hand-over that would leave the new caller owing two results waits until one is logged"
+    with scenarios, test_tabs {
+  play(() => {
+    ((lee, _), (ann, _), (bo, bo_id)) = (opened(0), invited("ann"), invited("bo"))
+    id = campaign_where(lee, it => taken_by(ann, it).version != taken_by(bo, it).version)
+    as_it_was = table_of(lee, id)
+    tab = asking(lee, id, "ann")
+    tab.type("New caller", bo_id)
+    tab.click("Hand them over")
+    expect tab.is_visible(bo_would_owe_two) and table_of(lee, id) == as_it_was
+
+    (anns, bos) = (
+      ann.send(Server.desk.mine(id)).prospects[0].id,
+      bo.send(Server.desk.mine(id)).prospects[0].id,
+    )
+    (logged, owed) = if each(true, false) { (anns, bos) } else { (bos, anns) }
+    log_as(lee, id, logged, :not_reached)
+    tab.click("Hand them over")
+    expect dealt_by_caller(lee, id) == ["bo 1 1"]
+    expect refusal(bo, id)?.starts_with("Log a result") == true
+    log_as(bo, id, owed, :no)
+    expect refusal(bo, id) is none
+  })
+}
+
+test "a prospect with no result doesn't stop a hand-over if they've ended, or are in another campaign"
     with scenarios {
   play(() => {
-    ((lee, _), (ann, ann_id), (bo, bo_id)) = (opened(0), invited("ann"), invited("bo"))
-    id = campaign_where(lee, it => taken_by(ann, it).version != taken_by(bo, it).version)
-    expect handing(lee, id, ann_id, bo_id, 1) is none
-    owed = bo.send(Server.desk.mine(id)).prospects
-    expect owed.size == 2
-    for prospect in if each(false, true) { owed.reversed() } else { owed } {
-      expect refusal(bo, id)?.starts_with("Log a result") == true
-      log_as(bo, id, prospect.id, :no)
-    }
+    ((lee, other), (ann, ann_id), (bo, bo_id)) = (opened(1), invited("ann"), invited("bo"))
+    id = campaign_where(lee, it => {
+      bos = taken_by(bo, it)
+      wait(24h)
+      taken_by(ann, it).version != bos.version
+    })
 
-    expect refusal(bo, id) is none
+    _ = taken_by(bo, other)
+    wait(23h)
+    expect handing(lee, id, ann_id, bo_id, 1) == bo_would_owe_two
+    wait(1h)
+    expect handing(lee, id, ann_id, bo_id, 1) is none and dealt_by_caller(lee, id) == ["bo 1 1"]
   })
 }
 
@@ -213,6 +243,26 @@ test "a hand-over that races with the new caller's take leaves them in balance" 
     } else {
       expect dealt_by_caller(lee, id) == ["bo 1 1"]
     }
+  })
+}
+
+test "of a take and two hand-overs at once, just one gives a caller a prospect with no result"
+    with scenarios {
+  play(() => {
+    ((lee, id), (bo, bo_id)) = (opened(3), invited("bo"))
+    from_ids = ["ann", "cy"].map(name => {
+      (caller, caller_id) = invited(name)
+      _ = taken_by(caller, id)
+      caller_id
+    })
+
+    replies = simulate(only: [], () => tasks.map_index(3, i => {
+      if i == 2 { return bo.post_call(Server.desk.take_next(id)) }
+      lee.post_call(Server.hand_overs.hand_over(id, from_ids[i], bo_id, Seen.of(1)))
+    }))
+
+    expect replies.count(it => it.contains("logged first") or it.contains("Log a result")) == 2
+    expect bo.send(Server.desk.mine(id)).prospects.size == 1
   })
 }
 

@@ -267,7 +267,8 @@ fn plain_hand_over(taken: [Taken], from: Caller, to: Caller, today: Int) -> List
     (hand.count(it => it.version is :a) - hand.count(it => it.version is :b)).abs() <= 1
   })
 
-  if moved > 0 and from != to and is_even { after } else { none }
+  owed = after.count(it => it.caller == to and it.outcome is none and today - it.day < 2)
+  if moved > 0 and from != to and is_even and owed <= 1 { after } else { none }
 }
 
 fn play_against_model(steps: [Step]) {
@@ -390,6 +391,9 @@ test "the server agrees with a plain list of who was taken" (steps: Steps) with 
   // Generated lists are mostly short, so each follows an opening with one prospect nearly ended,
   // and another held back.
   opening: List<Step> = [:paste(4), :deal(:ann), :next_day, :deal(:bo)]
-  ending: List<Step> = [:hand_over(:bo, :ann), :next_day, :hand_over(:ann, :bo), :next_day]
+  ending: List<Step> = [
+    :hand_over(:bo, :ann), :log(1, :undecided, true), :hand_over(:bo, :ann), :next_day,
+    :hand_over(:ann, :bo), :next_day,
+  ]
   play(() => play_against_model(opening + steps + ending))
 }

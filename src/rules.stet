@@ -35,26 +35,29 @@ pub fn deals_start_fairly(before: State, after: State, tx: Tx) -> Bool {
   })
 }
 
-pub fn deals_come_one_at_a_time(before: State, after: State) -> Bool {
+// This looks only at a prospect who is gained, since an earlier release may have saved several.
+pub fn uncalled_come_one_at_a_time(before: State, after: State, tx: Tx) -> Bool {
   after.deals.all_changes(before.deals, (key, old_deal, new_deal) => {
-    (none, some(dealt)) = (old_deal, new_deal) else return true
-    is_only_one_uncalled(after, key, dealt)
+    dealt = new_deal else return true
+    old_deal?.caller_id == dealt.caller_id
+      or dealt.outcome is not none
+      or is_only_one_uncalled(after, key, dealt.caller_id, tx.now)
   })
 }
 
-fn is_only_one_uncalled(db: State, key: ProspectKey, dealt: Deal) -> Bool {
+fn is_only_one_uncalled(db: State, key: ProspectKey, caller_id: Str, now: Moment) -> Bool {
   claim result == every other_key: ProspectKey {
     if other_key != key
         and other_key.0 == key.0
         and db.deals.row(other_key) is some(other)
-        and other.caller_id == dealt.caller_id {
-      other.outcome is not none or other.ends_at <= dealt.dealt_at
+        and other.caller_id == caller_id {
+      other.outcome is not none or other.ends_at <= now
     }
   }
 
-  own_deals = db.deals.all_with_key(it => it.caller, (key.0, dealt.caller_id)).to_list()
+  own_deals = db.deals.all_with_key(it => it.caller, (key.0, caller_id)).to_list()
   own_deals.all(((other_key, other)) => {
-    other_key == key or other.outcome is not none or other.ends_at <= dealt.dealt_at
+    other_key == key or other.outcome is not none or other.ends_at <= now
   })
 }
 

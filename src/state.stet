@@ -205,8 +205,8 @@ pub State is saved_state.Stored {
     proved require kept_balance
 
     kept_one_at_a_time = tx.keeps_rule(
-      "a caller can't take a prospect while another is running with no result",
-      rules.deals_come_one_at_a_time(before, after),
+      "no take or hand-over gives a caller a second running prospect with no result",
+      rules.uncalled_come_one_at_a_time(before, after, tx),
     )
     proved require kept_one_at_a_time
 

@@ -127,7 +127,7 @@ test "a caller takes their own prospects, from an open campaign, and each gets t
 }
 
 test "a caller can't take a prospect while another is running with no result" {
-  rule = "a caller can't take a prospect while another is running with no result"
+  rule = "no take or hand-over gives a caller a second running prospect with no result"
   expect dealing_after(("spring", "2"), Deal("bo", :a, start, 7), start + 168h - 1ms, :b) == rule
   expect dealing_after(("spring", "2"), Deal("bo", :a, start, 7), start + 168h, :b) is none
   expect dealing_after(("fall", "2"), Deal("bo", :a, start, 7), start, :b) is none
@@ -292,6 +292,42 @@ test "a hand-over takes neither of its callers out of balance" {
   }
 
   expect broken_from(ann_has_three, "lee", start, db => give_to_bo(edit db, "1")) == rule
+}
+
+// Prospects 2 and 3 have no result, and 3's time ends a day before 2's.
+fn with_two_uncalled(second_caller: Str, third_caller: Str) -> State {
+  var db = sample_state()
+  db.deals.put(("spring", "2"), Deal(second_caller, :b, start, 7))
+  db.deals.put(("spring", "3"), Deal(third_caller, :a, start, 6))
+  db
+}
+
+test "a hand-over gives nobody a second running prospect with no result" {
+  rule = "no take or hand-over gives a caller a second running prospect with no result"
+  now = start + each(144h - 1ms, 144h)
+  handed = HandOver { ..lees_hand_over, from_id: "cy", handed_at: now }
+  expect broken_from(
+    with_two_uncalled("cy", "bo"),
+    "lee",
+    now,
+    db => give_to_bo(edit db, "2", handed),
+  ) == only_if(now < start + 144h, rule)
+
+  both_at_once = broken_from(with_two_uncalled("cy", "cy"), "lee", start, db => {
+    for id in ["2", "3"] {
+      give_to_bo(edit db, id, HandOver { ..handed, handed_at: start })
+    }
+  })
+
+  expect both_at_once == rule
+}
+
+test "a caller who was saved with two running prospects with no result can log either" {
+  id = each("2", "3")
+  expect broken_from(with_two_uncalled("bo", "bo"), "bo", start, db => {
+    db.calls.put(("spring", id, "first"), call_by("bo", start))
+    _ = db.deals.update(("spring", id), row => row.outcome = :yes)
+  }) is none
 }
 
 // ## The do-not-call list
