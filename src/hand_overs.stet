@@ -64,6 +64,10 @@ export mutation hand_over(
     }
   }
 
+  // The new caller never has a choice of whom to ring first.
+  claim if succeeds { valid.owes_at_most_one(db, id, to_id, tx.now) }
+  claim if succeeds and valid.is_one_at_a_time(old db) { valid.is_one_at_a_time(db) }
+
   claim succeeds == may_hand_over(old db, old tx, id, from_id, to_id, count_seen.value)
 
   _ = access.campaign_to_lead(db, staff, id)
@@ -79,7 +83,8 @@ export mutation hand_over(
   )
 
   handed = HandOver { from_id, to_id, handed_by: tx.user_id, handed_at: tx.now }
-  move(edit db, moving, tx.new_id(), handed)
+  hand_over_id = tx.new_id()
+  move(edit db, moving, hand_over_id, handed)
 
   // Only the callers have changed, and the totals are those that `may_hand_over` works out.
   proof totals_follow(old db, db, id, moving, to_id, to_id)
@@ -97,10 +102,11 @@ export mutation hand_over(
   check_owed_results(db, id, to_id, tx.now)
   check_balance(db, id, to_id)
   check_balance(db, id, from_id)
+  proof stays_one_at_a_time(old db, db, id, moving, hand_over_id, handed)
 }
 
-// Someone would move, the lead knows how many, they'd go to another caller who can sign in, and
-// both callers would be left in balance.
+// Someone would move, the lead knows how many, they'd go to another caller who can sign in and who
+// would owe at most one result, and both callers would be left in balance.
 spec fn may_hand_over(db: State, tx: Tx, id: Str, from_id: Str, to_id: Str, count: Int) -> Bool {
   moving = running_with(db, id, from_id, tx.now)
   db.campaigns.has(id)
@@ -111,8 +117,22 @@ spec fn may_hand_over(db: State, tx: Tx, id: Str, from_id: Str, to_id: Str, coun
     and member.role < 1
     and not member.disabled
     and not member.invited
+    and owe_at_most_one_between_them(db, id, from_id, to_id, tx.now)
     and would_balance(db, id, moving, to_id, to_id)
     and would_balance(db, id, moving, to_id, from_id)
+}
+
+spec fn owe_at_most_one_between_them(
+  db: State,
+  id: Str,
+  from_id: Str,
+  to_id: Str,
+  now: Moment,
+) -> Bool {
+  valid.owes_at_most_one(db, id, from_id, now)
+    and valid.owes_at_most_one(db, id, to_id, now)
+    and not (any one: Text { valid.is_owed_by(db, (id, one), from_id, now) }
+      and any other: Text { valid.is_owed_by(db, (id, other), to_id, now) })
 }
 
 spec fn would_balance(
@@ -250,13 +270,51 @@ proof fn totals_follow(
     == total_after(before, id, moving, to_id, caller_id, :b)
 }
 
+proof fn stays_one_at_a_time(
+  before: State,
+  after: State,
+  id: Str,
+  moved: [ProspectKey],
+  hand_over_id: Text,
+  handed: HandOver,
+) {
+  require has_moved(before, after, moved, hand_over_id, handed)
+  require every key in moved {
+    is_running_with(before, id, handed.from_id, handed.handed_at, key)
+  }
+
+  require valid.owes_at_most_one(after, id, handed.to_id, handed.handed_at)
+  claim if valid.is_one_at_a_time(before) { valid.is_one_at_a_time(after) }
+
+  prove every key: ProspectKey {
+    every moment: Moment {
+      if valid.came_no_sooner(before, key, moment) { valid.came_no_sooner(after, key, moment) }
+    }
+  }
+
+  prove every key: ProspectKey {
+    every moment: Moment {
+      if moved.has(key) and moment <= handed.handed_at { valid.came_no_sooner(after, key, moment) }
+    }
+  } by {
+    if moved.has(key) {
+      prove after.hand_overs.row((key.0, key.1, hand_over_id)) == handed
+    }
+  }
+}
+
 // With several, a caller could ring only those that they liked the look of.
 fn check_owed_results(db: State, id: Str, caller_id: Str, now: Moment) {
-  owed = running_prospects(db, id, caller_id, now).count(key => db.deals.get(key)?.outcome is none)
-  if owed <= 1 { return }
+  claim succeeds == valid.owes_at_most_one(db, id, caller_id, now)
 
+  owed = running_prospects(db, id, caller_id, now).filter(key => db.deals.get(key)?.outcome is none)
+  if owed.size <= 1 { return }
+
+  prove owed.all_distinct(key => key)
+  prove every key in owed { key.0 == id and valid.is_owed_by(db, key, caller_id, now) }
+  proof valid.two_are_too_many(db, owed[0], owed[1], caller_id, now)
   fail calls.invalid(
-    "That would leave {account.name_of(db, caller_id)} with {owed.with_commas()} running prospects who have no result, so nobody was moved. Results have to be logged first."
+    "That would leave {account.name_of(db, caller_id)} with {owed.size.with_commas()} running prospects who have no result, so nobody was moved. Results have to be logged first."
   )
 }
 

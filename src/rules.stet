@@ -3,7 +3,6 @@ import server/private_rows
 import server/saved_state { Tx }
 import ../share/phone { is_rounded }
 import ./access
-import ./deal { Deal }
 import ./records { Entry }
 import ./roles
 import ./state { ProspectKey, State }

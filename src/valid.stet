@@ -21,8 +21,8 @@ pub spec fn is_within_one(db: State, campaign_id: Str, caller_id: Str) -> Bool {
   -1 <= a - b <= 1
 }
 
-// In a campaign, no two of a caller's prospects who have no result are ever running at once, unless
-// one of them was handed over.
+// In a campaign, of any two of a caller's prospects who have no result, one had ended by the time
+// that the other became theirs.
 pub spec fn is_one_at_a_time(db: State) -> Bool {
   every key: ProspectKey {
     every other_key: ProspectKey {
@@ -32,17 +32,63 @@ pub spec fn is_one_at_a_time(db: State) -> Bool {
           and db.deals.row(other_key) is some(other)
           and one.caller_id == other.caller_id
           and one.outcome is none
-          and other.outcome is none
-          and not was_handed_over(db, key)
-          and not was_handed_over(db, other_key) {
-        one.ends_at <= other.dealt_at or other.ends_at <= one.dealt_at
+          and other.outcome is none {
+        came_no_sooner(db, other_key, one.ends_at) or came_no_sooner(db, key, other.ends_at)
       }
     }
   }
 }
 
-spec fn was_handed_over(db: State, key: ProspectKey) -> Bool {
-  any id: Text { db.hand_overs.row((key.0, key.1, id)) is not none }
+// Whether a prospect was taken, or handed over, at this moment or after it.
+pub spec fn came_no_sooner(db: State, key: ProspectKey, moment: Moment) -> Bool {
+  (db.deals.row(key) is some(dealt) and moment <= dealt.dealt_at) or any id: Text {
+    db.hand_overs.row((key.0, key.1, id)) is some(handed) and moment <= handed.handed_at
+  }
+}
+
+// Whether this prospect is this caller's, and is running with no result.
+pub spec fn is_owed_by(db: State, key: ProspectKey, caller_id: Str, now: Moment) -> Bool {
+  db.deals.row(key) is some(it)
+    and it.caller_id == caller_id
+    and it.outcome is none
+    and now < it.ends_at
+}
+
+pub spec fn owes_at_most_one(db: State, campaign_id: Str, caller_id: Str, now: Moment) -> Bool {
+  every one: Text {
+    every other: Text {
+      if is_owed_by(db, (campaign_id, one), caller_id, now)
+          and is_owed_by(db, (campaign_id, other), caller_id, now) {
+        one == other
+      }
+    }
+  }
+}
+
+pub proof fn two_are_too_many(
+  db: State,
+  one: ProspectKey,
+  other: ProspectKey,
+  caller_id: Str,
+  now: Moment,
+) {
+  require one != other and one.0 == other.0
+  require is_owed_by(db, one, caller_id, now) and is_owed_by(db, other, caller_id, now)
+  claim not owes_at_most_one(db, one.0, caller_id, now)
+}
+
+// So nobody ever owes two results, unless the clock is set back to before a take or a hand-over.
+pub proof fn nobody_owes_two(db: State, campaign_id: Str, caller_id: Str, now: Moment) {
+  require is_one_at_a_time(db)
+  require every key: ProspectKey {
+    if db.deals.row(key) is some(it) { it.dealt_at <= now }
+  }
+
+  require every key: (Text, Text, Text) {
+    if db.hand_overs.row(key) is some(it) { it.handed_at <= now }
+  }
+
+  claim owes_at_most_one(db, campaign_id, caller_id, now)
 }
 
 // ## The do-not-call list, as the rows themselves have it

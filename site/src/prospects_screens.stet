@@ -19,12 +19,12 @@ import ./parts {
 }
 
 // The table can't search or filter by an absent outcome, so being not called is a case here.
-table Result | outcome: Outcome? {
-  yes | :yes
-  no | :no
-  undecided | :undecided
+table Result  | outcome: Outcome? {
+  yes         | :yes
+  no          | :no
+  undecided   | :undecided
   not_reached | :not_reached
-  not_called | none
+  not_called  | none
 }
 
 // There's no result until they're dealt. The last two give the table's search more text to match.
