@@ -77,7 +77,7 @@ For every change that the server saves, even by code that's added later (src/sta
 - A prospect's caller changes only by a lead's hand-over, and only while they're running. The hand-over is saved with that lead, from whom, to whom and when, and is never edited or removed.
 - In each campaign, each caller's totals for A and B are at most one apart, counting the prospects who are theirs now.
 - A deal is to the caller who asked, from an open campaign, and runs for the full waiting period. Leads and admins can't take one.
-- Nobody takes a prospect while another of theirs in that campaign is running with no result. So a caller has at most one such prospect, apart from any that were handed over.
+- No take or hand-over gives a caller a second running prospect with no result in one campaign. So a caller has at most one, unless an earlier release saved them with more, or the clock is set back to before a take or a hand-over.
 - A result changes only when a call is logged, and a call that's logged in time becomes the result.
 - A result can't change once its time is up. Only that prospect's caller or a lead logs one.
 - A logged call says who logged it and when, and is never edited or removed.
@@ -103,7 +103,7 @@ For the code as it is today:
 - **Handing over** (src/hand_overs.stet).
   - Exactly that caller's running prospects in that campaign move, and the move is saved for each of them.
   - Only their caller changes. The lists, the calls, the do-not-call list and the campaign's counts for A and B stay as they were.
-  - It's accepted just when all of these hold: someone would move; the lead confirmed how many; they'd go to another caller, who has joined and isn't disabled; and each of the two would have totals at most one apart.
+  - It's accepted just when all of these hold: someone would move; the lead confirmed how many; they'd go to another caller, who has joined and isn't disabled; that caller would have at most one running prospect with no result; and each of the two would have totals at most one apart.
   - Afterward, the former caller gets no sheet for them and can't log a call, unless that person is now a lead.
 - **Pasting and lifting** (src/do_not_call.stet).
   - They change nothing but the do-not-call list, and so no deal or result.
@@ -144,12 +144,13 @@ A new release also checks the first of those, and each caller's balance, on all 
 - That callers can't get the comparison, the unreached figures, another's results, or a pitch by any way but their call sheet.
 - That callers learn nothing else of the do-not-call list, such as who listed a number.
 - The number that a lead is shown before a hand-over, the callers that they're offered, and the reason for a refusal.
-- Reading a paste, its counts and its limit of 20,000, and the entries that a lead is shown.
+- Reading a paste, its doubtful lines, its counts and its limit of 20,000, and the entries that a lead is shown.
 - The other counts on the list of campaigns, and that a desk has all of its caller's prospects. Both are compared with a plain model, over generated days of calls.
 - The confidence interval, against the examples in Newcombe's 1998 paper.
-- Importing, spotting duplicates, the limit on a list, searching, downloading, accounts, and everything on the page.
+- That every row of an import is offered or pointed out, over generated sheets.
+- The rest of importing, spotting duplicates, the limit on a list, searching, downloading, accounts, and everything on the page.
 - Races, stale screens, lost replies and crashes, in simulation, and the longest lists on the built server.
-- That a store that has prospects on rounded numbers still opens, and that they can be taken and logged. So do one from before the do-not-call list and one from before hand-overs.
+- That a store that has prospects on rounded numbers still opens, and that they can be taken and logged. So do one from before the do-not-call list, one from before hand-overs, and one where a caller owes two results.
 
 Nothing can check that a caller really read the pitch, or logged the truth.
 

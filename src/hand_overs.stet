@@ -64,7 +64,7 @@ export mutation hand_over(
     }
   }
 
-  // The new caller never has a choice of whom to ring first.
+  // The new caller is never left with several prospects who are waiting for their first call.
   claim if succeeds { valid.owes_at_most_one(db, id, to_id, tx.now) }
   claim if succeeds and valid.is_one_at_a_time(old db) { valid.is_one_at_a_time(db) }
 
@@ -270,6 +270,7 @@ proof fn totals_follow(
     == total_after(before, id, moving, to_id, caller_id, :b)
 }
 
+// Each who moved has a line from this moment, by when any other who had no result must have ended.
 proof fn stays_one_at_a_time(
   before: State,
   after: State,
