@@ -224,6 +224,25 @@ test "a caller's prospects are in piles, with the most urgent follow-up first"
   })
 }
 
+test "each empty pile says why, and so does a search that finds nobody" with scenarios, test_tabs {
+  play(() => {
+    ((_, id), ann) = (opened(1), joined("ann"))
+    tab = ann.open_tab("/desk/{id}")
+    for (pile, words) in [
+      ("Follow up", "There's nobody to follow up."),
+      ("Answered", "A yes or a no stays here until its time ends."),
+      ("Ended", "Nobody's time has ended yet."),
+      ("Do not call", "None of your prospects is on the do-not-call list."),
+    ] {
+      tab.click("{pile} (0)")
+      expect tab.texts(css("aside .empty")) == [words]
+    }
+
+    tab.type("Search", "zzz")
+    expect tab.texts(css("aside .empty")) == ["None of your prospects match that."]
+  })
+}
+
 test "a caller finds someone who rings back, by the number that their phone shows"
     with scenarios, test_tabs {
   play(() => {

@@ -10,7 +10,7 @@ import ./campaigns { drafted, Setup, spring }
 import ./desk { called_by, open_campaign, opened, refusal, taken_by }
 import ./main { play }
 import ./people { invited }
-import ./prospects { check_each_word_finds_its_rows, numbered, Prospect }
+import ./prospects { check_each_word_finds_its_rows, numbered, Prospect, toggle }
 import ./records { CampaignName, Contact, Outcome }
 import ./results
 
@@ -218,6 +218,24 @@ test "a lead searches the entries, and downloads those that match" with scenario
       "Phone|Listed by|Listed|Prospect|Campaign|Lifted by|Lifted|Reason",
       "'07700900123|lee|{lifted.listed_at}|||max|{lifted_at}|'=A typo",
     ]
+  })
+}
+
+test "a search by number finds lifted entries too, and the Status filter narrows it"
+    with scenarios, test_tabs {
+  play(() => {
+    (lee, _) = drafted()
+    _ = pasted(lee, ["415 555 0100", "415 555 0101"])
+    lee.send(Server.do_not_call.lift(entries(lee)[1].id, "A typo"))
+    _ = pasted(lee, ["555-0100"])
+
+    tab = lee.open_tab("/do-not-call")
+    expect found_by(tab, "+1 (212) 555-0100") == ["555-0100", "415 555 0100"]
+    toggle(tab, "Status", "Lifted")
+    expect tab.texts(css("tbody td:first-child")) == ["415 555 0100"]
+    lifted = entries(lee)[2]
+    lifted_at = lifted.lifted_at else panic("it was lifted")
+    expect downloaded(tab)[1..] == ["'415 555 0100|lee|{lifted.listed_at}|||lee|{lifted_at}|A typo"]
   })
 }
 

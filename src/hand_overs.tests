@@ -1,6 +1,7 @@
 import tasks
 import test_tabs { BrowserTab, css }
 import server/scenarios { TestClient, anonymous, becomes_true, kill, start, wait }
+import ./account { signed_in }
 import ./call_log { log_as }
 import ./deal { Version }
 import ./desk { called_by, open_campaign, opened, refusal, taken_by }
@@ -201,6 +202,20 @@ test "a prospect with no result doesn't stop a hand-over if they've ended, or ar
     expect handing(lee, id, ann_id, bo_id, 1) == bo_would_owe_two
     wait(1h)
     expect handing(lee, id, ann_id, bo_id, 1) is none and dealt_by_caller(lee, id) == ["bo 1 1"]
+  })
+}
+
+test "a hand-over that breaks both rules is refused for the owed results, and then for the totals"
+    with scenarios {
+  play(() => {
+    ((lee, _), (ann, ann_id), (bo, bo_id)) = (opened(0), invited("ann"), invited("bo"))
+    id = campaign_where(
+      lee,
+      it => taken_by(ann, it).version == :a and taken_by(bo, it).version == :a,
+    )
+    expect handing(lee, id, ann_id, bo_id, 1) == bo_would_owe_two
+    log_as(lee, id, ann.send(Server.desk.mine(id)).prospects[0].id, :not_reached)
+    expect handing(lee, id, ann_id, bo_id, 1) == unbalanced("bo", :a)
   })
 }
 
@@ -423,6 +438,28 @@ test "a lead hands a disabled caller's prospects over, and the overall figures s
     expect downloaded(tab).count(row => row.contains("|Still running|bo|")) == 6
     desk = bo.open_tab("/desk/{id}")
     expect desk.is_visible("Follow up (3)") and desk.is_visible("Answered (3)")
+  })
+}
+
+test "a caller who is made a lead hands their own prospects over, and can't have them back"
+    with scenarios, test_tabs {
+  play(() => {
+    ((lee, id), (ann, ann_id), (_, bo_id)) = (opened(3), invited("ann"), invited("bo"))
+    moved = call_two(ann, id)
+    signed_in("admin").send(Server.people.set_role(ann_id, :lead))
+    expect refusal(ann, id) == "Leads can see the whole list, so only callers take from it."
+
+    tab = asking(ann, id, "ann")
+    tab.type("New caller", bo_id)
+    tab.click("Hand them over")
+    expect tab.count(css("tbody tr")) == 1 and tab.texts(css("tbody td"))[..3] == ["bo", "1", "1"]
+    for prospect in moved {
+      tab.visit("/campaigns/{id}/prospects/{prospect.id}")
+      expect tab.texts(css(".history small")).map(line => Text(line.cut(',').0))
+        == ["Handed over from ann to bo by ann", "ann", "Taken by ann"]
+    }
+
+    expect handing(lee, id, bo_id, ann_id, 2) == "ann is a lead, and leads don't make calls."
   })
 }
 

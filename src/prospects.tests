@@ -6,7 +6,7 @@ import ../share/phone { Number, NumberStyle }
 import ./account { joined }
 import ./campaigns { drafted }
 import ./desk { called_by, opened, taken_by }
-import ./do_not_call { pasted }
+import ./do_not_call { downloaded, pasted }
 import ./main { play }
 
 // They're called "Prospect 1" and so on.
@@ -284,6 +284,45 @@ test "a second heading is pointed out before the list is added, unless it repeat
   })
 }
 
+test "a list with bars between its cells keeps its commas, and a company may have 100 characters"
+    with scenarios, test_tabs {
+  play(() => {
+    (lee, id) = drafted()
+    tab = pasting(lee, id, [
+      "Full name|Organization|Telephone",
+      "Hart, Zoë|Hart, Rao and Co|415 555 0100",
+      "Al Ray|{"x".repeat(101)}|415 555 0101",
+      "Bo Lin|{"x".repeat(100)}|415 555 0102",
+    ])
+
+    expect tab.texts(css(".preview"))
+      == ["The first is Hart, Zoë of Hart, Rao and Co, on 415 555 0100."]
+    expect tab.texts(css("dialog .alert p")) == ["Line 3 has a company of over 100 characters."]
+    tab.click("Add 2 prospects")
+    expect names(lee, id) == ["Hart, Zoë", "Bo Lin"]
+  })
+}
+
+test "a heading that's repeated in another case isn't new, but one with another column is"
+    with scenarios, test_tabs {
+  play(() => {
+    (lee, id) = drafted()
+    tab = pasting(lee, id, [
+      "Contact name,Phone",
+      "Al Ray,415 555 0100",
+      "CONTACT NAME,phone",
+      "Bo Lin,415 555 0101",
+      "Contact name,Phone,Note",
+      "Cy Orr,415 555 0102,Mornings",
+    ])
+
+    expect tab.texts(css("dialog .alert p")) == ["Line 5 is taken for a new heading."]
+    tab.click("Add 3 prospects")
+    expect lee.send(Server.prospects.list(id)).map(it => "{it.contact.name},{it.contact.note}")
+      == ["Al Ray,", "Bo Lin,", "Cy Orr,Mornings"]
+  })
+}
+
 test "each row that can't be added is named, and not just the first few" with scenarios, test_tabs {
   play(() => {
     (lee, id) = drafted()
@@ -378,6 +417,23 @@ test "each filter narrows both the table and its download" with scenarios, test_
   })
 }
 
+test "the table and its download sort by result, with whoever isn't taken last either way"
+    with scenarios, test_tabs {
+  play(() => {
+    ((lee, id), ann) = (opened(6), joined("ann"))
+    for outcome in [Outcome.not_reached, :no, :yes, :undecided] { _ = called_by(ann, id, outcome) }
+    _ = taken_by(ann, id)
+
+    tab = lee.open_tab("/campaigns/{id}/prospects")
+    results: List<Text> = ["Said yes", "Said no", "Undecided", "Not reached", "Not called"]
+    for order in [results, results.reversed()] {
+      tab.click(css("th button", text: "Result"))
+      expect tab.texts(css("tbody td:nth-child(7)")) == order + [""]
+      expect downloaded(tab)[1..].map(row => Text(row.split('|').list()[7])) == order + [""]
+    }
+  })
+}
+
 // ## Searching the table
 
 const raj = Contact { name: "Raj Rao", phone: "(415) 555-7702" }
@@ -440,7 +496,7 @@ test "a lead's search finds words in any column, as well as a number" with scena
 }
 
 // Ticks this choice of a filter, or takes its tick off.
-fn toggle(tab: BrowserTab, filter: Str, choice: Str) {
+pub fn toggle(tab: BrowserTab, filter: Str, choice: Str) {
   tab.click(css("button:not(th *)", showing: filter))
   tab.click(css("label", showing: choice))
   tab.press("escape")
