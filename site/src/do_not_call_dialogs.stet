@@ -4,7 +4,7 @@ import widgets/toasts
 import ../../src/do_not_call { ShownEntry }
 import ./layout { Field }
 import ./line_warning { LineWarning }
-import ./spreadsheet { NumberReading, read_numbers }
+import ./number_paste { NumberReading, read_numbers }
 
 pub view PasteDialog(on.close) {
   var text = ""

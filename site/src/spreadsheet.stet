@@ -1,9 +1,9 @@
-// Reads prospects from a CSV file, or from cells that were copied out of a spreadsheet. It also
-// reads a bare column of numbers, for the do-not-call list.
+// Reads prospects from a CSV file, or from cells that were copied out of a spreadsheet.
 import csv
 import unicode
-import ../../share/phone { digits, is_rounded, least_digits, local_digits }
-import ../../src/records { Company, Contact, ContactName, Note, Phone }
+import ../../share/phone { digits, is_rounded, least_digits }
+import ../../src/records { Company, Contact, ContactName, Note }
+import ./cells { BadRow, cell, filled_cells, first_number }
 
 // Every row gives a contact, a problem or a doubt, unless it's blank, the first heading or a repeat
 // of the heading in force. A problem's row is left out, and a doubt's may have been misread.
@@ -22,8 +22,6 @@ data Columns {
   note: Int? = 3,
   count: Int = 4,
 }
-
-data BadRow { reason: Text }
 
 const separators: [csv.Separator] = [',', ';', '\t', '|']
 const lines_sampled = 20
@@ -191,63 +189,4 @@ fn as_contact(row: [Text], columns: Columns) -> Contact {
   }
 
   Contact { name, phone, company, note }
-}
-
-fn first_number(cells: [Text]) -> Phone {
-  for text in cells {
-    if not is_rounded(text) and Phone.of(text) is some(phone) { return phone }
-  }
-
-  if cells.any(is_rounded) {
-    fail BadRow {
-      reason: "has a phone number that a spreadsheet has rounded. Enter the full number",
-    }
-  }
-
-  fail BadRow { reason: "needs a phone number" }
-}
-
-fn filled_cells(row: [Text], columns: [Int]) -> List<Text> {
-  columns.map(it => cell(row, it)).filter(it => not it.is_empty())
-}
-
-// A row may leave off its last cells. One from our own download may have a ' that guards a formula.
-fn cell(row: [Text], column: Int?) -> Text {
-  at = column else return ""
-  unicode.trim(csv.unescape_formula(row.get(at) else ""))
-}
-
-// Every line that isn't blank gives either a phone or a problem. Some phones have a doubt too.
-pub data NumberReading {
-  phones: List<Phone> = [],
-  problems: List<Text> = [],
-  doubts: List<Text> = [],
-}
-
-// A whole line is one cell, since a number may have a comma before its extension.
-pub fn read_numbers(text: Str) -> NumberReading {
-  var reading = NumberReading {}
-  for index, line in text.lines() {
-    if line.is_blank() { continue }
-    phone = first_number([cell([line], 0)]) catch BadRow(bad) {
-      reading.problems.push("Line {index + 1} {bad.reason}.")
-      continue
-    }
-
-    if is_doubtful(phone) {
-      reading.doubts.push("Line {index + 1} would match the digits {local_digits(phone)}.")
-    }
-
-    reading.phones.push(phone)
-  }
-
-  reading
-}
-
-// Whether it may have more in it than one number. README.md has this rule, and its limit.
-fn is_doubtful(phone: Str) -> Bool {
-  pieces = unicode.split_where(phone, it => it is '\t' | ',' | ';' | '/')
-  digits(phone).size > 15
-    or pieces.count(it => not digits(it).is_empty()) > 1
-    or phone.ends_with(".0")
 }
