@@ -1,3 +1,4 @@
+import unicode
 import ../../share/phone { Rounded }
 
 const zoe = Contact { name: "Hart, Zoë", phone: "555 0101", company: "Acme", note: "Mornings" }
