@@ -3,6 +3,7 @@ import calls
 import server/backend { After, Now, Tx, User }
 import ./access
 import ./deal { Deal, Version }
+import ./owed
 import ./prospects { Prospect }
 import ./state { ProspectKey, State }
 import ./valid
@@ -29,9 +30,7 @@ fn obstacle(db: State, user: User, now: Moment, id: Str) -> Text? {
     return "Your lead has stopped dealing. You can still log results."
   }
 
-  // Otherwise a caller could take a handful, and call only those that they liked the look of.
-  own_deals = access.deals(db, user, id)
-  if own_deals.any(((_, dealt)) => dealt.outcome is none and not dealt.has_ended(now)) {
+  if owed.count(db, id, user.id, now) > 0 {
     return "Log a result for your latest prospect before you take another."
   }
 
@@ -111,11 +110,7 @@ spec fn may_take(db: State, user: User, now: Moment, id: Text) -> Bool {
   user.role < 1
     and db.campaigns.row(id)?.is_open == true
     and any key: ProspectKey { key.0 == id and valid.is_left(db, key) }
-    and every key: ProspectKey {
-      if key.0 == id and db.deals.row(key) is some(it) and it.caller_id == user.id {
-        it.outcome is not none or it.ends_at <= now
-      }
-    }
+    and not valid.owes_any(db, id, user.id, now)
 }
 
 // Each who is left has one of the ticket's possible remainders, and so the same chance.

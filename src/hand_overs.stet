@@ -5,6 +5,7 @@ import ./access
 import ./account
 import ./comparison { Comparison }
 import ./deal { Version }
+import ./owed
 import ./records { HandOver }
 import ./roles
 import ./state { ProspectKey, State }
@@ -64,9 +65,9 @@ export mutation hand_over(
     }
   }
 
-  // The new caller is never left with several prospects who are waiting for their first call.
+  // The new caller is never left owing several results.
   claim if succeeds { valid.owes_at_most_one(db, id, to_id, tx.now) }
-  claim if succeeds and valid.is_one_at_a_time(old db) { valid.is_one_at_a_time(db) }
+  claim if succeeds and valid.never_owed_two(old db) { valid.never_owed_two(db) }
 
   claim succeeds == may_hand_over(old db, old tx, id, from_id, to_id, count_seen.value)
 
@@ -102,7 +103,7 @@ export mutation hand_over(
   check_owed_results(db, id, to_id, tx.now)
   check_balance(db, id, to_id)
   check_balance(db, id, from_id)
-  proof stays_one_at_a_time(old db, db, id, moving, hand_over_id, handed)
+  proof still_never_owed_two(old db, db, id, moving, hand_over_id, handed)
 }
 
 // Someone would move, the lead knows how many, they'd go to another caller who can sign in and who
@@ -131,8 +132,7 @@ spec fn owe_at_most_one_between_them(
 ) -> Bool {
   valid.owes_at_most_one(db, id, from_id, now)
     and valid.owes_at_most_one(db, id, to_id, now)
-    and not (any one: Text { valid.is_owed_by(db, (id, one), from_id, now) }
-      and any other: Text { valid.is_owed_by(db, (id, other), to_id, now) })
+    and not (valid.owes_any(db, id, from_id, now) and valid.owes_any(db, id, to_id, now))
 }
 
 spec fn would_balance(
@@ -271,7 +271,7 @@ proof fn totals_follow(
 }
 
 // Each who moved has a line from this moment, by when any other who had no result must have ended.
-proof fn stays_one_at_a_time(
+proof fn still_never_owed_two(
   before: State,
   after: State,
   id: Str,
@@ -285,7 +285,7 @@ proof fn stays_one_at_a_time(
   }
 
   require valid.owes_at_most_one(after, id, handed.to_id, handed.handed_at)
-  claim if valid.is_one_at_a_time(before) { valid.is_one_at_a_time(after) }
+  claim if valid.never_owed_two(before) { valid.never_owed_two(after) }
 
   prove every key: ProspectKey {
     every moment: Moment {
@@ -304,18 +304,14 @@ proof fn stays_one_at_a_time(
   }
 }
 
-// With several, a caller could ring only those that they liked the look of.
 fn check_owed_results(db: State, id: Str, caller_id: Str, now: Moment) {
   claim succeeds == valid.owes_at_most_one(db, id, caller_id, now)
 
-  owed = running_prospects(db, id, caller_id, now).filter(key => db.deals.get(key)?.outcome is none)
-  if owed.size <= 1 { return }
+  count = owed.count(db, id, caller_id, now)
+  if count <= 1 { return }
 
-  prove owed.all_distinct(key => key)
-  prove every key in owed { key.0 == id and valid.is_owed_by(db, key, caller_id, now) }
-  proof valid.two_are_too_many(db, owed[0], owed[1], caller_id, now)
   fail calls.invalid(
-    "That would leave {account.name_of(db, caller_id)} with {owed.size.with_commas()} running prospects who have no result, so nobody was moved. Results have to be logged first."
+    "That would leave {account.name_of(db, caller_id)} with {count.with_commas()} running prospects who have no result, so nobody was moved. Results have to be logged first."
   )
 }
 

@@ -6,6 +6,7 @@ import ./access
 import ./records { Entry }
 import ./roles
 import ./state { ProspectKey, State }
+import ./valid
 
 pub fn leaves_campaigns_and_lists(before: State, after: State) -> Bool {
   after.campaigns.all_changes(before.campaigns, (_, _, _) => false)
@@ -34,23 +35,21 @@ pub fn deals_start_fairly(before: State, after: State, tx: Tx) -> Bool {
   })
 }
 
-// This looks only at a prospect who is gained, since an earlier release may have saved several.
-pub fn uncalled_come_one_at_a_time(before: State, after: State, tx: Tx) -> Bool {
+// A caller owes at most one result in a campaign (owed.stet). This looks only at a prospect who is
+// gained, since an earlier release may have saved several.
+pub fn nobody_comes_to_owe_two(before: State, after: State, tx: Tx) -> Bool {
   after.deals.all_changes(before.deals, (key, old_deal, new_deal) => {
     dealt = new_deal else return true
     old_deal?.caller_id == dealt.caller_id
       or dealt.outcome is not none
-      or is_only_one_uncalled(after, key, dealt.caller_id, tx.now)
+      or is_only_one_owed(after, key, dealt.caller_id, tx.now)
   })
 }
 
-fn is_only_one_uncalled(db: State, key: ProspectKey, caller_id: Str, now: Moment) -> Bool {
+fn is_only_one_owed(db: State, key: ProspectKey, caller_id: Str, now: Moment) -> Bool {
   claim result == every other_key: ProspectKey {
-    if other_key != key
-        and other_key.0 == key.0
-        and db.deals.row(other_key) is some(other)
-        and other.caller_id == caller_id {
-      other.outcome is not none or other.ends_at <= now
+    if other_key != key and other_key.0 == key.0 {
+      not valid.is_owed_by(db, other_key, caller_id, now)
     }
   }
 

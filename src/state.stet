@@ -204,11 +204,11 @@ pub State is saved_state.Stored {
     )
     proved require kept_balance
 
-    kept_one_at_a_time = tx.keeps_rule(
+    kept_one_owed = tx.keeps_rule(
       "no take or hand-over gives a caller a second running prospect with no result",
-      rules.uncalled_come_one_at_a_time(before, after, tx),
+      rules.nobody_comes_to_owe_two(before, after, tx),
     )
-    proved require kept_one_at_a_time
+    proved require kept_one_owed
 
     kept_held_back = tx.keeps_rule(
       "nobody is dealt while their number is on the do-not-call list",
@@ -247,7 +247,7 @@ pub State is saved_state.Stored {
     if not tx.skips_proof {
       proof valid.balance_is_kept(before, after)
       proved require if valid.is_balanced(before) { valid.is_balanced(after) }
-      proved require if valid.is_one_at_a_time(before) { valid.is_one_at_a_time(after) }
+      proved require if valid.never_owed_two(before) { valid.never_owed_two(after) }
     }
   }
 

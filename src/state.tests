@@ -295,7 +295,7 @@ test "a hand-over takes neither of its callers out of balance" {
 }
 
 // Prospects 2 and 3 have no result, and 3's time ends a day before 2's.
-fn with_two_uncalled(second_caller: Str, third_caller: Str) -> State {
+fn with_two_owed(second_caller: Str, third_caller: Str) -> State {
   var db = sample_state()
   db.deals.put(("spring", "2"), Deal(second_caller, :b, start, 7))
   db.deals.put(("spring", "3"), Deal(third_caller, :a, start, 6))
@@ -306,14 +306,10 @@ test "a hand-over gives nobody a second running prospect with no result" {
   rule = "no take or hand-over gives a caller a second running prospect with no result"
   now = start + each(144h - 1ms, 144h)
   handed = HandOver { ..lees_hand_over, from_id: "cy", handed_at: now }
-  expect broken_from(
-    with_two_uncalled("cy", "bo"),
-    "lee",
-    now,
-    db => give_to_bo(edit db, "2", handed),
-  ) == only_if(now < start + 144h, rule)
+  expect broken_from(with_two_owed("cy", "bo"), "lee", now, db => give_to_bo(edit db, "2", handed))
+    == only_if(now < start + 144h, rule)
 
-  both_at_once = broken_from(with_two_uncalled("cy", "cy"), "lee", start, db => {
+  both_at_once = broken_from(with_two_owed("cy", "cy"), "lee", start, db => {
     for id in ["2", "3"] {
       give_to_bo(edit db, id, HandOver { ..handed, handed_at: start })
     }
@@ -324,7 +320,7 @@ test "a hand-over gives nobody a second running prospect with no result" {
 
 test "a caller who was saved with two running prospects with no result can log either" {
   id = each("2", "3")
-  expect broken_from(with_two_uncalled("bo", "bo"), "bo", start, db => {
+  expect broken_from(with_two_owed("bo", "bo"), "bo", start, db => {
     db.calls.put(("spring", id, "first"), call_by("bo", start))
     _ = db.deals.update(("spring", id), row => row.outcome = :yes)
   }) is none

@@ -6,7 +6,7 @@ import ./deal { Deal, Version }
 import ./records { Entry, Phone }
 import ./state { ProspectKey, State }
 
-pub proof fn a_new_state_is_valid() { claim is_balanced(State {}) and is_one_at_a_time(State {}) }
+pub proof fn a_new_state_is_valid() { claim is_balanced(State {}) and never_owed_two(State {}) }
 
 // In each campaign, each caller's totals for the two versions differ by at most one.
 pub spec fn is_balanced(db: State) -> Bool {
@@ -21,9 +21,9 @@ pub spec fn is_within_one(db: State, campaign_id: Str, caller_id: Str) -> Bool {
   -1 <= a - b <= 1
 }
 
-// In a campaign, of any two of a caller's prospects who have no result, one had ended by the time
-// that the other became theirs.
-pub spec fn is_one_at_a_time(db: State) -> Bool {
+// No caller has owed two results at once in a campaign (owed.stet). That is, of any two of their
+// prospects who have no result, one had ended by the time that the other became theirs.
+pub spec fn never_owed_two(db: State) -> Bool {
   every key: ProspectKey {
     every other_key: ProspectKey {
       if key != other_key
@@ -54,6 +54,10 @@ pub spec fn is_owed_by(db: State, key: ProspectKey, caller_id: Str, now: Moment)
     and now < it.ends_at
 }
 
+pub spec fn owes_any(db: State, campaign_id: Str, caller_id: Str, now: Moment) -> Bool {
+  any id: Text { is_owed_by(db, (campaign_id, id), caller_id, now) }
+}
+
 pub spec fn owes_at_most_one(db: State, campaign_id: Str, caller_id: Str, now: Moment) -> Bool {
   every one: Text {
     every other: Text {
@@ -65,21 +69,40 @@ pub spec fn owes_at_most_one(db: State, campaign_id: Str, caller_id: Str, now: M
   }
 }
 
-pub proof fn two_are_too_many(
+// A list of just the deals that a caller owes is as long as those two say.
+pub proof fn count_of_owed(
   db: State,
-  one: ProspectKey,
-  other: ProspectKey,
+  campaign_id: Str,
   caller_id: Str,
   now: Moment,
+  owed: [(ProspectKey, Deal)],
 ) {
-  require one != other and one.0 == other.0
-  require is_owed_by(db, one, caller_id, now) and is_owed_by(db, other, caller_id, now)
-  claim not owes_at_most_one(db, one.0, caller_id, now)
+  require owed.strictly_sorted((a, b) => a.0 < b.0)
+  require every row in owed {
+    row.0.0 == campaign_id and is_owed_by(db, row.0, caller_id, now)
+  }
+
+  require every id: Text {
+    if is_owed_by(db, (campaign_id, id), caller_id, now) {
+      any row in owed { row.0.1 == id }
+    }
+  }
+
+  claim (owed.size > 0) == owes_any(db, campaign_id, caller_id, now)
+  claim (owed.size <= 1) == owes_at_most_one(db, campaign_id, caller_id, now)
+
+  if owed.size > 0 {
+    prove is_owed_by(db, (campaign_id, owed[0].0.1), caller_id, now)
+  }
+
+  if owed.size > 1 {
+    prove is_owed_by(db, (campaign_id, owed[1].0.1), caller_id, now)
+  }
 }
 
 // So nobody ever owes two results, unless the clock is set back to before a take or a hand-over.
 pub proof fn nobody_owes_two(db: State, campaign_id: Str, caller_id: Str, now: Moment) {
-  require is_one_at_a_time(db)
+  require never_owed_two(db)
   require every key: ProspectKey {
     if db.deals.row(key) is some(it) { it.dealt_at <= now }
   }

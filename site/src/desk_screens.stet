@@ -22,7 +22,9 @@ view DeskLayout(id: Text, children: view()) at "/desk/{id}" in Shell {
 
 view NextProspectScreen(id: Text) at "/desk/{id}" in DeskLayout {
   live mine = await Server.desk.mine(id)
-  live uncalled = @mine.prospects.first_where(it => it.progress is :running and it.outcome is none)
+
+  // The prospect for whom they owe a result, which stops them from taking another (src/owed.stet).
+  live owed = @mine.prospects.first_where(it => it.progress is :running and it.outcome is none)
 
   <div class="next">
     <div class="face-down" aria-hidden="true">
@@ -31,7 +33,7 @@ view NextProspectScreen(id: Text) at "/desk/{id}" in DeskLayout {
       <span>"?"</span>
     </div>
     <h2>{@mine.obstacle else "Who's next?"}</h2>
-    if @uncalled is some(prospect) {
+    if @owed is some(prospect) {
       <a class="button primary" href="/desk/{id}/{prospect.id}">"Go to {prospect.contact.name}"</a>
     } else if @mine.obstacle is none {
       <p class="muted">
