@@ -4,10 +4,10 @@ import calls
 import server/backend { Staff, User }
 import server/private_rows { Private }
 import ./deal { Deal }
+import ./do_not_call_spec
 import ./records { Campaign, Contact }
 import ./roles
 import ./state { ProspectKey, State }
-import ./valid
 
 pub fn is_lead(user: User) -> Bool { roles.is_lead(user.role) }
 
@@ -86,7 +86,7 @@ pub fn contact(db: State, user: User, key: ProspectKey) -> Contact {
 // Whether a prospect's number is on the do-not-call list. A caller's draw depends on that for
 // prospects who aren't theirs, so this looks inside any row, and gives away nothing else.
 pub fn is_do_not_call(db: State, key: ProspectKey) -> Bool {
-  claim result == valid.is_do_not_call(db, key)
+  claim result == do_not_call_spec.is_do_not_call(db, key)
 
   db.prospects.get(key) is some(sealed)
     and sealed.read(private_rows.read_as(sealed.owner)) is some(listing)

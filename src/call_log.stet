@@ -7,10 +7,10 @@ import ./access
 import ./account
 import ./deal { Version }
 import ./do_not_call
+import ./do_not_call_spec
 import ./hand_overs { ShownHandOver }
 import ./records { Call, Contact, Note, Outcome, Pitch }
 import ./state { ProspectKey, State }
-import ./valid
 
 // `script` is that of the dealt version only, with its blanks filled in. `history` and `hand_overs`
 // each have the latest first, and their ids sort in the order that they were made.
@@ -53,7 +53,7 @@ export query sheet(user: User, db: State, now: Now, id: Text, prospect_id: Text)
     (result.version, result.outcome, result.ends_at) == (it.version, it.outcome, it.ends_at)
       and result.caller == (db.names.row(it.caller_id) else "")
       and result.has_ended == (it.ends_at <= now)
-      and result.is_do_not_call == valid.is_do_not_call(db, (id, prospect_id))
+      and result.is_do_not_call == do_not_call_spec.is_do_not_call(db, (id, prospect_id))
       and db.campaigns.row(id) is some(campaign)
       and match it.version {
         :a => result.has_pitch(campaign.terms.a)
@@ -183,7 +183,7 @@ export mutation log(
   }
 
   // A request leaves their number listed, even if it's late, and no other call touches the list.
-  claim if succeeds and asked_not_to_call { valid.is_do_not_call(db, (id, prospect_id)) }
+  claim if succeeds and asked_not_to_call { do_not_call_spec.is_do_not_call(db, (id, prospect_id)) }
   claim asked_not_to_call or identical(db.do_not_call, (old db).do_not_call)
 
   // Nobody else's result changes.

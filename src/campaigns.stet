@@ -3,9 +3,9 @@ import calls { Edit, Seen }
 import server/backend { Now, Staff, Tx, User }
 import ./access
 import ./prospects
+import ./prospects_spec
 import ./records { Campaign, CampaignName, Terms }
 import ./state { State }
-import ./valid
 
 // A campaign is finished if it's paused and nobody's time is still running.
 pub type Stage = open | draft | paused | finished
@@ -36,7 +36,7 @@ table stage_of(is_open: Bool, running: Int, ended: Int) -> Stage {
 }
 
 fn summarize(db: State, user: User, now: Moment, id: Str) -> Summary {
-  claim if succeeds { result.untaken == valid.left_in(db, id).size }
+  claim if succeeds { result.untaken == prospects_spec.left_in(db, id).size }
 
   campaign = access.campaign(db, user, id)
   deals = access.deals(db, user, id)

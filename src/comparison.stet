@@ -1,6 +1,6 @@
 // Counts the results of each version, keeping apart the prospects whose time is still running.
 import ./deal { Deal, Version }
-import ./valid
+import ./list_lemmas
 
 pub data Tally { total: Int, yes: Int, no: Int, undecided: Int, not_reached: Int, not_called: Int }
 
@@ -12,6 +12,30 @@ pub fn compare(deals: [Deal], now: Moment) -> Comparison {
 
   Comparison { a: side(deals, :a, now), b: side(deals, :b, now) }
 }
+
+fn side(deals: [Deal], version: Version, now: Moment) -> Side {
+  Side {
+    counted: tally(deals.filter(it => it.version == version and it.has_ended(now))),
+    running: tally(deals.filter(it => it.version == version and not it.has_ended(now))),
+  }
+}
+
+fn tally(deals: [Deal]) -> Tally {
+  // Nobody drops out of a total, such as by never being called.
+  claim result.total
+    == result.yes + result.no + result.undecided + result.not_reached + result.not_called
+
+  Tally {
+    total: deals.size,
+    yes: deals.count(it => it.outcome == :yes),
+    no: deals.count(it => it.outcome == :no),
+    undecided: deals.count(it => it.outcome == :undecided),
+    not_reached: deals.count(it => it.outcome == :not_reached),
+    not_called: deals.count(it => it.outcome is none),
+  }
+}
+
+// ## What the figures have to be
 
 pub spec fn Comparison.is_true_of(self, deals: [Deal], now: Moment) -> Bool {
   opaque
@@ -45,9 +69,11 @@ pub proof fn an_early_answer_changes_nothing(
   claim compare(with_one_more, now).b.counted == compare(deals, now).b.counted
 }
 
-// Who calls a prospect makes no difference to any figure.
+// ## Who calls a prospect makes no difference to any figure
+
+// So two lists of deals that differ only in their callers, as a hand-over leaves them, count alike.
 pub proof fn callers_change_nothing(shown: Comparison, deals: [Deal], others: [Deal], now: Moment) {
-  require deals.map(it => it.with_caller("")) == others.map(it => it.with_caller(""))
+  require deals.map(it => it.without_caller()) == others.map(it => it.without_caller())
   claim shown.is_true_of(deals, now) == shown.is_true_of(others, now)
 
   side_ignores_callers(shown.a, deals, :a, now)
@@ -58,16 +84,16 @@ pub proof fn callers_change_nothing(shown: Comparison, deals: [Deal], others: [D
 
 proof fn side_ignores_callers(shown: Side, deals: [Deal], version: Version, now: Moment) {
   claim is_fair(shown, deals, version, now)
-    == is_fair(shown, deals.map(it => it.with_caller("")), version, now)
+    == is_fair(shown, deals.map(it => it.without_caller()), version, now)
 
-  valid.filter_of_map(
+  list_lemmas.filter_of_map(
     deals,
-    it => it.with_caller(""),
+    it => it.without_caller(),
     it => it.version == version and it.ends_at <= now,
   )
-  valid.filter_of_map(
+  list_lemmas.filter_of_map(
     deals,
-    it => it.with_caller(""),
+    it => it.without_caller(),
     it => it.version == version and now < it.ends_at,
   )
   tally_ignores_callers(
@@ -81,36 +107,5 @@ proof fn side_ignores_callers(shown: Side, deals: [Deal], version: Version, now:
 }
 
 proof fn tally_ignores_callers(shown: Tally, deals: [Deal]) {
-  claim is_tally_of(shown, deals) == is_tally_of(shown, deals.map(it => it.with_caller("")))
-}
-
-fn side(deals: [Deal], version: Version, now: Moment) -> Side {
-  Side {
-    counted: tally(deals.filter(it => it.version == version and it.has_ended(now))),
-    running: tally(deals.filter(it => it.version == version and not it.has_ended(now))),
-  }
-}
-
-fn tally(deals: [Deal]) -> Tally {
-  // Nobody drops out of a total, such as by never being called.
-  claim result.total
-    == result.yes + result.no + result.undecided + result.not_reached + result.not_called
-
-  Tally {
-    total: deals.size,
-    yes: deals.count(it => it.outcome == :yes),
-    no: deals.count(it => it.outcome == :no),
-    undecided: deals.count(it => it.outcome == :undecided),
-    not_reached: deals.count(it => it.outcome == :not_reached),
-    not_called: deals.count(it => it.outcome is none),
-  }
-}
-
-test "an early yes is counted from the moment that its time ends, and no sooner" {
-  start = Moment.epoch()
-  deals = [Deal("ann", :b, start, 3).with_outcome(:yes)]
-  (just_before, at_the_end) = (compare(deals, start + 72h - 1ms), compare(deals, start + 72h))
-  expect just_before.b.counted.total == 0 and just_before.b.running.yes == 1
-  expect at_the_end.b.counted.yes == 1 and at_the_end.b.running.total == 0
-  expect at_the_end.a.counted.total == 0
+  claim is_tally_of(shown, deals) == is_tally_of(shown, deals.map(it => it.without_caller()))
 }

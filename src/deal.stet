@@ -32,6 +32,9 @@ pub fn Deal.with_caller(self, caller_id: Str) -> Deal {
   Deal { ..self, caller_id }
 }
 
+// For claims: two deals differ in nothing but their callers just when this makes them equal.
+pub spec fn Deal.without_caller(self) -> Deal { @with_caller("") }
+
 pub fn Deal.has_ended(self, now: Moment) -> Bool { now >= @ends_at }
 
 // Chooses the version for a caller who has been dealt `dealt_a` of A and `dealt_b` of B so far.

@@ -3,8 +3,10 @@ import calls
 import server/backend { After, Now, Tx, User }
 import ./access
 import ./deal { Deal, Version }
+import ./do_not_call_spec
 import ./owed
 import ./prospects { Prospect }
+import ./prospects_spec
 import ./state { ProspectKey, State }
 import ./valid
 
@@ -63,7 +65,7 @@ Draw is backend.Change {
   fn save(self, user: User, edit db: State, edit tx: Tx) -> Text {
     // The ticket alone picks the name, and the coin picks the version if the totals are level.
     claim if succeeds {
-      is_drawn_by(@ticket, valid.left_in(old db, @campaign_id), result)
+      is_drawn_by(@ticket, prospects_spec.left_in(old db, @campaign_id), result)
     }
 
     claim if succeeds
@@ -79,7 +81,9 @@ Draw is backend.Change {
     }
 
     // Nobody who has asked not to be called is handed to a caller.
-    claim if succeeds { not valid.is_do_not_call(db, (@campaign_id, result)) }
+    claim if succeeds {
+      not do_not_call_spec.is_do_not_call(db, (@campaign_id, result))
+    }
 
     claim succeeds == may_take(old db, user, tx.now, @campaign_id)
     claim if succeeds and valid.is_balanced(old db) { valid.is_balanced(db) }
@@ -109,7 +113,7 @@ Draw is backend.Change {
 spec fn may_take(db: State, user: User, now: Moment, id: Text) -> Bool {
   user.role < 1
     and db.campaigns.row(id)?.is_open == true
-    and any key: ProspectKey { key.0 == id and valid.is_left(db, key) }
+    and any key: ProspectKey { key.0 == id and prospects_spec.is_left(db, key) }
     and not valid.owes_any(db, id, user.id, now)
 }
 
@@ -121,7 +125,7 @@ spec fn is_drawn_by(ticket: Size, untaken: [ProspectKey], prospect_id: Str) -> B
 // At least one prospect has to be left, which `obstacle` has checked.
 fn draw_prospect(db: State, campaign_id: Str, ticket: Size) -> Text {
   claim db.prospects.has((campaign_id, result)) and not db.deals.has((campaign_id, result))
-  claim is_drawn_by(ticket, valid.left_in(db, campaign_id), result)
+  claim is_drawn_by(ticket, prospects_spec.left_in(db, campaign_id), result)
 
   untaken = prospects.left_to_take(db, campaign_id)
   untaken[ticket % untaken.size].1

@@ -5,10 +5,10 @@ import server/backend { Staff, Tx, User }
 import server/private_rows { Private }
 import ./access
 import ./account
+import ./do_not_call_spec
 import ./prospects
 import ./records { Entry, Lift, Phone, Reason }
 import ./state { ProspectKey, State }
-import ./valid
 
 const max_in_force = 20_000
 
@@ -61,13 +61,13 @@ fn describe(db: State, staff: Staff, id: Str, entry: Entry) -> ShownEntry {
 export mutation paste(_: Staff, edit db: State, edit tx: Tx, phones: List<Phone>) -> Int {
   claim changes_only_the_list(old db, db)
   claim if succeeds {
-    every phone in phones { valid.is_listed(db, phone) }
+    every phone in phones { do_not_call_spec.is_listed(db, phone) }
   }
 
   in_force = db.do_not_call.all_by(it => it.in_force).count()
   var added = 0
   for at, phone in phones {
-    invariant every done in phones[..at] { valid.is_listed(db, done) }
+    invariant every done in phones[..at] { do_not_call_spec.is_listed(db, done) }
 
     prospects.check_not_rounded(phone)
     if not add(edit db, edit tx, phone) { continue }
@@ -84,10 +84,10 @@ export mutation paste(_: Staff, edit db: State, edit tx: Tx, phones: List<Phone>
 
 // Returns false, and adds no entry, if the number is already listed.
 pub fn add(edit db: State, edit tx: Tx, phone: Phone, prospect: ProspectKey? = none) -> Bool {
-  claim valid.is_listed(db, phone)
-  claim result != valid.is_listed(old db, phone)
+  claim do_not_call_spec.is_listed(db, phone)
+  claim result != do_not_call_spec.is_listed(old db, phone)
   claim every other: Phone {
-    if valid.is_listed(old db, other) { valid.is_listed(db, other) }
+    if do_not_call_spec.is_listed(old db, other) { do_not_call_spec.is_listed(db, other) }
   }
 
   if db.is_listed(phone) { return false }
@@ -95,7 +95,7 @@ pub fn add(edit db: State, edit tx: Tx, phone: Phone, prospect: ProspectKey? = n
   id = tx.new_id()
   entry = Entry { phone: Private(id, phone), listed_by: tx.user_id, listed_at: tx.now, prospect }
   db.do_not_call.insert(id, entry)
-  proof valid.an_entry_lists_its_number(old db, db, id, phone)
+  proof do_not_call_spec.an_entry_lists_its_number(old db, db, id, phone)
   true
 }
 

@@ -5,6 +5,7 @@ import ./access
 import ./account
 import ./comparison { Comparison }
 import ./deal { Version }
+import ./hand_overs_spec
 import ./owed
 import ./records { HandOver }
 import ./roles
@@ -90,7 +91,7 @@ export mutation hand_over(
   // Only the callers have changed, and the totals are those that `may_hand_over` works out.
   proof totals_follow(old db, db, id, moving, to_id, to_id)
   proof totals_follow(old db, db, id, moving, to_id, from_id)
-  proof valid.same_deals_but_for_callers(old db, db, id)
+  proof hand_overs_spec.same_deals_but_for_callers(old db, db, id)
   prove every shown: Comparison {
     every moment: Moment {
       shown.is_true_of(db.deals_in(id), moment) == shown.is_true_of((old db).deals_in(id), moment)

@@ -10,9 +10,9 @@ import ./call_log
 import ./campaigns
 import ./desk
 import ./prospects
+import ./prospects_spec
 import ./records { Listing }
 import ./state { ProspectKey, State }
-import ./valid
 import ./access
 
 type Reply<T, E> = sent(T) | refused(E)
@@ -57,7 +57,10 @@ pub fn desk_hides_other_prospects(
   if prospects.can_be_taken(db, hidden) != was_left { return proof_only(true) }
 
   // The desk says when nobody is left, and the same prospects are.
-  prove every key: ProspectKey { valid.is_left(db, key) == valid.is_left(old db, key) }
+  prove every key: ProspectKey {
+    prospects_spec.is_left(db, key) == prospects_spec.is_left(old db, key)
+  }
+
   same = access.deals(db, user, id)
   after = reply(() => desk.mine(user, db, now, id))
 
@@ -92,7 +95,7 @@ pub fn summary_hides_other_prospects(
   db.prospects.put(hidden, other_listing)
   if prospects.can_be_taken(db, hidden) != was_left { return proof_only(true) }
 
-  proof valid.same_are_left(old db, db, id)
+  proof prospects_spec.same_are_left(old db, db, id)
   after = reply(() => campaigns.summary(user, db, now, id))
   prove (before is :sent(_)) == (after is :sent(_))
   prove if (before, after) is (:sent(was), :sent(shown)) { was.untaken == shown.untaken }

@@ -8,9 +8,10 @@ import ../share/phone { is_rounded, local_digits }
 import ./access
 import ./account
 import ./deal { Version }
+import ./do_not_call_spec
+import ./prospects_spec
 import ./records { Contact, Listing, Outcome }
 import ./state { ProspectKey, State }
-import ./valid
 
 // The lead's page is sent the whole list, to sort and search.
 const max_prospects = 5_000
@@ -50,8 +51,10 @@ pub fn describe(db: State, user: User, now: Moment, key: ProspectKey) -> Prospec
 
   // Someone whose number is listed is held back, or marked if they've already been dealt.
   claim if succeeds {
-    (result.progress is :held_back) == (valid.is_do_not_call(db, key) and db.deals.row(key) is none)
-      and result.is_do_not_call == (valid.is_do_not_call(db, key) and db.deals.row(key) is not none)
+    (result.progress is :held_back)
+        == (do_not_call_spec.is_do_not_call(db, key) and db.deals.row(key) is none)
+      and result.is_do_not_call
+        == (do_not_call_spec.is_do_not_call(db, key) and db.deals.row(key) is not none)
   }
 
   contact = access.contact(db, user, key)
@@ -76,15 +79,15 @@ pub fn describe(db: State, user: User, now: Moment, key: ProspectKey) -> Prospec
 
 // Everyone in a campaign who is neither dealt nor held back.
 pub fn left_to_take(db: State, campaign_id: Str) -> List<ProspectKey> {
-  claim result == valid.left_in(db, campaign_id)
+  claim result == prospects_spec.left_in(db, campaign_id)
 
   left = db.prospects.keys_in(:under(campaign_id)).filter(key => can_be_taken(db, key))
 
   // These two lists have the same keys, and both are in order.
-  proof valid.left_in_has_each_in_order(db, campaign_id)
-  spec saved = valid.left_in(db, campaign_id)
+  proof prospects_spec.left_in_has_each_in_order(db, campaign_id)
+  spec saved = prospects_spec.left_in(db, campaign_id)
   prove left.strictly_sorted((a, b) => a < b)
-  prove every key in left { key.0 == campaign_id and valid.is_left(db, key) }
+  prove every key in left { key.0 == campaign_id and prospects_spec.is_left(db, key) }
   prove every key in left { saved.has(key) }
   prove every key in saved { left.has(key) }
   proof same_members_sorted(left, saved, (a, b) => a < b)
@@ -93,13 +96,13 @@ pub fn left_to_take(db: State, campaign_id: Str) -> List<ProspectKey> {
 }
 
 pub fn is_anyone_left(db: State, campaign_id: Str) -> Bool {
-  claim result == any key: ProspectKey { key.0 == campaign_id and valid.is_left(db, key) }
+  claim result == any key: ProspectKey { key.0 == campaign_id and prospects_spec.is_left(db, key) }
 
   db.prospects.keys_in(:under(campaign_id)).any(key => can_be_taken(db, key))
 }
 
 pub fn can_be_taken(db: State, key: ProspectKey) -> Bool {
-  claim if db.prospects.has(key) { result == valid.is_left(db, key) }
+  claim if db.prospects.has(key) { result == prospects_spec.is_left(db, key) }
 
   not db.deals.has(key) and not access.is_do_not_call(db, key)
 }

@@ -6,6 +6,7 @@ import server/saved_state
 import server/store
 import ../share/phone { local_digits }
 import ./deal { Deal, Version }
+import ./do_not_call_spec
 import ./records { Call, Campaign, Entry, HandOver, Listing }
 import ./roles { Role }
 import ./rules
@@ -92,7 +93,7 @@ pub spec fn State.deals_in(self, campaign_id: Str) -> [Deal] {
 
 // Whether this number, however it's written, is on the do-not-call list.
 pub fn State.is_listed(self, phone: Str) -> Bool {
-  claim result == valid.is_listed(self, phone)
+  claim result == do_not_call_spec.is_listed(self, phone)
 
   @do_not_call.find(it => it.in_force, local_digits(phone)) is not none
 }
