@@ -7,26 +7,26 @@ import ../../src/do_not_call { ShownEntry }
 import ./do_not_call_dialogs { LiftDialog, PasteDialog }
 import ./download
 import ./layout { Shell }
-import ./number_search { fits_only_as_number, found_by }
+import ./number_search { NumberSearch }
 
 table Status | label: Str {
   in_force   | "In force"
   lifted     | "Lifted"
 }
 
-data EntryRow { entry: ShownEntry, status: Status, found_by: Text }
+data EntryRow { entry: ShownEntry, status: Status, extra_search_text: Text }
 
 EntryRow is fields.Fields
 
-fn row_for(entry: ShownEntry, number_search: Text?) -> EntryRow {
+fn row_for(entry: ShownEntry, search: NumberSearch) -> EntryRow {
   status: Status = if entry.lifted_at is none { :in_force } else { :lifted }
-  EntryRow { entry, status, found_by: found_by(entry.phone, number_search) }
+  EntryRow { entry, status, extra_search_text: search.extra_text_for(entry.phone) }
 }
 
 fn columns() -> List<data_table.Column> {
   statuses = Status.all.map(it => FilterOption { value: it.name, label: it.label })
   [
-    column("entry.phone", "Phone", sortable: false, also_shows: ["found_by"]),
+    column("entry.phone", "Phone", sortable: false, also_shows: ["extra_search_text"]),
     column("entry.listed_at", "Listed", cell_class: "wrap", also_shows: ["entry.listed_by"]),
     column("entry.prospect", "Prospect", cell_class: "wrap", also_shows: ["entry.campaign"]),
     column("status", "Status", options: statuses),
@@ -41,11 +41,8 @@ view DoNotCallScreen() at "/do-not-call" in Shell {
   var query = Query {}
   var is_pasting = false
   var lifting: ShownEntry? = none
-
-  // The table reads all its rows again whenever any changes, so this is none unless one needs it.
-  live is_number = @entries.any(it => fits_only_as_number(it.phone, @query.search))
-  live number_search: Text? = if @is_number { @query.search } else { none }
-  live rows = @entries.map(it => row_for(it, @number_search))
+  live search = NumberSearch(@query.search, @entries, it => it.phone)
+  live rows = @entries.map(it => row_for(it, @search))
   live table =
     data_table.table(@rows, row => row.entry.id, columns(), @query, on.query: @query = value)
 

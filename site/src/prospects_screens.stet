@@ -13,7 +13,7 @@ import ./add_prospects { AddProspectsDialog }
 import ./call_sheet { CallSheetView }
 import ./campaign_layout { CampaignLayout }
 import ./download
-import ./number_search { fits_only_as_number, found_by }
+import ./number_search { NumberSearch }
 import ./parts {
   do_not_call_label, DoNotCallBadge, letter, Mark, outcome_label, OutcomeBadge, progress_label,
 }
@@ -28,16 +28,16 @@ table Result  | outcome: Outcome? {
 }
 
 // There's no result until they're dealt. The last two give the table's search more text to match.
-data ProspectRow { prospect: Prospect, result: Result?, found_by: Text, mark: Text }
+data ProspectRow { prospect: Prospect, result: Result?, extra_search_text: Text, mark: Text }
 
 ProspectRow is fields.Fields
 
-fn row_for(prospect: Prospect, number_search: Text?) -> ProspectRow {
+fn row_for(prospect: Prospect, search: NumberSearch) -> ProspectRow {
   is_dealt = prospect.progress is :running | :ended
   ProspectRow {
     prospect,
     result: Result.all.first_where(it => is_dealt and it.outcome == prospect.outcome),
-    found_by: found_by(prospect.contact.phone, number_search),
+    extra_search_text: search.extra_text_for(prospect.contact.phone),
     mark: do_not_call_label(prospect.is_do_not_call),
   }
 }
@@ -50,7 +50,7 @@ fn columns() -> List<data_table.Column> {
     column("prospect.contact.name", "Name", cell_class: "wrap", also_shows: [
       "prospect.contact.company",
     ]),
-    column("prospect.contact.phone", "Phone", sortable: false, also_shows: ["found_by"]),
+    column("prospect.contact.phone", "Phone", sortable: false, also_shows: ["extra_search_text"]),
     column("prospect.contact.note", "Note", sortable: false, hidden: true, cell_class: "wrap"),
     column("prospect.progress", "Status", options: statuses, also_shows: ["mark"]),
     column("prospect.caller", "Caller", filter: true),
@@ -63,11 +63,8 @@ fn columns() -> List<data_table.Column> {
 view ProspectsLayout(id: Text, children: view()) at "/campaigns/{id}/prospects" in CampaignLayout {
   live listed = await Server.prospects.list(id)
   var query = Query {}
-
-  // The table reads all its rows again whenever any changes, so this is none unless one needs it.
-  live is_number = @listed.any(it => fits_only_as_number(it.contact.phone, @query.search))
-  live number_search: Text? = if @is_number { @query.search } else { none }
-  live rows = @listed.map(it => row_for(it, @number_search))
+  live search = NumberSearch(@query.search, @listed, it => it.contact.phone)
+  live rows = @listed.map(it => row_for(it, @search))
   live table = data_table.table(
     @rows,
     row => row.prospect.id,
@@ -93,7 +90,7 @@ view ProspectsLayout(id: Text, children: view()) at "/campaigns/{id}/prospects" 
     empty="There's nobody on the list yet. Callers won't see a name until it's dealt to them."
   >
     view cell(row, field) {
-      <ProspectCell campaign_id={id} prospect={row.prospect} field={field}/>
+      <ProspectCell campaign_id={id} row={row} field={field}/>
     }
     view buttons() {
       if not @table.selected.is_empty() {
@@ -111,7 +108,9 @@ view ProspectsLayout(id: Text, children: view()) at "/campaigns/{id}/prospects" 
   children()
 }
 
-view ProspectCell(campaign_id: Text, prospect: Prospect, field: Str) {
+view ProspectCell(campaign_id: Text, row: ProspectRow, field: Str) {
+  prospect = row.prospect
+
   match field {
     "prospect.contact.name" => <div class="who">
       if prospect.progress is :untaken | :held_back {
@@ -129,9 +128,7 @@ view ProspectCell(campaign_id: Text, prospect: Prospect, field: Str) {
     </div>
     "prospect.caller" => "{prospect.caller}"
     "prospect.version" => if prospect.version is some(version) { <Mark version={version}/> }
-    "result" => if prospect.progress is :running | :ended {
-      <OutcomeBadge outcome={prospect.outcome}/>
-    }
+    "result" => if row.result is some(result) { <OutcomeBadge outcome={result.outcome}/> }
     else => if prospect.ends_at is some(ends_at) { "{locale.date_time(ends_at)}" }
   }
 }
