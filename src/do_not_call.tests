@@ -1,5 +1,4 @@
 import calls { Seen }
-import csv
 import tasks
 import test_tabs { BrowserTab, css }
 import server/scenarios { TestClient, anonymous, kill, start, wait }
@@ -10,9 +9,12 @@ import ./campaigns { drafted, Setup, spring }
 import ./desk { called_by, open_campaign, opened, refusal, taken_by }
 import ./main { play }
 import ./people { invited }
-import ./prospects { check_each_word_finds_its_rows, numbered, Prospect, toggle }
+import ./prospects { numbered, Prospect }
 import ./records { CampaignName, Contact, Outcome }
 import ./results
+import ./tables {
+  check_each_word_finds_its_rows, downloaded, found_by, phone_cells, search_for, toggle,
+}
 
 pub fn pasted(lead: TestClient, phones: [Phone]) -> Int {
   lead.send(Server.do_not_call.paste(phones))
@@ -99,12 +101,6 @@ fn left_and_held(person: TestClient, id: Str) -> (Int, Int) {
   (summary.untaken, summary.held_back)
 }
 
-pub fn downloaded(tab: BrowserTab) -> List<Text> {
-  tab.click("Download")
-  file = tab.downloads().last() else panic("nothing was downloaded")
-  csv.rows(file.text(), ',').map(row => row.join("|"))
-}
-
 test "a listed number is held back in every campaign, until it's lifted" with scenarios {
   play(() => {
     ((lee, first), ann) = (opened(2), joined("ann"))
@@ -143,9 +139,7 @@ test "a held-back prospect is in the table, its filter and its download, and can
     _ = pasted(lee, ["555 0002"])
     tab = lee.open_tab("/campaigns/{id}/prospects")
     expect tab.is_visible("2 days to say yes · 1 left to take")
-    tab.click(css("button:not(th *)", text: "Status"))
-    tab.click(css("label", showing: "Held back"))
-    tab.press("escape")
+    toggle(tab, "Status", "Held back")
     expect tab.texts(css("tbody td:nth-child(n+3)")) == ["555 0002", "Held back", "", "", "", ""]
     expect tab.count(css("tbody a")) == 0
     expect downloaded(tab)[1..] == ["Prospect 2|'555 0002|Acme||Held back|||||"]
@@ -175,12 +169,6 @@ test "a lead who deletes a campaign is told of its held-back prospects too"
 
 // ## The leads' page
 
-fn found_by(tab: BrowserTab, search: Str) -> List<Text> {
-  tab.type("Search", search)
-  wait(1s)
-  tab.texts(css("tbody td:first-child"))
-}
-
 test "only a lead has the page, which starts empty" with scenarios, test_tabs {
   play(() => {
     (office, desk) = (drafted().0.open_tab("/"), joined("ann").open_tab("/"))
@@ -202,16 +190,16 @@ test "a lead searches the entries, and downloads those that match" with scenario
     max.send(Server.do_not_call.lift(entries(lee)[1].id, "=A typo"))
 
     tab = lee.open_tab("/do-not-call")
-    expect found_by(tab, "lee") == ["(415) 555-7702", "07700900123"]
+    expect found_by(tab, "lee", phone_cells) == ["(415) 555-7702", "07700900123"]
     expect tab.texts(css("tbody small")) == ["lee", "lee", "max"]
     expect tab.texts(css(".who span")).map(it => it.first_bytes(17))
       == ["Mar 1, 2027, 9:00", "Mar 1, 2027, 9:00", "Mar 2, 2027, 9:00"]
     for search in ["+14155557702", "555 7702 x12", "5770", "in force"] {
-      expect found_by(tab, search) == ["(415) 555-7702"]
+      expect found_by(tab, search, phone_cells) == ["(415) 555-7702"]
     }
 
-    expect found_by(tab, "+14155557703").is_empty()
-    expect found_by(tab, each("typo max", "+44 7700 900123")) == ["07700900123"]
+    expect found_by(tab, "+14155557703", phone_cells).is_empty()
+    expect found_by(tab, each("typo max", "+44 7700 900123"), phone_cells) == ["07700900123"]
     lifted = entries(lee)[1]
     lifted_at = lifted.lifted_at else panic("it was lifted")
     expect downloaded(tab) == [
@@ -230,9 +218,9 @@ test "a search by number finds lifted entries too, and the Status filter narrows
     _ = pasted(lee, ["555-0100"])
 
     tab = lee.open_tab("/do-not-call")
-    expect found_by(tab, "+1 (212) 555-0100") == ["555-0100", "415 555 0100"]
+    expect found_by(tab, "+1 (212) 555-0100", phone_cells) == ["555-0100", "415 555 0100"]
     toggle(tab, "Status", "Lifted")
-    expect tab.texts(css("tbody td:first-child")) == ["415 555 0100"]
+    expect tab.texts(css(phone_cells)) == ["415 555 0100"]
     lifted = entries(lee)[2]
     lifted_at = lifted.lifted_at else panic("it was lifted")
     expect downloaded(tab)[1..] == ["'415 555 0100|lee|{lifted.listed_at}|||lee|{lifted_at}|A typo"]
@@ -269,7 +257,7 @@ test "a lead pastes numbers, and is told of those that hold back an import"
     expect tab.is_visible(
       "Added 1 number. 2 were already listed or repeated. 2 lines were left out."
     )
-    expect found_by(tab, "") == ["07700 900123", "(415) 555-0100"]
+    expect found_by(tab, "", phone_cells) == ["07700 900123", "(415) 555-0100"]
 
     tab.visit("/campaigns/{id}/prospects")
     tab.click("Add prospects")
@@ -494,7 +482,7 @@ test "a request marks another caller's ended prospect, for them and for the lead
     rows = downloaded(office)
     expect rows[0].ends_with("|Time ends|Do not call")
     expect rows[1].ends_with("Z|Do not call") and rows[2].ends_with("Z|")
-    _ = found_by(office, "do not call counted")
+    search_for(office, "do not call counted")
     expect office.texts(css(".who a")) == ["Prospect 1"]
   })
 }
@@ -523,7 +511,7 @@ test "Jane's request in Spring holds her back in Summer, until a lead lifts it"
     jane = taken_by(ann, spring_id)
     request_as(ann, spring_id, jane.id, :no)
     tab = lee.open_tab("/do-not-call")
-    expect found_by(tab, "jane spring") == ["(415) 555-0100"]
+    expect found_by(tab, "jane spring", phone_cells) == ["(415) 555-0100"]
     expect tab.texts(css("tbody small")) == ["ann", "Spring"]
       and tab.has_text(css("tbody"), "Jane Smith")
     expect downloaded(tab)[1..]

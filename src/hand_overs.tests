@@ -5,12 +5,13 @@ import ./account { signed_in }
 import ./call_log { log_as }
 import ./deal { Version }
 import ./desk { called_by, open_campaign, opened, refusal, taken_by }
-import ./do_not_call { downloaded, pasted }
+import ./do_not_call { pasted }
 import ./main { play }
 import ./people { invited }
 import ./prospects { Prospect }
 import ./records { Contact, Outcome }
 import ./results
+import ./tables { downloaded }
 import ./campaigns
 
 // Hands over `count` prospects, and returns why that was refused, if it was.

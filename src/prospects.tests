@@ -1,13 +1,15 @@
 import calls { Seen }
-import csv
 import test_tabs { BrowserTab, css }
 import server/scenarios { TestClient, stored_rows, wait }
 import ../share/phone { Number, NumberStyle }
 import ./account { joined }
 import ./campaigns { drafted }
 import ./desk { called_by, opened, taken_by }
-import ./do_not_call { downloaded, pasted }
+import ./do_not_call { pasted }
 import ./main { play }
+import ./tables {
+  check_each_word_finds_its_rows, downloaded, downloaded_column, found_by, name_cells, toggle,
+}
 
 // They're called "Prospect 1" and so on.
 pub fn numbered(count: Size) -> List<Contact> {
@@ -336,9 +338,7 @@ test "each row that can't be added is named, and not just the first few" with sc
 test "a pasted list is still there after a look at the other tab" with scenarios, test_tabs {
   play(() => {
     (lee, id) = drafted()
-    tab = lee.open_tab("/campaigns/{id}/prospects")
-    tab.click("Add prospects")
-    tab.type("Paste your rows", "Raj Rao,555 0143")
+    tab = pasting(lee, id, ["Raj Rao,555 0143"])
     tab.click("Just one")
     tab.click("From a spreadsheet")
     tab.click("Add 1 prospect")
@@ -386,11 +386,10 @@ test "a lead downloads the list, in which no cell can run as a formula" with sce
     taken = called_by(ann, id, :yes)
     _ = lee.send(Server.prospects.add(id, [Contact { name: "=1+1", phone: "+1 555 0100" }]))
     tab = lee.open_tab("/campaigns/{id}/prospects")
-    tab.click("Download")
 
     letter = if taken.version == :a { "A" } else { "B" }
     ends_at = taken.ends_at else panic("they were dealt")
-    expect csv.rows(tab.downloads()[0].text(), ',')[1..].map(row => row.join("|")) == [
+    expect downloaded(tab)[1..] == [
       "Prospect 1|'555 0001|Acme||Still running|ann|{letter}|Said yes|{ends_at}|",
       "'=1+1|'+1 555 0100|||Not taken|||||",
     ]
@@ -407,13 +406,9 @@ test "each filter narrows both the table and its download" with scenarios, test_
     letter = if agreed.version == :a { "A" } else { "B" }
     (filter, choice) = each(("Status", "Counted"), ("Version", letter), ("Result", "Said yes"))
     tab = lee.open_tab("/campaigns/{id}/prospects")
-    tab.click(css("button:not(th *)", text: filter))
-    tab.click(css("label", showing: choice))
-    tab.press("escape")
-    expect tab.texts(css(".who > :first-child")) == [agreed.contact.name]
-    tab.click("Download")
-    expect csv.rows(tab.downloads()[0].text(), ',').map(row => row[0])
-      == ["Name", agreed.contact.name]
+    toggle(tab, filter, choice)
+    expect tab.texts(css(name_cells)) == [agreed.contact.name]
+    expect downloaded_column(tab, 0) == ["Name", agreed.contact.name]
   })
 }
 
@@ -429,7 +424,7 @@ test "the table and its download sort by result, with whoever isn't taken last e
     for order in [results, results.reversed()] {
       tab.click(css("th button", text: "Result"))
       expect tab.texts(css("tbody td:nth-child(7)")) == order + [""]
-      expect downloaded(tab)[1..].map(row => Text(row.split('|').list()[7])) == order + [""]
+      expect downloaded_column(tab, 7)[1..] == order + [""]
     }
   })
 }
@@ -444,24 +439,14 @@ fn table_of(contacts: [Contact]) -> BrowserTab {
   lee.open_tab("/campaigns/{id}/prospects")
 }
 
-fn found_by(tab: BrowserTab, search: Str) -> List<Text> {
-  tab.type("Search", search)
-  wait(1s)
-  tab.texts(css(".who > :first-child"))
-}
-
 test "a lead finds someone who rings back, and the download and the filters follow"
     with scenarios, test_tabs {
   play(() => {
     tab = table_of([raj, Contact { name: "Jane Smith", phone: "415 555 0100" }])
-    expect found_by(tab, each("rao", "+14155557702", "5557702", "5770")) == ["Raj Rao"]
-    tab.click("Download")
-    expect csv.rows(tab.downloads()[0].text(), ',')[1..].map(row => row.join("|"))
-      == ["Raj Rao|'(415) 555-7702|||Not taken|||||"]
+    expect found_by(tab, each("rao", "+14155557702", "5557702", "5770"), name_cells) == ["Raj Rao"]
+    expect downloaded(tab)[1..] == ["Raj Rao|'(415) 555-7702|||Not taken|||||"]
 
-    tab.click(css("button:not(th *)", text: "Status"))
-    tab.click(css("label", showing: "Counted"))
-    tab.press("escape")
+    toggle(tab, "Status", "Counted")
     expect tab.count(css(".who")) == 0 and tab.has_text(css("main"), "No results")
   })
 }
@@ -476,7 +461,7 @@ test "a lead's search finds just the number that was typed, however each is writ
 
     for number in Number.all {
       for style in NumberStyle.all {
-        expect found_by(tab, number.written(style))
+        expect found_by(tab, number.written(style), name_cells)
           == NumberStyle.all.map(it => "{number.name} {it.name}")
       }
     }
@@ -487,19 +472,12 @@ test "a lead's search finds words in any column, as well as a number" with scena
   play(() => {
     note: records.Note = "Her boss is on +14155557702"
     tab = table_of([raj, Contact { name: "Zoë Hart", phone: "555 0100", company: "Acme", note }])
-    expect found_by(tab, "acme zoe 0100") == ["Zoë Hart"]
-    expect found_by(tab, "not taken") == ["Raj Rao", "Zoë Hart"]
-    expect found_by(tab, "+14155557702") == ["Raj Rao", "Zoë Hart"]
-    expect found_by(tab, "+14155557703").is_empty()
-    expect found_by(tab, "") == ["Raj Rao", "Zoë Hart"]
+    expect found_by(tab, "acme zoe 0100", name_cells) == ["Zoë Hart"]
+    expect found_by(tab, "not taken", name_cells) == ["Raj Rao", "Zoë Hart"]
+    expect found_by(tab, "+14155557702", name_cells) == ["Raj Rao", "Zoë Hart"]
+    expect found_by(tab, "+14155557703", name_cells).is_empty()
+    expect found_by(tab, "", name_cells) == ["Raj Rao", "Zoë Hart"]
   })
-}
-
-// Ticks this choice of a filter, or takes its tick off.
-pub fn toggle(tab: BrowserTab, filter: Str, choice: Str) {
-  tab.click(css("button:not(th *)", showing: filter))
-  tab.click(css("label", showing: choice))
-  tab.press("escape")
 }
 
 test "a lead finds who was dealt and not called, running or ended" with scenarios, test_tabs {
@@ -510,17 +488,16 @@ test "a lead finds who was dealt and not called, running or ended" with scenario
     if each(false, true) { wait(48h) }
 
     tab = lee.open_tab("/campaigns/{id}/prospects")
-    expect found_by(tab, "Not called") == [anns, bos].sorted()
-    expect found_by(tab, "ann not called") == [anns]
-    tab.click("Download")
-    expect csv.rows(tab.downloads()[0].text(), ',')[1..].map(row => "{row[0]}|{row[7]}")
-      == ["{anns}|Not called"]
+    expect found_by(tab, "Not called", name_cells) == [anns, bos].sorted()
+    expect found_by(tab, "ann not called", name_cells) == [anns]
+    expect downloaded_column(tab, 0)[1..] == [anns]
+    expect downloaded_column(tab, 7)[1..] == ["Not called"]
 
-    expect found_by(tab, "").size == 4
+    expect found_by(tab, "", name_cells).size == 4
     toggle(tab, "Result", "Not called")
-    expect tab.texts(css(".who > :first-child")) == [anns, bos].sorted()
+    expect tab.texts(css(name_cells)) == [anns, bos].sorted()
     toggle(tab, "Result", "Said yes")
-    expect tab.texts(css(".who > :first-child")) == [agreed, anns, bos].sorted()
+    expect tab.texts(css(name_cells)) == [agreed, anns, bos].sorted()
   })
 }
 
@@ -534,27 +511,6 @@ fn table_of_every_kind() -> BrowserTab {
   untaken = lee.send(Server.prospects.list(id)).filter(it => it.progress is :untaken)
   _ = pasted(lee, [marked, untaken[0].contact.phone])
   lee.open_tab("/campaigns/{id}/prospects")
-}
-
-// Searches a table for each word that it shows, apart from the time of day, which isn't searched.
-pub fn check_each_word_finds_its_rows(tab: BrowserTab) {
-  rows = words_by_row(tab)
-  expect rows.size > 1 and rows.all(words => words.size > 4)
-  for word in Set.of(rows.flat_map(words => words)) {
-    _ = found_by(tab, word)
-    found = words_by_row(tab)
-    expect rows.filter(it => it.has(word) and not found.has(it)) == []
-  }
-}
-
-fn words_by_row(tab: BrowserTab) -> List<List<Text>> {
-  List.filled_by(tab.count(css("tbody tr")), i => {
-    cells = "tbody tr:nth-child({i + 1}) td"
-    texts = tab.texts(css("{cells}:not(:has(*)), {cells} :not(:has(*), button)")).join(" ")
-    unicode.words(texts.replace(",", ""))
-      .filter(it => not it.has(':') and it is not "AM" | "PM")
-      .map(it => Text(it))
-  })
 }
 
 test "a search for any word that a row shows finds that row" with scenarios, test_tabs {
@@ -588,11 +544,11 @@ test "a lead removes someone found by their number, and nobody from an earlier s
   play(() => {
     tab = table_of(numbered(2) + [raj])
     for number in ["+14155557702", "+14155550001"] {
-      for name in found_by(tab, number) { tab.click("Select {name}") }
+      for name in found_by(tab, number, name_cells) { tab.click("Select {name}") }
     }
 
     tab.click("Remove selected")
     tab.click("Remove")
-    expect found_by(tab, "") == ["Prospect 2", "Raj Rao"]
+    expect found_by(tab, "", name_cells) == ["Prospect 2", "Raj Rao"]
   })
 }
