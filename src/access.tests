@@ -7,7 +7,7 @@ import ./call_log
 import ./campaigns { Setup, spring }
 import ./desk { open_campaign, opened, taken_by }
 import ./do_not_call { pasted }
-import ./hand_overs { handing }
+import ./hand_overs { hand_over_as }
 import ./main { play }
 import ./people { id_of, invited }
 import ./prospects { numbered }
@@ -44,7 +44,7 @@ test "only a lead can tell what a caller's email address is" with scenarios {
 // The tests can't make this request up by themselves, since its arguments have to agree.
 fn try_hand_over(caller: TestClient, id: Str, from_name: Str, to_name: Str) {
   admin = signed_in("admin")
-  expect handing(caller, id, id_of(admin, from_name), id_of(admin, to_name), 1) is not none
+  expect hand_over_as(caller, id, id_of(admin, from_name), id_of(admin, to_name), 1) is not none
 }
 
 test "a caller can't tell who is still on the list" with scenarios {
@@ -108,7 +108,7 @@ test "a former caller can't tell what a prospect said after they moved" with sce
   two_worlds.run(play, worlds => {
     ((lee, id), (ann, ann_id), (bo, bo_id)) = (opened(1), invited("ann"), invited("bo"))
     moved = taken_by(ann, id).id
-    expect handing(lee, id, ann_id, bo_id, 1) is none
+    expect hand_over_as(lee, id, ann_id, bo_id, 1) is none
     _ = worlds.secretly(
       owner: bo,
       outsiders: [ann, anonymous()],
@@ -136,7 +136,7 @@ test "a caller whose prospect is marked can't tell who listed the number, or why
   set_time_limit(5m)
   two_worlds.run(play, worlds => {
     ((lee, id), ann, bo) = (opened(1), joined("ann"), joined("bo"))
-    (anns, _) = (taken_by(ann, id).id, taken_by(bo, open_campaign(lee, 1)))
+    (anns, _) = (taken_by(ann, id).id, taken_by(bo, open_campaign(lee, numbered(1))))
     _ = worlds.secretly_either(
       owner: lee,
       outsiders: [bo, anonymous()],
@@ -181,8 +181,7 @@ fn set_up_users(name: Str) -> Customer {
 
 // Opens a campaign, and has the caller take its only prospect, who has the caller's name in theirs.
 fn give_prospect(lead: TestClient, caller: TestClient, name: Str) {
-  id = open_campaign(lead, 0)
-  _ = lead.send(Server.prospects.add(id, [Contact { name: "Friend of {name}", phone: "555 0199" }]))
+  id = open_campaign(lead, [Contact { name: "Friend of {name}", phone: "555 0199" }])
   _ = taken_by(caller, id)
   _ = lead.send(Server.prospects.add(id, numbered(5)))
 }

@@ -8,9 +8,18 @@ import ./prospects
 import ./records { ContactName }
 
 // Logs a call as a page that's up to date would.
-pub fn log_as(person: TestClient, id: Str, prospect_id: Str, outcome: Outcome, note: Note = "") {
+pub fn log_as(
+  person: TestClient,
+  id: Str,
+  prospect_id: Str,
+  outcome: Outcome,
+  note: Note = "",
+  asked_not_to_call: Bool = false,
+) {
   seen: Int = person.send(Server.call_log.sheet(id, prospect_id)).history.size
-  _ = person.send(Server.call_log.log(id, prospect_id, Seen.of(seen), outcome, note))
+  _ = person.send(
+    Server.call_log.log(id, prospect_id, Seen.of(seen), outcome, note, asked_not_to_call)
+  )
 }
 
 test "a pitch's blanks are filled in, and it still reads well with no company" {
@@ -61,7 +70,7 @@ fn recased(text: Str, capitals: u16) -> Text {
   written
 }
 
-type Title = dr | mr | mrs | ms | miss | prof
+type Honorific = dr | mr | mrs | ms | miss | prof
 type NameForm = alone | full | with_degree | surname_first | surname_first_with_degree
 
 table GivenName | text: Str {
@@ -75,7 +84,7 @@ table GivenName | text: Str {
 test "a prospect is greeted by their given name, however their whole name is written" (
   given: GivenName,
   form: NameForm,
-  title: Title?,
+  title: Honorific?,
   capitals: u16,
 ) {
   before: Text = if title is some(it) { "{recased(it.name, capitals)}{each("", ".")} " } else { "" }

@@ -8,18 +8,22 @@ import ./campaigns { drafted, Setup, spring }
 import ./main { play }
 import ./people { invited }
 import ./prospects { numbered }
-import ./records { Outcome, Terms }
+import ./records { CampaignName, Contact, Outcome, Terms }
 
 // Returns Lee, and the id of an open campaign that has this many prospects.
 pub fn opened(count: Size) -> (TestClient, Text) {
   (lee, _) = invited("lee", :lead)
-  id = open_campaign(lee, count)
+  id = open_campaign(lee, numbered(count))
   (lee, id)
 }
 
-pub fn open_campaign(lead: TestClient, count: Size) -> Text {
-  id = lead.send(Server.campaigns.create(spring))
-  _ = lead.send(Server.prospects.add(id, numbered(count)))
+pub fn open_campaign(
+  lead: TestClient,
+  contacts: [Contact],
+  name: CampaignName = spring.name,
+) -> Text {
+  id = lead.send(Server.campaigns.create(Setup { ..spring, name }))
+  _ = lead.send(Server.prospects.add(id, contacts))
   lead.send(Server.campaigns.open(id, Seen.of(spring.terms)))
   id
 }
@@ -47,7 +51,7 @@ test "a caller's first prospect may be anyone on the list, with either version" 
     ((lee, _), ann) = (drafted(), joined("ann"))
     var draws = Set<(Text, Version?)>()
     for _ in 0..80 {
-      first = taken_by(ann, open_campaign(lee, 2))
+      first = taken_by(ann, open_campaign(lee, numbered(2)))
       draws.add((first.contact.name, first.version))
       if draws.size == 4 { break }
     }

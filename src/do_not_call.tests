@@ -105,7 +105,7 @@ test "a listed number is held back in every campaign, until it's lifted" with sc
   play(() => {
     ((lee, first), ann) = (opened(2), joined("ann"))
     _ = pasted(lee, ["+1 415 555 0001 x12"])
-    ids = [first, open_campaign(lee, 2)]
+    ids = [first, open_campaign(lee, numbered(2))]
     for id in ids {
       expect left_and_held(lee, id) == (1, 1) and left_and_held(ann, id) == (1, 0)
       expect called_by(ann, id, :no).contact.name == "Prospect 2"
@@ -230,7 +230,7 @@ test "a search by number finds lifted entries too, and the Status filter narrows
 test "a search for any word that an entry shows finds that entry" with scenarios, test_tabs {
   play(() => {
     ((lee, id), ann) = (opened(1), joined("ann"))
-    request_as(ann, id, taken_by(ann, id).id, :no)
+    log_as(ann, id, taken_by(ann, id).id, :no, asked_not_to_call: true)
     _ = pasted(lee, ["07700 900123"])
     wait(24h)
     lee.send(Server.do_not_call.lift(entries(lee)[0].id, "A typo"))
@@ -285,7 +285,7 @@ test "a lead is shown the digits that each doubtful line would match, and may me
     with scenarios, test_tabs {
   play(() => {
     (lee, _) = drafted()
-    id = campaign_of(lee, "Summer", [Contact { name: "Jane", phone: "415 555 0100" }])
+    id = open_campaign(lee, [Contact { name: "Jane", phone: "415 555 0100" }], name: "Summer")
     tab = lee.open_tab("/do-not-call")
     tab.click("Paste numbers")
     tab.type("Numbers, one to a line", doubtful_paste.join("\n"))
@@ -322,11 +322,6 @@ test "a lead is shown the digits that each doubtful line would match, and may me
 
 const tick = "Asked not to be called again"
 
-pub fn request_as(person: TestClient, id: Str, prospect_id: Str, outcome: Outcome) {
-  seen: Int = person.send(Server.call_log.sheet(id, prospect_id)).history.size
-  _ = person.send(Server.call_log.log(id, prospect_id, Seen.of(seen), outcome, "", true))
-}
-
 fn ticks_in_history(person: TestClient, id: Str, prospect_id: Str) -> List<Bool> {
   person.send(Server.call_log.sheet(id, prospect_id)).history.map(it => it.asked_not_to_call)
 }
@@ -343,7 +338,8 @@ test "a request goes with any outcome, lists its number once, and outlasts later
     ((lee, id), ann) = (opened(1), joined("ann"))
     prospect_id = taken_by(ann, id).id
     for outcome in Outcome.all {
-      request_as(if outcome is :yes { lee } else { ann }, id, prospect_id, outcome)
+      person = if outcome is :yes { lee } else { ann }
+      log_as(person, id, prospect_id, outcome, asked_not_to_call: true)
       expect ann.send(Server.call_log.sheet(id, prospect_id)).outcome == outcome
     }
 
@@ -430,7 +426,7 @@ test "a dealt prospect is marked while their number is listed, and still needs a
     with scenarios, test_tabs {
   play(() => {
     ((lee, _), ann) = (drafted(), joined("ann"))
-    id = campaign_of(lee, "Summer", [Contact { name: "Raj Rao", phone: "415 555 0101" }])
+    id = open_campaign(lee, [Contact { name: "Raj Rao", phone: "415 555 0101" }], name: "Summer")
     raj = taken_by(ann, id)
     _ = lee.send(Server.prospects.add(id, numbered(1)))
     tab = ann.open_tab("/desk/{id}/{raj.id}")
@@ -470,8 +466,8 @@ test "a request marks another caller's ended prospect, for them and for the lead
     _ = lee.send(Server.prospects.add(id, numbered(2)))
     wait(48h)
     _ = called_by(bo, id, :yes)
-    other = open_campaign(lee, 1)
-    request_as(ann, other, taken_by(ann, other).id, :no)
+    other = open_campaign(lee, numbered(1))
+    log_as(ann, other, taken_by(ann, other).id, :no, asked_not_to_call: true)
 
     desk = bo.open_tab("/desk/{id}/{bos}")
     expect piles(desk) == "Follow up (0), Answered (1), Ended (0), Do not call (1)"
@@ -489,27 +485,24 @@ test "a request marks another caller's ended prospect, for them and for the lead
 
 // ## From a request to its lift
 
-fn campaign_of(lead: TestClient, name: CampaignName, contacts: [Contact]) -> Text {
-  id = lead.send(Server.campaigns.create(Setup { ..spring, name }))
-  _ = lead.send(Server.prospects.add(id, contacts))
-  lead.send(Server.campaigns.open(id, Seen.of(spring.terms)))
-  id
-}
-
 test "Jane's request in Spring holds her back in Summer, until a lead lifts it"
     with scenarios, test_tabs {
   play(() => {
     ((lee, _), (max, _)) = (invited("lee", :lead), invited("max", :lead))
     (ann, bo) = (joined("ann"), joined("bo"))
     spring_id =
-      campaign_of(lee, "Spring", [Contact { name: "Jane Smith", phone: "(415) 555-0100" }])
-    summer_id = campaign_of(lee, "Summer", [
-      Contact { name: "J. Smith", phone: "+1 415 555 0100 x12" },
-      Contact { name: "Raj Rao", phone: "415 555 0101" },
-    ])
+      open_campaign(lee, [Contact { name: "Jane Smith", phone: "(415) 555-0100" }], name: "Spring")
+    summer_id = open_campaign(
+      lee,
+      [
+        Contact { name: "J. Smith", phone: "+1 415 555 0100 x12" },
+        Contact { name: "Raj Rao", phone: "415 555 0101" },
+      ],
+      name: "Summer",
+    )
 
     jane = taken_by(ann, spring_id)
-    request_as(ann, spring_id, jane.id, :no)
+    log_as(ann, spring_id, jane.id, :no, asked_not_to_call: true)
     tab = lee.open_tab("/do-not-call")
     expect found_by(tab, "jane spring", phone_cells) == ["(415) 555-0100"]
     expect tab.texts(css("tbody small")) == ["ann", "Spring"]
@@ -540,7 +533,7 @@ test "Jane's request in Spring holds her back in Summer, until a lead lifts it"
     again = taken_by(bo, summer_id)
     expect again.contact.name == "J. Smith" and again.version != raj.version
     expect ticks_in_history(ann, spring_id, jane.id) == [true]
-    request_as(bo, summer_id, again.id, :undecided)
+    log_as(bo, summer_id, again.id, :undecided, asked_not_to_call: true)
     old_screen.type("Your reason", "She's keen")
     old_screen.click("Lift it")
     expect old_screen.is_visible("That entry has already been lifted.")

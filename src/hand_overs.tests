@@ -8,14 +8,14 @@ import ./desk { called_by, open_campaign, opened, refusal, taken_by }
 import ./do_not_call { pasted }
 import ./main { play }
 import ./people { invited }
-import ./prospects { Prospect }
+import ./prospects { numbered, Prospect }
 import ./records { Contact, Outcome }
 import ./results
 import ./tables { downloaded }
 import ./campaigns
 
 // Hands over `count` prospects, and returns why that was refused, if it was.
-pub fn handing(lead: TestClient, id: Str, from_id: Str, to_id: Str, count: Int) -> Text? {
+pub fn hand_over_as(lead: TestClient, id: Str, from_id: Str, to_id: Str, count: Int) -> Text? {
   lead.send(Server.hand_overs.hand_over(id, from_id, to_id, Seen.of(count))) catch e {
     return "{e.message}"
   }
@@ -33,7 +33,9 @@ fn dealt_by_caller(lead: TestClient, id: Str) -> List<Text> {
     .sorted()
 }
 
-fn table_of(lead: TestClient, id: Str) -> List<Prospect> { lead.send(Server.prospects.list(id)) }
+fn prospects_in(lead: TestClient, id: Str) -> List<Prospect> {
+  lead.send(Server.prospects.list(id))
+}
 
 fn call_two(caller: TestClient, id: Str) -> List<Prospect> {
   [called_by(caller, id, :undecided), called_by(caller, id, :no)]
@@ -42,14 +44,14 @@ fn call_two(caller: TestClient, id: Str) -> List<Prospect> {
 test "only the running prospects of one campaign move, even if it's paused" with scenarios {
   play(() => {
     ((lee, spring), (ann, ann_id), (cy, cy_id)) = (opened(5), invited("ann"), invited("cy"))
-    summer = open_campaign(lee, 2)
+    summer = open_campaign(lee, numbered(2))
     ended = call_two(ann, spring)
     wait(48h)
     (running, _) = (call_two(ann, spring), call_two(ann, summer))
     lee.send(Server.campaigns.pause(spring))
     expect cy.send(Server.desk.mine(spring)) fails e and e.kind is :not_found
 
-    expect handing(lee, spring, ann_id, cy_id, 2) is none
+    expect hand_over_as(lee, spring, ann_id, cy_id, 2) is none
     expect dealt_by_caller(lee, spring) == ["ann 1 1", "cy 1 1"]
     expect dealt_by_caller(lee, summer) == ["ann 1 1"]
     for (caller, own) in [(ann, ended), (cy, running)] {
@@ -60,7 +62,7 @@ test "only the running prospects of one campaign move, even if it's paused" with
     expect cy.send(Server.campaigns.list()).any(it => it.id == spring and it.running == 2)
     expect cy.send(Server.call_log.log(spring, running[0].id, Seen.of(1), :yes, ""))
 
-    untaken = table_of(lee, spring).filter(it => it.progress is :untaken)
+    untaken = prospects_in(lee, spring).filter(it => it.progress is :untaken)
     for prospect_id in [running[1].id, untaken[0].id, "nobody"] {
       expect ann.send(Server.call_log.sheet(spring, prospect_id)) fails e
         and e.kind is :not_found
@@ -80,7 +82,7 @@ test "a hand-over that can't be made changes nothing, and the lead is told why" 
     lee.send(Server.people.invite("ed", "ed@example.com", :caller))
     ed_id = copy lee.send(Server.people.list()).filter(it => it.is_invited)[0].id
     _ = call_two(ann, id)
-    as_it_was = table_of(lee, id)
+    as_it_was = prospects_in(lee, id)
 
     for (to_id, reason) in [
       (ann_id, "They're already with ann. Choose another caller."),
@@ -89,20 +91,20 @@ test "a hand-over that can't be made changes nothing, and the lead is told why" 
       (ed_id, "ed hasn't accepted their invitation yet."),
       (Text(""), "That person has no account. Choose another caller."),
     ] {
-      expect handing(lee, id, ann_id, to_id, 2) == reason
+      expect hand_over_as(lee, id, ann_id, to_id, 2) == reason
     }
 
-    expect handing(lee, id, bo_id, ann_id, 0)?.contains("nobody to move") == true
-    expect handing(lee, id, ann_id, bo_id, 1)?.contains("has changed") == true
-    expect handing(lee, "none", ann_id, bo_id, 2) == "That campaign has been deleted."
+    expect hand_over_as(lee, id, bo_id, ann_id, 0)?.contains("nobody to move") == true
+    expect hand_over_as(lee, id, ann_id, bo_id, 1)?.contains("has changed") == true
+    expect hand_over_as(lee, "none", ann_id, bo_id, 2) == "That campaign has been deleted."
     request = Server.hand_overs.hand_over(id, ann_id, bo_id, Seen.of(2))
     for (outsider, status) in [(ann, 403), (bo, 403), (anonymous(), 401)] {
       expect outsider.post_call(request).status() == status
     }
 
-    expect table_of(lee, id) == as_it_was
+    expect prospects_in(lee, id) == as_it_was
     wait(48h)
-    expect handing(lee, id, ann_id, bo_id, 2)?.contains("nobody to move") == true
+    expect hand_over_as(lee, id, ann_id, bo_id, 2)?.contains("nobody to move") == true
   })
 }
 
@@ -111,7 +113,7 @@ test "a hand-over that can't be made changes nothing, and the lead is told why" 
 // Opens campaigns until `deal` comes out as a test needs, since a coin picks the versions.
 fn campaign_where(lead: TestClient, deal: fn(Text) -> Bool) -> Text {
   loop {
-    id = open_campaign(lead, 6)
+    id = open_campaign(lead, numbered(6))
     if deal(id) { return id }
   }
 }
@@ -128,14 +130,14 @@ test "a hand-over that would take the new caller out of balance is refused" with
       lee,
       it => called_by(ann, it, :no).version == called_by(bo, it, :no).version,
     )
-    as_it_was = table_of(lee, id)
+    as_it_was = prospects_in(lee, id)
     ahead = ann.send(Server.desk.mine(id)).prospects[0].version
-    expect handing(lee, id, ann_id, bo_id, 1) == unbalanced("bo", ahead)
-    expect table_of(lee, id) == as_it_was
+    expect hand_over_as(lee, id, ann_id, bo_id, 1) == unbalanced("bo", ahead)
+    expect prospects_in(lee, id) == as_it_was
 
     // Bo's next take makes room, and the one after the hand-over evens him up again.
     _ = called_by(bo, id, :no)
-    expect handing(lee, id, ann_id, bo_id, 1) is none
+    expect hand_over_as(lee, id, ann_id, bo_id, 1) is none
     expect taken_by(bo, id).version != ahead and dealt_by_caller(lee, id) == ["bo 2 2"]
   })
 }
@@ -151,11 +153,11 @@ test "a hand-over that would leave the former caller out of balance is refused" 
     ahead = ann.send(Server.desk.mine(id)).prospects[0].version
     wait(24h)
     _ = called_by(ann, id, :no)
-    expect handing(lee, id, bo_id, ann_id, 1) is none
+    expect hand_over_as(lee, id, bo_id, ann_id, 1) is none
 
     // Both of one version have now ended, and only Ann's one of the other would move.
     wait(24h)
-    expect handing(lee, id, ann_id, cy_id, 1) == unbalanced("ann", ahead)
+    expect hand_over_as(lee, id, ann_id, cy_id, 1) == unbalanced("ann", ahead)
   })
 }
 
@@ -168,11 +170,11 @@ test "a hand-over that would leave the new caller owing two results waits until 
   play(() => {
     ((lee, _), (ann, _), (bo, bo_id)) = (opened(0), invited("ann"), invited("bo"))
     id = campaign_where(lee, it => taken_by(ann, it).version != taken_by(bo, it).version)
-    as_it_was = table_of(lee, id)
+    as_it_was = prospects_in(lee, id)
     tab = asking(lee, id, "ann")
     tab.type("New caller", bo_id)
     tab.click("Hand them over")
-    expect tab.is_visible(bo_would_owe_two) and table_of(lee, id) == as_it_was
+    expect tab.is_visible(bo_would_owe_two) and prospects_in(lee, id) == as_it_was
 
     (anns, bos) = (
       ann.send(Server.desk.mine(id)).prospects[0].id,
@@ -200,9 +202,10 @@ test "a prospect with no result doesn't stop a hand-over if they've ended, or ar
 
     _ = taken_by(bo, other)
     wait(23h)
-    expect handing(lee, id, ann_id, bo_id, 1) == bo_would_owe_two
+    expect hand_over_as(lee, id, ann_id, bo_id, 1) == bo_would_owe_two
     wait(1h)
-    expect handing(lee, id, ann_id, bo_id, 1) is none and dealt_by_caller(lee, id) == ["bo 1 1"]
+    expect hand_over_as(lee, id, ann_id, bo_id, 1) is none
+      and dealt_by_caller(lee, id) == ["bo 1 1"]
   })
 }
 
@@ -214,9 +217,9 @@ test "a hand-over that breaks both rules is refused for the owed results, and th
       lee,
       it => taken_by(ann, it).version == :a and taken_by(bo, it).version == :a,
     )
-    expect handing(lee, id, ann_id, bo_id, 1) == bo_would_owe_two
+    expect hand_over_as(lee, id, ann_id, bo_id, 1) == bo_would_owe_two
     log_as(lee, id, ann.send(Server.desk.mine(id)).prospects[0].id, :not_reached)
-    expect handing(lee, id, ann_id, bo_id, 1) == unbalanced("bo", :a)
+    expect hand_over_as(lee, id, ann_id, bo_id, 1) == unbalanced("bo", :a)
   })
 }
 
@@ -292,7 +295,7 @@ test "a hand-over is saved whole and once, even if the server crashes or its dis
       () => same_call.post_call(Server.hand_overs.hand_over(id, ann_id, bo_id, Seen.of(2)))
     )
     expect dealt_by_caller(lee, id) is ["ann 1 1"] | ["bo 1 1"]
-    expect handing(same_call, id, ann_id, bo_id, 2) is none
+    expect hand_over_as(same_call, id, ann_id, bo_id, 2) is none
     expect moving.all(it => lee.send(Server.call_log.sheet(id, it.id)).hand_overs.size == 1)
   })
 }
@@ -322,7 +325,7 @@ test "the new caller has the same sheet, with its history, and a yes counts at t
     undecided = copy work_spring(ann, bo, id)[0]
     anns = ann.send(Server.call_log.sheet(id, undecided.id))
     wait(3h)
-    expect handing(lee, id, ann_id, bo_id, 4) is none
+    expect hand_over_as(lee, id, ann_id, bo_id, 4) is none
     wait(2h)
 
     bos = bo.send(Server.call_log.sheet(id, undecided.id))
@@ -357,9 +360,9 @@ test "prospects can be handed on, and their histories keep each hand-over throug
     ((lee, id), (ann, ann_id), (bo, bo_id)) = (opened(8), invited("ann"), invited("bo"))
     ((max, _), (cy, cy_id)) = (invited("max", :lead), invited("cy"))
     anns = work_spring(ann, bo, id).map(it => it.id)
-    expect handing(lee, id, ann_id, bo_id, 4) is none
-    expect handing(max, id, ann_id, cy_id, 4)?.contains("nobody to move") == true
-    expect handing(lee, id, bo_id, cy_id, 6) is none
+    expect hand_over_as(lee, id, ann_id, bo_id, 4) is none
+    expect hand_over_as(max, id, ann_id, cy_id, 4)?.contains("nobody to move") == true
+    expect hand_over_as(lee, id, bo_id, cy_id, 6) is none
     if each(false, true) {
       kill()
       start([])
@@ -387,10 +390,10 @@ test "a marked prospect with no result holds up their new caller, and not their 
     ((lee, id), (ann, ann_id), (cy, cy_id)) = (opened(0), invited("ann"), invited("cy"))
     _ = lee.send(Server.prospects.add(id, [Contact { name: "Raj Rao", phone: "415 555 0101" }]))
     raj = taken_by(ann, id)
-    _ = lee.send(Server.prospects.add(id, prospects.numbered(2)))
+    _ = lee.send(Server.prospects.add(id, numbered(2)))
     _ = pasted(lee, ["415 555 0101"])
     anns_tab = ann.open_tab("/desk/{id}/{raj.id}")
-    expect handing(lee, id, ann_id, cy_id, 1) is none
+    expect hand_over_as(lee, id, ann_id, cy_id, 1) is none
 
     expect becomes_true(5s, () => anns_tab.is_visible("That prospect isn't on your list."))
     expect not anns_tab.screen().contains("Raj") and refusal(ann, id) is none
@@ -460,7 +463,7 @@ test "a caller who is made a lead hands their own prospects over, and can't have
         == ["Handed over from ann to bo by ann", "ann", "Taken by ann"]
     }
 
-    expect handing(lee, id, bo_id, ann_id, 2) == "ann is a lead, and leads don't make calls."
+    expect hand_over_as(lee, id, bo_id, ann_id, 2) == "ann is a lead, and leads don't make calls."
   })
 }
 
@@ -485,7 +488,7 @@ test "a lead is offered only the other callers who have joined and aren't disabl
     // Nobody is chosen for them.
     tab.click("Hand them over")
     tab.click("Cancel")
-    expect table_of(lee, id).all(it => it.caller == "ann")
+    expect prospects_in(lee, id).all(it => it.caller == "ann")
   })
 }
 
@@ -499,7 +502,7 @@ test "a lead whose hand-over is overtaken by another's is told that there's nobo
     tab.type("New caller", cy_id)
     tab.set_network(:late_request(2s))
     tab.click("Hand them over")
-    expect handing(lee, id, ann_id, bo_id, 2) is none
+    expect hand_over_as(lee, id, ann_id, bo_id, 2) is none
     wait(10s)
 
     expect tab.is_visible("That caller has no running prospects here, so there's nobody to move.")

@@ -123,9 +123,9 @@ type NameStyle =
   | decomposed
   | from_address_book
 
-data Entry { name: Name, number: Number, name_style: NameStyle, number_style: NumberStyle }
+data Spelling { name: Name, number: Number, name_style: NameStyle, number_style: NumberStyle }
 
-fn Entry.written(self) -> Contact {
+fn Spelling.written(self) -> Contact {
   plain = @name.plain
   name: Text = match @name_style {
     :plain => plain
@@ -144,8 +144,8 @@ fn Entry.written(self) -> Contact {
 }
 
 test "two entries are duplicates just when they have one name and one number" (
-  one: Entry,
-  other: Entry,
+  one: Spelling,
+  other: Spelling,
 ) {
   is_same_person = one.name == other.name and one.number == other.number
   expect (identity(one.written()) == identity(other.written())) == is_same_person
@@ -433,7 +433,7 @@ test "the table and its download sort by result, with whoever isn't taken last e
 
 const raj = Contact { name: "Raj Rao", phone: "(415) 555-7702" }
 
-fn table_of(contacts: [Contact]) -> BrowserTab {
+fn tab_listing(contacts: [Contact]) -> BrowserTab {
   (lee, id) = drafted()
   _ = lee.send(Server.prospects.add(id, contacts))
   lee.open_tab("/campaigns/{id}/prospects")
@@ -442,7 +442,7 @@ fn table_of(contacts: [Contact]) -> BrowserTab {
 test "a lead finds someone who rings back, and the download and the filters follow"
     with scenarios, test_tabs {
   play(() => {
-    tab = table_of([raj, Contact { name: "Jane Smith", phone: "415 555 0100" }])
+    tab = tab_listing([raj, Contact { name: "Jane Smith", phone: "415 555 0100" }])
     expect found_by(tab, each("rao", "+14155557702", "5557702", "5770"), name_cells) == ["Raj Rao"]
     expect downloaded(tab)[1..] == ["Raj Rao|'(415) 555-7702|||Not taken|||||"]
 
@@ -454,7 +454,7 @@ test "a lead finds someone who rings back, and the download and the filters foll
 test "a lead's search finds just the number that was typed, however each is written"
     with scenarios, test_tabs {
   play(() => {
-    tab = table_of(Number.all.flat_map(number => NumberStyle.all.map(style => Contact {
+    tab = tab_listing(Number.all.flat_map(number => NumberStyle.all.map(style => Contact {
       name: "{number.name} {style.name}",
       phone: number.written(style),
     })))
@@ -471,7 +471,7 @@ test "a lead's search finds just the number that was typed, however each is writ
 test "a lead's search finds words in any column, as well as a number" with scenarios, test_tabs {
   play(() => {
     note: records.Note = "Her boss is on +14155557702"
-    tab = table_of([raj, Contact { name: "Zoë Hart", phone: "555 0100", company: "Acme", note }])
+    tab = tab_listing([raj, Contact { name: "Zoë Hart", phone: "555 0100", company: "Acme", note }])
     expect found_by(tab, "acme zoe 0100", name_cells) == ["Zoë Hart"]
     expect found_by(tab, "not taken", name_cells) == ["Raj Rao", "Zoë Hart"]
     expect found_by(tab, "+14155557702", name_cells) == ["Raj Rao", "Zoë Hart"]
@@ -502,7 +502,7 @@ test "a lead finds who was dealt and not called, running or ended" with scenario
 }
 
 // The table has a prospect for each status, result and mark that a row can show.
-fn table_of_every_kind() -> BrowserTab {
+fn tab_listing_every_kind() -> BrowserTab {
   ((lee, id), ann, bo) = (opened(8), joined("ann"), joined("bo"))
   _ = taken_by(bo, id)
   wait(48h)
@@ -515,13 +515,13 @@ fn table_of_every_kind() -> BrowserTab {
 
 test "a search for any word that a row shows finds that row" with scenarios, test_tabs {
   set_time_limit(120s)
-  play(() => check_each_word_finds_its_rows(table_of_every_kind()))
+  play(() => check_each_word_finds_its_rows(tab_listing_every_kind()))
 }
 
 test "whatever a column shows is a choice of its filter, which finds just those rows"
     with scenarios, test_tabs {
   play(() => {
-    tab = table_of_every_kind()
+    tab = tab_listing_every_kind()
     for (filter, cells) in [
       ("Status", "td:nth-child(4) div > div"),
       ("Caller", "td:nth-child(5)"),
@@ -542,7 +542,7 @@ test "whatever a column shows is a choice of its filter, which finds just those 
 test "a lead removes someone found by their number, and nobody from an earlier search"
     with scenarios, test_tabs {
   play(() => {
-    tab = table_of(numbered(2) + [raj])
+    tab = tab_listing(numbered(2) + [raj])
     for number in ["+14155557702", "+14155550001"] {
       for name in found_by(tab, number, name_cells) { tab.click("Select {name}") }
     }

@@ -4,14 +4,14 @@ import server/scenarios { TestClient, becomes_true, kill, start, wait }
 import ./account { joined }
 import ./call_log { log_as }
 import ./desk { called_by, open_campaign, opened, taken_by }
-import ./hand_overs { handing }
+import ./hand_overs { hand_over_as }
 import ./main { play }
 import ./people { id_of, invited }
 import ./records { Outcome }
 import ./campaigns { spring }
 import ./comparison { Side }
 import ./deal { Version }
-import ./do_not_call { pasted, request_as }
+import ./do_not_call { pasted }
 import ./prospects { numbered }
 
 // Has a caller take a prospect for each outcome, and log the next one for whichever version comes.
@@ -27,7 +27,7 @@ test "the lead sees each version's counts, with the running prospects apart"
     with scenarios, test_tabs {
   play(() => {
     ((lee, id), ann, bo) = (opened(30), joined("ann"), joined("bo"))
-    _ = called_by(ann, open_campaign(lee, 1), :yes)
+    _ = called_by(ann, open_campaign(lee, numbered(1)), :yes)
     make_calls(bo, id, [:yes, :no, :no], [:yes, :yes, :undecided])
     make_calls(ann, id, [:no, :not_reached], [:yes, :undecided])
     wait(48h)
@@ -302,7 +302,7 @@ fn play_against_model(steps: [Step]) {
       :request(pick, said) => if not taken.is_empty() {
         at = Int(pick) % taken.size
         edit picked = taken[at]
-        request_as(callers[Int(picked.caller)], id, picked.id, said)
+        log_as(callers[Int(picked.caller)], id, picked.id, said, asked_not_to_call: true)
         if today - picked.day < 2 { picked.outcome = said }
         if not is_listed(entries, picked.phone) {
           entries.insert(0, PlainEntry { phone: picked.phone })
@@ -324,7 +324,7 @@ fn play_against_model(steps: [Step]) {
       :hand_over(from, to) => {
         count = taken.count(it => it.caller == from and today - it.day < 2)
         expected = plain_hand_over(taken, from, to, today)
-        refused = handing(lee, id, caller_ids[Int(from)], caller_ids[Int(to)], count)
+        refused = hand_over_as(lee, id, caller_ids[Int(from)], caller_ids[Int(to)], count)
         expect (refused is none) == (expected is not none)
         if expected is some(after) { taken = copy after }
       }

@@ -238,12 +238,12 @@ fn give_to_bo(edit db: State, prospect_id: Str, handed: HandOver = lees_hand_ove
   db.hand_overs.put(("spring", prospect_id, "next"), handed)
 }
 
-fn handing(user_id: Str, handed: HandOver, now: Moment = start) -> Text? {
+fn handing_to_bo(user_id: Str, handed: HandOver, now: Moment = start) -> Text? {
   broken_by(user_id, now, db => give_to_bo(edit db, "1", handed))
 }
 
 test "a prospect's caller changes only by a hand-over" {
-  expect handing("lee", lees_hand_over) is none
+  expect handing_to_bo("lee", lees_hand_over) is none
   user_id = each("ann", "lee", "ada", "")
   expect editing_deal(user_id, row => row = deal.forged(row, caller_id: "bo"))
     == "a prospect's caller changes only by a hand-over"
@@ -252,10 +252,10 @@ test "a prospect's caller changes only by a hand-over" {
 test "a hand-over says which lead made it and when, and is never edited or removed" {
   rule = "a hand-over says which lead made it and when, and is never edited or removed"
   user_id = each("ann", "bo", "", "ada")
-  expect handing(user_id, HandOver { ..lees_hand_over, handed_by: user_id })
+  expect handing_to_bo(user_id, HandOver { ..lees_hand_over, handed_by: user_id })
     == only_if(user_id != "ada", rule)
-  expect handing("ada", lees_hand_over) == rule
-  expect handing("lee", lees_hand_over, start + 1h) == rule
+  expect handing_to_bo("ada", lees_hand_over) == rule
+  expect handing_to_bo("lee", lees_hand_over, start + 1h) == rule
 
   var handed = sample_state()
   give_to_bo(edit handed, "1")
@@ -268,10 +268,10 @@ test "a hand-over says which lead made it and when, and is never edited or remov
 test "a hand-over moves a running prospect from their caller to another" {
   rule = "a hand-over moves a running prospect from their caller to another"
   now = start + each(168h - 1ms, 168h)
-  expect handing("lee", HandOver { ..lees_hand_over, handed_at: now }, now)
+  expect handing_to_bo("lee", HandOver { ..lees_hand_over, handed_at: now }, now)
     == only_if(now == start + 168h, rule)
-  expect handing("lee", HandOver { ..lees_hand_over, from_id: "cy" }) == rule
-  expect handing("lee", HandOver { ..lees_hand_over, to_id: "cy" }) == rule
+  expect handing_to_bo("lee", HandOver { ..lees_hand_over, from_id: "cy" }) == rule
+  expect handing_to_bo("lee", HandOver { ..lees_hand_over, to_id: "cy" }) == rule
   expect broken_by("lee", db => give_to_bo(edit db, "2")) == rule
   unmoved = HandOver { ..lees_hand_over, to_id: each("ann", "bo") }
   expect broken_by("lee", db => db.hand_overs.put(("spring", "1", "next"), unmoved)) == rule
