@@ -10,7 +10,6 @@ With a second program, it's that one which saves the 5,000.
 import os, socket, sys, tempfile, time
 from pathlib import Path
 
-PROSPECTS = 5000
 program, earlier = (str(Path(path).resolve()) for path in (sys.argv[1], sys.argv[-1]))
 with socket.create_server(("127.0.0.1", 0)) as unused:
     port = unused.getsockname()[1]
@@ -18,16 +17,16 @@ os.environ.update(PORT=str(port), URL=f"http://127.0.0.1:{port}", DATA="data")
 sys.path.insert(0, str(Path(__file__).resolve().parent.parent / "test"))
 
 from built_server import invited, running, signed_in
+from full_campaign import PROSPECTS, open_full_campaign
+
+
+def short_contact(number):
+    return {"name": f"Prospect {number}", "phone": f"555 {number:04}"}
 
 
 def call_everyone():
     lead = signed_in("admin")
-    pitch = {"title": "Hello", "script": "Hello there."}
-    terms = {"a": pitch, "b": pitch, "waiting_days": 365}
-    campaign = lead("campaigns/create", written={"name": "Full list", "terms": terms})
-    contacts = [{"name": f"Prospect {number}", "phone": f"555 {number:04}"} for number in range(PROSPECTS)]
-    lead("prospects/add", id=campaign, contacts=contacts)
-    lead("campaigns/open", id=campaign, seen=terms)
+    campaign = open_full_campaign(lead, short_contact)
     caller, _ = invited(lead, 1), invited(lead, 2)
     for number in range(PROSPECTS):
         prospect = caller("desk/take_next", id=campaign)

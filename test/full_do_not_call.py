@@ -3,28 +3,13 @@
 import time
 
 from built_server import invited, refusal, running, signed_in
+from full_campaign import PROSPECTS, WIDE, open_full_campaign
 
-LISTED, PROSPECTS, LEFT = 20_000, 5_000, 10
-WIDE = "\U00020bb7"  # This takes four bytes.
+LISTED, LEFT = 20_000, 10
 
 
 def longest_phone(number):
     return f"{WIDE * 33}{number:07}"
-
-
-def longest_contact(number):
-    return {"name": WIDE * 100, "phone": f"{number:040}", "company": WIDE * 100, "note": WIDE * 500}
-
-
-def open_campaign(lead):
-    pitch = {"title": "Hello", "script": "Hello there."}
-    terms = {"a": pitch, "b": pitch, "waiting_days": 365}
-    campaign = lead("campaigns/create", written={"name": "Full list", "terms": terms})
-    contacts = [longest_contact(number) for number in range(PROSPECTS)]
-    assert lead("prospects/add", id=campaign, contacts=contacts) == {"count": PROSPECTS, "held_back": PROSPECTS - LEFT}
-    assert "up to 5,000" in refusal(lead, "prospects/add", id=campaign, contacts=[longest_contact(PROSPECTS)])
-    lead("campaigns/open", id=campaign, seen=terms)
-    return campaign
 
 
 def call_everyone(caller, campaign):
@@ -50,7 +35,7 @@ def check():
     assert lead("do_not_call/list") == []
     assert lead("do_not_call/paste", phones=listed + listed) == LISTED
 
-    campaign, caller = open_campaign(lead), invited(lead, 1)
+    campaign, caller = open_full_campaign(lead, held_back=PROSPECTS - LEFT), invited(lead, 1)
     sheets = call_everyone(caller, campaign)
     assert sorted(int(it["contact"]["phone"]) for it in sheets) == list(range(LEFT))
     assert sorted(it["version"] for it in sheets) == ["a"] * 5 + ["b"] * 5

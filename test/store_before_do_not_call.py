@@ -4,24 +4,15 @@
 That release saved store_before_do_not_call.tar.gz. In its open campaign, caller1 has logged a no
 for Jane Smith on version A and a yes for Raj Rao on B. Bo Ng and Ann Li aren't taken.
 """
-import subprocess
-from collections import Counter
-from pathlib import Path
-
-from built_server import refusal, running, signed_in
-
-
-def figures(lead, campaign):
-    """The running and the counted are added up, since this runs on the real clock."""
-    sides = lead("results/of_campaign", id=campaign)["sides"]
-    return [Counter(sides[version]["running"]) + Counter(sides[version]["counted"]) for version in "ab"]
+from built_server import refusal, signed_in
+from old_stores import figures, running_on_store
 
 
 def check():
     lead, caller = signed_in("admin"), signed_in("caller1")
     [summary] = lead("campaigns/list")
     campaign, as_saved = summary["id"], [{"total": 1, "no": 1}, {"total": 1, "yes": 1}]
-    assert lead("do_not_call/list") == [] and figures(lead, campaign) == as_saved
+    assert lead("do_not_call/list") == [] and figures(lead("results/of_campaign", id=campaign)["sides"]) == as_saved
     assert (summary["untaken"], summary["held_back"], summary["running"] + summary["ended"]) == (2, 0, 2)
     prospects = lead("prospects/list", id=campaign)
     assert not any(it["is_do_not_call"] or it["progress"] == "held_back" for it in prospects)
@@ -31,12 +22,11 @@ def check():
 
     assert lead("do_not_call/paste", phones=["07700 900123"]) == 1
     assert [it["progress"] for it in lead("prospects/list", id=campaign)[2:]] == ["held_back", "untaken"]
-    assert figures(lead, campaign) == as_saved
+    assert figures(lead("results/of_campaign", id=campaign)["sides"]) == as_saved
     assert caller("desk/take_next", id=campaign) == ann_li["id"]
     caller("call_log/log", id=campaign, prospect_id=ann_li["id"], calls_seen=0, outcome="no", note="")
     assert "nobody left" in refusal(caller, "desk/take_next", id=campaign)
 
 
-subprocess.run(["tar", "-xzf", Path(__file__).with_suffix(".tar.gz")], check=True)
-with running():
+with running_on_store(__file__):
     check()

@@ -5,11 +5,8 @@ That release saved store_before_hand_overs.tar.gz. In its open campaign, caller1
 for one prospect on version A and a yes for one on B. Two more are left, one is held back, and caller2
 has none. slow/full_hand_over.py does the same with 5,000.
 """
-import subprocess
-from collections import Counter
-from pathlib import Path
-
-from built_server import running, signed_in
+from built_server import signed_in
+from old_stores import figures, running_on_store
 
 
 def check():
@@ -17,11 +14,8 @@ def check():
     [summary] = lead("campaigns/list")
     campaign = summary["id"]
     assert (summary["untaken"], summary["held_back"]) == (2, 1)
-
-    # The running and the counted are added up, since this runs on the real clock.
     sides = lead("results/of_campaign", id=campaign)["sides"]
-    figures = [Counter(sides[version]["running"]) + Counter(sides[version]["counted"]) for version in "ab"]
-    assert figures == [{"total": 1, "undecided": 1}, {"total": 1, "yes": 1}]
+    assert figures(sides) == [{"total": 1, "undecided": 1}, {"total": 1, "yes": 1}]
 
     def sheets():
         dealt = [it for it in lead("prospects/list", id=campaign) if it["caller"]]
@@ -42,6 +36,5 @@ def check():
         assert sheet == (was if was["has_ended"] else {**was, **moved})
 
 
-subprocess.run(["tar", "-xzf", Path(__file__).with_suffix(".tar.gz")], check=True)
-with running():
+with running_on_store(__file__):
     check()

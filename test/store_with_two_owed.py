@@ -4,16 +4,8 @@
 That release saved store_with_two_owed.tar.gz. After a hand-over, caller2 has two prospects with no
 result, who are Ayşe Yıldız and AYŞE YILDIZ on one number. Two more are left, and caller3 has none.
 """
-import subprocess
-from collections import Counter
-from pathlib import Path
-
-from built_server import refusal, running, signed_in
-
-
-def figures(sides):
-    """The running and the counted are added up, since this runs on the real clock."""
-    return [Counter(sides[version]["running"]) + Counter(sides[version]["counted"]) for version in "ab"]
+from built_server import refusal, signed_in
+from old_stores import figures, running_on_store
 
 
 def check():
@@ -58,6 +50,5 @@ def check():
     assert [it["caller"] for it in lead("prospects/list", id=campaign)[:2]] == ["caller3"] * 2
 
 
-subprocess.run(["tar", "-xzf", Path(__file__).with_suffix(".tar.gz")], check=True)
-with running():
+with running_on_store(__file__):
     check()

@@ -1,13 +1,11 @@
 #!/usr/bin/env python3
 """Starts the built server on a store from the last release that accepted rounded numbers.
 
-That release saved earlier_store.tar.gz. It has an open campaign with two prospects on 4.47701E+11,
-and caller1 has taken one of them.
+That release saved store_with_rounded_numbers.tar.gz. It has an open campaign with two prospects on
+4.47701E+11, and caller1 has taken one of them.
 """
-import subprocess
-from pathlib import Path
-
-from built_server import running, signed_in
+from built_server import signed_in
+from old_stores import running_on_store
 
 
 def check():
@@ -33,6 +31,5 @@ def check():
     assert [it["is_do_not_call"] for it in lead("prospects/list", id=campaign)] == [True, True, False]
 
 
-subprocess.run(["tar", "-xzf", Path(__file__).with_suffix(".tar.gz")], check=True)
-with running():
+with running_on_store(__file__):
     check()
