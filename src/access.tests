@@ -11,7 +11,7 @@ import ./hand_overs { hand_over_as }
 import ./main { play }
 import ./people { id_of, invited }
 import ./prospects { numbered }
-import ./records { Contact, Pitch, PitchTitle, Script, Terms }
+import ./records { Pitch, PitchTitle, Script, Terms }
 
 // This fails if a caller can see or change what's another's, or use what's only for leads. It finds
 // each export by itself, so list here whatever the app is meant to share.

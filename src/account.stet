@@ -15,10 +15,9 @@ export query my_name(user: User, db: State) -> Text { name_of(db, user.id) }
 export query is_lead(user: User) -> Bool { roles.is_lead(user.role) }
 export query is_admin(user: User) -> Bool { user.role >= Role.admin.rank() }
 
-// The page calls this twice: the first call mails a code, and the second brings it. Without that, a
-// stranger could take someone's address, and be given their records by staff who go by it. The
-// function that's passed last runs in the transaction that adds the user. It can refuse them or
-// save rows.
+// This refuses everyone, unless share/joining.stet is changed. The page would then call it twice:
+// the first call mails a code, and the second brings it, so that nobody joins under another's
+// address. The function that's passed last runs in the transaction that adds the user.
 export mutation join(
   edit session: Session,
   name: UserName,

@@ -37,7 +37,7 @@ pub spec fn Deal.without_caller(self) -> Deal { @with_caller("") }
 
 pub fn Deal.has_ended(self, now: Moment) -> Bool { now >= @ends_at }
 
-// Chooses the version for a caller who has been dealt `dealt_a` of A and `dealt_b` of B so far.
+// Chooses the version for a caller who now has `dealt_a` of A and `dealt_b` of B.
 pub fn next_version(dealt_a: Int, dealt_b: Int, coin: Version) -> Version {
   // Neither version is favored, so neither tends to get a caller's first call or their odd one.
   claim if dealt_a == dealt_b { result == coin }

@@ -1,4 +1,4 @@
-// Where a caller takes prospects, and finds the ones that they've taken.
+// Where a caller takes prospects, and finds their own, whether they took them or were handed them.
 import calls
 import server/backend { After, Now, Tx, User }
 import ./access
@@ -10,7 +10,7 @@ import ./prospects_spec
 import ./state { ProspectKey, State }
 import ./valid
 
-// `prospects` has the latest first. `obstacle` says why they can't take another, if they can't.
+// `prospects` has the latest deal first. `obstacle` is why they can't take another, if they can't.
 pub data Desk { prospects: List<Prospect>, obstacle: Text? }
 
 export query mine(user: User, db: State, now: Now, id: Text) -> Desk {
@@ -80,7 +80,7 @@ Draw is backend.Change {
         and db.deals.differs_only_at((old db).deals, (@campaign_id, result))
     }
 
-    // Nobody who has asked not to be called is handed to a caller.
+    // Nobody who has asked not to be called is dealt.
     claim if succeeds {
       not do_not_call_spec.is_do_not_call(db, (@campaign_id, result))
     }

@@ -1,7 +1,7 @@
 import calls { Edit, Seen }
 import tasks
 import test_tabs { css }
-import server/scenarios { TestClient, becomes_true, wait }
+import server/scenarios { TestClient, wait }
 import ./account { joined }
 import ./call_log { log_as }
 import ./campaigns { drafted, Setup, spring }

@@ -5,12 +5,12 @@ import server/scenarios { TestClient, anonymous, kill, start, wait }
 import ../share/phone { Number, NumberStyle }
 import ./account { joined, signed_in }
 import ./call_log { log_as }
-import ./campaigns { drafted, Setup, spring }
+import ./campaigns { drafted }
 import ./desk { called_by, open_campaign, opened, refusal, taken_by }
 import ./main { play }
 import ./people { invited }
 import ./prospects { numbered, Prospect }
-import ./records { CampaignName, Contact, Outcome }
+import ./records { Contact, Outcome }
 import ./results
 import ./tables {
   check_each_word_finds_its_rows, downloaded, found_by, phone_cells, search_for, toggle,

@@ -3,6 +3,7 @@ import test_tabs { BrowserTab, css }
 import server/scenarios { TestClient, anonymous, becomes_true, kill, start, wait }
 import ./account { signed_in }
 import ./call_log { log_as }
+import ./campaigns
 import ./deal { Version }
 import ./desk { called_by, open_campaign, opened, refusal, taken_by }
 import ./do_not_call { pasted }
@@ -12,7 +13,6 @@ import ./prospects { numbered, Prospect }
 import ./records { Contact, Outcome }
 import ./results
 import ./tables { downloaded }
-import ./campaigns
 
 // Hands over `count` prospects, and returns why that was refused, if it was.
 pub fn hand_over_as(lead: TestClient, id: Str, from_id: Str, to_id: Str, count: Int) -> Text? {
@@ -302,7 +302,7 @@ test "a hand-over is saved whole and once, even if the server crashes or its dis
 
 // ## What the callers see
 
-// Ann has four running prospects and Bo has two, as in the ticket. Returns Ann's.
+// Ann has four running prospects and Bo has two. Returns Ann's.
 fn work_spring(ann: TestClient, bo: TestClient, id: Str) -> List<Prospect> {
   for _ in 0..2 { _ = called_by(bo, id, :no) }
   [Outcome.undecided, :undecided, :not_reached, :yes].map(outcome => {

@@ -16,7 +16,7 @@ import ./access
 import ./deal
 import ./desk
 import ./people
-import ./privacy
+import ./privacy  // Nothing calls it, but its claims are part of this program.
 import ./routes
 import ./state { database }
 

@@ -1,10 +1,8 @@
-import test_tabs { open_tab }
+import test_tabs
 import server/scenarios { TestClient, anonymous, checkpoint }
 import ./account { mailed_code, signed_in }
 import ./main { play }
-import ./people
 import ./reset
-import ./roles { Role }
 
 // Returns someone whom the admin has invited, and their account's id.
 pub fn invited(name: Str, role: Role = :caller) -> (TestClient, Text) {

@@ -6,6 +6,7 @@
 // back a prospect who was left, or free one who was held back.
 import server/backend { Now, User }
 import server/private_rows { Private }
+import ./access
 import ./call_log
 import ./campaigns
 import ./desk
@@ -13,7 +14,6 @@ import ./prospects
 import ./prospects_spec
 import ./records { Listing }
 import ./state { ProspectKey, State }
-import ./access
 
 type Reply<T, E> = sent(T) | refused(E)
 

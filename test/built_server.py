@@ -1,4 +1,4 @@
-"""Runs the built server and calls it, for the scripts in this folder."""
+"""Runs the built server and calls it, for the scripts here and in slow/."""
 import json, os, re, subprocess, time, uuid
 from contextlib import contextmanager
 from pathlib import Path

@@ -1,4 +1,4 @@
-// How many of each version each caller was dealt, how their counted prospects answered, and how
+// How many of each version each caller has now, how their counted prospects answered, and how
 // many they haven't reached. A lead hands a caller's prospects over from here.
 import extra/data_table { column }
 import ../../src/comparison { Side }

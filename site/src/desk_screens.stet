@@ -16,7 +16,7 @@ view DeskLayout(id: Text, children: view()) at "/desk/{id}" in Shell {
   <header><CampaignHeading summary={@summary}/></header>
   <div class="desk">
     <div class="card">children()</div>
-    <OwnProspects campaign_id={id} taken={@mine.prospects}/>
+    <OwnProspects campaign_id={id} own={@mine.prospects}/>
   </div>
 }
 

@@ -1,4 +1,4 @@
-// The prospects that a caller has taken, in piles by what's left to do.
+// The prospects that a caller has taken or been handed, in piles by what's left to do.
 import locale
 import router
 import text_search
@@ -26,8 +26,8 @@ fn matches(contact: Contact, search: Str) -> Bool {
     or text_search.contains("{contact.name} {contact.company} {contact.phone}", search.trim())
 }
 
-// `taken` has the latest first.
-pub view OwnProspects(campaign_id: Text, taken: [Prospect]) {
+// `own` has the latest deal first.
+pub view OwnProspects(campaign_id: Text, own: [Prospect]) {
   var pile = Pile.follow_up
   var search = ""
 
@@ -43,7 +43,7 @@ pub view OwnProspects(campaign_id: Text, taken: [Prospect]) {
     if not @search.is_blank() {
       <Rows
         campaign_id={campaign_id}
-        rows={taken.filter(it => matches(it.contact, @search))}
+        rows={own.filter(it => matches(it.contact, @search))}
         if_empty="None of your prospects match that."
       />
     } else {
@@ -54,11 +54,11 @@ pub view OwnProspects(campaign_id: Text, taken: [Prospect]) {
         selected={@pile}
         on.select={@pile = value}
       >
-        view label(tab) { "{tab.label} ({taken.count(it => pile_of(it) == tab)})" }
+        view label(tab) { "{tab.label} ({own.count(it => pile_of(it) == tab)})" }
       </tabs.Tabs>
       <tabs.Panel id="piles">
         // Follow-ups begin with whoever has the least time left.
-        rows = taken.filter(it => pile_of(it) == @pile)
+        rows = own.filter(it => pile_of(it) == @pile)
         <Rows
           campaign_id={campaign_id}
           rows={if @pile is :follow_up { rows.reversed() } else { rows }}
