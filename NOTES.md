@@ -97,4 +97,5 @@ Leads and the server's clock are trusted, and a caller who misbehaves can be dis
 - A prospect is skipped as a duplicate if their campaign has one with the same name and the same last seven digits before any extension. A name's case, spaces, punctuation and invisible marks don't count, but its accents and the order of its words do. I, i, İ and ı are one letter. Duplicates that an earlier release saved both stay. Other campaigns aren't looked at. Someone who was saved on a rounded number can be added again on their full one.
 - A caller's search and a lead's both find a number however it's written, by its last seven digits. The lead's also finds any row whose text has all the words that were typed. The time of day isn't searched, there or in the do-not-call list. Filters narrow what's found, and Download has just those rows.
 - Someone who was dealt and has no result is "Not called", running or ended. The lead's search and the Result filter both find them, and they sort after Not reached.
+- A first name is found in steps. A first word that ends in a comma is dropped, if more follow. If what's left begins with Dr, Mr, Mrs, Ms, Miss or Prof, in any case and with or without a full stop, it's the next word when at least two follow, and otherwise all that's left, as in "Dr. Rao". With no title, it's the first word that's left. Any comma is dropped from the end.
 - There's no verdict until each version has 20 counted prospects. After that, a version is ahead if the 95% confidence interval for the gap doesn't include zero.

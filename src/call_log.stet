@@ -115,7 +115,7 @@ fn detail_for(blank: Str, contact: Contact, caller: Str) -> Text? {
   }
 }
 
-// README.md has this rule, and the names that it gets wrong.
+// NOTES.md has this rule, and README.md has the names that it gets wrong.
 fn first_name(name: Str) -> Text {
   words = unicode.words(name)
   is_surname_first = words.size > 1 and words[0].ends_with(",")
