@@ -76,7 +76,7 @@ Below, a prospect's details are their name, phone, company and note. Their calle
 
 Nothing else is proved. The page has only tests, and so do these jobs, which the proofs lean on or leave out.
 - Tests check how a number is recognized as rounded, which of its digits are compared, and that a paste or a tick lists no other number.
-- They check the reading of imports and pastes, the spotting of duplicates, the limits on both lists, searching, downloading and accounts. Generated sheets check that every row of an import is offered or pointed out.
+- They check the reading of imports and pastes, the spotting of duplicates, the limits of 5,000 prospects in a campaign and 20,000 numbers from pastes, searching, downloading and accounts. Generated sheets check that every row of an import is offered or pointed out.
 - They check that a sheet or a row has the right details, that a row has the right caller and deadline, and which rows and entries are listed. They also check a pitch's blanks, a call's note and the history.
 - They check that the verdict names the right winner, and the next and last deadlines. The confidence interval is compared with the examples in Newcombe's 1998 paper.
 - They check that callers can't get the comparison, the unreached figures or another's results, nor a pitch except by their call sheet, and learn nothing more of the do-not-call list. The same goes for whatever the server's other replies might give away.
